@@ -1,0 +1,130 @@
+// The results log, which has a line of JSON for each verdict. It's the only record of which cycles
+// have been judged, so a crash can't leave it disagreeing with another.
+import format
+import io
+import json { Json }
+import logging
+import ./curves { Curve, CurveId, Serial }
+import ./verdicts { Judgment, Tools }
+
+pub data Entry { time: Moment, judgment: format.Flat<Judgment>, file: Text, archived_as: Text }
+
+Entry is Json { is_saved = true }
+
+// Going on with such a log could give a joint a second verdict.
+pub type Untrusted = damaged(at: Int) | lost_verdicts
+
+pub Untrusted is Shown {
+  fn text(self) -> LogLine {
+    match self {
+      :damaged(at) => "the results log has a line that isn't a verdict, at byte {at}"
+      :lost_verdicts => "the results log has lost verdicts, so put the whole log back"
+    }
+  }
+}
+
+// The cycles that have verdicts. There may be millions, so each serial is only stored once.
+type Judged { cycles: Map<Serial, Set<u64>> = Map() }
+
+fn Judged.has(self, id: CurveId) -> Bool {
+  @cycles.get(id.tool) is some(cycles) and cycles.has(id.cycle)
+}
+
+fn Judged.add(edit self, id: CurveId) {
+  claim every other: CurveId { @has(other) == (other == id or (old self).has(other)) }
+
+  _ = @cycles.get_or_insert(id.tool, Set()).add(id.cycle)
+}
+
+fn Judged.has_all(self, other: Judged) -> Bool {
+  other.cycles.all((tool, cycles) => @cycles.get(tool) is some(own) and own.has_all(cycles))
+}
+
+pub type Results { path: Path, judged: Judged = Judged {}, bookmark: io.Bookmark? = none }
+
+// Reads the log, or creates it.
+pub fn Results.open(path: Path) -> Results {
+  var results = Results { path }
+  log = results.begin_turn()
+  results.bookmark = log.into_bookmark()
+  results
+}
+
+// Appends the curve's verdict and returns it, or returns none if its cycle already has one. Either
+// way, the cycle's verdict is then on the disk.
+pub fn Results.record(
+  edit self,
+  curve: Curve,
+  tools: Tools,
+  file: Str,
+  archived_as: Str,
+) -> Judgment? {
+  var log = @begin_turn()
+  if @judged.has(curve.id) {
+    @bookmark = log.into_bookmark()
+    return none
+  }
+
+  judgment = verdicts.judge(curve, tools) catch e {
+    @bookmark = log.into_bookmark()
+    fail e
+  }
+
+  entry = Entry { time: Clock.now(), judgment: format.Flat(judgment), file, archived_as }
+  log.add("{json.encode(entry)}\n")
+  log.sync()
+  @judged.add(curve.id)
+  @bookmark = log.into_bookmark()
+  judgment
+}
+
+// Locks the log, and reads what has been added since the last turn, as by another copy of this
+// program. A turn that fails leaves no bookmark, so the next one reads it all.
+fn Results.begin_turn(edit self) -> io.Appender {
+  var log = io.open_appender(@path, @bookmark.take())
+  match log.change {
+    :same => {}
+    :grown(from) => read_verdicts(edit log, from, edit @judged)
+    :other => {
+      var found = Judged {}
+      read_verdicts(edit log, 0, edit found)
+      if not found.has_all(@judged) { fail Untrusted.lost_verdicts }
+      @judged = found
+    }
+  }
+
+  log
+}
+
+// Adds the verdicts after `from` to `judged`, and leaves the log ending in a whole line.
+fn read_verdicts(edit log: io.Appender, from: Size, edit judged: Judged) {
+  var reader = log.file.reader(at: from), at: Int = from
+  while reader.read_until('\n') is some(line) {
+    end = at + line.size + 1
+    if line.utf8() is some(text) and json.try_decode<Entry>(text) is some(entry) {
+      judged.add(CurveId { tool: entry.judgment.value.tool, cycle: entry.judgment.value.cycle })
+    } else if end >= log.size and is_torn(line, has_ending: end == log.size) {
+      break
+    } else {
+      fail Untrusted.damaged(at)
+    }
+
+    at = end
+  }
+
+  if at < log.size {
+    logging.warn("removing an unfinished line from the results log", [("at", "{at}")])
+    log.cut_to(at)
+  } else if at > log.size {
+    log.add("\n")  // The last verdict is whole, apart from its line ending.
+  }
+
+  // Whoever wrote these lines may have been killed before syncing them.
+  log.sync()
+}
+
+// Whether a crash could have left this as the last line: a kill leaves the start of an entry, and
+// a power cut can leave zeros.
+fn is_torn(line: [u8], has_ending: Bool) -> Bool {
+  line.has(0) or (not has_ending and line.starts_with(`{`))
+}

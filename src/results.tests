@@ -1,0 +1,93 @@
+import system { FakeDisk, FakeLog }
+import ./curves
+import ./examples { curve_file, tools }
+
+with Fs, Disk, FileInfo, FileControl = FakeDisk.new(), Log = FakeLog.new()
+
+fn Results.judge(edit self, file: Str) -> verdicts.Verdict? {
+  @record(curves.parse(file), tools(), "in/x", "A/x")?.verdict
+}
+
+fn logged_cycles() -> List<u64> {
+  io.read_text("log").lines().map(line => json.decode<Entry>(line).judgment.value.cycle)
+}
+
+fn log_with(cycles: [Int]) -> Results {
+  var results = Results.open("log")
+  for cycle in cycles { expect results.judge(curve_file(cycle)) == :pass }
+  results
+}
+
+test "a verdict is one line, with all that it was based on" {
+  expect log_with([]).judge(curve_file(7, torque: 2601)) == :failed
+  expect io.read_text("log").cut(',').1
+    == `"tool":"A","cycle":7,"verdict":"fail","torque":2601,"angle":9000,`
+      + `"windows":{"torque":{"min":2400,"max":2600},"angle":{"min":8000,"max":10000}},`
+      + `"file":"in/x","archived_as":"A/x"}`
+      + "\n"
+}
+
+test "a cycle gets one verdict, even after a restart, and another tool's gets its own" {
+  var results = log_with([7])
+  expect results.judge(curve_file(7, torque: 0)) is none
+  expect Results.open("log").judge(curve_file(7)) is none
+  expect results.judge(curve_file(7, "B")) == :failed
+  expect logged_cycles() == [7, 7]
+}
+
+test "a cycle is still a repeat once its tool has left the configuration" {
+  var results = log_with([7])
+  expect results.record(curves.parse(curve_file(7)), Map(), "x", "x") is none
+  expect results.judge(curve_file(7, "C")) fails verdicts.UnknownTool { .. }
+}
+
+test "two copies that share a log see each other's verdicts" {
+  var first = log_with([]), second = log_with([1])
+  expect first.judge(curve_file(1)) is none and first.judge(curve_file(2)) == :pass
+  expect second.judge(curve_file(2)) is none
+}
+
+test "a line that's cut short anywhere is judged again, unless only its ending is missing" {
+  _ = log_with([1, 2])
+  whole = io.read("log")
+  for size in whole.size / 2..whole.size {
+    io.save("log", whole[..size])
+    var results = Results.open("log")
+    expect (results.judge(curve_file(2)) is none) == (size == whole.size - 1)
+    expect results.judge(curve_file(3)) == :pass and logged_cycles() == [1, 2, 3]
+  }
+}
+
+test "zeros that a power cut left are removed" {
+  _ = log_with([1])
+  io.save("log", io.read("log") + each("\0\0\0", "\0\0\"A/x\"}\n").bytes)
+  _ = log_with([2])
+  expect logged_cycles() == [1, 2]
+}
+
+test "any other damage is refused, and the log is left as it was" {
+  _ = log_with([1])
+  line = io.read_text("log")
+  damaged = each("\0\n{line}", "\{\n{line}", "{line}\{}\n", "somebody's notes")
+  io.save("log", damaged)
+  expect Results.open("log") fails Untrusted.damaged(_)
+  expect io.read_text("log") == damaged
+}
+
+test "a log that's rotated away is refused until it's put back" {
+  var results = log_with([1])
+  io.rename("log", "log.1")
+  expect results.judge(curve_file(1)) fails Untrusted.lost_verdicts
+  io.rename("log.1", "log")
+  expect results.judge(curve_file(1)) is none
+}
+
+test "a verdict that the disk didn't take is recorded at the next try" {
+  var results = log_with([1])
+  if each(true, false) { Fs.free_bytes = 10 } else { Fs.failing_syncs = 1 }
+  expect results.judge(curve_file(2)) fails io.Error { .. }
+  Fs.free_bytes = 1_000_000
+  expect results.judge(curve_file(2)) == :pass
+  Disk.restart(each(0..5))
+  expect logged_cycles() == [1, 2]
+}

@@ -42,6 +42,14 @@ pub Flaw is Shown {
 
 const header_lines = 3
 
+// How many of a file's first bytes `is_signature` needs.
+pub const signature_size = 7
+
+// Tells a curve file from a stray one, which may be too large to read.
+pub fn is_signature(start: [u8]) -> Bool {
+  start.starts_with("tool") or start.starts_with("\u{feff}tool")
+}
+
 fn is_serial(text: Str) -> Bool {
   1 <= text.size <= 255
     and text is not "." | ".."

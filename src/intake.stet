@@ -1,0 +1,88 @@
+// Takes one file from an export folder: first its verdict, then its copy in the archive, and only
+// then its removal. Each step is safe to repeat, so after a crash the file is simply taken again.
+import codec
+import io
+import logging
+import sha256
+import ./curves { Curve, Flaw }
+import ./results { Results }
+import ./verdicts { Judgment, Tools }
+
+pub data Intake { tools: Tools, results: Results, archive: Path }
+
+// A controller is still at work on the file.
+pub type Busy = open | changed
+
+// `seen` is how the file looked when it was last known to be at rest.
+pub fn Intake.take_file(edit self, folder: io.Folder, name: Str, seen: io.Stat) {
+  contents = read_at_rest(folder, name, seen)
+  curve = curves.parse(contents)
+  file = folder.name_of(name)
+
+  // The digest keeps a rewritten curve from replacing the one that was judged.
+  archive_name = "{curve.id.cycle}-{codec.hex(sha256.sha256(contents)[..8])}.curve"
+  archived_as = "{curve.id.tool}/{archive_name}"
+  judgment = @results.record(curve, @tools, file, archived_as)
+  if judgment is some(new) { log_verdict(new, file) }
+
+  // The archive gets the bytes that were judged, whatever the file holds by now.
+  io.make_folders("{@archive}/{curve.id.tool}")
+  io.save("{@archive}/{curve.id.tool}/{archive_name}", contents)
+  if judgment is none { log_repeat(curve, file, archived_as) }
+  remove_if_unchanged(folder, name, seen, contents)
+}
+
+// A file that's being overwritten in place can have one cycle's header and another's samples and
+// trailer, and look complete. So this only returns what nobody was writing.
+fn read_at_rest(folder: io.Folder, name: Str, seen: io.Stat) -> List<u8> {
+  check_at_rest(folder, name, seen)
+  file = folder.open(name)
+  if file.read_exact(0, curves.signature_size) is some(start) and not curves.is_signature(start) {
+    fail Flaw.not_a_curve
+  }
+
+  contents = file.read_all()
+  check_at_rest(folder, name, seen)
+  contents
+}
+
+fn check_at_rest(folder: io.Folder, name: Str, seen: io.Stat) {
+  if folder.is_open_for_writing(name) == true { fail Busy.open }
+  if folder.stat(name) != seen { fail Busy.changed }
+}
+
+// Linux can't remove a name only if it still has certain contents, and a controller may reuse the
+// name at any moment. So this first moves the file out of the controller's reach, and compares it
+// there. If a crash leaves it under that name, it's taken like any other file.
+fn remove_if_unchanged(folder: io.Folder, name: Str, seen: io.Stat, archived: [u8]) {
+  (before_slash, after_slash) = name.cut_last('/')
+  subfolder = if after_slash is none { "" } else { "{before_slash}/" }
+  aside = "{subfolder}.curvewatch-{codec.hex(Random.bytes(8))}"
+  folder.rename_new(name, aside, durable: false)
+  {
+    if read_at_rest(folder, aside, seen) != archived { fail Busy.changed }
+    folder.remove(aside, durable: false)  // If a power cut brings it back, it's just a repeat.
+  } catch e {
+    // If the controller has made yet another file of that name, both stay.
+    folder.rename_new(aside, name) catch io.Error { reason: :exists, .. } {}
+    fail e
+  }
+}
+
+fn log_verdict(judgment: Judgment, file: Str) {
+  logging.info("verdict", [
+    ("tool", "{judgment.tool}"),
+    ("cycle", "{judgment.cycle}"),
+    ("verdict", if judgment.verdict is :pass { "pass" } else { "fail" }),
+    ("file", "{file}"),
+  ])
+}
+
+fn log_repeat(curve: Curve, file: Str, archived_as: Str) {
+  logging.warn("repeated cycle", [
+    ("tool", "{curve.id.tool}"),
+    ("cycle", "{curve.id.cycle}"),
+    ("file", "{file}"),
+    ("archived_as", "{archived_as}"),
+  ])
+}

@@ -1,0 +1,103 @@
+import clock { FakeRandom }
+import json
+import system { FakeDisk, FakeLog }
+import ./examples { curve_file, tools }
+
+with Fs, Disk, FileInfo, FileControl = FakeDisk.new(),
+  Log = FakeLog.new(),
+  Random = FakeRandom.new()
+
+fn export(name: Str, contents: Str) -> io.Stat {
+  Fs.write_file("in/{name}", contents)
+  io.Folder.open_to_read("in").stat(name) else panic("it was just written")
+}
+
+fn take_seen(name: Str, seen: io.Stat) {
+  var intake = Intake { tools: tools(), results: Results.open("log"), archive: "archive" }
+  intake.take_file(io.Folder.open_to_edit("in"), name, seen)
+}
+
+fn deliver(name: Str, contents: Str) { take_seen(name, export(name, contents)) }
+fn verdict_count() -> Size { io.read_text("log").lines().size }
+
+fn files_in(folder: Path) -> List<Text> {
+  io
+    .walk(folder, _ => true)
+    .filter(entry => entry.stat.kind is :file)
+    .map(entry => io.read_text(entry.path))
+}
+
+test "a curve is logged and archived by what's inside it, whatever its name" {
+  deliver(each("B-99.curve", ".tmp", "line 2/deep/x"), curve_file(7))
+  entry = json.decode<results.Entry>(io.read("log"))
+  expect entry.judgment.value.tool == "A" and entry.judgment.value.cycle == 7
+  expect entry.archived_as.starts_with("A/7-")
+  expect Fs.files["archive/{entry.archived_as}"] == curve_file(7).bytes
+  expect files_in("in").is_empty()
+  expect Log.lines.any(line => line.contains(`verdict tool="A" cycle=7 verdict=pass`))
+}
+
+test "a rewritten cycle is archived beside the one that was judged, and a copy of it only once" {
+  deliver("a", curve_file(7))
+  deliver("b", curve_file(7))
+  deliver("a", curve_file(7, torque: 1))
+  expect verdict_count() == 1 and files_in("in").is_empty()
+  expect files_in("archive").sorted() == [curve_file(7, torque: 1), curve_file(7)]
+  expect Log.lines.count(line => line.contains("repeated cycle")) == 2
+}
+
+test "a file that can't be judged stays where it is" {
+  expect deliver("a", curve_file(7).replace("samples,2", "samples,3")) fails Flaw.miscounted(3, 2)
+  expect deliver("b", curve_file(7, "C")) fails verdicts.UnknownTool { tool: "C" }
+  expect deliver("c", "a shopping list\n") fails Flaw.not_a_curve
+  expect io.list_names("in") == ["a", "b", "c"] and verdict_count() == 0
+  expect not io.exists("archive")
+}
+
+test "a file that's open for writing, or has just changed, isn't judged" {
+  seen = export("a", curve_file(7))
+  writer = io.open_to_write("in/a")
+  expect take_seen("a", seen) fails Busy.open
+  writer.close()
+  _ = export("a", curve_file(77))
+  expect take_seen("a", seen) fails Busy.changed
+  expect verdict_count() == 0
+}
+
+test "a file whose bytes aren't the archived ones is put back, even if its size and time agree" {
+  seen = export("a", curve_file(8))
+  expect remove_if_unchanged(
+    io.Folder.open_to_edit("in"),
+    "a",
+    seen,
+    curve_file(7),
+  ) fails Busy.changed
+  expect io.list_names("in") == ["a"] and io.read_text("in/a") == curve_file(8)
+}
+
+// Only the results log is appended to, and only the archive is published to.
+test "the verdict is logged and synced, then the curve is archived, and then its file is moved" {
+  deliver("a", curve_file(7))
+  expect Disk.publish.calls.size == 1 and FileControl.rename_new_in.calls.size == 1
+  expect before Disk.publish(_, _, _) {
+    FileControl.append returned :done
+      and after FileControl.append(_, _) returned _ { Disk.sync_yielding returned :done }
+  }
+
+  expect before FileControl.rename_new_in(_, _, _, _) { Disk.publish returned :done }
+}
+
+test "nothing is archived if the log can't take the verdict" {
+  FileControl.append.answer_next(:failed(:full))
+  expect deliver("a", curve_file(7)) fails io.Error { reason: :full, .. }
+  expect Disk.publish never called
+  expect io.list_names("in") == ["a"]
+}
+
+test "a file stays if the archive can't take it, and is archived later with no second verdict" {
+  Disk.publish.answer_next(:failed(:full))
+  expect deliver("a", curve_file(7)) fails io.Error { reason: :full, .. }
+  expect io.list_names("in") == ["a"]
+  deliver("a", curve_file(7))
+  expect verdict_count() == 1 and files_in("archive") == [curve_file(7)]
+}

@@ -1,0 +1,92 @@
+// Decides when each file in one export folder is worth reading. Names only matter here: they say
+// where to look, and nothing about which curve a file holds.
+import io
+import system
+import unix
+
+// How long to wait for a close after a write. Some writes have none, such as truncating by name.
+pub const close_wait = 1m
+
+const min_retry = 2s
+const max_retry = 5m
+
+type Tracked {
+  seen: io.Stat,
+  changed_at: MonotonicTime,
+  due: MonotonicTime?,  // If it's none, there's nothing to do until the file changes.
+  complaint: Text? = none,
+}
+
+pub type Schedule {
+  settle: Duration,
+  files: Map<Text, Tracked> = Map(),
+  // The files that were written to and not closed since. Linux only tells a file's owner whether
+  // it's open, so for another user's files this is all there is to go on.
+  unclosed: Set<Text> = Set(),
+  // The rename that's carrying an unclosed file to its new name.
+  unclosed_move: Int? = none,
+}
+
+pub fn Schedule.new(settle: Duration) -> Schedule { Schedule { settle } }
+
+// Follows which files are being written. Call `restart` for the name afterward.
+pub fn Schedule.notice(edit self, change: unix.Change) {
+  name = system.decode_file_name(change.name)
+  match change.kind {
+    :written => @unclosed.add(name)
+    :created | :closed_after_write | :removed => @unclosed.swap_remove(name)
+    :moved_away => if @unclosed.swap_remove(name) { @unclosed_move = change.move_id }
+    :moved_here => {
+      @unclosed.swap_remove(name)
+      if @unclosed_move == change.move_id { @unclosed.add(name) }
+    }
+    :metadata_changed | :watch_ended | :events_lost | :unreadable => {}
+  }
+}
+
+// Starts the file's wait over, because something has happened to it.
+pub fn Schedule.restart(edit self, name: Str, seen: io.Stat, now: MonotonicTime) {
+  wait = if @unclosed.has(name) { max(close_wait, @settle) } else { @settle }
+  complaint = @files.get(name)?.complaint
+  @files[name] = Tracked { seen, changed_at: now, due: now + wait, complaint }
+}
+
+pub fn Schedule.forget(edit self, name: Str) { _ = @files.swap_remove(name) }
+
+// Takes in a listing of all the folder's files, which shows the changes that no event reported.
+pub fn Schedule.match_listing(edit self, listing: Map<Text, io.Stat>, now: MonotonicTime) {
+  @files.retain((name, _) => listing.has(name))
+  @unclosed.retain(name => listing.has(name))
+  for name, stat in listing {
+    if @files.get(name)?.seen != stat { @restart(name, stat, now) }
+  }
+}
+
+// Oldest first, so that of two versions of a cycle, the one that was written first is judged.
+pub fn Schedule.due_files(self, now: MonotonicTime) -> List<(Text, io.Stat)> {
+  var ready = List<(Text, io.Stat)>()
+  for name, file in @files {
+    if file.due is some(due) and due <= now { ready.push((name, file.seen)) }
+  }
+
+  ready.sort_by(((_, seen)) => seen.modified)
+  ready
+}
+
+pub fn Schedule.next_due(self) -> MonotonicTime? { @files.filter_map((_, file) => file.due).min() }
+
+pub fn Schedule.wait_for_change(edit self, name: Str) { @files[name].due = none }
+
+// Each wait is as long as all those before it, so a lasting fault costs little.
+pub fn Schedule.retry_later(edit self, name: Str, now: MonotonicTime) {
+  edit file = @files[name]
+  file.due = now + min(max(now - file.changed_at, min_retry), max_retry)
+}
+
+// Remembers what's wrong with a file, and returns whether that's news.
+pub fn Schedule.complain(edit self, name: Str, complaint: Str) -> Bool {
+  edit file = @files[name]
+  is_news = file.complaint != complaint
+  file.complaint = complaint
+  is_news
+}

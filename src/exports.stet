@@ -1,0 +1,159 @@
+// Follows one export folder, and passes each file to the intake when it's due.
+import file_watch { TreeWatch }
+import io
+import logging
+import system
+import tasks
+import unix
+import ./curves { Flaw }
+import ./intake { Busy, Intake }
+import ./results { Untrusted }
+import ./schedule { Schedule }
+import ./verdicts { UnknownTool }
+
+// Listing the folder finds what no event reports, such as another machine's writes to a share.
+const scan_interval = 10s
+
+// How long one folder's backlog may keep the other folders waiting.
+const turn_length = 1s
+
+pub type Export {
+  path: Path,
+  schedule: Schedule,
+  watch: TreeWatch? = none,
+  changes: List<unix.Change> = [],
+  next_scan: MonotonicTime = MonotonicTime.distant_past(),
+  // What went wrong in the last scan, so that a lasting fault is only logged once.
+  faults: Set<Text> = Set(),
+}
+
+pub fn Export.new(path: Path, settle: Duration) -> Export {
+  Export { path, schedule: Schedule.new(settle) }
+}
+
+pub fn Export.next_work(self) -> MonotonicTime {
+  min(@next_scan, @schedule.next_due() else @next_scan)
+}
+
+// Returns when something has changed, or the task is canceled.
+pub fn Export.wait(edit self) {
+  edit watch = @watch else {
+    _ = tasks.sleep(forever)
+    return
+  }
+
+  @changes = watch.next() catch e {
+    logging.error("lost the watch on a folder", [("reason", "{e}")])
+    @watch = none  // The next scan starts another.
+    return
+  } else []
+}
+
+// Does the work that's due. Only a results log that can't be trusted makes it fail.
+pub fn Export.take_turn(edit self, edit intake: Intake) fails Untrusted {
+  @apply_changes()
+  if Clock.monotonic() >= @next_scan { @scan() }
+  start = Clock.monotonic()
+  for (name, seen) in @schedule.due_files(start) {
+    if tasks.is_canceled() or Clock.monotonic() - start >= turn_length { return }
+
+    // A signal lets the file in hand finish.
+    tasks.uncanceled(forever, () => @take_file(edit intake, name, seen))
+  }
+}
+
+fn Export.apply_changes(edit self) {
+  var names = Set<Text>()
+  for change in replace(edit @changes, []) {
+    if change.kind is :watch_ended { @watch = none }
+    if change.kind is :watch_ended | :events_lost | :unreadable {
+      @next_scan = MonotonicTime.distant_past()
+    } else if not change.is_folder {
+      @schedule.notice(change)
+      names.add(system.decode_file_name(change.name))
+    }
+  }
+
+  for name in names { @look_again(name) }
+}
+
+fn Export.look_again(edit self, name: Str) {
+  // If the name can't be looked at, the next scan finds it or says why not.
+  stat = io.Folder.open_to_read(@path).stat(name) catch _ { none }
+  if stat is some(seen) and seen.kind is :file {
+    @schedule.restart(name, seen, Clock.monotonic())
+  } else {
+    @schedule.forget(name)
+  }
+}
+
+fn Export.scan(edit self) {
+  var faults = Set<Text>(), listing = Map<Text, io.Stat>()
+
+  // The watch begins before the listing, so that no file can arrive unseen between the two.
+  if @watch is none {
+    @watch = file_watch.watch_tree(@path, []) catch e {
+      faults.add(e.unquoted())
+      none
+    }
+  }
+
+  entries = io.walk(@path, _ => true, on_failure: (_, e) => { faults.add(e.unquoted()) }) catch e {
+    faults.add(e.unquoted())
+    []
+  }
+
+  if tasks.is_canceled() { return }
+  for entry in entries {
+    if entry.stat.kind is :file { listing[entry.name] = entry.stat }
+  }
+
+  for fault in faults.difference(@faults) {
+    logging.error("can't watch a folder", [("reason", "{fault}")])
+  }
+
+  @faults = faults
+  @schedule.match_listing(listing, Clock.monotonic())
+  @next_scan = Clock.monotonic() + scan_interval
+}
+
+fn Export.take_file(edit self, edit intake: Intake, name: Str, seen: io.Stat) fails Untrusted {
+  intake.take_file(io.Folder.open_to_edit(@path), name, seen) catch e {
+    match e {
+      Untrusted(problem) => fail problem
+      Flaw(flaw) => {
+        is_partial = flaw is :unfinished | :miscounted(_, _)
+        @complain(
+          name,
+          :warn,
+          if is_partial { "incomplete file" } else { "invalid file" },
+          "{flaw}",
+        )
+        @schedule.wait_for_change(name)
+      }
+      UnknownTool(unknown) => {
+        @complain(name, :warn, "unknown tool", "{unknown.tool} has no windows")
+        @schedule.wait_for_change(name)
+      }
+      Busy(:open) => {
+        @complain(name, :warn, "incomplete file", "it's still open for writing")
+        @schedule.retry_later(name, Clock.monotonic())
+      }
+      Busy(:changed) => @look_again(name)
+      io.Error(error) => {
+        @complain(name, :error, "can't take a file, and will try again", "{error}")
+        @schedule.retry_later(name, Clock.monotonic())
+      }
+    }
+
+    return
+  }
+
+  @schedule.forget(name)
+}
+
+fn Export.complain(edit self, name: Str, level: logging.Level, message: LogLine, reason: LogLine) {
+  if not @schedule.complain(name, reason.text()) { return }
+  file = "{@path.display()}/{name}"
+  logging.log(level, message, [("file", "{file}"), ("reason", reason)])
+}

@@ -1,0 +1,45 @@
+// A simulated assembly line for tests of the real main: two export folders, a log and an archive.
+import io
+import json
+import server/scenarios { HostProcess, main_host, read_file, start_command }
+import ./examples { tools_json }
+import ./main
+import ./results { Entry }
+
+pub const arguments = "--tools tools.json --results log --archive archive in1 in2"
+
+pub fn on_line(scene: fn()) {
+  scenarios.run(main.main, autostart: false, files: [("tools.json", tools_json)], () => {
+    on_disk(() => for folder in ["in1", "in2"] { io.make_folders("./{folder}") })
+    scene()
+  })
+}
+
+pub fn start_watcher() -> HostProcess { start_command(arguments) }
+
+// Acts on the machine's files, as a controller or an operator would.
+pub fn on_disk<R>(f: fn() -> R fails io.Error) -> R {
+  main_host().run_function(() => f() catch e { panic("the test's own file call failed: {e}") })
+}
+
+pub fn entries() -> List<Entry> {
+  (read_file("log") else "").lines().map(line => {
+    json.try_decode<Entry>(line) else panic("the log has a damaged line")
+  })
+}
+
+// Each verdict in the log, as in "A 7 pass".
+pub fn verdicts() -> List<Text> {
+  entries().map(entry => {
+    judgment = entry.judgment.value
+    "{judgment.tool} {judgment.cycle} {judgment.verdict}"
+  })
+}
+
+// The contents of every file below a folder, sorted.
+pub fn files_in(folder: Path) -> List<Text> {
+  on_disk(() => {
+    files = io.walk(folder, _ => true).filter(entry => entry.stat.kind is :file)
+    files.map(file => io.read_text(file.path)).sorted()
+  })
+}

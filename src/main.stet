@@ -9,7 +9,7 @@ import sockets
 import tasks
 import ./exports { Export }
 import ./intake { Intake }
-import ./results { Results }
+import ./places
 import ./verdicts { Tools }
 
 // Judges each tightening curve that appears in the export folders, exactly once.
@@ -40,8 +40,11 @@ const grace = 10s
 
 fn prepare(options: Options) -> Intake {
   tools = settings.json_file<Tools>(options.tools.path())
-  io.make_folders(options.archive.path())
-  Intake { tools, results: Results.open(options.results.path()), archive: options.archive.path() }
+  (log, archive) = (options.results.path(), options.archive.path())
+  for folder in options.folders { places.check_export(folder.path(), log, archive) }
+  io.make_folders(archive)
+  results = places.open_results(log, archive, tools)
+  Intake { tools, results, archive }
 }
 
 // One loop does all the judging, so two folders can't both find a cycle unjudged.

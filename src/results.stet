@@ -50,6 +50,8 @@ pub fn Results.open(path: Path) -> Results {
   results
 }
 
+pub fn Results.has_tool(self, tool: Serial) -> Bool { @judged.cycles.has(tool) }
+
 // Appends the curve's verdict and returns it, or returns none if its cycle already has one. Either
 // way, the cycle's verdict is then on the disk.
 pub fn Results.record(

@@ -1,0 +1,39 @@
+// Refuses, at the start, a choice of folders and log that would lose curves or repeat verdicts.
+import error
+import io
+import ./curves { Serial }
+import ./results { Results }
+import ./verdicts { Tools }
+
+// If the archive and an export folder overlapped, removing an export could remove its only copy.
+pub fn check_export(folder: Path, log: Path, archive: Path) {
+  if io.stat(folder)?.kind != :folder { fail error.other("{folder.display()} isn't a folder") }
+  if io.is_within(archive, folder) or io.is_within(folder, archive) {
+    fail error.other("the archive overlaps the export folder {folder.display()}")
+  }
+
+  if io.is_within(log, folder) {
+    fail error.other("the results log is inside the export folder {folder.display()}")
+  }
+}
+
+// Opens the log that goes with this archive. A curve is only archived after its verdict, so a tool
+// that has curves and no verdicts means that the log was mistyped or rotated away.
+pub fn open_results(log: Path, archive: Path, tools: Tools) -> Results {
+  // This look comes first, since another copy of the program may be adding to both.
+  var archived = List<Serial>()
+  for tool, _ in tools {
+    if io.exists("{archive}/{tool}") { archived.push(tool) }
+  }
+
+  opened = Results.open(log)
+  for tool in archived {
+    if not opened.has_tool(tool) and not io.list_names("{archive}/{tool}").is_empty() {
+      fail error.other(
+        "the archive has curves of {tool}, but the results log has no verdict for it"
+      )
+    }
+  }
+
+  opened
+}

@@ -1,0 +1,55 @@
+import server/scenarios { run_command, wait, write_file }
+import ./examples { curve_file }
+import ./line { arguments, files_in, on_disk, on_line, start_watcher, verdicts }
+
+with scenarios
+
+fn expect_refusal(command: Str, reason: Str) {
+  result = run_command(command)
+  expect result.exit_code == 2 and result.stderr.contains(reason)
+}
+
+test "folders that are missing or overlap are refused" {
+  on_line(() => {
+    expect_refusal("{arguments} in3", `"in3" isn't a folder`)
+    expect_refusal("--tools tools.json --results log --archive in1/done in1", "overlaps")
+    expect_refusal("--tools tools.json --results log --archive in1 in1", "overlaps")
+    expect_refusal("--tools tools.json --results log --archive . in1", "overlaps")
+    expect_refusal("--tools tools.json --results in1/log --archive archive in1", "is inside")
+  })
+}
+
+test "windows that are reversed, fractional, missing or given twice are refused" {
+  on_line(() => {
+    window = `{"min": 1, "max": 2}`
+    windows = `{"torque": W, "angle": W}`.replace("W", window)
+    for (tools, reason) in [
+      (`{"A": {"torque": {"min": 2, "max": 1}, "angle": W}}`.replace("W", window), "min is above"),
+      (`{"A": {"torque": {"min": 0.5, "max": 1}, "angle": W}}`.replace("W", window), "min"),
+      (`{"A": {"torque": W}}`.replace("W", window), "angle"),
+      (`{"A": W, "A": W}`.replace("W", windows), "appears twice"),
+      (`{"../A": W}`.replace("W", windows), "name a folder"),
+    ] {
+      write_file("tools.json", tools)
+      expect_refusal(arguments, reason)
+    }
+  })
+}
+
+test "a log that's rotated away stops the program, which won't start again without it" {
+  on_line(() => {
+    watcher = start_watcher()
+    write_file("in1/a", curve_file(1))
+    wait(1s)
+    on_disk(() => io.rename("log", "log.1"))
+    write_file("in1/a", curve_file(1))
+    expect watcher.wait_for_exit(1m) == 1 and watcher.stderr().contains("has lost verdicts")
+    expect_refusal(arguments, "the archive has curves of A")
+    expect verdicts().is_empty()
+
+    on_disk(() => io.rename("log.1", "log"))
+    _ = start_watcher()
+    wait(1s)
+    expect verdicts() == ["A 1 pass"] and files_in("in1").is_empty()
+  })
+}

@@ -77,10 +77,13 @@ fn Export.apply_changes(edit self) {
   for name in names { @look_again(name) }
 }
 
+// If the name can't be looked at, it counts as gone until the next scan finds it or says why not.
+fn Export.stat(self, name: Str) -> io.Stat? {
+  io.Folder.open_to_read(@path).stat(name) catch _ { none }
+}
+
 fn Export.look_again(edit self, name: Str) {
-  // If the name can't be looked at, the next scan finds it or says why not.
-  stat = io.Folder.open_to_read(@path).stat(name) catch _ { none }
-  if stat is some(seen) and seen.kind is :file {
+  if @stat(name) is some(seen) and seen.kind is :file {
     @schedule.restart(name, seen, Clock.monotonic())
   } else {
     @schedule.forget(name)
@@ -140,6 +143,8 @@ fn Export.take_file(edit self, edit intake: Intake, name: Str, seen: io.Stat) fa
         @schedule.retry_later(name, Clock.monotonic())
       }
       Busy(:changed) => @look_again(name)
+      // A call also fails if a controller renames the file just then, and that's no fault.
+      io.Error(_) if @stat(name) != seen => @look_again(name)
       io.Error(error) => {
         @complain(name, :error, "can't take a file, and will try again", "{error}")
         @schedule.retry_later(name, Clock.monotonic())

@@ -29,7 +29,7 @@ pub fn Intake.take_file(edit self, folder: io.Folder, name: Str, seen: io.Stat) 
   io.make_folders("{@archive}/{curve.id.tool}")
   io.save("{@archive}/{curve.id.tool}/{archive_name}", contents)
   if judgment is none { log_repeat(curve, file, archived_as) }
-  remove_if_unchanged(folder, name, seen, contents)
+  remove_if_unchanged(folder, name, contents)
 }
 
 // A file that's being overwritten in place can have one cycle's header and another's samples and
@@ -54,12 +54,13 @@ fn check_at_rest(folder: io.Folder, name: Str, seen: io.Stat) {
 // Linux can't remove a name only if it still has certain contents, and a controller may reuse the
 // name at any moment. So this first moves the file out of the controller's reach, and compares it
 // there. If a crash leaves it under that name, it's taken like any other file.
-fn remove_if_unchanged(folder: io.Folder, name: Str, seen: io.Stat, archived: [u8]) {
+fn remove_if_unchanged(folder: io.Folder, name: Str, archived: [u8]) {
   (before_slash, after_slash) = name.cut_last('/')
   subfolder = if after_slash is none { "" } else { "{before_slash}/" }
   aside = "{subfolder}.curvewatch-{codec.hex(Random.bytes(8))}"
   folder.rename_new(name, aside, durable: false)
   {
+    seen = folder.stat(aside) else fail Busy.changed
     if read_at_rest(folder, aside, seen) != archived { fail Busy.changed }
     folder.remove(aside, durable: false)  // If a power cut brings it back, it's just a repeat.
   } catch e {

@@ -64,14 +64,9 @@ test "a file that's open for writing, or has just changed, isn't judged" {
   expect verdict_count() == 0
 }
 
-test "a file whose bytes aren't the archived ones is put back, even if its size and time agree" {
-  seen = export("a", curve_file(8))
-  expect remove_if_unchanged(
-    io.Folder.open_to_edit("in"),
-    "a",
-    seen,
-    curve_file(7),
-  ) fails Busy.changed
+test "a file whose bytes aren't the archived ones is put back" {
+  _ = export("a", curve_file(8))
+  expect remove_if_unchanged(io.Folder.open_to_edit("in"), "a", curve_file(7)) fails Busy.changed
   expect io.list_names("in") == ["a"] and io.read_text("in/a") == curve_file(8)
 }
 

@@ -1,0 +1,188 @@
+// The real main, while the machine fails and controllers act at the worst moments.
+import io
+import sim
+import server/scenarios { main_host, power_loss, read_file, set_disk_fault, wait, write_file }
+import ./examples { curve_file }
+import ./line { entries, files_in, on_disk, on_line, start_watcher, verdicts }
+
+with scenarios
+
+fn expect_exports_empty() {
+  expect files_in("in1").is_empty() and files_in("in2").is_empty()
+}
+
+// A kill can leave a save's temporary file in the archive, so this only asks what it includes.
+fn expect_archived(files: [Text]) {
+  archived = files_in("archive")
+  expect files.all(file => archived.has(file))
+}
+
+fn export_durably(path: Path, contents: Str) { on_disk(() => io.save(path, contents)) }
+
+test "whatever fails, each cycle gets one verdict and each curve is archived" {
+  set_time_limit(120s)
+  on_line(() => {
+    files = [curve_file(1), curve_file(2, torque: 0), curve_file(1, angle: 9001)]
+    on_disk(() => io.sync_tree("."))
+    export_durably("in1/a", files[0])
+    export_durably("in1/b", files[1])
+    export_durably("in2/c", files[2])
+    simulate(() => {
+      _ = start_watcher()
+      wait(2s)
+    })
+
+    // What was archived by now has its verdict, even if the power fails.
+    power_loss()
+    log = read_file("log") else ""
+    for cycle in 1..=2 {
+      if files_in_archive().any(file => file.contains("cycle,{cycle}")) {
+        expect log.contains("\"cycle\":{cycle},")
+      }
+    }
+
+    _ = start_watcher()
+    wait(2s)
+    expect verdicts().sorted() == ["A 1 pass", "A 2 failed"]
+    expect entries().all(entry => read_file("archive/{entry.archived_as}") is not none)
+    expect_archived(files)
+    expect_exports_empty()
+  })
+}
+
+fn files_in_archive() -> List<Text> {
+  if on_disk(() => io.exists("archive")) { files_in("archive") } else { [] }
+}
+
+type Meddling = rename | rewrite_same_cycle | overwrite_with_next | replace_with_next | begin_next
+
+const last_operation = 130
+
+test "a controller can rename or rewrite a file between any two of the program's file calls" {
+  set_time_limit(120s)
+  meddling = each(Meddling.all)
+  operation = each(1..=last_operation)
+  on_line(() => {
+    watcher = start_watcher()
+    wait(1s)
+    write_file("in1/a", curve_file(1))
+    wait(100ms)
+    other = if meddling is :rewrite_same_cycle { curve_file(1, angle: 9001) } else { curve_file(2) }
+    (_, meddled) = sim.pause_at_file_operation(
+      operation,
+      1m,
+      () => wait(2s),
+      _ => match meddling {
+        :rename =>
+          on_disk(() => io.rename("in1/a", "in1/b") catch io.Error { reason: :missing, .. } {})
+        :rewrite_same_cycle | :overwrite_with_next => write_file("in1/a", other)
+        :replace_with_next => export_durably("in1/a", other)
+        :begin_next => write_file("in1/a", other[..20])
+      },
+    )
+
+    if operation == last_operation { expect meddled is none }  // So no call was left out.
+    if meddled is none { return }
+    wait(5s)
+    if meddling is :begin_next {
+      expect files_in("in1") == [other[..20]] and read_file("in1/a") == other[..20]
+      write_file("in1/a", other)
+      wait(1s)
+    }
+
+    if meddling is :rename | :rewrite_same_cycle {
+      expect verdicts() == ["A 1 pass"]
+    } else {
+      // Cycle 1 has no verdict if the controller destroyed it before it was read.
+      expect verdicts() == ["A 1 pass", "A 2 pass"] or verdicts() == ["A 2 pass"]
+    }
+
+    expect not watcher.stderr().contains("error")
+    expect_archived([if meddling is :rename { curve_file(1) } else { other }])
+    expect entries().all(entry => read_file("archive/{entry.archived_as}") is not none)
+    expect_exports_empty()
+  })
+}
+
+test "two copies of the program that race for the same files give each cycle one verdict" {
+  set_time_limit(120s)
+  on_line(() => {
+    for folder in ["in1", "in2"] {
+      for cycle in 1..=2 { write_file("{folder}/{cycle}", curve_file(cycle)) }
+    }
+
+    simulate(only: [], () => {
+      for _ in 0..2 { _ = start_watcher() }
+      wait(2s)
+    })
+
+    wait(30s)
+    expect verdicts().sorted() == ["A 1 pass", "A 2 pass"]
+    expect files_in("archive") == [curve_file(1), curve_file(2)]
+    expect_exports_empty()
+  })
+}
+
+test "a file that's being overwritten in place isn't judged, though it looks complete" {
+  on_line(() => {
+    _ = start_watcher()
+    write_file("in1/a", curve_file(1))
+    next = curve_file(2, torque: 1111)
+    on_disk(() => {
+      writer = io.open_to_write("in1/a")
+      writer.write_at(0, next[..20])  // Cycle 2 now has the samples of cycle 1, which pass.
+      wait(5m)
+      writer.write_at(20, next[20..])
+    })
+
+    wait(1s)
+    expect verdicts() == ["A 2 failed"]
+  })
+}
+
+test "curves wait while the disk is full, and are taken once there's room" {
+  on_line(() => {
+    watcher = start_watcher()
+    write_file("in1/a", curve_file(1))
+    wait(100ms)
+    set_disk_fault(:full)
+    wait(1m)
+    expect verdicts().is_empty() and watcher.stderr().count("will try again") == 1
+    set_disk_fault(:ok)
+    wait(2m)
+    expect verdicts() == ["A 1 pass"]
+    expect_exports_empty()
+  })
+}
+
+test "a file that no event reports is found by the next scan" {
+  on_line(() => {
+    _ = start_watcher()
+    wait(1s)
+    main_host().edit_disk(disk => { disk.files["in1/a"] = curve_file(1).bytes })
+    wait(5s)
+    expect verdicts().is_empty()
+    wait(6s)
+    expect verdicts() == ["A 1 pass"]
+  })
+}
+
+test "bad files and a missing folder hold up nothing else, and the folder may come back" {
+  on_line(() => {
+    watcher = start_watcher()
+    wait(1s)
+    on_disk(() => io.remove("in2"))
+    bad = ["", "a shopping list\n", curve_file(1, "C")]
+    for index, file in bad { write_file("in1/{index}", file) }
+    write_file("in1/good", curve_file(1))
+    wait(1m)
+    expect verdicts() == ["A 1 pass"] and files_in("in1") == bad
+    for message in ["incomplete file", "invalid file", "unknown tool", "can't watch a folder"] {
+      expect watcher.stderr().count(message) == 1
+    }
+
+    write_file("in2/back", curve_file(2))
+    wait(11s)
+    expect verdicts() == ["A 1 pass", "A 2 pass"]
+  })
+}

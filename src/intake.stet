@@ -15,6 +15,23 @@ pub type Busy = open | changed
 
 // `seen` is how the file looked when it was last known to be at rest.
 pub fn Intake.take_file(edit self, folder: io.Folder, name: Str, seen: io.Stat) {
+  // Only a complete curve is judged, and only its bytes are archived, after its verdict is logged.
+  claim before Results.record(_, judged, _, _, _) { curves.parse returned judged }
+  claim before io.save(_, saved, _) {
+    any curves.parse(parsed) returned complete {
+      parsed == saved and Results.record(curve: complete) returned _
+    }
+  }
+
+  claim before remove_if_unchanged(_, _, archived) { io.save(data: archived) returned _ }
+  claim never uses files except [
+    files.read,
+    Results.record,
+    io.make_folders,
+    io.save,
+    remove_if_unchanged,
+  ]
+
   contents = read_at_rest(folder, name, seen)
   curve = curves.parse(contents)
   file = folder.name_of(name)
@@ -55,6 +72,12 @@ fn check_at_rest(folder: io.Folder, name: Str, seen: io.Stat) {
 // name at any moment. So this first moves the file out of the controller's reach, and compares it
 // there. If a crash leaves it under that name, it's taken like any other file.
 fn remove_if_unchanged(folder: io.Folder, name: Str, archived: [u8]) {
+  claim before io.Folder.remove(_, removed, _) {
+    last read_at_rest(name: removed) returned held and held == archived
+  }
+
+  claim never uses files except [files.read, io.Folder.rename_new, io.Folder.remove]
+
   (before_slash, after_slash) = name.cut_last('/')
   subfolder = if after_slash is none { "" } else { "{before_slash}/" }
   aside = "{subfolder}.curvewatch-{codec.hex(Random.bytes(8))}"

@@ -12,6 +12,16 @@ import ./intake { Intake }
 import ./places
 import ./verdicts { Tools }
 
+// Once the archive and the log are open, only `take_file` changes files, so its claims cover every
+// verdict and every removal.
+claim never uses files except [
+  files.read,
+  io.make_folders,
+  places.open_results,
+  io.Folder.open_to_edit,
+  Intake.take_file,
+]
+
 // Judges each tightening curve that appears in the export folders, exactly once.
 data Options {
   tools: cli.File,         // each tool's torque and angle windows, as JSON

@@ -37,6 +37,12 @@ fn Judged.add(edit self, id: CurveId) {
 }
 
 fn Judged.has_all(self, other: Judged) -> Bool {
+  claim if result {
+    every id: CurveId {
+      if other.has(id) { @has(id) }
+    }
+  }
+
   other.cycles.all((tool, cycles) => @cycles.get(tool) is some(own) and own.has_all(cycles))
 }
 
@@ -61,6 +67,20 @@ pub fn Results.record(
   file: Str,
   archived_as: Str,
 ) -> Judgment? {
+  claim if succeeds { @judged.has(curve.id) }
+  claim every id: CurveId {
+    if (old self).judged.has(id) { @judged.has(id) }
+  }
+
+  // A cycle that has a verdict doesn't get another.
+  claim if (old self).judged.has(curve.id) { append never called }
+  claim append.calls.size <= 1
+
+  // What's appended is this curve's verdict, and it's synced before it's reported.
+  claim if succeeds and result is some(new) {
+    new == verdicts.judge(curve, tools) and append(judgment: new) returned _
+  }
+
   var log = @begin_turn()
   if @judged.has(curve.id) {
     @bookmark = log.into_bookmark()
@@ -72,17 +92,27 @@ pub fn Results.record(
     fail e
   }
 
-  entry = Entry { time: Clock.now(), judgment: format.Flat(judgment), file, archived_as }
-  log.add("{json.encode(entry)}\n")
-  log.sync()
+  append(edit log, judgment, file, archived_as)
   @judged.add(curve.id)
   @bookmark = log.into_bookmark()
   judgment
 }
 
+fn append(edit log: io.Appender, judgment: Judgment, file: Str, archived_as: Str) {
+  claim if succeeds { log.size > old log.size and log.synced_size == log.size }
+
+  entry = Entry { time: Clock.now(), judgment: format.Flat(judgment), file, archived_as }
+  log.add("{json.encode(entry)}\n")
+  log.sync()
+}
+
 // Locks the log, and reads what has been added since the last turn, as by another copy of this
 // program. A turn that fails leaves no bookmark, so the next one reads it all.
 fn Results.begin_turn(edit self) -> io.Appender {
+  claim every id: CurveId {
+    if (old self).judged.has(id) { @judged.has(id) }
+  }
+
   var log = io.open_appender(@path, @bookmark.take())
   match log.change {
     :same => {}
@@ -100,8 +130,16 @@ fn Results.begin_turn(edit self) -> io.Appender {
 
 // Adds the verdicts after `from` to `judged`, and leaves the log ending in a whole line.
 fn read_verdicts(edit log: io.Appender, from: Size, edit judged: Judged) {
+  claim every id: CurveId {
+    if (old judged).has(id) { judged.has(id) }
+  }
+
   var reader = log.file.reader(at: from), at: Int = from
   while reader.read_until('\n') is some(line) {
+    invariant every id: CurveId {
+      if (old judged).has(id) { judged.has(id) }
+    }
+
     end = at + line.size + 1
     if line.utf8() is some(text) and json.try_decode<Entry>(text) is some(entry) {
       judged.add(CurveId { tool: entry.judgment.value.tool, cycle: entry.judgment.value.cycle })

@@ -140,6 +140,27 @@ test "a file that's being overwritten in place isn't judged, though it looks com
   })
 }
 
+test "another user's file, which Linux won't say is open, is left until it's closed" {
+  on_line(() => {
+    _ = start_watcher()
+    wait(1s)
+    write_file("in1/a", curve_file(1))
+    main_host().edit_disk(disk => { disk.user = 1000 })
+    next = curve_file(2, torque: 1111)
+    on_disk(() => {
+      writer = io.open_to_write("in1/a")
+      expect io.is_open_for_writing("in1/a") is none
+      writer.write_at(0, next[..20])
+      io.rename("in1/a", "in1/b")
+      wait(50s)
+      writer.write_at(20, next[20..])
+    })
+
+    wait(1s)
+    expect verdicts() == ["A 2 failed"]
+  })
+}
+
 test "curves wait while the disk is full, and are taken once there's room" {
   on_line(() => {
     watcher = start_watcher()

@@ -21,3 +21,29 @@
 6. No curve is lost: a file leaves an export folder only once the archive holds those very bytes.
 7. Every complete curve of a configured tool gets its verdict, even if it arrived while the program
    was down, and one bad file doesn't hold up the others.
+
+## Other rules
+- The final torque and angle are those of the last sample, which needn't be the peak.
+- Serials are case-sensitive, and have to be able to name a folder. Cycles 007 and 7 are the same.
+- A curve is UTF-8. It may have a byte-order mark, CR LF, spaces around values, and blank lines
+  after the trailer. Any other line that isn't a sample makes it invalid.
+- Every regular file is looked at, hidden or not. Links, pipes and devices are ignored.
+- Of several complete versions of a cycle that are due together in one export folder, the oldest is
+  judged.
+- A file that's open for writing waits until it's closed. Linux only tells a file's owner or root
+  whether it's open, so for another user's file, a write holds it until its close or for a minute.
+- Folders are also listed every 10 seconds, which finds other machines' writes to a network share.
+  For those, only `--settle` and the trailer show that the writer has finished.
+- An archived curve is named SERIAL/CYCLE-DIGEST.curve, by the first 16 digits of its SHA-256. It's
+  a new file, which may be on another disk, and doesn't keep the export's owner or times.
+- A file is renamed to .curvewatch-… just before it's removed. If a crash leaves one, it's taken
+  like any other. A file that's taken again after a crash or a fault is logged as a repeated cycle.
+- A file's problem is logged once for each name and run, and again only if the problem changes.
+- After a disk fault, a file is tried again at growing intervals, from 2 seconds to 5 minutes.
+- An export folder has to exist at the start. If it goes away later, the others carry on, and it's
+  watched again when it comes back.
+- The archive can't overlap an export folder, and the results log can't be inside one.
+- A last line of the results log that a crash tore is removed. Any other damage stops the program.
+- It won't start if the archive has curves of a configured tool and the log has no verdict for that
+  tool. A log that only lost some of its lines while the program was down isn't noticed.
+- The windows are read at the start. Changing them takes a restart, and changes no earlier verdict.

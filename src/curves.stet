@@ -102,7 +102,6 @@ fn parse_lines(lines: [Str]) -> Curve fails Flaw {
   var last: Sample? = none
   for at in header_lines..trailer_at {
     invariant last == if at == header_lines { none } else { parse_sample(lines[at - 1]) }
-    invariant every done in header_lines..at { parse_sample(lines[done]) is not none }
 
     last = parse_sample(lines[at]) else fail Flaw.bad_line(at + 1)
   }

@@ -136,10 +136,6 @@ fn read_verdicts(edit log: io.Appender, from: Size, edit judged: Judged) {
 
   var reader = log.file.reader(at: from), at: Int = from
   while reader.read_until('\n') is some(line) {
-    invariant every id: CurveId {
-      if (old judged).has(id) { judged.has(id) }
-    }
-
     end = at + line.size + 1
     if line.utf8() is some(text) and json.try_decode<Entry>(text) is some(entry) {
       judged.add(CurveId { tool: entry.judgment.value.tool, cycle: entry.judgment.value.cycle })

@@ -61,6 +61,7 @@ The trailer needs its line ending. The verdict is a line in results.jsonl, folde
 - Reading the serial, the cycle and the numbers from their lines, and reading the windows.
 - Writing the log's lines and reading them back, which is what keeps a cycle to one verdict after a
   restart, or when two copies share a log.
+- The names in the archive.
 - That every complete curve is found and judged, and that a file isn't read while it's being written.
 - Kills, power cuts, failing disks, and a controller that renames or rewrites a file between any two
   of the program's file calls. These are simulated. The scripts in test/ use real files and kills.

@@ -116,6 +116,7 @@ pub fn parse(contents: [u8]) -> Curve fails Flaw {
     contents.ends_with("\n")
       and contents.utf8() is some(text)
       and is_counted(text.trim_end().lines())
+      and result == parse_lines(text.trim_end().lines())
   }
 
   // Without its line ending, "samples,1" could be the start of "samples,12".

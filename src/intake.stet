@@ -16,7 +16,10 @@ pub type Busy = open | changed
 // `seen` is how the file looked when it was last known to be at rest.
 pub fn Intake.take_file(edit self, folder: io.Folder, name: Str, seen: io.Stat) {
   // Only a complete curve is judged, and only its bytes are archived, after its verdict is logged.
-  claim before Results.record(_, judged, _, _, _) { curves.parse returned judged }
+  claim before Results.record(_, judged, tools, _, _) {
+    curves.parse returned judged and identical(tools, old @tools)
+  }
+
   claim before io.save(_, saved, _) {
     any curves.parse(parsed) returned complete {
       parsed == saved and Results.record(curve: complete) returned _

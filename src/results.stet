@@ -75,8 +75,12 @@ pub fn Results.record(
   // A cycle that has a verdict doesn't get another.
   claim if (old self).judged.has(curve.id) { append never called }
   claim append.calls.size <= 1
+  claim never uses io.Appender.add except [append, Results.begin_turn]
+  claim before append(_, appended, _, _) {
+    last Judged.has(id: curve.id) returned false and appended == verdicts.judge(curve, tools)
+  }
 
-  // What's appended is this curve's verdict, and it's synced before it's reported.
+  // A verdict is in the log before it's reported.
   claim if succeeds and result is some(new) {
     new == verdicts.judge(curve, tools) and append(judgment: new) returned _
   }

@@ -9,6 +9,8 @@
 //     samples,2
 must only panic explicitly
 
+part curve_grammar
+
 // A serial names its tool's folder in the archive, so it has to be a name that Linux allows.
 pub type Serial = Text
   where is_serial(it), "must be able to name a folder, with no spaces around it"
@@ -51,6 +53,8 @@ pub fn is_signature(start: [u8]) -> Bool {
 }
 
 fn is_serial(text: Str) -> Bool {
+  claim result == can_name_folder(text)
+
   1 <= text.size <= 255
     and text is not "." | ".."
     and text == text.trim()
@@ -59,19 +63,32 @@ fn is_serial(text: Str) -> Bool {
 
 // The value in a line such as "cycle,7".
 fn field(line: Str, name: Str) -> Str? {
+  claim (result is not none) == is_labeled(line, name)
+  claim if result is some(value) { value == right_of(line) }
+
   (key, value) = line.cut(',')
   if key.trim() == name { (try value).trim() } else { none }
 }
 
-fn number_field(line: Str, name: Str) -> u64? { (try field(line, name)).to_u64() }
+fn number_field(line: Str, name: Str) -> u64? {
+  claim (result is not none) == (is_labeled(line, name) and is_count(right_of(line)))
+  claim if result is some(number) { number == value_of_digits(right_of(line), 10) }
+
+  (try field(line, name)).to_u64()
+}
 
 fn parse_sample(line: Str) -> Sample? {
+  claim (result is not none) == is_sample(line)
+  claim if result is some(sample) { states_sample(line, sample) }
+
   (torque, angle) = line.cut(',')
   Sample { torque: try torque.trim().to_int(), angle: try (try angle).trim().to_int() }
 }
 
 fn parse_id(header: [Str]) -> CurveId fails Flaw {
   require header.size == header_lines
+  claim succeeds == has_header(header)
+  claim if succeeds { states_id(header, result) }
 
   serial = field(header[0], "tool") else fail Flaw.bad_line(1)
   tool = Serial.of(serial) else fail Flaw.bad_line(1)
@@ -80,19 +97,9 @@ fn parse_id(header: [Str]) -> CurveId fails Flaw {
   CurveId { tool, cycle }
 }
 
-// Whether each line between the header and the trailer is a sample, and the trailer counts them.
-spec fn is_counted(lines: [Str]) -> Bool {
-  lines.size > header_lines
-    and (every at in header_lines..lines.size - 1 { parse_sample(lines[at]) is not none })
-    and number_field(lines[lines.size - 1], "samples") is some(count)
-    and count == lines.size - header_lines - 1
-}
-
 fn parse_lines(lines: [Str]) -> Curve fails Flaw {
-  claim if succeeds {
-    is_counted(lines) and parse_sample(lines[lines.size - 2]) == result.last
-  }
-
+  claim succeeds == is_complete(lines)
+  claim if succeeds { states_curve(lines, result) }
   claim if fails :miscounted(_, _) | :unfinished { not is_counted(lines) }
 
   if lines.size <= header_lines { fail Flaw.unfinished }
@@ -101,6 +108,7 @@ fn parse_lines(lines: [Str]) -> Curve fails Flaw {
   trailer = number_field(lines[trailer_at], "samples") else fail Flaw.unfinished
   var last: Sample? = none
   for at in header_lines..trailer_at {
+    invariant every before in header_lines..at { is_sample(lines[before]) }
     invariant last == if at == header_lines { none } else { parse_sample(lines[at - 1]) }
 
     last = parse_sample(lines[at]) else fail Flaw.bad_line(at + 1)
@@ -112,11 +120,13 @@ fn parse_lines(lines: [Str]) -> Curve fails Flaw {
 }
 
 pub fn parse(contents: [u8]) -> Curve fails Flaw {
-  claim if succeeds {
-    contents.ends_with("\n")
+  claim succeeds
+    == (contents.ends_with("\n")
       and contents.utf8() is some(text)
-      and is_counted(text.trim_end().lines())
-      and result == parse_lines(text.trim_end().lines())
+      and is_complete(text.trim_end().lines()))
+
+  claim if succeeds {
+    contents.utf8() is some(text) and states_curve(text.trim_end().lines(), result)
   }
 
   // Without its line ending, "samples,1" could be the start of "samples,12".

@@ -47,3 +47,19 @@ test "a serial can't lead out of the archive" {
 expect parse("tool,a\ncycle,-7\ntorque,angle\n1,2\nsamples,1\n") fails :bad_line(2)
 expect parse("tool,a\ncycle,7\nangle,torque\n1,2\nsamples,1\n") fails :bad_line(3)
 expect parse([0xff, '\n']) fails :not_a_curve
+
+test "the whole serial, cycle and final sample are read back" (id: CurveId, last: Sample) {
+  curve =
+    parse("tool,{id.tool}\ncycle,{id.cycle}\ntorque,angle\n{last.torque},{last.angle}\nsamples,1\n")
+
+  expect curve.id == id and curve.last == last
+}
+
+test "a cycle number is read exactly or refused, and never wraps" {
+  file = file_of([Sample { torque: 1, angle: 2 }], 1)
+  cycle: u64 = each(0, 1_000_007, (1 << 32) + 7, (1 << 53) + 1, 18446744073709551615)
+  expect parse(file.replace("cycle,7", "cycle,{cycle}")).id.cycle == cycle
+  expect parse(file.replace("cycle,7", "cycle,18446744073709551616")) fails :bad_line(2)
+}
+
+expect parse("tools,a\ncycle,7\ntorque,angle\n1,2\nsamples,1\n") fails :bad_line(1)

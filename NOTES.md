@@ -25,7 +25,7 @@
 ## Other rules
 - The final torque and angle are those of the last sample, which needn't be the peak.
 - Serials are case-sensitive, and have to be able to name a folder. Cycles 007 and 7 are the same.
-- A curve is UTF-8. It may have a byte-order mark, CR LF, spaces around values, and blank lines
+- A curve is UTF-8. It may have a byte-order mark, CR LF, spaces around any field, and blank lines
   after the trailer. Any other line that isn't a sample makes it invalid.
 - Every regular file is looked at, hidden or not. Links, pipes and devices are ignored.
 - Of several complete versions of a cycle that are due together in one export folder, the oldest is

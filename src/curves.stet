@@ -9,7 +9,7 @@
 //     samples,2
 must only panic explicitly
 
-part curve_grammar
+part curve_grammar, curve_lemmas
 
 // A serial names its tool's folder in the archive, so it has to be a name that Linux allows.
 pub type Serial = Text
@@ -47,9 +47,26 @@ const header_lines = 3
 // How many of a file's first bytes `is_signature` needs.
 pub const signature_size = 7
 
-// Tells a curve file from a stray one, which may be too large to read.
+// Tells a curve file from a stray one, which may be too large to read. Padding can push some or all
+// of the first word out of sight.
 pub fn is_signature(start: [u8]) -> Bool {
-  start.starts_with("tool") or start.starts_with("\u{feff}tool")
+  label = (start.strip_prefix("\u{feff}") else start).trim_start()
+  label.starts_with("tool") or "tool".bytes.starts_with(label)
+}
+
+// No complete curve is taken for a stray file.
+pub proof fn every_curve_has_signature(contents: [u8]) {
+  claim if contents.size >= signature_size and parse(contents) returns _ {
+    is_signature(contents[..signature_size])
+  }
+
+  if contents.size >= signature_size
+      and parse(contents) returns _
+      and contents.utf8() is some(text) {
+    first_line_is_prefix(text.trim_end())
+    label_comes_first(text.trim_end().lines()[0], without_mark(contents), "tool")
+    signature_fits(contents)
+  }
 }
 
 fn is_serial(text: Str) -> Bool {

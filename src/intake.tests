@@ -37,6 +37,13 @@ test "a curve is logged and archived by what's inside it, whatever its name" {
   expect Log.lines.any(line => line.contains(`verdict tool="A" cycle=7 verdict=pass`))
 }
 
+test "a curve with a byte-order mark, padding or CR LF is judged, and archived as it is" {
+  start = each("", "\u{feff}") + each("", " ", "\t   ", " ".repeat(20))
+  file = start + curve_file(7).replace("\n", each("\n", " \r\n")) + each("", "\r\n\n")
+  deliver("a", file)
+  expect verdict_count() == 1 and files_in("archive") == [file]
+}
+
 test "a rewritten cycle is archived beside the one that was judged, and a copy of it only once" {
   deliver("a", curve_file(7))
   deliver("b", curve_file(7))

@@ -1,0 +1,22 @@
+// Steps for the proofs that a quick look at a file never turns a complete curve away.
+part of curves
+
+spec fn without_mark(text: [u8]) -> [u8] { text.strip_prefix("\u{feff}") else text }
+
+// Whether the label is the first thing in the text, after any whitespace.
+spec fn opens_with(text: [u8], label: [u8]) -> Bool { text.trim_start().starts_with(label) }
+
+proof fn first_line_is_prefix(text: Str) {
+  require text.lines().size > 0
+  claim text.lines()[0].bytes.is_prefix_of(without_mark(text))
+}
+
+proof fn label_comes_first(line: [u8], text: [u8], label: [u8]) {
+  require label.size > 0, is_labeled(line, label), line.is_prefix_of(text)
+  claim opens_with(text, label)
+}
+
+proof fn signature_fits(contents: [u8]) {
+  require contents.size >= signature_size, opens_with(without_mark(contents), "tool")
+  claim is_signature(contents[..signature_size])
+}

@@ -27,6 +27,8 @@
 - Serials are case-sensitive, and have to be able to name a folder. Cycles 007 and 7 are the same.
 - A curve is UTF-8. It may have a byte-order mark, CR LF, spaces around any field, and blank lines
   after the trailer. Any other line that isn't a sample makes it invalid.
+- A file is only read whole if it begins like a curve and, from 4 KB up, ends like one. There's no
+  limit on a curve's size, so a file that passes both looks has to fit in memory.
 - Every regular file is looked at, hidden or not. Links, pipes and devices are ignored.
 - Of several complete versions of a cycle that are due together in one export folder, the oldest is
   judged.

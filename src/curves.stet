@@ -69,6 +69,29 @@ pub proof fn every_curve_has_signature(contents: [u8]) {
   }
 }
 
+// How many of a file's last bytes `may_have_trailer` needs.
+pub const ending_size = 4096
+
+// Tells when a file can't be complete, since an unfinished one may be too large to read as well.
+pub fn may_have_trailer(ending: [u8]) -> Bool {
+  (_, last_line) = ending.trim_end().cut_last('\n')
+  ending.ends_with("\n") and (last_line?.trim_start().starts_with("samples") else true)
+}
+
+// No complete curve is taken for an unfinished one.
+pub proof fn every_curve_has_trailer(contents: [u8]) {
+  claim if contents.size >= ending_size and parse(contents) returns _ {
+    may_have_trailer(contents[contents.size - ending_size..])
+  }
+
+  if contents.size >= ending_size and parse(contents) returns _ and contents.utf8() is some(text) {
+    lines = text.trim_end().lines()
+    last_line_is_suffix(text.trim_end())
+    label_comes_first(lines[lines.size - 1], lines[lines.size - 1], "samples")
+    last_line_fits(contents, contents.size - ending_size)
+  }
+}
+
 fn is_serial(text: Str) -> Bool {
   claim result == can_name_folder(text)
 

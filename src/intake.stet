@@ -57,13 +57,22 @@ pub fn Intake.take_file(edit self, folder: io.Folder, name: Str, seen: io.Stat) 
 fn read_at_rest(folder: io.Folder, name: Str, seen: io.Stat) -> List<u8> {
   check_at_rest(folder, name, seen)
   file = folder.open(name)
+  check_ends(file, seen.size)
+  contents = file.read_all()
+  check_at_rest(folder, name, seen)
+  contents
+}
+
+// A file that's larger than memory would end the program at every start, and hold up all the
+// others. So it's only read whole if both its ends could be a curve's.
+fn check_ends(file: io.File, size: Int) {
   if file.read_exact(0, curves.signature_size) is some(start) and not curves.is_signature(start) {
     fail Flaw.not_a_curve
   }
 
-  contents = file.read_all()
-  check_at_rest(folder, name, seen)
-  contents
+  if size < curves.ending_size { return }
+  ending = file.read_exact(size - curves.ending_size, curves.ending_size) else fail Busy.changed
+  if not curves.may_have_trailer(ending) { fail Flaw.unfinished }
 }
 
 fn check_at_rest(folder: io.Folder, name: Str, seen: io.Stat) {

@@ -61,6 +61,20 @@ test "a file that can't be judged stays where it is" {
   expect not io.exists("archive")
 }
 
+test "a long curve is judged, wherever the look at its last bytes begins" {
+  body = "tool,A\ncycle,7\ntorque,angle\n" + "2500,9000\n".repeat(500)
+  padding = " ".repeat(each(0, 4084, 4085, 4086, 4090, 4096))
+  trailer = each("{padding}samples,500\n", "samples,500{padding}\r\n", "samples,500\n{padding}\n")
+  deliver("a", body + trailer)
+  expect verdict_count() == 1
+}
+
+test "a long file with no trailer isn't read whole" {
+  filler = each("\0", "2500,9000\n", "tool,A,cycle,7,pass\n").repeat(5000)
+  expect deliver("a", "tool,A\ncycle,7\ntorque,angle\n{filler}") fails Flaw.unfinished
+  expect Disk.read_at.calls.size <= 2
+}
+
 test "a file that's open for writing, or has just changed, isn't judged" {
   seen = export("a", curve_file(7))
   writer = io.open_to_write("in/a")

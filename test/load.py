@@ -1,5 +1,5 @@
 #!/usr/bin/env python3
-# Runs $PROGRAM on a long log, a backlog, a huge curve and a huge stray file, and kills it again and
+# Runs $PROGRAM on a long log, a backlog, a huge curve and two huge bad files, and kills it again and
 # again on the way. Every cycle has to end up with one right verdict and its curve in the archive.
 import json
 import os
@@ -54,11 +54,15 @@ for folder, step in [("one", 1), ("two", 5)]:
         Path(folder, f"{cycle}.csv").write_text(curve(cycle))
 with open("one/stray.img", "w") as stray:
     stray.truncate(64 << 30)  # It's sparse, so it takes no room.
+with open("one/unfinished.csv", "w") as unfinished:
+    unfinished.write("tool,A\ncycle,0\ntorque,angle\n")
+    unfinished.truncate(64 << 30)
 
 for left in range(BACKLOG, 0, -200):
     run_until(lambda: waiting() <= left)
-run_until(lambda: os.listdir("one") == ["stray.img"] and not os.listdir("two"))
+run_until(lambda: sorted(os.listdir("one")) == ["stray.img", "unfinished.csv"] and not os.listdir("two"))
 os.remove("one/stray.img")
+os.remove("one/unfinished.csv")
 
 entries = [json.loads(line) for line in Path("results").read_text().splitlines()[OLD_VERDICTS:]]
 assert sorted(entry["cycle"] for entry in entries) == list(range(BACKLOG))

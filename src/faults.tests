@@ -104,6 +104,35 @@ test "a controller can rename or rewrite a file between any two of the program's
   })
 }
 
+test "an overwrite in place can begin between any two file calls, and the mixture is never judged" {
+  set_time_limit(120s)
+  operation = each(1..=last_operation)
+  on_line(() => {
+    _ = start_watcher()
+    wait(1s)
+    write_file("in1/a", curve_file(1))
+    wait(100ms)
+
+    // Between its two writes, cycle 2 has the samples of cycle 1, which pass.
+    next = curve_file(2, torque: 1111)
+    (_, began) = sim.pause_at_file_operation(
+      operation,
+      1m,
+      () => wait(600ms),
+      _ => on_disk(() => io.open_to_write("in1/a").write_at(0, next[..20])),
+    )
+
+    if operation == 1 { expect began is not none }
+    if operation == last_operation { expect began is none }
+    if began is none { return }
+    on_disk(() => io.open_to_write("in1/a").write_at(20, next[20..]))
+    wait(5s)
+    expect verdicts() == ["A 1 pass", "A 2 failed"] or verdicts() == ["A 2 failed"]
+    expect_archived([next])
+    expect_exports_empty()
+  })
+}
+
 test "two copies of the program that race for the same files give each cycle one verdict" {
   set_time_limit(120s)
   on_line(() => {

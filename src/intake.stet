@@ -15,6 +15,13 @@ pub type Busy = open | changed
 
 // `seen` is how the file looked when it was last known to be at rest.
 pub fn Intake.take_file(edit self, folder: io.Folder, name: Str, seen: io.Stat) {
+  // What's parsed is all of this file, read while it was at rest.
+  claim before curves.parse(parsed) {
+    any read_at_rest(_, read_name, read_seen) returned held {
+      read_name == name and read_seen == seen and held == parsed
+    }
+  }
+
   // Only a complete curve is judged, and only its bytes are archived, after its verdict is logged.
   claim before Results.record(_, judged, tools, _, _) {
     curves.parse returned judged and identical(tools, old @tools)
@@ -52,9 +59,22 @@ pub fn Intake.take_file(edit self, folder: io.Folder, name: Str, seen: io.Stat) 
   remove_if_unchanged(folder, name, contents)
 }
 
+// Whether the latest looks at the file found it unchanged, and not known to be open for writing.
+spec fn was_at_rest(name: Str, seen: io.Stat) -> Bool {
+  last io.Folder.is_open_for_writing(path: name) returned none | some(false)
+    and last io.Folder.stat(path: name) returned some(found)
+    and found == seen
+}
+
 // A file that's being overwritten in place can have one cycle's header and another's samples and
 // trailer, and look complete. So this only returns what nobody was writing.
 fn read_at_rest(folder: io.Folder, name: Str, seen: io.Stat) -> List<u8> {
+  claim before io.File.read_all(_, _) { was_at_rest(name, seen) }
+  claim if succeeds {
+    last io.File.read_all returned result
+      and after io.File.read_all(_, _) returned _ { was_at_rest(name, seen) }
+  }
+
   check_at_rest(folder, name, seen)
   file = folder.open(name)
   check_ends(file, seen.size)

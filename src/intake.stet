@@ -33,7 +33,21 @@ pub fn Intake.take_file(edit self, folder: io.Folder, name: Str, seen: io.Stat) 
     }
   }
 
-  claim before remove_if_unchanged(_, _, archived) { io.save(data: archived) returned _ }
+  // The copy is synced, in the place that the log names. Another curve could only replace it if it
+  // had the same tool and cycle, and the same first 64 bits of SHA-256.
+  claim before io.save(path, saved, durable) {
+    durable and any curves.parse(_) returned complete {
+      name_in_archive = "{complete.id.cycle}-{codec.hex(sha256.sha256(saved)[..8])}.curve"
+      path == archive_path(old @archive, complete.id.tool, name_in_archive)
+        and Results.record(archived_as: "{complete.id.tool}/{name_in_archive}") returned _
+    }
+  }
+
+  claim before io.make_folders(_, durable) { durable }
+  claim before remove_if_unchanged(_, removed, archived) {
+    removed == name and io.save(data: archived) returned _
+  }
+
   claim never uses files except [
     files.read,
     Results.record,
@@ -54,10 +68,12 @@ pub fn Intake.take_file(edit self, folder: io.Folder, name: Str, seen: io.Stat) 
 
   // The archive gets the bytes that were judged, whatever the file holds by now.
   io.make_folders("{@archive}/{curve.id.tool}")
-  io.save("{@archive}/{curve.id.tool}/{archive_name}", contents)
+  io.save(archive_path(@archive, curve.id.tool, archive_name), contents)
   if judgment is none { log_repeat(curve, file, archived_as) }
   remove_if_unchanged(folder, name, contents)
 }
+
+fn archive_path(archive: Path, tool: Str, name: Str) -> Path { "{archive}/{tool}/{name}" }
 
 // Whether the latest looks at the file found it unchanged, and not known to be open for writing.
 spec fn was_at_rest(name: Str, seen: io.Stat) -> Bool {

@@ -31,7 +31,7 @@ test "a curve is logged and archived by what's inside it, whatever its name" {
   deliver(each("B-99.curve", ".tmp", "line 2/deep/x"), curve_file(7))
   entry = json.decode<results.Entry>(io.read("log"))
   expect entry.judgment.value.tool == "A" and entry.judgment.value.cycle == 7
-  expect entry.archived_as.starts_with("A/7-")
+  expect entry.archived_as == "A/7-7d061858187a4707.curve"  // This digest is from Python's hashlib.
   expect Fs.files["archive/{entry.archived_as}"] == curve_file(7).bytes
   expect files_in("in").is_empty()
   expect Log.lines.any(line => line.contains(`verdict tool="A" cycle=7 verdict=pass`))
@@ -51,6 +51,15 @@ test "a rewritten cycle is archived beside the one that was judged, and a copy o
   expect verdict_count() == 1 and files_in("in").is_empty()
   expect files_in("archive").sorted() == [curve_file(7, torque: 1), curve_file(7)]
   expect Log.lines.count(line => line.contains("repeated cycle")) == 2
+}
+
+test "a rewrite doesn't replace the judged curve, even if their digests begin alike" {
+  files = [curve_file(7, angle: 1_180_109), curve_file(7, angle: 2_396_235)]
+  expect sha256.sha256(files[0])[..5] == sha256.sha256(files[1])[..5]
+  for file in files { deliver("a", file) }
+  entry = json.decode<results.Entry>(io.read("log"))
+  expect Fs.files["archive/{entry.archived_as}"] == files[0].bytes
+  expect files_in("archive").sorted() == files.sorted()
 }
 
 test "a file that can't be judged stays where it is" {

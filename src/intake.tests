@@ -30,7 +30,7 @@ fn files_in(folder: Path) -> List<Text> {
 test "a curve is logged and archived by what's inside it, whatever its name" {
   deliver(each("B-99.curve", ".tmp", "line 2/deep/x"), curve_file(7))
   entry = json.decode<results.Entry>(io.read("log"))
-  expect entry.judgment.value.tool == "A" and entry.judgment.value.cycle == 7
+  expect entry.tool == "A" and entry.cycle == 7
   expect entry.archived_as == "A/7-7d061858187a4707.curve"  // This digest is from Python's hashlib.
   expect Fs.files["archive/{entry.archived_as}"] == curve_file(7).bytes
   expect files_in("in").is_empty()

@@ -30,10 +30,7 @@ pub fn entries() -> List<Entry> {
 
 // Each verdict in the log, as in "A 7 pass".
 pub fn verdicts() -> List<Text> {
-  entries().map(entry => {
-    judgment = entry.judgment.value
-    "{judgment.tool} {judgment.cycle} {judgment.verdict}"
-  })
+  entries().map(entry => "{entry.tool} {entry.cycle} {entry.verdict}")
 }
 
 // The contents of every file below a folder, sorted.

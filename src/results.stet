@@ -1,15 +1,42 @@
 // The results log, which has a line of JSON for each verdict. It's the only record of which cycles
 // have been judged, so a crash can't leave it disagreeing with another.
-import format
 import io
 import json { Json }
 import logging
 import ./curves { Curve, CurveId, Serial }
-import ./verdicts { Judgment, Tools }
+import ./verdicts { Judgment, Tools, Verdict, Windows }
 
-pub data Entry { time: Moment, judgment: format.Flat<Judgment>, file: Text, archived_as: Text }
+// A Judgment's fields are repeated here, since JSON isn't proved to read back through a
+// `format.Flat`.
+pub data Entry {
+  time: Moment,
+  tool: Serial,
+  cycle: u64,
+  verdict: Verdict,
+  torque: Int,
+  angle: Int,
+  windows: Windows,
+  file: Text,
+  archived_as: Text,
+}
 
 Entry is Json { is_saved = true }
+
+fn Entry.of(judgment: Judgment, time: Moment, file: Str, archived_as: Str) -> Entry {
+  Judgment { tool, cycle, verdict, torque, angle, windows } = judgment
+  Entry { time, tool, cycle, verdict, torque, angle, windows, file, archived_as }
+}
+
+spec fn Entry.states(self, judgment: Judgment) -> Bool {
+  @tool == judgment.tool
+    and @cycle == judgment.cycle
+    and @verdict == judgment.verdict
+    and @torque == judgment.torque
+    and @angle == judgment.angle
+    and @windows == judgment.windows
+}
+
+fn read_entry(line: [u8]) -> Entry? { json.try_decode<Entry>(try line.utf8()) }
 
 // Going on with such a log could give a joint a second verdict.
 pub type Untrusted = damaged(at: Int) | lost_verdicts
@@ -76,8 +103,10 @@ pub fn Results.record(
   claim if (old self).judged.has(curve.id) { append never called }
   claim append.calls.size <= 1
   claim never uses io.Appender.add except [append, Results.begin_turn]
-  claim before append(_, appended, _, _) {
-    last Judged.has(id: curve.id) returned false and appended == verdicts.judge(curve, tools)
+  claim before append(_, appended, _, named) {
+    last Judged.has(id: curve.id) returned false
+      and appended == verdicts.judge(curve, tools)
+      and named == archived_as
   }
 
   // A verdict is in the log before it's reported.
@@ -105,7 +134,18 @@ pub fn Results.record(
 fn append(edit log: io.Appender, judgment: Judgment, file: Str, archived_as: Str) {
   claim if succeeds { log.size > old log.size and log.synced_size == log.size }
 
-  entry = Entry { time: Clock.now(), judgment: format.Flat(judgment), file, archived_as }
+  // It adds one whole line, which a later run reads back as this very verdict.
+  claim io.Appender.add.calls.size <= 1
+  claim before io.Appender.add(_, added) {
+    added.size > 0
+      and added.find('\n') == added.size - 1
+      and read_entry(added[..added.size - 1]) is some(entry)
+      and entry.states(judgment)
+      and entry.file == file
+      and entry.archived_as == archived_as
+  }
+
+  entry = Entry.of(judgment, Clock.now(), file, archived_as)
   log.add("{json.encode(entry)}\n")
   log.sync()
 }
@@ -141,8 +181,8 @@ fn read_verdicts(edit log: io.Appender, from: Size, edit judged: Judged) {
   var reader = log.file.reader(at: from), at: Int = from
   while reader.read_until('\n') is some(line) {
     end = at + line.size + 1
-    if line.utf8() is some(text) and json.try_decode<Entry>(text) is some(entry) {
-      judged.add(CurveId { tool: entry.judgment.value.tool, cycle: entry.judgment.value.cycle })
+    if read_entry(line) is some(entry) {
+      judged.add(CurveId { tool: entry.tool, cycle: entry.cycle })
     } else if end >= log.size and is_torn(line, has_ending: end == log.size) {
       break
     } else {

@@ -9,7 +9,7 @@ fn Results.judge(edit self, file: Str) -> verdicts.Verdict? {
 }
 
 fn logged_cycles() -> List<u64> {
-  io.read_text("log").lines().map(line => json.decode<Entry>(line).judgment.value.cycle)
+  io.read_text("log").lines().map(line => json.decode<Entry>(line).cycle)
 }
 
 fn log_with(cycles: [Int]) -> Results {
@@ -33,6 +33,16 @@ test "a cycle gets one verdict, even after a restart, and another tool's gets it
   expect Results.open("log").judge(curve_file(7)) is none
   expect results.judge(curve_file(7, "B")) == :failed
   expect logged_cycles() == [7, 7]
+}
+
+test "any verdict reads back after a restart" (id: CurveId, torque: Int, file: Text) {
+  curve = curves.parse("tool,{id.tool}\ncycle,{id.cycle}\ntorque,angle\n{torque},9000\nsamples,1\n")
+
+  configured = Map.of_pairs([(id.tool, tools()["A"])])
+  var first = Results.open("log")
+  expect first.record(curve, configured, "{file}\n\0", "x") is not none
+  var second = Results.open("log")
+  expect second.record(curve, configured, "y", "y") is none
 }
 
 test "a cycle is still a repeat once its tool has left the configuration" {

@@ -25,7 +25,7 @@ pub fn Windows.judge(self, last: Sample) -> Verdict {
 }
 
 // A verdict, and all that it was based on, so that it can be checked after the windows change.
-pub data Judgment is Json {
+pub data Judgment {
   tool: Serial,
   cycle: u64,
   verdict: Verdict,

@@ -3,6 +3,7 @@
 import io
 import json { Json }
 import logging
+import system
 import ./curves { Curve, CurveId, Serial }
 import ./verdicts { Judgment, Tools, Verdict, Windows }
 
@@ -37,6 +38,32 @@ spec fn Entry.states(self, judgment: Judgment) -> Bool {
 }
 
 fn read_entry(line: [u8]) -> Entry? { json.try_decode<Entry>(try line.utf8()) }
+
+// Whether a line that this call has read from the log is a verdict for the cycle.
+spec fn has_read_verdict(id: CurveId) -> Bool {
+  any io.Reader.read_until(_, _, _) returned some(line) {
+    read_entry(line) is some(entry) and entry.tool == id.tool and entry.cycle == id.cycle
+  }
+}
+
+// Whether this call has read the log from `start` to its end, apart from a last line that it cut
+// off, and has synced it.
+spec fn has_read_from(start: Size) -> Bool {
+  io.File.reader(at: start, max_bytes: system.no_limit) returned _
+    and (last io.Reader.read_until returned none or io.Appender.cut_to returned _)
+    and io.Appender.sync returned _
+}
+
+// Whether this call has read all of the log that's new since its bookmark, or else the whole log.
+spec fn has_caught_up() -> Bool {
+  any io.open_appender(_, _, _, _) returned log {
+    match log.change {
+      :same => true
+      :grown(from) => has_read_from(from)
+      :other => has_read_from(0)
+    }
+  }
+}
 
 // Going on with such a log could give a joint a second verdict.
 pub type Untrusted = damaged(at: Int) | lost_verdicts
@@ -77,10 +104,17 @@ pub type Results { path: Path, judged: Judged = Judged {}, bookmark: io.Bookmark
 
 // Reads the log, or creates it.
 pub fn Results.open(path: Path) -> Results {
-  var results = Results { path }
-  log = results.begin_turn()
-  results.bookmark = log.into_bookmark()
-  results
+  claim before io.open_appender(opened, _, _, _) { opened == path }
+  claim if succeeds { result.path == path }
+
+  // A restart knows of every verdict in the log, and of no others.
+  claim if succeeds {
+    has_read_from(0) and every id: CurveId { result.judged.has(id) == has_read_verdict(id) }
+  }
+
+  var log = io.open_appender(path), judged = Judged {}
+  read_verdicts(edit log, 0, edit judged)
+  Results { path, judged, bookmark: log.into_bookmark() }
 }
 
 pub fn Results.has_tool(self, tool: Serial) -> Bool { @judged.cycles.has(tool) }
@@ -94,7 +128,7 @@ pub fn Results.record(
   file: Str,
   archived_as: Str,
 ) -> Judgment? {
-  claim if succeeds { @judged.has(curve.id) }
+  claim if succeeds { has_caught_up() and @judged.has(curve.id) }
   claim every id: CurveId {
     if (old self).judged.has(id) { @judged.has(id) }
   }
@@ -107,6 +141,22 @@ pub fn Results.record(
     last Judged.has(id: curve.id) returned false
       and appended == verdicts.judge(curve, tools)
       and named == archived_as
+  }
+
+  // Nor does one whose verdict another run has logged.
+  claim before append(_, _, _, _) { has_caught_up() and not has_read_verdict(curve.id) }
+
+  // A joint is only passed over, now or later, if it really has a verdict.
+  claim if succeeds and result is none {
+    (old self).judged.has(curve.id) or has_read_verdict(curve.id)
+  }
+
+  claim if succeeds {
+    every id: CurveId {
+      if @judged.has(id) {
+        id == curve.id or (old self).judged.has(id) or has_read_verdict(id)
+      }
+    }
   }
 
   // A verdict is in the log before it's reported.
@@ -157,6 +207,15 @@ fn Results.begin_turn(edit self) -> io.Appender {
     if (old self).judged.has(id) { @judged.has(id) }
   }
 
+  claim if succeeds {
+    every id: CurveId {
+      @judged.has(id) == ((old self).judged.has(id) or has_read_verdict(id))
+    }
+  }
+
+  claim if succeeds { has_caught_up() }
+  claim before io.open_appender(path, _, _, _) { path == old @path }
+
   var log = io.open_appender(@path, @bookmark.take())
   match log.change {
     :same => {}
@@ -175,7 +234,18 @@ fn Results.begin_turn(edit self) -> io.Appender {
 // Adds the verdicts after `from` to `judged`, and leaves the log ending in a whole line.
 fn read_verdicts(edit log: io.Appender, from: Size, edit judged: Judged) {
   claim every id: CurveId {
-    if (old judged).has(id) { judged.has(id) }
+    judged.has(id) == ((old judged).has(id) or has_read_verdict(id))
+  }
+
+  claim if succeeds { has_read_from(from) }
+  claim before io.Appender.add(_, added) { added == "\n" }
+  claim before io.Reader.read_until(_, delimiter, _) { delimiter == '\n' }
+
+  // All that it ever cuts off is a last line that isn't a verdict.
+  claim before io.Appender.cut_to(_, size) {
+    last io.Reader.read_until returned some(line)
+      and read_entry(line) is none
+      and (old log).size - size <= line.size + 1
   }
 
   var reader = log.file.reader(at: from), at: Int = from
@@ -184,6 +254,8 @@ fn read_verdicts(edit log: io.Appender, from: Size, edit judged: Judged) {
     if read_entry(line) is some(entry) {
       judged.add(CurveId { tool: entry.tool, cycle: entry.cycle })
     } else if end >= log.size and is_torn(line, has_ending: end == log.size) {
+      logging.warn("removing an unfinished line from the results log", [("at", "{at}")])
+      log.cut_to(at)
       break
     } else {
       fail Untrusted.damaged(at)
@@ -192,12 +264,7 @@ fn read_verdicts(edit log: io.Appender, from: Size, edit judged: Judged) {
     at = end
   }
 
-  if at < log.size {
-    logging.warn("removing an unfinished line from the results log", [("at", "{at}")])
-    log.cut_to(at)
-  } else if at > log.size {
-    log.add("\n")  // The last verdict is whole, apart from its line ending.
-  }
+  if at > log.size { log.add("\n") }  // The last verdict is whole, apart from its line ending.
 
   // Whoever wrote these lines may have been killed before syncing them.
   log.sync()

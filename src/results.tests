@@ -57,6 +57,40 @@ test "two copies that share a log see each other's verdicts" {
   expect second.judge(curve_file(2)) is none
 }
 
+type Watcher = first | second
+
+type Step =
+  | judge(Watcher, is_tool_a: Bool, cycle: Cycle)
+  | restart(Watcher)
+  | tear_log
+  | replace_log
+
+type Cycle = Int where 0 <= it <= 3
+
+// These stay apart only if no digits or bits are dropped.
+const cycle_numbers = [7, 1_000_007, (1 << 32) + 7, (1 << 62) + 7]
+
+test "two copies that restart and share a log agree with a plain list" (steps: List<Step>) {
+  var copies = [Results.open("log"), Results.open("log")], model = List<Text>()
+  for step in steps {
+    match step {
+      :judge(which, is_tool_a, index) => {
+        (tool, cycle) = (if is_tool_a { "A" } else { "B" }, cycle_numbers[index])
+        is_new = not model.has("{tool} {cycle}")
+        if is_new { model.push("{tool} {cycle}") }
+        expect (copies[Int(which)].judge(curve_file(cycle, tool)) is not none) == is_new
+      }
+      :restart(which) => copies[Int(which)] = Results.open("log")
+      :tear_log => io.open_to_write("log").add(`{"time":"20`)
+      :replace_log => io.save("log", io.read("log"))
+    }
+  }
+
+  _ = Results.open("log")
+  logged = io.read_text("log").lines().map(line => json.decode<Entry>(line))
+  expect logged.map(entry => "{entry.tool} {entry.cycle}") == model
+}
+
 test "a line that's cut short anywhere is judged again, unless only its ending is missing" {
   _ = log_with([1, 2])
   whole = io.read("log")

@@ -1,7 +1,8 @@
 // These tests run the real main on a simulated machine.
-import server/scenarios { wait, write_file }
+import unix
+import server/scenarios { HostProcess, set_disk_fault, start_command, wait, write_file }
 import ./examples { curve_file }
-import ./line { files_in, on_disk, on_line, start_watcher, verdicts }
+import ./line { arguments, files_in, on_disk, on_line, start_watcher, verdicts }
 
 with scenarios
 
@@ -65,5 +66,67 @@ test "a name that's used for every cycle gets a verdict for each" {
     }
 
     expect verdicts() == ["A 1 pass", "A 2 pass", "A 3 pass"]
+  })
+}
+
+test "a file is left alone for --settle, or 500ms, after its latest change" {
+  (option, settle) = each(("", 500ms), ("--settle 100ms", 100ms), ("--settle 45s", 45s))
+  on_line(() => {
+    _ = start_command("{option} {arguments}".trim())
+    wait(1s)
+    write_file("in1/a", curve_file(1, torque: 0))
+    wait(settle / 2)
+    write_file("in1/a", curve_file(1))
+    wait(settle - 20ms)
+    expect verdicts().is_empty()
+    wait(70ms)
+    expect verdicts() == ["A 1 pass"]
+  })
+}
+
+test "a file that's there at the start is left alone for --settle too" {
+  on_line(() => {
+    write_file("in1/a", curve_file(1))
+    _ = start_command("--settle 45s {arguments}")
+    wait(44s)
+    expect verdicts().is_empty()
+    wait(2s)
+    expect verdicts() == ["A 1 pass"]
+  })
+}
+
+const backlog = 40
+
+// On this disk, the backlog takes far longer than any of the waits that the tests allow.
+fn start_on_backlog(folder: Str) -> HostProcess {
+  for cycle in 1..=backlog { write_file("{folder}/{cycle}", curve_file(cycle)) }
+  watcher = start_watcher()
+  wait(100ms)
+  set_disk_fault(:slow(100ms))
+  wait(2s)
+  watcher
+}
+
+test "one folder's backlog doesn't hold up another folder" {
+  (busy, other) = each(("in1", "in2"), ("in2", "in1"))
+  on_line(() => {
+    _ = start_on_backlog(busy)
+    write_file("{other}/urgent", curve_file(1, "B"))
+    wait(5s)
+    expect verdicts().has("B 1 failed") and verdicts().size < backlog / 2
+    wait(2m)
+    expect verdicts().size == backlog + 1
+  })
+}
+
+test "a signal lets the file in hand finish, and leaves the rest of a backlog" {
+  (signal, exit_code) = each((unix.SignalKind.term, 143), (:int, 130), (:hup, 129))
+  on_line(() => {
+    watcher = start_on_backlog("in1")
+    watcher.signal(signal)
+    expect watcher.wait_for_exit(1s) == exit_code
+    judged = verdicts().size
+    expect 0 < judged < backlog
+    expect files_in("archive").size == judged and files_in("in1").size == backlog - judged
   })
 }

@@ -46,6 +46,11 @@ pub fn Schedule.notice(edit self, change: unix.Change) {
 
 // Starts the file's wait over, because something has happened to it.
 pub fn Schedule.restart(edit self, name: Str, seen: io.Stat, now: MonotonicTime) {
+  claim @files.get(name) is some(file)
+    and file.seen == seen
+    and file.due is some(due)
+    and now + @settle <= due <= now + max(close_wait, @settle)
+
   wait = if @unclosed.has(name) { max(close_wait, @settle) } else { @settle }
   complaint = @files.get(name)?.complaint
   @files[name] = Tracked { seen, changed_at: now, due: now + wait, complaint }
@@ -53,17 +58,53 @@ pub fn Schedule.restart(edit self, name: Str, seen: io.Stat, now: MonotonicTime)
 
 pub fn Schedule.forget(edit self, name: Str) { _ = @files.swap_remove(name) }
 
+// Whether a listed file has kept its time to be read, or has a new one if it's new or changed.
+spec fn Schedule.follows_listing(
+  self,
+  earlier: Schedule,
+  name: Str,
+  stat: io.Stat,
+  now: MonotonicTime,
+) -> Bool {
+  @files.get(name) is some(file)
+    and file.seen == stat
+    and if earlier.files.get(name) is some(known) and known.seen == stat {
+      file.due == known.due
+    } else {
+      file.due is some(due) and due >= now + earlier.settle
+    }
+}
+
 // Takes in a listing of all the folder's files, which shows the changes that no event reported.
 pub fn Schedule.match_listing(edit self, listing: Map<Text, io.Stat>, now: MonotonicTime) {
+  claim every name, stat in listing { @follows_listing(old self, name, stat, now) }
+
   @files.retain((name, _) => listing.has(name))
   @unclosed.retain(name => listing.has(name))
   for name, stat in listing {
+    invariant every other, listed in listing {
+      if _rest.has(other) {
+        @files.get(other) == (old @files).get(other)
+      } else {
+        @follows_listing(old self, other, listed, now)
+      }
+    }
+
     if @files.get(name)?.seen != stat { @restart(name, stat, now) }
   }
 }
 
 // Oldest first, so that of two versions of a cycle, the one that was written first is judged.
 pub fn Schedule.due_files(self, now: MonotonicTime) -> List<(Text, io.Stat)> {
+  // None is read early, and none that's due is left out.
+  claim every (name, seen) in result {
+    @files.get(name) is some(file) and file.seen == seen and file.due is some(due) and due <= now
+  }
+
+  claim every name, file in @files {
+    if file.due is some(due) and due <= now { result.has((name, file.seen)) }
+  }
+
   var ready = List<(Text, io.Stat)>()
   for name, file in @files {
     if file.due is some(due) and due <= now { ready.push((name, file.seen)) }
@@ -79,6 +120,8 @@ pub fn Schedule.wait_for_change(edit self, name: Str) { @files[name].due = none 
 
 // Each wait is as long as all those before it, so a lasting fault costs little.
 pub fn Schedule.retry_later(edit self, name: Str, now: MonotonicTime) {
+  claim @files[name].due is some(due) and due <= now + max_retry
+
   edit file = @files[name]
   file.due = now + min(max(now - file.changed_at, min_retry), max_retry)
 }

@@ -42,6 +42,8 @@
   like any other. A file that's taken again after a crash or a fault is logged as a repeated cycle.
 - A file's problem is logged once for each name and run, and again only if the problem changes.
 - After a disk fault, a file is tried again at growing intervals, from 2 seconds to 5 minutes.
+- A verdict that couldn't be synced is removed from the log, and its curve is judged again. Until the
+  removal works, which is tried every 2 seconds, nothing else is judged.
 - An export folder has to exist at the start. If it goes away later, the others carry on, and it's
   watched again when it comes back.
 - The archive can't overlap an export folder, and the results log can't be inside one.

@@ -205,6 +205,36 @@ test "curves wait while the disk is full, and are taken once there's room" {
   })
 }
 
+test "a verdict that could be neither synced nor removed doesn't let its curve be archived" {
+  on_line(() => {
+    on_disk(() => io.sync_tree("."))
+    export_durably("in1/a", curve_file(1))
+    faults = "error(Disk.sync_yielding, 4, failed(other)), "
+      + "error(Disk.truncate_and_reopen, 1, failed(other))"
+
+    simulate(replay: faults, () => {
+      watcher = start_watcher()
+      wait(10s)
+      expect watcher.stderr().contains("will try again")
+    })
+
+    power_loss()
+    expect verdicts() == ["A 1 pass"] and files_in("archive") == [curve_file(1)]
+  })
+}
+
+test "a signal ends the program while the disk keeps failing" {
+  on_line(() => {
+    watcher = start_watcher()
+    write_file("in1/a", curve_file(1))
+    wait(100ms)
+    set_disk_fault(:error_after(each(0..4)))  // Taking this file makes four syncs.
+    wait(1m)
+    watcher.signal(:term)
+    expect watcher.wait_for_exit(11s) is not none
+  })
+}
+
 test "a file that no event reports is found by the next scan" {
   on_line(() => {
     _ = start_watcher()

@@ -4,6 +4,7 @@ import io
 import json { Json }
 import logging
 import system
+import tasks
 import ./curves { Curve, CurveId, Serial }
 import ./verdicts { Judgment, Tools, Verdict, Windows }
 
@@ -195,9 +196,40 @@ fn append(edit log: io.Appender, judgment: Judgment, file: Str, archived_as: Str
       and entry.archived_as == archived_as
   }
 
+  // If the sync fails, it takes that line back, and no earlier one.
+  claim after io.Appender.sync(_) failed _ { take_back called }
+  claim before io.Appender.cut_to(_, size) { size == (old log).size }
+
+  start = log.size
   entry = Entry.of(judgment, Clock.now(), file, archived_as)
   log.add("{json.encode(entry)}\n")
-  log.sync()
+  log.sync() catch e {
+    take_back(edit log, start)
+    fail e
+  }
+}
+
+const take_back_interval = 2s
+
+// A line whose sync failed still reads back, though it may never reach the disk. The Appender tries
+// once to remove it. If it stayed, the next turn would trust it and let its curve be archived, so
+// this keeps the log locked until it's gone.
+fn take_back(edit log: io.Appender, start: Size) {
+  var has_complained = false
+  loop {
+    log.cut_to(start) catch e {
+      if e.reason is :changed { return }  // It's no longer the file that this turn began with.
+      if not has_complained {
+        logging.error("can't take back an unsaved verdict, and will try again", [("reason", "{e}")])
+      }
+
+      has_complained = true
+      if tasks.sleep(take_back_interval) is not :woke { return }
+      continue
+    }
+
+    return
+  }
 }
 
 // Locks the log, and reads what has been added since the last turn, as by another copy of this

@@ -126,6 +126,26 @@ test "a log that's rotated away is refused until it's put back" {
   expect results.judge(curve_file(1)) is none
 }
 
+test "a verdict whose sync failed is never trusted, even if it can't be removed at first" {
+  var results = log_with([1])
+  Fs.failing_syncs = 1
+  for _ in 0..each(1, 3) { Disk.truncate_and_reopen.answer_next(:failed(:other)) }
+  expect results.judge(curve_file(2)) fails io.Error { .. }
+  if each(false, true) { results = Results.open("log") }
+  expect results.judge(curve_file(2)) == :pass
+  Disk.restart(each(0..5))
+  expect logged_cycles() == [1, 2]
+}
+
+test "a verdict that a killed run never synced is synced before it counts" {
+  _ = log_with([1])
+  line = io.read_text("log").replace(`"cycle":1`, `"cycle":2`)
+  io.open_to_write("log").add(line)
+  expect Results.open("log").judge(curve_file(2)) is none
+  Disk.restart(each(0..5))
+  expect logged_cycles() == [1, 2]
+}
+
 test "a verdict that the disk didn't take is recorded at the next try" {
   var results = log_with([1])
   if each(true, false) { Fs.free_bytes = 10 } else { Fs.failing_syncs = 1 }

@@ -247,6 +247,37 @@ test "a file that no event reports is found by the next scan" {
   })
 }
 
+test "with no watches to be had, a file that was open is still taken after it's closed" {
+  on_line(() => {
+    main_host().edit_disk(disk => { disk.max_watches = 0 })
+    _ = start_watcher()
+    on_disk(() => {
+      writer = io.open_to_write("in1/a")
+      writer.add(curve_file(1))
+      wait(30s)
+      writer.close()
+    })
+
+    expect verdicts().is_empty()
+    wait(1m)
+    expect verdicts() == ["A 1 pass"]
+  })
+}
+
+// The oldest file goes first, so one that was always due would use up its folder's turns.
+test "a file that can't be taken isn't tried again and again" {
+  file = each("tool,A\n", curve_file(1, "C"), curve_file(1))
+  on_line(() => {
+    _ = start_watcher()
+    write_file("in1/a", file)
+    wait(100ms)
+    set_disk_fault(:full, optional: true)
+    wait(1m)
+    (_, busy) = sim.pause_at_file_operation(200, 1m, () => wait(10s), _ => true)
+    expect busy is none and files_in("in1") == [file]
+  })
+}
+
 test "bad files and a missing folder hold up nothing else, and the folder may come back" {
   on_line(() => {
     watcher = start_watcher()
@@ -264,5 +295,12 @@ test "bad files and a missing folder hold up nothing else, and the folder may co
     write_file("in2/back", curve_file(2))
     wait(11s)
     expect verdicts() == ["A 1 pass", "A 2 pass"]
+
+    // It's watched again, so these don't wait for a scan.
+    for cycle in 3..=4 {
+      write_file("in2/next", curve_file(cycle))
+      wait(1s)
+      expect verdicts().size == cycle
+    }
   })
 }

@@ -85,7 +85,7 @@ spec fn was_at_rest(name: Str, seen: io.Stat) -> Bool {
 // A file that's being overwritten in place can have one cycle's header and another's samples and
 // trailer, and look complete. So this only returns what nobody was writing.
 fn read_at_rest(folder: io.Folder, name: Str, seen: io.Stat) -> List<u8> {
-  claim before io.File.read_all(_, _) { was_at_rest(name, seen) }
+  claim before io.File.read_all(_, _) { was_at_rest(name, seen) and check_ends returned _ }
   claim if succeeds {
     last io.File.read_all returned result
       and after io.File.read_all(_, _) returned _ { was_at_rest(name, seen) }
@@ -102,6 +102,8 @@ fn read_at_rest(folder: io.Folder, name: Str, seen: io.Stat) -> List<u8> {
 // A file that's larger than memory would end the program at every start, and hold up all the
 // others. So it's only read whole if both its ends could be a curve's.
 fn check_ends(file: io.File, size: Int) {
+  claim if succeeds and size >= curves.ending_size { curves.may_have_trailer returned true }
+
   if file.read_exact(0, curves.signature_size) is some(start) and not curves.is_signature(start) {
     fail Flaw.not_a_curve
   }

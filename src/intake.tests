@@ -37,6 +37,18 @@ test "a curve is logged and archived by what's inside it, whatever its name" {
   expect Log.lines.any(line => line.contains(`verdict tool="A" cycle=7 verdict=pass`))
 }
 
+test "a failed joint is reported as one" {
+  deliver("a", curve_file(7, torque: 0))
+  expect Log.lines.any(line => line.contains(`verdict tool="A" cycle=7 verdict=fail`))
+}
+
+test "a curve is taken from a subfolder that's on another disk" {
+  io.make_folders("in/station")
+  Fs.mount("in/station")
+  deliver("station/a", curve_file(7))
+  expect files_in("archive") == [curve_file(7)] and files_in("in").is_empty()
+}
+
 test "a curve with a byte-order mark, padding or CR LF is judged, and archived as it is" {
   start = each("", "\u{feff}") + each("", " ", "\t   ", " ".repeat(20))
   file = start + curve_file(7).replace("\n", each("\n", " \r\n")) + each("", "\r\n\n")
@@ -80,8 +92,8 @@ test "a long curve is judged, wherever the look at its last bytes begins" {
 
 test "a long file with no trailer isn't read whole" {
   filler = each("\0", "2500,9000\n", "tool,A,cycle,7,pass\n").repeat(5000)
-  expect deliver("a", "tool,A\ncycle,7\ntorque,angle\n{filler}") fails Flaw.unfinished
-  expect Disk.read_at.calls.size <= 2
+  cycle = each("7", "x")  // If it reached the parser, the second would be a malformed line.
+  expect deliver("a", "tool,A\ncycle,{cycle}\ntorque,angle\n{filler}") fails Flaw.unfinished
 }
 
 test "a file that's open for writing, or has just changed, isn't judged" {

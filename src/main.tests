@@ -95,6 +95,28 @@ test "a file that's there at the start is left alone for --settle too" {
   })
 }
 
+test "each of many tools is judged by its own windows in the tools file" {
+  on_line(() => {
+    var tools = List<Text>(), expected = List<Text>()
+    for tool in 10..30 {
+      (torque, angle) = (tool * 100, tool * 300)
+      tools.push("""
+        "T{tool}": \{"torque": \{"min": {torque}, "max": {torque + 1}},
+                     "angle": \{"min": {angle - 1}, "max": {angle}}}
+        """)
+
+      write_file("in1/{tool}-on", curve_file(1, "T{tool}", torque, angle))
+      write_file("in1/{tool}-off", curve_file(2, "T{tool}", torque, angle + 1))
+      expected += ["T{tool} 1 pass", "T{tool} 2 failed"]
+    }
+
+    write_file("tools.json", "\{{tools.join(",")}}")
+    _ = start_watcher()
+    wait(2s)
+    expect verdicts().sorted() == expected
+  })
+}
+
 const backlog = 40
 
 // On this disk, the backlog takes far longer than any of the waits that the tests allow.
@@ -123,10 +145,11 @@ test "a signal lets the file in hand finish, and leaves the rest of a backlog" {
   (signal, exit_code) = each((unix.SignalKind.term, 143), (:int, 130), (:hup, 129))
   on_line(() => {
     watcher = start_on_backlog("in1")
+    earlier = verdicts().size
     watcher.signal(signal)
     expect watcher.wait_for_exit(1s) == exit_code
     judged = verdicts().size
-    expect 0 < judged < backlog
+    expect 0 < judged <= earlier + 1 < backlog
     expect files_in("archive").size == judged and files_in("in1").size == backlog - judged
   })
 }

@@ -1,3 +1,4 @@
+import io
 import server/scenarios { run_command, wait, write_file }
 import ./examples { curve_file }
 import ./line { arguments, files_in, on_disk, on_line, start_watcher, verdicts }
@@ -16,6 +17,9 @@ test "folders that are missing or overlap are refused" {
     expect_refusal("--tools tools.json --results log --archive in1 in1", "overlaps")
     expect_refusal("--tools tools.json --results log --archive . in1", "overlaps")
     expect_refusal("--tools tools.json --results in1/log --archive archive in1", "is inside")
+    for folders in ["in1 in2", "in2 in1"] {
+      expect_refusal("--tools tools.json --results log --archive in1/done {folders}", "overlaps")
+    }
   })
 }
 
@@ -33,6 +37,19 @@ test "windows that are reversed, fractional, missing or given twice are refused"
       write_file("tools.json", tools)
       expect_refusal(arguments, reason)
     }
+  })
+}
+
+test "the log needs a verdict for each tool that has archived curves, and for no other" {
+  on_line(() => {
+    on_disk(() => io.make_folders("archive/B"))
+    write_file("in1/a", curve_file(1))
+    watcher = start_watcher()
+    wait(1s)
+    expect verdicts() == ["A 1 pass"]
+    watcher.signal(:kill)
+    write_file("archive/B/1-0.curve", curve_file(1, "B"))
+    expect_refusal(arguments, "the archive has curves of B")
   })
 }
 

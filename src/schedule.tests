@@ -37,6 +37,15 @@ test "a rename carries an open file's wait to its new name, and only that file's
   expect schedule.next_due() == at(1s)
 }
 
+test "a write with no close holds a file for a minute, through a listing, but not its successor" {
+  var schedule = Schedule.new(1s)
+  schedule.event(:written, "a", 0s)
+  schedule.match_listing(Map.of_pairs([("a", stat(1))]), at(10s))
+  expect schedule.next_due() == at(70s)
+  schedule.event(each(:created, :removed), "a", 20s)
+  expect schedule.next_due() == at(21s)
+}
+
 test "a listing adds what's new or changed, oldest first, and drops what's gone" {
   var schedule = Schedule.new(1s)
   schedule.match_listing(Map.of_pairs([("a", stat(3)), ("b", stat(2)), ("c", stat(1))]), at(0s))

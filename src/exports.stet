@@ -91,7 +91,7 @@ fn Export.look_again(edit self, name: Str) {
 }
 
 fn Export.scan(edit self) {
-  var faults = Set<Text>(), listing = Map<Text, io.Stat>()
+  var faults = Set<Text>()
 
   // The watch begins before the listing, so that no file can arrive unseen between the two.
   if @watch is none {
@@ -101,16 +101,12 @@ fn Export.scan(edit self) {
     }
   }
 
-  entries = io.walk(@path, _ => true, on_failure: (_, e) => { faults.add(e.unquoted()) }) catch e {
+  listing = list_files(@path, edit faults) catch e {
     faults.add(e.unquoted())
-    []
+    Map()
   }
 
   if tasks.is_canceled() { return }
-  for entry in entries {
-    if entry.stat.kind is :file { listing[entry.name] = entry.stat }
-  }
-
   for fault in faults.difference(@faults) {
     logging.error("can't watch a folder", [("reason", "{fault}")])
   }
@@ -118,6 +114,32 @@ fn Export.scan(edit self) {
   @faults = faults
   @schedule.match_listing(listing, Clock.monotonic())
   @next_scan = Clock.monotonic() + scan_interval
+}
+
+// Every regular file below the folder. `io.walk` won't do, since one name that can't be looked up,
+// such as a stale mount, makes it leave out all the others in that folder.
+fn list_files(path: Path, edit faults: Set<Text>) -> Map<Text, io.Stat> {
+  top = io.Folder.open_to_read(path)
+  var listing = Map<Text, io.Stat>(), subfolders: List<Text> = [""]
+  while subfolders.pop() is some(subfolder) {
+    entries = top.list_names(subfolder) catch e {
+      if e.reason is not :missing { faults.add(e.unquoted()) }
+      continue
+    }
+
+    for entry in entries {
+      name = if subfolder.is_empty() { entry } else { "{subfolder}/{entry}" }
+      found = top.stat(name) catch e {
+        faults.add(e.unquoted())
+        continue
+      } else continue
+
+      if found.kind is :file { listing[name] = found }
+      if found.kind is :folder { subfolders.push(name) }
+    }
+  }
+
+  listing
 }
 
 fn Export.take_file(edit self, edit intake: Intake, name: Str, seen: io.Stat) fails Untrusted {

@@ -1,4 +1,5 @@
 // The real main, while the machine fails and controllers act at the worst moments.
+import file_details
 import io
 import sim
 import server/scenarios { main_host, power_loss, read_file, set_disk_fault, wait, write_file }
@@ -244,6 +245,34 @@ test "a file that no event reports is found by the next scan" {
     expect verdicts().is_empty()
     wait(6s)
     expect verdicts() == ["A 1 pass"]
+  })
+}
+
+test "a file or a subfolder that can't be looked up holds up no other file" {
+  (unreadable, bad_file) =
+    each(("in1/bad", "in1/bad"), ("in1/bad", "in1/bad/a"), ("in1/sub/bad", "in1/sub/bad"))
+  on_line(() => {
+    write_file(bad_file, curve_file(1))
+    write_file("in1/good", curve_file(2))
+    write_file("in1/sub/good", curve_file(3))
+    main_host().edit_disk(disk => { disk.denied = [unreadable] })
+    watcher = start_watcher()
+    wait(1s)
+    expect verdicts().sorted() == ["A 2 pass", "A 3 pass"]
+    expect watcher.stderr().contains("{unreadable}: access is denied")
+    main_host().edit_disk(disk => { disk.denied = [] })
+    wait(11s)
+    expect verdicts().sorted() == ["A 1 pass", "A 2 pass", "A 3 pass"]
+  })
+}
+
+test "a subfolder that can't be listed holds up no other file" {
+  on_line(() => {
+    for cycle in 1..=3 { write_file("in1/{cycle}/a", curve_file(cycle)) }
+    on_disk(() => file_details.chmod("in1/2", 0))
+    _ = start_watcher()
+    wait(1s)
+    expect verdicts().sorted() == ["A 1 pass", "A 3 pass"]
   })
 }
 

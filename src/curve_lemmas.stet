@@ -6,11 +6,6 @@ spec fn without_mark(text: [u8]) -> [u8] { text.strip_prefix("\u{feff}") else te
 // Whether the label is the first thing in the text, after any whitespace.
 spec fn opens_with(text: [u8], label: [u8]) -> Bool { text.trim_start().starts_with(label) }
 
-proof fn first_line_is_prefix(text: Str) {
-  require text.lines().size > 0
-  claim text.lines()[0].bytes.is_prefix_of(without_mark(text))
-}
-
 proof fn label_comes_first(line: [u8], text: [u8], label: [u8]) {
   require label.size > 0, is_labeled(line, label), line.is_prefix_of(text)
   claim opens_with(text, label)

@@ -63,7 +63,6 @@ pub proof fn every_curve_has_signature(contents: [u8]) {
   if contents.size >= signature_size
       and parse(contents) returns _
       and contents.utf8() is some(text) {
-    first_line_is_prefix(text.trim_end())
     label_comes_first(text.trim_end().lines()[0], without_mark(contents), "tool")
     signature_fits(contents)
   }

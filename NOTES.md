@@ -2,7 +2,8 @@
 
 ## Open questions
 - **What does a curve file look like?** SPEC.md gives no format, so README.md defines one, in
-  whole hundredths so that nothing is rounded. A vendor's format would change src/curves.stet only.
+  whole hundredths so that nothing is rounded. A vendor's format would change only src/curves.stet
+  and its parts.
 - **Can a tool's cycle counter be reset, or wrap?** SPEC.md allows one verdict for each serial and
   cycle, so a new joint that reuses a number gets none. It's logged as a repeated cycle, and its
   curve is archived.
@@ -10,6 +11,8 @@
   taken back. So it gets no verdict, and stays in its folder with a warning.
 - **Is a curve from a tool with no windows a fail?** It gets no verdict either. It stays in its
   folder with a warning, and is judged after a restart with that tool configured.
+- **How large can a curve be?** SPEC.md gives no limit, so there's none. A file that begins and ends
+  like a curve is read whole, and one that doesn't fit in memory stops the program until it's moved.
 
 ## Rules that must always hold
 1. A half-written curve is never judged: its trailer's count has to equal the samples that it holds.
@@ -27,8 +30,7 @@
 - Serials are case-sensitive, and have to be able to name a folder. Cycles 007 and 7 are the same.
 - A curve is UTF-8. It may have a byte-order mark, CR LF, spaces around any field, and blank lines
   after the trailer. Any other line that isn't a sample makes it invalid.
-- A file is only read whole if it begins like a curve and, from 4 KB up, ends like one. There's no
-  limit on a curve's size, so a file that passes both looks has to fit in memory.
+- A file is only read whole if it begins like a curve and, from 4 KB up, ends like one.
 - Every regular file is looked at, hidden or not. Links, pipes and devices are ignored.
 - Of several complete versions of a cycle that are due together in one export folder, the oldest is
   judged.

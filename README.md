@@ -46,22 +46,41 @@ The trailer needs its line ending. The verdict is a line in results.jsonl, folde
   results log is damaged or loses verdicts while it runs.
 
 ## What's proved
-- A curve is only accepted if every line between its header and its trailer is a sample, and the
-  trailer's count is the number of those lines.
+- A file's bytes are accepted as a curve exactly when they have the header, one or more samples, and
+  a whole trailer line that counts them. The curve's serial, cycle and final sample are the ones
+  written there, to the last digit.
+- The tests of a file's first and last bytes, which keep huge bad files out of memory, pass every
+  complete curve. Fetching those bytes is only tested.
 - A verdict is a pass exactly when the last sample's torque and angle are both inside the inclusive
-  windows of that curve's tool.
-- A running program never forgets a verdict that it has recorded or read, and appends no other for
-  that tool and cycle.
-- Only the bytes of an accepted curve are archived, and only after the step that records its verdict
-  has succeeded. That step syncs each verdict that it appends.
+  windows of that curve's tool. Reading the windows from the tools file is only tested.
+- A file is only parsed if it looked unchanged, and wasn't known to be open for writing, both before
+  and after it was read. That those looks notice a writer is only tested.
+- Each verdict is appended as one line, which reads back as that same verdict.
+- A start reads the whole log, and each later curve first reads what's new in it. No verdict is
+  appended for a cycle that the program has recorded or read one for, and no other cycle is passed
+  over as a repeat. This trusts Stet's library to return the file's lines, to lock it, and to say
+  which part is new.
+- Reading the log only ever cuts off a last line that isn't a verdict, and a failed append only takes
+  back its own line. That the log then ends in a whole line is only tested.
+- Only the bytes of an accepted curve are archived, and only after its verdict has been appended or
+  found. What was appended or read has been synced by then.
+- The archived copy is synced, and named by its cycle and 64 bits of its SHA-256. A new verdict's
+  line gives that name. Two versions of a cycle are trusted to differ in those bits.
 - An exported file is only removed after the archive has saved its curve, and a last reading has
   found the same bytes in it.
+- A file that a folder's listing shows as new or changed gets a time to be read, which is no sooner
+  than the settling time, and is due from then on. Making the listing, passing `--settle` on and
+  taking the files that are due are only tested.
 
 ## What's only tested
-- Reading the serial, the cycle and the numbers from their lines, and reading the windows.
-- Writing the log's lines and reading them back, which is what keeps a cycle to one verdict after a
-  restart, or when two copies share a log.
-- The names in the archive.
-- That every complete curve is found and judged, and that a file isn't read while it's being written.
+- That every complete curve is found and judged, and that a bad file, a missing folder or another
+  folder's backlog doesn't hold it up.
+- The whole program, against a plain model, on generated writes, renames, removals and kills.
+- Two copies that share a log, and the refusal of overlapping folders or a missing log.
 - Kills, power cuts, failing disks, and a controller that renames or rewrites a file between any two
   of the program's file calls. These are simulated. The scripts in test/ use real files and kills.
+
+## What isn't covered
+- If the program is killed between writing a verdict and syncing or removing it, and the disk also
+  fails to save that line, a later run can still read it from the system's cache and trust it. After
+  a disk error on the results log, restart the machine and not just the program.

@@ -1,3 +1,4 @@
+import file_details
 import io
 import server/scenarios { run_command, wait, write_file }
 import ./examples { curve_file }
@@ -20,6 +21,25 @@ test "folders that are missing or overlap are refused" {
     for folders in ["in1 in2", "in2 in1"] {
       expect_refusal("--tools tools.json --results log --archive in1/done {folders}", "overlaps")
     }
+  })
+}
+
+test "an archive that turns up inside an export folder keeps its curves" {
+  on_line(() => {
+    watcher = start_watcher()
+    write_file("in1/a", curve_file(1))
+    wait(1s)
+    on_disk(() => {
+      io.rename("archive", "in1/done")
+      file_details.make_symlink("in1/done", "archive")
+    })
+
+    write_file("in1/a", curve_file(2))
+    wait(1m)
+    expect verdicts() == ["A 1 pass", "A 2 pass"]
+    expect files_in("in1/done") == [curve_file(1), curve_file(2)]
+    expect watcher.stderr().count("is the archive's own copy") == 2
+    expect not watcher.stderr().contains("repeated cycle")
   })
 }
 

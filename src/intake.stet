@@ -48,6 +48,14 @@ pub fn Intake.take_file(edit self, folder: io.Folder, name: Str, seen: io.Stat) 
     removed == name and io.save(data: archived) returned _
   }
 
+  // The last copy of a curve is never removed: the archive still has it once the file has left its
+  // name, however the two are linked or mounted.
+  claim before io.Folder.remove(_, _, _) {
+    io.Folder.rename_new(from: name) returned _ and any io.save(path, saved, _) returned _ {
+      after io.Folder.rename_new(_, _, _, _, _) returned _ { io.read(path) returned saved }
+    }
+  }
+
   claim never uses files except [
     files.read,
     Results.record,

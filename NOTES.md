@@ -48,7 +48,8 @@
   removal works, which is tried every 2 seconds, nothing else is judged.
 - An export folder has to exist at the start. If it goes away later, the others carry on, and it's
   watched again when it comes back.
-- The archive can't overlap an export folder, and the results log can't be inside one.
+- The archive can't overlap an export folder, and the results log can't be inside one. If a mount or
+  a later link hides the overlap from the start's check, archived curves are left where they are.
 - A last line of the results log that a crash tore is removed. Any other damage stops the program.
 - It won't start if the archive has curves of a configured tool and the log has no verdict for that
   tool. A log that only lost some of its lines while the program was down isn't noticed.

@@ -6,7 +6,7 @@ import system
 import tasks
 import unix
 import ./curves { Flaw }
-import ./intake { Busy, Intake }
+import ./intake { Busy, InArchive, Intake }
 import ./results { Untrusted }
 import ./schedule { Schedule }
 import ./verdicts { UnknownTool }
@@ -158,6 +158,10 @@ fn Export.take_file(edit self, edit intake: Intake, name: Str, seen: io.Stat) fa
       }
       UnknownTool(unknown) => {
         @complain(name, :warn, "unknown tool", "{unknown.tool} has no windows")
+        @schedule.wait_for_change(name)
+      }
+      InArchive(_) => {
+        @complain(name, :error, "the archive overlaps a folder", "this is the archive's own copy")
         @schedule.wait_for_change(name)
       }
       Busy(:open) => {

@@ -13,6 +13,9 @@ pub data Intake { tools: Tools, results: Results, archive: Path }
 // A controller is still at work on the file.
 pub type Busy = open | changed
 
+// The export folder leads into the archive, by a mount or a link that the start didn't see.
+pub data InArchive {}
+
 // `seen` is how the file looked when it was last known to be at rest.
 pub fn Intake.take_file(edit self, folder: io.Folder, name: Str, seen: io.Stat) {
   // What's parsed is all of this file, read while it was at rest.
@@ -44,7 +47,7 @@ pub fn Intake.take_file(edit self, folder: io.Folder, name: Str, seen: io.Stat) 
   }
 
   claim before io.make_folders(_, durable) { durable }
-  claim before remove_if_unchanged(_, removed, archived) {
+  claim before remove_if_unchanged(_, removed, archived, _) {
     removed == name and io.save(data: archived) returned _
   }
 
@@ -71,17 +74,24 @@ pub fn Intake.take_file(edit self, folder: io.Folder, name: Str, seen: io.Stat) 
   // The digest keeps a rewritten curve from replacing the one that was judged.
   archive_name = "{curve.id.cycle}-{codec.hex(sha256.sha256(contents)[..8])}.curve"
   archived_as = "{curve.id.tool}/{archive_name}"
+  kept = archive_path(@archive, curve.id.tool, archive_name)
+  if is_at(seen, kept) { fail InArchive {} }
   judgment = @results.record(curve, @tools, file, archived_as)
   if judgment is some(new) { log_verdict(new, file) }
 
   // The archive gets the bytes that were judged, whatever the file holds by now.
   io.make_folders("{@archive}/{curve.id.tool}")
-  io.save(archive_path(@archive, curve.id.tool, archive_name), contents)
+  io.save(kept, contents)
   if judgment is none { log_repeat(curve, file, archived_as) }
-  remove_if_unchanged(folder, name, contents)
+  remove_if_unchanged(folder, name, contents, kept)
 }
 
 fn archive_path(archive: Path, tool: Str, name: Str) -> Path { "{archive}/{tool}/{name}" }
+
+// An archive that can't be looked at doesn't hold up the verdict. The save reports it.
+fn is_at(file: io.Stat, path: Path) -> Bool {
+  (io.stat(path) catch _ { none }) is some(found) and found.is_same_file(file)
+}
 
 // Whether the latest looks at the file found it unchanged, and not known to be open for writing.
 spec fn was_at_rest(name: Str, seen: io.Stat) -> Bool {
@@ -129,9 +139,14 @@ fn check_at_rest(folder: io.Folder, name: Str, seen: io.Stat) {
 // Linux can't remove a name only if it still has certain contents, and a controller may reuse the
 // name at any moment. So this first moves the file out of the controller's reach, and compares it
 // there. If a crash leaves it under that name, it's taken like any other file.
-fn remove_if_unchanged(folder: io.Folder, name: Str, archived: [u8]) {
+fn remove_if_unchanged(folder: io.Folder, name: Str, archived: [u8], kept: Path) {
   claim before io.Folder.remove(_, removed, _) {
     last read_at_rest(name: removed) returned held and held == archived
+  }
+
+  claim before io.Folder.remove(_, _, _) {
+    io.Folder.rename_new(from: name) returned _
+      and after io.Folder.rename_new(_, _, _, _, _) returned _ { io.read(kept) returned archived }
   }
 
   claim never uses files except [files.read, io.Folder.rename_new, io.Folder.remove]
@@ -143,6 +158,9 @@ fn remove_if_unchanged(folder: io.Folder, name: Str, archived: [u8]) {
   {
     seen = folder.stat(aside) else fail Busy.changed
     if read_at_rest(folder, aside, seen) != archived { fail Busy.changed }
+
+    // Through a share, the archive's own copy looks like another file, until it's moved.
+    if io.read(kept) != archived { fail Busy.changed }
     folder.remove(aside, durable: false)  // If a power cut brings it back, it's just a repeat.
   } catch e {
     // If the controller has made yet another file of that name, both stay.

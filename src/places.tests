@@ -1,6 +1,6 @@
 import file_details
 import io
-import server/scenarios { run_command, wait, write_file }
+import server/scenarios { read_file, run_command, wait, write_file }
 import ./examples { curve_file }
 import ./line { arguments, files_in, on_disk, on_line, start_watcher, verdicts }
 
@@ -90,3 +90,22 @@ test "a log that's rotated away stops the program, which won't start again witho
     expect verdicts() == ["A 1 pass"] and files_in("in1").is_empty()
   })
 }
+
+test "a restart doesn't get past a log that was trimmed" {
+  on_line(() => {
+    first = start_watcher()
+    for file in [curve_file(1, torque: 0), curve_file(2)] {
+      write_file("in1/a", file)
+      wait(1s)
+    }
+
+    write_file("log", "{log_lines()[1]}\n")
+    write_file("in1/a", curve_file(1))
+    expect first.wait_for_exit(1m) == 1
+    second = start_watcher()
+    wait(1s)
+    expect verdicts() == ["A 2 pass"] and second.exit_code() == 2
+  })
+}
+
+fn log_lines() -> List<Text> { (read_file("log") else "").lines().map(line => copy line) }

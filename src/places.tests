@@ -2,7 +2,7 @@ import file_details
 import io
 import server/scenarios { read_file, run_command, wait, write_file }
 import ./examples { curve_file }
-import ./line { arguments, files_in, on_disk, on_line, start_watcher, verdicts }
+import ./line { arguments, entries, files_in, on_disk, on_line, start_watcher, verdicts }
 
 with scenarios
 
@@ -109,3 +109,46 @@ test "a restart doesn't get past a log that was trimmed" {
 }
 
 fn log_lines() -> List<Text> { (read_file("log") else "").lines().map(line => copy line) }
+
+type Fate = kept | removed
+
+test "whichever lines the log loses, it only starts if every archived cycle has its verdict" {
+  set_time_limit(120s)
+  files = [curve_file(1), curve_file(10), curve_file(1, "B"), curve_file(2, "B")]
+  fates = List.filled_by(files.size, _ => each(Fate.all))
+  has_zeroed_end = each(false, true)
+  on_line(() => {
+    first = start_watcher()
+    for file in files {
+      write_file("in1/a", file)
+      wait(1s)
+    }
+
+    first.signal(:kill)
+    (judged, logged) = (verdicts(), entries())
+    var log = "", lost = List<Int>()
+    for index, line in log_lines() {
+      if fates[index] is :kept { log.add("{line}\n") } else { lost.push(index) }
+    }
+
+    write_file("log", if has_zeroed_end { log + "\0".repeat(500) } else { log })
+    second = start_watcher()
+    wait(1s)
+    expect second.exit_code() == if lost.is_empty() { none } else { 2 }
+    second.signal(:kill)
+
+    // With no backup of the log, an operator can have those curves judged again.
+    for index in lost {
+      on_disk(() => io.rename(archived(logged[index].archived_as), "in1/{index}"))
+    }
+
+    _ = start_watcher()
+    wait(1s)
+    expect verdicts().sorted() == judged.sorted() and files_in("archive") == files.sorted()
+  })
+}
+
+fn archived(name: Str) -> Path {
+  archive: Path = "archive"
+  archive.inside(name) else panic("it's below the archive")
+}

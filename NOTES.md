@@ -51,6 +51,6 @@
 - The archive can't overlap an export folder, and the results log can't be inside one. If a mount or
   a later link hides the overlap from the start's check, archived curves are left where they are.
 - A last line of the results log that a crash tore is removed. Any other damage stops the program.
-- It won't start if the archive has curves of a configured tool and the log has no verdict for that
-  tool. A log that only lost some of its lines while the program was down isn't noticed.
+- It won't start if the archive has a curve of a configured tool whose cycle has no verdict in the
+  log. It goes by the curves' names, so a lost line isn't noticed if its curve has gone too.
 - The windows are read at the start. Changing them takes a restart, and changes no earlier verdict.

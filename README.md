@@ -41,7 +41,9 @@ The trailer needs its line ending. The verdict is a line in results.jsonl, folde
 - Incomplete and invalid files, and those of unknown tools, stay where they are. A repeated cycle is
   archived beside the first. Standard error reports all of these, and each verdict.
 - **Don't rotate or trim the results log.** It's the record of which cycles have been judged. To
-  start afresh, name a new log and a new archive together.
+  start afresh, name a new log and a new archive together. If it has lost an archived curve's
+  verdict, the program won't start: put the log back, or move that cycle's curves to an export
+  folder to have it judged again.
 - It runs until SIGINT, SIGTERM or SIGHUP. It exits with 2 if it can't start, and with 1 if the
   results log is damaged or loses verdicts while it runs.
 
@@ -76,7 +78,7 @@ The trailer needs its line ending. The verdict is a line in results.jsonl, folde
 - That every complete curve is found and judged, and that a bad file, a missing folder or another
   folder's backlog doesn't hold it up.
 - The whole program, against a plain model, on generated writes, renames, removals and kills.
-- Two copies that share a log, and the refusal of overlapping folders or a missing log.
+- Two copies that share a log, and the refusal of overlapping folders or a log that lost lines.
 - Kills, power cuts, failing disks, and a controller that renames or rewrites a file between any two
   of the program's file calls. These are simulated. The scripts in test/ use real files and kills.
 

@@ -1,7 +1,7 @@
 // Refuses, at the start, a choice of folders and log that would lose curves or repeat verdicts.
 import error
 import io
-import ./curves { Serial }
+import ./curves { CurveId, Serial }
 import ./results { Results }
 import ./verdicts { Tools }
 
@@ -17,23 +17,34 @@ pub fn check_export(folder: Path, log: Path, archive: Path) {
   }
 }
 
-// Opens the log that goes with this archive. A curve is only archived after its verdict, so a tool
-// that has curves and no verdicts means that the log was mistyped or rotated away.
+// Opens the log that goes with this archive. A curve is only archived after its verdict, so one
+// that has none means that the log was mistyped, rotated, trimmed or restored from a backup.
 pub fn open_results(log: Path, archive: Path, tools: Tools) -> Results {
   // This look comes first, since another copy of the program may be adding to both.
-  var archived = List<Serial>()
+  var archived = Map<Serial, List<Text>>()
   for tool, _ in tools {
-    if io.exists("{archive}/{tool}") { archived.push(tool) }
+    if io.exists("{archive}/{tool}") { archived[tool] = io.list_names("{archive}/{tool}") }
   }
 
   opened = Results.open(log)
-  for tool in archived {
-    if not opened.has_tool(tool) and not io.list_names("{archive}/{tool}").is_empty() {
+  for tool, names in archived {
+    if not opened.has_tool(tool) and not names.is_empty() {
       fail error.other(
         "the archive has curves of {tool}, but the results log has no verdict for it"
       )
+    }
+
+    for name in names {
+      if cycle_of(name) is some(cycle) and not opened.has_cycle(CurveId { tool, cycle }) {
+        fail error.other(
+          "the archive has {name} of {tool}, but the results log has lost its verdict"
+        )
+      }
     }
   }
 
   opened
 }
+
+// The cycle of an archived curve, whose name is CYCLE-DIGEST.curve.
+fn cycle_of(name: Str) -> u64? { (try name.strip_suffix(".curve")).cut('-').0.to_u64() }

@@ -73,6 +73,22 @@ test "the log needs a verdict for each tool that has archived curves, and for no
   })
 }
 
+test "other files in a tool's archive folder don't need verdicts" {
+  on_line(() => {
+    first = start_watcher()
+    write_file("in1/a", curve_file(1))
+    wait(1s)
+    first.signal(:kill)
+    for name in ["2026-12.tar", "2025/3-0.curve", "notes.curve"] {
+      write_file("archive/A/{name}", "")
+    }
+
+    second = start_watcher()
+    wait(1s)
+    expect second.exit_code() is none
+  })
+}
+
 test "a log that's rotated away stops the program, which won't start again without it" {
   on_line(() => {
     watcher = start_watcher()

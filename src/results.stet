@@ -119,6 +119,7 @@ pub fn Results.open(path: Path) -> Results {
 }
 
 pub fn Results.has_tool(self, tool: Serial) -> Bool { @judged.cycles.has(tool) }
+pub fn Results.has_cycle(self, id: CurveId) -> Bool { @judged.has(id) }
 
 // Appends the curve's verdict and returns it, or returns none if its cycle already has one. Either
 // way, the cycle's verdict is then on the disk.

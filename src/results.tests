@@ -155,3 +155,10 @@ test "a verdict that the disk didn't take is recorded at the next try" {
   Disk.restart(each(0..5))
   expect logged_cycles() == [1, 2]
 }
+
+test "a file that's named as the log by mistake isn't emptied" {
+  other = each(`{"A": {"torque": {"min": 2400, "max": 2600}}}`, "PK\u{3}\u{4}\0\0report")
+  io.save("log", other)
+  expect Results.open("log") fails Untrusted.damaged(0)
+  expect io.read_text("log") == other
+}

@@ -40,6 +40,12 @@ spec fn Entry.states(self, judgment: Judgment) -> Bool {
 
 fn read_entry(line: [u8]) -> Entry? { json.try_decode<Entry>(try line.utf8()) }
 
+// Whether the line has an entry's first bytes, as far as it goes before any zeros.
+spec fn began_as_entry(line: [u8]) -> Bool {
+  start = `{"time":"`.bytes
+  every at in 0..min(line.size, start.size) { line[at] == start[at] or line[..at + 1].has(0) }
+}
+
 // Whether a line that this call has read from the log is a verdict for the cycle.
 spec fn has_read_verdict(id: CurveId) -> Bool {
   any io.Reader.read_until(_, _, _) returned some(line) {
@@ -274,10 +280,11 @@ fn read_verdicts(edit log: io.Appender, from: Size, edit judged: Judged) {
   claim before io.Appender.add(_, added) { added == "\n" }
   claim before io.Reader.read_until(_, delimiter, _) { delimiter == '\n' }
 
-  // All that it ever cuts off is a last line that isn't a verdict.
+  // All that it ever cuts off is a last line that began as a verdict does, and isn't one.
   claim before io.Appender.cut_to(_, size) {
     last io.Reader.read_until returned some(line)
       and read_entry(line) is none
+      and began_as_entry(line)
       and (old log).size - size <= line.size + 1
   }
 

@@ -62,8 +62,9 @@ The trailer needs its line ending. The verdict is a line in results.jsonl, folde
   appended for a cycle that the program has recorded or read one for, and no other cycle is passed
   over as a repeat. This trusts Stet's library to return the file's lines, to lock it, and to say
   which part is new.
-- Reading the log only ever cuts off a last line that isn't a verdict, and a failed append only takes
-  back its own line. That the log then ends in a whole line is only tested.
+- Reading the log only ever cuts off a last line that isn't a verdict, and that begins like one or
+  with zeros. A failed append only takes back its own line. That the log then ends in a whole line
+  is only tested.
 - Only the bytes of an accepted curve are archived, and only after its verdict has been appended or
   found. What was appended or read has been synced by then.
 - The archived copy is synced, and named by its cycle and 64 bits of its SHA-256. A new verdict's

@@ -310,8 +310,14 @@ fn read_verdicts(edit log: io.Appender, from: Size, edit judged: Judged) {
   log.sync()
 }
 
+const entry_start = `{"time":"`
+
 // Whether a crash could have left this as the last line: a kill leaves the start of an entry, and
 // a power cut can leave zeros.
 fn is_torn(line: [u8], has_ending: Bool) -> Bool {
-  line.has(0) or (not has_ending and line.starts_with(`{`))
+  claim if result { began_as_entry(line) }
+
+  (written, after_zero) = line.cut(0)
+  (written.starts_with(entry_start) or entry_start.bytes.starts_with(written))
+    and (after_zero is not none or not has_ending)
 }

@@ -55,6 +55,11 @@ wait_for has_verdict 5 pass
 wait_for is_empty one
 wait_for is_empty two
 
+# Linux reports a new modification time as a write, and no close follows it.
+curve 8 2500 > one/dated
+touch -c -m one/dated
+wait_for has_verdict 8 pass
+
 # A pipe doesn't hang it, and a link isn't followed.
 mkfifo one/pipe
 curve 6 2500 > outside
@@ -67,7 +72,7 @@ status=0
 wait $watcher || status=$?
 trap - EXIT
 test $status = 143  # This is how the shell reports SIGTERM.
-test "$(wc -l < results)" = 6
-test "$(ls archive/NR-1 | wc -l)" = 7
+test "$(wc -l < results)" = 7
+test "$(ls archive/NR-1 | wc -l)" = 8
 curve 1 2400 | cmp - archive/NR-1/1-*.curve
 if grep error err; then exit 1; fi

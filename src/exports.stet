@@ -82,9 +82,15 @@ fn Export.stat(self, name: Str) -> io.Stat? {
   io.Folder.open_to_read(@path).stat(name) catch _ { none }
 }
 
+// Whether Linux says that nobody has the file open for writing. It can't always tell.
+fn Export.is_closed(self, name: Str) -> Bool {
+  (io.Folder.open_to_read(@path).is_open_for_writing(name) catch _ { none }) == false
+}
+
 fn Export.look_again(edit self, name: Str) {
+  is_closed = @schedule.awaits_close(name) and @is_closed(name)
   if @stat(name) is some(seen) and seen.kind is :file {
-    @schedule.restart(name, seen, Clock.monotonic())
+    @schedule.restart(name, seen, Clock.monotonic(), is_closed)
   } else {
     @schedule.forget(name)
   }

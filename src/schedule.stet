@@ -4,7 +4,8 @@ import io
 import system
 import unix
 
-// How long to wait for a close after a write. Some writes have none, such as truncating by name.
+// How long to wait for a close after a write. Some writes have none, such as truncating by name or
+// setting the modification time.
 pub const close_wait = 1m
 
 const min_retry = 2s
@@ -44,14 +45,25 @@ pub fn Schedule.notice(edit self, change: unix.Change) {
   }
 }
 
-// Starts the file's wait over, because something has happened to it.
-pub fn Schedule.restart(edit self, name: Str, seen: io.Stat, now: MonotonicTime) {
+pub fn Schedule.awaits_close(self, name: Str) -> Bool { @unclosed.has(name) }
+
+// Starts the file's wait over, because something has happened to it. `is_closed` means that Linux
+// says so, whatever the events were.
+pub fn Schedule.restart(
+  edit self,
+  name: Str,
+  seen: io.Stat,
+  now: MonotonicTime,
+  is_closed: Bool = false,
+) {
   claim @files.get(name) is some(file)
     and file.seen == seen
     and file.due is some(due)
     and now + @settle <= due <= now + max(close_wait, @settle)
 
-  wait = if @unclosed.has(name) { max(close_wait, @settle) } else { @settle }
+  claim if is_closed { @files.get(name) is some(file) and file.due == now + @settle }
+
+  wait = if @awaits_close(name) and not is_closed { max(close_wait, @settle) } else { @settle }
   complaint = @files.get(name)?.complaint
   @files[name] = Tracked { seen, changed_at: now, due: now + wait, complaint }
 }

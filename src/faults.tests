@@ -191,6 +191,47 @@ test "another user's file, which Linux won't say is open, is left until it's clo
   })
 }
 
+fn finish_writing(take writer: io.File, file: Str, from: Size) {
+  var held: io.File? = writer
+  on_disk(() => {
+    open = held.take() else panic("this only runs once")
+    open.write_at(from, file[from..])
+    open.close()
+  })
+}
+
+test "another user's overwrite isn't lost while its first bytes are the same as the last curve's" {
+  set_time_limit(120s)
+  operation = each(1..=last_operation)
+  on_line(() => {
+    _ = start_watcher()
+    wait(1s)
+    write_file("in1/a", curve_file(1))
+    main_host().edit_disk(disk => { disk.user = 1000 })
+    wait(100ms)
+    next = curve_file(2, torque: 1111)
+    (_, began) = sim.pause_at_file_operation(
+      operation,
+      1m,
+      () => wait(600ms),
+      _ => on_disk(() => {
+        writer = io.open_to_write("in1/a")
+        writer.write_at(0, "tool,A\n")
+        writer
+      }),
+    )
+
+    if operation == last_operation { expect began is none }
+    writer = take began else return
+    wait(5s)
+    finish_writing(writer, next, from: "tool,A\n".size)
+    wait(1s)
+    expect verdicts() == ["A 1 pass", "A 2 failed"] or verdicts() == ["A 2 failed"]
+    expect_archived([next])
+    expect_exports_empty()
+  })
+}
+
 test "curves wait while the disk is full, and are taken once there's room" {
   on_line(() => {
     watcher = start_watcher()

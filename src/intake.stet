@@ -51,6 +51,11 @@ pub fn Intake.take_file(edit self, folder: io.Folder, name: Str, seen: io.Stat) 
     removed == name and io.save(data: archived) returned _
   }
 
+  // A file isn't removed if it has been written to since it settled, even with the same bytes.
+  claim before io.Folder.remove(_, removed, _) {
+    last io.Folder.stat(path: removed) returned some(found) and found.modified == seen.modified
+  }
+
   // The last copy of a curve is never removed: the archive still has it once the file has left its
   // name, however the two are linked or mounted.
   claim before io.Folder.remove(_, _, _) {

@@ -70,7 +70,8 @@ The trailer needs its line ending. The verdict is a line in results.jsonl, folde
 - The archived copy is synced, and named by its cycle and 64 bits of its SHA-256. A new verdict's
   line gives that name. Two versions of a cycle are trusted to differ in those bits.
 - An exported file is only removed after the archive has saved its curve. It's first moved aside,
-  and then both it and the archived copy are read, and found to hold the same bytes.
+  and then both it and the archived copy are read, and found to hold the same bytes. Its
+  modification time has to be the one that it was judged with.
 - A file that a folder's listing shows as new or changed gets a time to be read, which is no sooner
   than the settling time, and is due from then on. Making the listing, passing `--settle` on and
   taking the files that are due are only tested.

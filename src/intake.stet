@@ -47,7 +47,7 @@ pub fn Intake.take_file(edit self, folder: io.Folder, name: Str, seen: io.Stat) 
   }
 
   claim before io.make_folders(_, durable) { durable }
-  claim before remove_if_unchanged(_, removed, archived, _) {
+  claim before remove_if_unchanged(_, removed, _, archived, _) {
     removed == name and io.save(data: archived) returned _
   }
 
@@ -88,7 +88,7 @@ pub fn Intake.take_file(edit self, folder: io.Folder, name: Str, seen: io.Stat) 
   io.make_folders("{@archive}/{curve.id.tool}")
   io.save(kept, contents)
   if judgment is none { log_repeat(curve, file, archived_as) }
-  remove_if_unchanged(folder, name, contents, kept)
+  remove_if_unchanged(folder, name, seen, contents, kept)
 }
 
 fn archive_path(archive: Path, tool: Str, name: Str) -> Path { "{archive}/{tool}/{name}" }
@@ -144,9 +144,12 @@ fn check_at_rest(folder: io.Folder, name: Str, seen: io.Stat) {
 // Linux can't remove a name only if it still has certain contents, and a controller may reuse the
 // name at any moment. So this first moves the file out of the controller's reach, and compares it
 // there. If a crash leaves it under that name, it's taken like any other file.
-fn remove_if_unchanged(folder: io.Folder, name: Str, archived: [u8], kept: Path) {
+fn remove_if_unchanged(folder: io.Folder, name: Str, seen: io.Stat, archived: [u8], kept: Path) {
   claim before io.Folder.remove(_, removed, _) {
-    last read_at_rest(name: removed) returned held and held == archived
+    last read_at_rest(name: removed) returned held
+      and held == archived
+      and last io.Folder.stat(path: removed) returned some(found)
+      and found.modified == seen.modified
   }
 
   claim before io.Folder.remove(_, _, _) {
@@ -161,8 +164,11 @@ fn remove_if_unchanged(folder: io.Folder, name: Str, archived: [u8], kept: Path)
   aside = "{subfolder}.curvewatch-{codec.hex(Random.bytes(8))}"
   folder.rename_new(name, aside, durable: false)
   {
-    seen = folder.stat(aside) else fail Busy.changed
-    if read_at_rest(folder, aside, seen) != archived { fail Busy.changed }
+    // The next curve begins with the same bytes, so only the time may show that it has been begun.
+    // The whole Stat won't do, since some disks give a renamed file a new inode number.
+    moved = folder.stat(aside) else fail Busy.changed
+    if moved.modified != seen.modified { fail Busy.changed }
+    if read_at_rest(folder, aside, moved) != archived { fail Busy.changed }
 
     // Through a share, the archive's own copy looks like another file, until it's moved.
     if io.read(kept) != archived { fail Busy.changed }

@@ -107,17 +107,17 @@ test "a file that's open for writing, or has just changed, isn't judged" {
 }
 
 test "a file whose bytes aren't the archived ones is put back" {
-  _ = export("a", curve_file(8))
+  seen = export("a", curve_file(8))
   io.save("copy", curve_file(7))
   folder = io.Folder.open_to_edit("in")
-  expect remove_if_unchanged(folder, "a", curve_file(7), "copy") fails Busy.changed
+  expect remove_if_unchanged(folder, "a", seen, curve_file(7), "copy") fails Busy.changed
   expect io.list_names("in") == ["a"] and io.read_text("in/a") == curve_file(8)
 }
 
 test "a file that turns out to be its own archived copy is put back" {
-  _ = export("a", curve_file(7))
+  seen = export("a", curve_file(7))
   folder = io.Folder.open_to_edit("in")
-  expect remove_if_unchanged(folder, "a", curve_file(7), "in/a") fails io.Error { .. }
+  expect remove_if_unchanged(folder, "a", seen, curve_file(7), "in/a") fails io.Error { .. }
   expect io.list_names("in") == ["a"] and io.read_text("in/a") == curve_file(7)
 }
 

@@ -200,6 +200,45 @@ fn finish_writing(take writer: io.File, file: Str, from: Size) {
   })
 }
 
+// Until the rest is written, cycle 2 has the samples of cycle 1, which pass.
+fn overwrite_as_another_user(path: Path, meanwhile: fn()) {
+  on_disk(() => io.make_folders("in1/line/station"))
+  _ = start_watcher()
+  wait(1s)
+  write_file(path.display(), curve_file(1))
+  main_host().edit_disk(disk => { disk.user = 1000 })
+  next = curve_file(2, torque: 1111)
+  writer = on_disk(() => io.open_to_write(path))
+  on_disk(() => writer.write_at(0, next[..20]))
+  meanwhile()
+  wait(11s)
+  finish_writing(writer, next, from: 20)
+  wait(1s)
+  expect verdicts() == ["A 2 failed"]
+}
+
+test "another user's open file is still left when its folder is renamed" {
+  on_line(() => overwrite_as_another_user("in1/line/a", () => {
+    wait(1s)
+    on_disk(() => io.rename("in1/line", "in1/other"))
+  }))
+}
+
+test "another user's open file is still left when it's renamed during a scan" {
+  operation = each(1..=30)
+  on_line(() => overwrite_as_another_user("in1/a", () => {
+    wait(1s)
+    (_, renamed) = sim.pause_at_file_operation(
+      operation,
+      1m,
+      () => wait(10s),
+      _ => on_disk(() => io.rename("in1/a", "in1/b")),
+    )
+
+    if operation == 1 { expect renamed is not none }
+  }))
+}
+
 test "another user's overwrite isn't lost while its first bytes are the same as the last curve's" {
   set_time_limit(120s)
   operation = each(1..=last_operation)

@@ -239,6 +239,35 @@ test "another user's open file is still left when it's renamed during a scan" {
   }))
 }
 
+type Upheaval = rename_file | rename_station | rename_line | hide_from_scan | pause
+type Upheavals = List<Upheaval> where it.size <= 4  // They have to fit in a file's minute.
+
+test "nothing but its close ends the wait for another user's file" (upheavals: Upheavals) {
+  set_time_limit(120s)
+  on_line(() => overwrite_as_another_user("in1/line/station/a", () => {
+    var line = "line", station = "station", file = "a"
+    for upheaval in upheavals {
+      wait(100ms)
+      match upheaval {
+        :rename_file => rename_in("{line}/{station}/", edit file)
+        :rename_station => rename_in("{line}/", edit station)
+        :rename_line => rename_in("", edit line)
+        :hide_from_scan => {
+          main_host().edit_disk(disk => { disk.denied = ["in1/{line}"] })
+          wait(11s)
+          main_host().edit_disk(disk => { disk.denied = [] })
+        }
+        :pause => wait(11s)
+      }
+    }
+  }))
+}
+
+fn rename_in(parent: Str, edit name: Text) {
+  on_disk(() => io.Folder.open_to_edit("in1").rename("{parent}{name}", "{parent}{name}2"))
+  name += "2"
+}
+
 test "another user's overwrite isn't lost while its first bytes are the same as the last curve's" {
   set_time_limit(120s)
   operation = each(1..=last_operation)

@@ -68,9 +68,9 @@ fn Export.apply_changes(edit self) {
     if change.kind is :watch_ended { @watch = none }
     if change.kind is :watch_ended | :events_lost | :unreadable {
       @next_scan = MonotonicTime.distant_past()
-    } else if not change.is_folder {
+    } else {
       @schedule.notice(change)
-      names.add(system.decode_file_name(change.name))
+      if not change.is_folder { names.add(system.decode_file_name(change.name)) }
     }
   }
 
@@ -186,7 +186,7 @@ fn Export.take_file(edit self, edit intake: Intake, name: Str, seen: io.Stat) fa
     return
   }
 
-  @schedule.forget(name)
+  @schedule.finish(name)
 }
 
 fn Export.complain(edit self, name: Str, level: logging.Level, message: LogLine, reason: LogLine) {

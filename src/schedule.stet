@@ -22,27 +22,48 @@ pub type Schedule {
   settle: Duration,
   files: Map<Text, Tracked> = Map(),
   // The files that were written to and not closed since. Linux only tells a file's owner whether
-  // it's open, so for another user's files this is all there is to go on.
+  // it's open, so for another user's files this is all there is to go on. A listing leaves it
+  // alone, since it can miss a file that's being renamed.
   unclosed: Set<Text> = Set(),
-  // The rename that's carrying an unclosed file to its new name.
-  unclosed_move: Int? = none,
+  unclosed_move: Move? = none,
 }
+
+// A rename that's carrying unclosed files. Each tail is what follows the renamed name in a file's
+// path, so it's empty if the file itself was renamed.
+data Move { id: Int, tails: List<Text> }
 
 pub fn Schedule.new(settle: Duration) -> Schedule { Schedule { settle } }
 
 // Follows which files are being written. Call `restart` for the name afterward.
 pub fn Schedule.notice(edit self, change: unix.Change) {
+  // When a folder arrives, the watch makes up a write and a close for each of its files.
+  if change.was_listed { return }
   name = system.decode_file_name(change.name)
   match change.kind {
     :written => @unclosed.add(name)
     :created | :closed_after_write | :removed => @unclosed.swap_remove(name)
-    :moved_away => if @unclosed.swap_remove(name) { @unclosed_move = change.move_id }
+    :moved_away => @move_away(name, change)
     :moved_here => {
       @unclosed.swap_remove(name)
-      if @unclosed_move == change.move_id { @unclosed.add(name) }
+      if @unclosed_move is some(move) and move.id == change.move_id {
+        for tail in move.tails { @unclosed.add("{name}{tail}") }
+      }
     }
     :metadata_changed | :watch_ended | :events_lost | :unreadable => {}
   }
+}
+
+fn Schedule.move_away(edit self, name: Str, change: unix.Change) {
+  var tails = List<Text>()
+  if @unclosed.has(name) { tails.push("") }
+  if change.is_folder {
+    for file in @unclosed {
+      if file.strip_prefix("{name}/") is some(below) { tails.push("/{below}") }
+    }
+  }
+
+  for tail in tails { _ = @unclosed.swap_remove("{name}{tail}") }
+  if not tails.is_empty() { @unclosed_move = Move { id: change.move_id, tails } }
 }
 
 pub fn Schedule.awaits_close(self, name: Str) -> Bool { @unclosed.has(name) }
@@ -70,6 +91,12 @@ pub fn Schedule.restart(
 
 pub fn Schedule.forget(edit self, name: Str) { _ = @files.swap_remove(name) }
 
+// The file has been removed, so a close that no event reported doesn't hold up its successor.
+pub fn Schedule.finish(edit self, name: Str) {
+  @forget(name)
+  _ = @unclosed.swap_remove(name)
+}
+
 // Whether a listed file has kept its time to be read, or has a new one if it's new or changed.
 spec fn Schedule.follows_listing(
   self,
@@ -92,7 +119,6 @@ pub fn Schedule.match_listing(edit self, listing: Map<Text, io.Stat>, now: Monot
   claim every name, stat in listing { @follows_listing(old self, name, stat, now) }
 
   @files.retain((name, _) => listing.has(name))
-  @unclosed.retain(name => listing.has(name))
   for name, stat in listing {
     invariant every other, listed in listing {
       if _rest.has(other) {

@@ -46,6 +46,14 @@ test "a write with no close holds a file for a minute, through a listing, but no
   expect schedule.next_due() == at(21s)
 }
 
+test "a close that was never reported doesn't hold the next file of that name" {
+  var schedule = Schedule.new(1s)
+  schedule.event(:written, "a", 0s)
+  schedule.finish("a")
+  schedule.match_listing(Map.of_pairs([("a", stat(1))]), at(70s))
+  expect schedule.next_due() == at(71s)
+}
+
 test "a listing adds what's new or changed, oldest first, and drops what's gone" {
   var schedule = Schedule.new(1s)
   schedule.match_listing(Map.of_pairs([("a", stat(3)), ("b", stat(2)), ("c", stat(1))]), at(0s))

@@ -357,6 +357,21 @@ test "a file that no event reports is found by the next scan" {
   })
 }
 
+test "a file that's completed with no event, and no change of size or time, is still judged" {
+  file = curve_file(1)
+  earlier = each(file[..20].pad_end(file.size, '\0'), curve_file(1, "C"))
+  on_line(() => {
+    _ = start_watcher()
+    main_host().edit_disk(disk => { disk.files["in1/a"] = earlier.bytes })
+    wait(each(12s, 10m))
+    seen = on_disk(() => io.stat("in1/a"))
+    main_host().edit_disk(disk => { disk.files["in1/a"] = file.bytes })
+    expect on_disk(() => io.stat("in1/a")) == seen
+    wait(10m)
+    expect verdicts() == ["A 1 pass"]
+  })
+}
+
 test "a file or a subfolder that can't be looked up holds up no other file" {
   (unreadable, bad_file) =
     each(("in1/bad", "in1/bad"), ("in1/bad", "in1/bad/a"), ("in1/sub/bad", "in1/sub/bad"))

@@ -154,7 +154,11 @@ pub fn Schedule.due_files(self, now: MonotonicTime) -> List<(Text, io.Stat)> {
 
 pub fn Schedule.next_due(self) -> MonotonicTime? { @files.filter_map((_, file) => file.due).min() }
 
-pub fn Schedule.wait_for_change(edit self, name: Str) { @files[name].due = none }
+pub fn Schedule.wait_for_change(edit self, name: Str) {
+  claim @files[name].due is not none  // No file is given up on.
+
+  @files[name].due = none
+}
 
 // Each wait is as long as all those before it, so a lasting fault costs little.
 pub fn Schedule.retry_later(edit self, name: Str, now: MonotonicTime) {

@@ -160,15 +160,15 @@ fn Export.take_file(edit self, edit intake: Intake, name: Str, seen: io.Stat) fa
           if is_partial { "incomplete file" } else { "invalid file" },
           "{flaw}",
         )
-        @schedule.wait_for_change(name)
+        @schedule.turn_down(name, Clock.monotonic())
       }
       UnknownTool(unknown) => {
         @complain(name, :warn, "unknown tool", "{unknown.tool} has no windows")
-        @schedule.wait_for_change(name)
+        @schedule.turn_down(name, Clock.monotonic())
       }
       InArchive(_) => {
         @complain(name, :error, "the archive overlaps a folder", "this is the archive's own copy")
-        @schedule.wait_for_change(name)
+        @schedule.turn_down(name, Clock.monotonic())
       }
       Busy(:open) => {
         @complain(name, :warn, "incomplete file", "it's still open for writing")

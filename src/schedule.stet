@@ -10,11 +10,13 @@ pub const close_wait = 1m
 
 const min_retry = 2s
 const max_retry = 5m
+const min_second_look = 10s
 
 type Tracked {
   seen: io.Stat,
   changed_at: MonotonicTime,
-  due: MonotonicTime?,  // If it's none, there's nothing to do until the file changes.
+  due: MonotonicTime,
+  was_turned_down: Bool = false,
   complaint: Text? = none,
 }
 
@@ -79,8 +81,7 @@ pub fn Schedule.restart(
 ) {
   claim @files.get(name) is some(file)
     and file.seen == seen
-    and file.due is some(due)
-    and now + @settle <= due <= now + max(close_wait, @settle)
+    and now + @settle <= file.due <= now + max(close_wait, @settle)
 
   claim if is_closed { @files.get(name) is some(file) and file.due == now + @settle }
 
@@ -110,7 +111,7 @@ spec fn Schedule.follows_listing(
     and if earlier.files.get(name) is some(known) and known.seen == stat {
       file.due == known.due
     } else {
-      file.due is some(due) and due >= now + earlier.settle
+      file.due >= now + earlier.settle
     }
 }
 
@@ -133,36 +134,41 @@ pub fn Schedule.match_listing(edit self, listing: Map<Text, io.Stat>, now: Monot
 }
 
 // Oldest first, so that of two versions of a cycle, the one that was written first is judged.
+// Files that were turned down come last, so that they don't hold up new curves.
 pub fn Schedule.due_files(self, now: MonotonicTime) -> List<(Text, io.Stat)> {
   // None is read early, and none that's due is left out.
   claim every (name, seen) in result {
-    @files.get(name) is some(file) and file.seen == seen and file.due is some(due) and due <= now
+    @files.get(name) is some(file) and file.seen == seen and file.due <= now
   }
 
   claim every name, file in @files {
-    if file.due is some(due) and due <= now { result.has((name, file.seen)) }
+    if file.due <= now { result.has((name, file.seen)) }
   }
 
   var ready = List<(Text, io.Stat)>()
   for name, file in @files {
-    if file.due is some(due) and due <= now { ready.push((name, file.seen)) }
+    if file.due <= now { ready.push((name, file.seen)) }
   }
 
-  ready.sort_by(((_, seen)) => seen.modified)
+  ready.sort_by(((name, seen)) => (@files[name].was_turned_down, seen.modified))
   ready
 }
 
-pub fn Schedule.next_due(self) -> MonotonicTime? { @files.filter_map((_, file) => file.due).min() }
+pub fn Schedule.next_due(self) -> MonotonicTime? { @files.map((_, file) => file.due).min() }
 
-pub fn Schedule.wait_for_change(edit self, name: Str) {
-  claim @files[name].due is not none  // No file is given up on.
+// On a share, a file can be completed with no event and no change to its size or time. So one that
+// can't be judged is still read again, after as long as it has already looked the same.
+pub fn Schedule.turn_down(edit self, name: Str, now: MonotonicTime) {
+  claim @files[name].due <= now + max(now - @files[name].changed_at, min_second_look)
 
-  @files[name].due = none
+  edit file = @files[name]
+  file.due = now + max(now - file.changed_at, min_second_look)
+  file.was_turned_down = true
 }
 
 // Each wait is as long as all those before it, so a lasting fault costs little.
 pub fn Schedule.retry_later(edit self, name: Str, now: MonotonicTime) {
-  claim @files[name].due is some(due) and due <= now + max_retry
+  claim @files[name].due <= now + max_retry
 
   edit file = @files[name]
   file.due = now + min(max(now - file.changed_at, min_retry), max_retry)

@@ -58,9 +58,22 @@ test "a listing adds what's new or changed, oldest first, and drops what's gone"
   var schedule = Schedule.new(1s)
   schedule.match_listing(Map.of_pairs([("a", stat(3)), ("b", stat(2)), ("c", stat(1))]), at(0s))
   expect schedule.names_due(1s) == ["c", "b", "a"]
-  for name in ["a", "b"] { schedule.wait_for_change(name) }
+  for name in ["a", "b"] { schedule.turn_down(name, at(5s)) }
   schedule.match_listing(Map.of_pairs([("a", stat(3)), ("b", stat(4))]), at(10s))
-  expect schedule.next_due() == at(11s) and schedule.names_due(1h) == ["b"]
+  expect schedule.next_due() == at(11s) and schedule.names_due(14s) == ["b"]
+  expect schedule.names_due(1h) == ["b", "a"]  // It's older, but it was turned down.
+}
+
+test "a file that's turned down is read again, ever more seldom" {
+  var schedule = Schedule.new(1s), now = at(1s), reads = 0
+  schedule.event(:moved_here, "a", 0s)
+  while now < at(24h * 365) {
+    schedule.turn_down("a", now)
+    now = schedule.next_due() else panic("it's still due")
+    reads += 1
+  }
+
+  expect reads == 23
 }
 
 test "retries get further apart, but never stop" {

@@ -1,6 +1,6 @@
 #!/usr/bin/env python3
-# Runs $PROGRAM on a long log, a backlog, a huge curve and two huge bad files, and kills it again and
-# again on the way. Every cycle has to end up with one right verdict and its curve in the archive.
+# Runs $PROGRAM on a long log, a backlog, a huge curve and three huge bad files, and kills it again
+# and again on the way. Every cycle has to end up with one right verdict and its curve in the archive.
 import json
 import os
 import subprocess
@@ -9,6 +9,7 @@ from pathlib import Path
 
 OLD_VERDICTS = 50_000
 BACKLOG = 1_000
+BAD_FILES = ["hollow.csv", "stray.img", "unfinished.csv"]
 WINDOWS = {"torque": {"min": 2400, "max": 2600}, "angle": {"min": 8000, "max": 10000}}
 COMMAND = [os.environ["PROGRAM"], "--tools", "tools", "--results", "results", "--archive", "archive",
            "--settle", "20ms", "one", "two"]
@@ -57,12 +58,16 @@ with open("one/stray.img", "w") as stray:
 with open("one/unfinished.csv", "w") as unfinished:
     unfinished.write("tool,A\ncycle,0\ntorque,angle\n")
     unfinished.truncate(64 << 30)
+with open("one/hollow.csv", "w") as hollow:
+    hollow.write("tool,A\ncycle,0\ntorque,angle\n")
+    hollow.seek(64 << 30)
+    hollow.write("\nsamples,2\n")
 
 for left in range(BACKLOG, 0, -200):
     run_until(lambda: waiting() <= left)
-run_until(lambda: sorted(os.listdir("one")) == ["stray.img", "unfinished.csv"] and not os.listdir("two"))
-os.remove("one/stray.img")
-os.remove("one/unfinished.csv")
+run_until(lambda: sorted(os.listdir("one")) == BAD_FILES and not os.listdir("two"))
+for name in BAD_FILES:
+    os.remove(f"one/{name}")
 
 entries = [json.loads(line) for line in Path("results").read_text().splitlines()[OLD_VERDICTS:]]
 assert sorted(entry["cycle"] for entry in entries) == list(range(BACKLOG))

@@ -8,7 +8,15 @@ import ./curves { Curve, Flaw }
 import ./results { Results }
 import ./verdicts { Judgment, Tools }
 
-pub data Intake { tools: Tools, results: Results, archive: Path }
+pub data Intake {
+  tools: Tools,
+  results: Results,
+  archive: Path,
+  max_bytes: Int = default_max_bytes,
+}
+
+// That's room for five million samples.
+pub const default_max_bytes = 64_000_000
 
 // A controller is still at work on the file.
 pub type Busy = open | changed
@@ -24,6 +32,9 @@ pub fn Intake.take_file(edit self, folder: io.Folder, name: Str, seen: io.Stat) 
       read_name == name and read_seen == seen and held == parsed
     }
   }
+
+  // However large the file is or becomes, no more than the limit is read into memory.
+  claim before io.File.read_all(_, most) { most <= old @max_bytes }
 
   // Only a complete curve is judged, and only its bytes are archived, after its verdict is logged.
   claim before Results.record(_, judged, tools, _, _) {

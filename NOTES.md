@@ -11,8 +11,8 @@
   taken back. So it gets no verdict, and stays in its folder with a warning.
 - **Is a curve from a tool with no windows a fail?** It gets no verdict either. It stays in its
   folder with a warning, and is judged after a restart with that tool configured.
-- **How large can a curve be?** SPEC.md gives no limit, so there's none. A file that begins and ends
-  like a curve is read whole, and one that doesn't fit in memory stops the program until it's moved.
+- **How large can a curve be?** SPEC.md gives no limit, but a file that doesn't fit in memory would
+  stop all judging. So one over `--max-bytes`, 64 MB by default, stays in its folder with a warning.
 
 ## Rules that must always hold
 1. A half-written curve is never judged: its trailer's count has to equal the samples that it holds.
@@ -22,8 +22,8 @@
 4. A curve is known by the tool serial and cycle number inside it, and never by its file's name.
 5. No curve is archived until its verdict is safely in the results log.
 6. No curve is lost: a file leaves an export folder only once the archive holds those very bytes.
-7. Every complete curve of a configured tool gets its verdict, even if it arrived while the program
-   was down, and one bad file doesn't hold up the others.
+7. Every complete curve of a configured tool, up to `--max-bytes`, gets its verdict, even if it
+   arrived while the program was down, and one bad file doesn't hold up the others.
 
 ## Other rules
 - The final torque and angle are those of the last sample, which needn't be the peak.

@@ -38,7 +38,8 @@ The trailer needs its line ending. The verdict is a line in results.jsonl, folde
 - A file is read once it has been closed and left alone for `--settle`, which is 500ms by default.
   Lower that if a controller reuses one name faster, or it will overwrite curves before they're
   read. Raise it above a controller's pauses if it overwrites files without emptying them first.
-- Incomplete and invalid files, and those of unknown tools, stay where they are. A repeated cycle is
+- Incomplete and invalid files, and those of unknown tools, stay where they are. So do files over
+  `--max-bytes`, which by default is 64000000, or about five million samples. A repeated cycle is
   archived beside the first. Standard error reports all of these, and each verdict.
 - **Don't rotate or trim the results log.** It's the record of which cycles have been judged. To
   start afresh, name a new log and a new archive together. If it has lost an archived curve's
@@ -51,8 +52,8 @@ The trailer needs its line ending. The verdict is a line in results.jsonl, folde
 - A file's bytes are accepted as a curve exactly when they have the header, one or more samples, and
   a whole trailer line that counts them. The curve's serial, cycle and final sample are the ones
   written there, to the last digit.
-- The tests of a file's first and last bytes, which keep huge bad files out of memory, pass every
-  complete curve. Fetching those bytes is only tested.
+- No export is read past `--max-bytes`. The quick tests of a file's first and last bytes pass every
+  complete curve. Passing the option on and fetching those bytes are only tested.
 - A verdict is a pass exactly when the last sample's torque and angle are both inside the inclusive
   windows of that curve's tool. Reading the windows from the tools file is only tested.
 - A file is only parsed if it looked unchanged, and wasn't known to be open for writing, both before

@@ -6,7 +6,7 @@ import system
 import tasks
 import unix
 import ./curves { Flaw }
-import ./intake { Busy, InArchive, Intake }
+import ./intake { Busy, InArchive, Intake, TooLarge }
 import ./results { Untrusted }
 import ./schedule { Schedule }
 import ./verdicts { UnknownTool }
@@ -164,6 +164,10 @@ fn Export.take_file(edit self, edit intake: Intake, name: Str, seen: io.Stat) fa
       }
       UnknownTool(unknown) => {
         @complain(name, :warn, "unknown tool", "{unknown.tool} has no windows")
+        @schedule.turn_down(name, Clock.monotonic())
+      }
+      TooLarge(_) => {
+        @complain(name, :warn, "file too large", "it's over --max-bytes")
         @schedule.turn_down(name, Clock.monotonic())
       }
       InArchive(_) => {

@@ -24,6 +24,9 @@ pub type Busy = open | changed
 // The export folder leads into the archive, by a mount or a link that the start didn't see.
 pub data InArchive {}
 
+// Reading it could use up the memory, which would end the program at every start.
+pub data TooLarge {}
+
 // `seen` is how the file looked when it was last known to be at rest.
 pub fn Intake.take_file(edit self, folder: io.Folder, name: Str, seen: io.Stat) {
   // What's parsed is all of this file, read while it was at rest.
@@ -83,6 +86,7 @@ pub fn Intake.take_file(edit self, folder: io.Folder, name: Str, seen: io.Stat) 
     remove_if_unchanged,
   ]
 
+  if seen.size > @max_bytes { fail TooLarge {} }
   contents = read_at_rest(folder, name, seen)
   curve = curves.parse(contents)
   file = folder.name_of(name)
@@ -119,7 +123,10 @@ spec fn was_at_rest(name: Str, seen: io.Stat) -> Bool {
 // A file that's being overwritten in place can have one cycle's header and another's samples and
 // trailer, and look complete. So this only returns what nobody was writing.
 fn read_at_rest(folder: io.Folder, name: Str, seen: io.Stat) -> List<u8> {
-  claim before io.File.read_all(_, _) { was_at_rest(name, seen) and check_ends returned _ }
+  claim before io.File.read_all(_, most) {
+    was_at_rest(name, seen) and check_ends returned _ and most == seen.size
+  }
+
   claim if succeeds {
     last io.File.read_all returned result
       and after io.File.read_all(_, _) returned _ { was_at_rest(name, seen) }
@@ -128,13 +135,12 @@ fn read_at_rest(folder: io.Folder, name: Str, seen: io.Stat) -> List<u8> {
   check_at_rest(folder, name, seen)
   file = folder.open(name)
   check_ends(file, seen.size)
-  contents = file.read_all()
+  contents = file.read_all(seen.size)
   check_at_rest(folder, name, seen)
   contents
 }
 
-// A file that's larger than memory would end the program at every start, and hold up all the
-// others. So it's only read whole if both its ends could be a curve's.
+// A file is only read whole if both its ends could be a curve's, so most bad ones cost little.
 fn check_ends(file: io.File, size: Int) {
   claim if succeeds and size >= curves.ending_size { curves.may_have_trailer returned true }
 
@@ -168,6 +174,7 @@ fn remove_if_unchanged(folder: io.Folder, name: Str, seen: io.Stat, archived: [u
       and after io.Folder.rename_new(_, _, _, _, _) returned _ { io.read(kept) returned archived }
   }
 
+  claim before io.File.read_all(_, most) { most == seen.size }
   claim never uses files except [files.read, io.Folder.rename_new, io.Folder.remove]
 
   (before_slash, after_slash) = name.cut_last('/')
@@ -178,7 +185,7 @@ fn remove_if_unchanged(folder: io.Folder, name: Str, seen: io.Stat, archived: [u
     // The next curve begins with the same bytes, so only the time may show that it has been begun.
     // The whole Stat won't do, since some disks give a renamed file a new inode number.
     moved = folder.stat(aside) else fail Busy.changed
-    if moved.modified != seen.modified { fail Busy.changed }
+    if moved.modified != seen.modified or moved.size != seen.size { fail Busy.changed }
     if read_at_rest(folder, aside, moved) != archived { fail Busy.changed }
 
     // Through a share, the archive's own copy looks like another file, until it's moved.

@@ -1,4 +1,5 @@
-// curvewatch --tools FILE --results FILE --archive FOLDER [--settle DURATION] FOLDER...
+// curvewatch --tools FILE --results FILE --archive FOLDER [--settle DURATION]
+//   [--max-bytes N] FOLDER...
 //
 // Judges each curve file that appears in the export folders, once, and moves it to the archive.
 import cli
@@ -8,7 +9,7 @@ import settings
 import sockets
 import tasks
 import ./exports { Export }
-import ./intake { Intake }
+import ./intake { Intake, default_max_bytes }
 import ./places
 import ./verdicts { Tools }
 
@@ -24,11 +25,12 @@ claim never uses files except [
 
 // Judges each tightening curve that appears in the export folders, exactly once.
 data Options {
-  tools: cli.File,         // each tool's torque and angle windows, as JSON
-  results: cli.File,       // the log that verdicts are appended to
-  archive: cli.File,       // where judged curves are moved to
-  settle: Settle = 500ms,  // how long a file has to be left alone before it's read
-  folders: Folders,        // the export folders to watch
+  tools: cli.File,                          // each tool's torque and angle windows, as JSON
+  results: cli.File,                        // the log that verdicts are appended to
+  archive: cli.File,                        // where judged curves are moved to
+  settle: Settle = 500ms,                   // how long a file has to be left alone before it's read
+  max_bytes: MaxBytes = default_max_bytes,  // how large a file may be, and still be read
+  folders: Folders,                         // the export folders to watch
 }
 
 Options is cli.Cli {
@@ -36,10 +38,12 @@ Options is cli.Cli {
   results as "--results FILE"
   archive as "--archive FOLDER"
   settle as "--settle DURATION"
+  max_bytes as "--max-bytes N"
   folders as "FOLDER"
 }
 
 type Settle = Duration where it > 0s, "must be more than 0s"
+type MaxBytes = Int where it > 0, "must be more than 0"
 type Folders = List<cli.File> where it.size > 0
 
 // Each round waits this long at least, so that every folder's watch gets to report.
@@ -54,7 +58,7 @@ fn prepare(options: Options) -> Intake {
   for folder in options.folders { places.check_export(folder.path(), log, archive) }
   io.make_folders(archive)
   results = places.open_results(log, archive, tools)
-  Intake { tools, results, archive }
+  Intake { tools, results, archive, max_bytes: options.max_bytes }
 }
 
 // One loop does all the judging, so two folders can't both find a cycle unjudged.

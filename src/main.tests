@@ -95,6 +95,21 @@ test "a file that's there at the start is left alone for --settle too" {
   })
 }
 
+test "a file over --max-bytes is reported and left, and judged once the limit allows it" {
+  on_line(() => {
+    write_file("in1/long", curve_file(10))
+    write_file("in1/short", curve_file(1))
+    first = start_command("--max-bytes {curve_file(1).size} {arguments}")
+    wait(1m)
+    expect verdicts() == ["A 1 pass"] and files_in("in1") == [curve_file(10)]
+    expect first.stderr().count("file too large") == 1
+    first.signal(:kill)
+    _ = start_command("--max-bytes {curve_file(10).size} {arguments}")
+    wait(1s)
+    expect verdicts() == ["A 1 pass", "A 10 pass"]
+  })
+}
+
 test "each of many tools is judged by its own windows in the tools file" {
   on_line(() => {
     var tools = List<Text>(), expected = List<Text>()

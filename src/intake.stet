@@ -94,7 +94,7 @@ pub fn Intake.take_file(edit self, folder: io.Folder, name: Str, seen: io.Stat) 
   // The digest keeps a rewritten curve from replacing the one that was judged.
   archive_name = "{curve.id.cycle}-{codec.hex(sha256.sha256(contents)[..8])}.curve"
   archived_as = "{curve.id.tool}/{archive_name}"
-  kept = archive_path(@archive, curve.id.tool, archive_name)
+  kept: Path = "{@archive}/{curve.id.tool}/{archive_name}"
   if is_at(seen, kept) { fail InArchive {} }
   judgment = @results.record(curve, @tools, file, archived_as)
   if judgment is some(new) { log_verdict(new, file) }
@@ -106,6 +106,8 @@ pub fn Intake.take_file(edit self, folder: io.Folder, name: Str, seen: io.Stat) 
   remove_if_unchanged(folder, name, seen, contents, kept)
 }
 
+// This is only for the claim, which can't write out a Path. If the code called it too, one slip
+// would change both.
 fn archive_path(archive: Path, tool: Str, name: Str) -> Path { "{archive}/{tool}/{name}" }
 
 // An archive that can't be looked at doesn't hold up the verdict. The save reports it.
@@ -127,6 +129,7 @@ fn read_at_rest(folder: io.Folder, name: Str, seen: io.Stat) -> List<u8> {
     was_at_rest(name, seen) and check_ends returned _ and most == seen.size
   }
 
+  claim before io.Folder.open(_, opened) { opened == name }
   claim if succeeds {
     last io.File.read_all returned result
       and after io.File.read_all(_, _) returned _ { was_at_rest(name, seen) }

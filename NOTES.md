@@ -1,6 +1,14 @@
 # Notes
 
 ## Open questions
+- **Do controllers reuse a file's name, as another user or over a share?** Linux then won't say
+  whether the file is open, and a joint can get a wrong verdict or none, with no warning. README.md
+  lists the cases. The program takes such files anyway. It could refuse them, or never remove them.
+- **Can an export folder be on a share that hangs?** One loop serves all the folders, so they all
+  wait. A thread for each folder would mend that. Until then, run one copy for each share.
+- **Is it worth copying the whole log at each start?** That would save a line that a kill and a disk
+  error together have left only in the cache. It would cost about 250 MB of writing for each million
+  verdicts, so the log is only synced.
 - **What does a curve file look like?** SPEC.md gives no format, so README.md defines one, in
   whole hundredths so that nothing is rounded. A vendor's format would change only src/curves.stet
   and its parts.
@@ -36,6 +44,7 @@
   judged.
 - A file that's open for writing waits until it's closed. Linux only tells a file's owner or root
   whether it's open, so for another user's file, a write holds it until its close or for a minute.
+  Setting only its modification time counts as a write.
 - Folders are also listed every 10 seconds, which finds other machines' writes to a network share.
   For those, only `--settle` and the trailer show that the writer has finished.
 - An archived curve is named SERIAL/CYCLE-DIGEST.curve, by the first 16 digits of its SHA-256. It's
@@ -44,7 +53,7 @@
   like any other. A file that's taken again after a crash or a fault is logged as a repeated cycle.
 - A file's problem is logged once for each name and run, and again only if the problem changes.
 - A file that can't be judged is read again when it changes. In case a change doesn't show, it's also
-  read after 10 seconds, and then whenever its wait has doubled, once no other file is due.
+  read after 10 seconds, and then whenever its wait has doubled, behind the other files that are due.
 - After a disk fault, a file is tried again at growing intervals, from 2 seconds to 5 minutes.
 - A verdict that couldn't be synced is removed from the log, and its curve is judged again. Until the
   removal works, which is tried every 2 seconds, nothing else is judged.

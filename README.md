@@ -43,8 +43,8 @@ The trailer needs its line ending. The verdict is a line in results.jsonl, folde
   archived beside the first. Standard error reports all of these, and each verdict.
 - **Don't rotate or trim the results log.** It's the record of which cycles have been judged. To
   start afresh, name a new log and a new archive together. If it has lost an archived curve's
-  verdict, the program won't start: put the log back, or move that cycle's curves to an export
-  folder to have it judged again.
+  verdict, the program won't start. Put the log back, or move that cycle's curves to an export
+  folder to have them judged again.
 - It runs until SIGINT, SIGTERM or SIGHUP. It exits with 2 if it can't start, and with 1 if the
   results log is damaged or loses verdicts while it runs.
 
@@ -52,8 +52,8 @@ The trailer needs its line ending. The verdict is a line in results.jsonl, folde
 - A file's bytes are accepted as a curve exactly when they have the header, one or more samples, and
   a whole trailer line that counts them. The curve's serial, cycle and final sample are the ones
   written there, to the last digit.
-- No export is read past `--max-bytes`. The quick tests of a file's first and last bytes pass every
-  complete curve. Passing the option on and fetching those bytes are only tested.
+- No export over `--max-bytes` is read whole. The quick tests of a file's first and last bytes pass
+  every complete curve. Passing the option on and fetching those bytes are only tested.
 - A verdict is a pass exactly when the last sample's torque and angle are both inside the inclusive
   windows of that curve's tool. Reading the windows from the tools file is only tested.
 - A file is only parsed if it looked unchanged, and wasn't known to be open for writing, both before
@@ -86,6 +86,17 @@ The trailer needs its line ending. The verdict is a line in results.jsonl, folde
   of the program's file calls. These are simulated. The scripts in test/ use real files and kills.
 
 ## What isn't covered
+- Linux only says whether a file is open if it's on a local disk, and the program runs as its owner
+  or as root. Otherwise, have controllers give each curve a new name. If one reuses a name:
+  - An overwrite in place can be judged half done, with the last cycle's samples. That takes a pause
+    longer than `--settle` in a write that the program didn't see begin, as after a restart or on a
+    share, or else a pause of a minute.
+  - A file that's kept open from cycle to cycle is removed, and the later curves are lost.
+  - A file whose modification time is set after its close waits a minute, and may be overwritten.
+- A file call that hangs holds up every folder, as on a dead network share, or for 45 seconds on a
+  file that another program has leased. To keep shares apart, run a copy of the program for each,
+  with the same log and archive.
 - If the program is killed between writing a verdict and syncing or removing it, and the disk also
   fails to save that line, a later run can still read it from the system's cache and trust it. After
-  a disk error on the results log, restart the machine and not just the program.
+  a disk error on the results log, restart the machine and not just the program. If the line is
+  lost, the next start notices that its archived curve has no verdict.

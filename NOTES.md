@@ -52,11 +52,12 @@
 - A file is renamed to .curvewatch-… just before it's removed. If a crash leaves one, it's taken
   like any other. A file that's taken again after a crash or a fault is logged as a repeated cycle.
 - A file's problem is logged once for each name and run, and again only if the problem changes.
-- A file that can't be judged is read again when it changes. In case a change doesn't show, it's also
-  read after 10 seconds, and then whenever its wait has doubled, behind the other files that are due.
+- A file that can't be judged is read again when it changes. In case a change doesn't show, it's
+  also read after 10 seconds, and then whenever its wait has doubled, behind the other files that
+  are due.
 - After a disk fault, a file is tried again at growing intervals, from 2 seconds to 5 minutes.
-- A verdict that couldn't be synced is removed from the log, and its curve is judged again. Until the
-  removal works, which is tried every 2 seconds, nothing else is judged.
+- A verdict that couldn't be synced is removed from the log, and its curve is judged again. Until
+  the removal works, which is tried every 2 seconds, nothing else is judged.
 - An export folder has to exist at the start. If it goes away later, the others carry on, and it's
   watched again when it comes back.
 - The archive can't overlap an export folder, and the results log can't be inside one. If a mount or

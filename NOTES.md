@@ -1,26 +1,7 @@
 # Notes
 
 ## Open questions
-- **Do controllers reuse a file's name, as another user or over a share?** Linux then won't say
-  whether the file is open, and a joint can get a wrong verdict or none, with no warning. README.md
-  lists the cases. The program takes such files anyway. It could refuse them, or never remove them.
-- **Can an export folder be on a share that hangs?** One loop serves all the folders, so they all
-  wait. A thread for each folder would mend that. Until then, run one copy for each share.
-- **Is it worth copying the whole log at each start?** That would save a line that a kill and a disk
-  error together have left only in the cache. It would cost about 250 MB of writing for each million
-  verdicts, so the log is only synced.
-- **What does a curve file look like?** SPEC.md gives no format, so README.md defines one, in
-  whole hundredths so that nothing is rounded. A vendor's format would change only src/curves.stet
-  and its parts.
-- **Can a tool's cycle counter be reset, or wrap?** SPEC.md allows one verdict for each serial and
-  cycle, so a new joint that reuses a number gets none. It's logged as a repeated cycle, and its
-  curve is archived.
-- **Is a curve with no samples a fail?** It has no final torque or angle, and a verdict can't be
-  taken back. So it gets no verdict, and stays in its folder with a warning.
-- **Is a curve from a tool with no windows a fail?** It gets no verdict either. It stays in its
-  folder with a warning, and is judged after a restart with that tool configured.
-- **How large can a curve be?** SPEC.md gives no limit, but a file that doesn't fit in memory would
-  stop all judging. So one over `--max-bytes`, 64 MB by default, stays in its folder with a warning.
+None.
 
 ## Rules that must always hold
 1. A half-written curve is never judged: its trailer's count has to equal the samples that it holds.
@@ -34,6 +15,11 @@
    arrived while the program was down, and one bad file doesn't hold up the others.
 
 ## Other rules
+- A curve file has README.md's format, in whole hundredths so that nothing is rounded.
+- A new joint that reuses a cycle number, as after a counter's reset, gets no verdict. It's logged
+  as a repeated cycle, and its curve is archived.
+- A curve with no samples, or from a tool with no windows, gets no verdict, and stays in its folder
+  with a warning. The second kind is judged after a restart with that tool configured.
 - The final torque and angle are those of the last sample, which needn't be the peak.
 - Serials are case-sensitive, and have to be able to name a folder. Cycles 007 and 7 are the same.
 - A curve is UTF-8. It may have a byte-order mark, CR LF, spaces around any field, and blank lines
@@ -62,6 +48,7 @@
   watched again when it comes back.
 - The archive can't overlap an export folder, and the results log can't be inside one. If a mount or
   a later link hides the overlap from the start's check, archived curves are left where they are.
+- The results log is synced at each start, and isn't copied.
 - A last line of the results log that a crash tore is removed. Any other damage stops the program.
 - It won't start if the archive has a curve of a configured tool whose cycle has no verdict in the
   log. It goes by the curves' names, so a lost line isn't noticed if its curve has gone too.

@@ -1,0 +1,94 @@
+#!/usr/bin/env python3
+# Runs $PROGRAM beside files that another program has leased, as file servers do. Opening one then
+# hangs for up to 45 seconds. The cases run side by side, each in a folder of its own.
+import fcntl
+import json
+import os
+import signal
+import subprocess
+import time
+from concurrent.futures import ThreadPoolExecutor
+from pathlib import Path
+
+WINDOWS = {"torque": {"min": 2400, "max": 2600}, "angle": {"min": 8000, "max": 10000}}
+
+
+def curve(cycle, torque=2500):
+    return f"tool,A\ncycle,{cycle}\ntorque,angle\n10,20\n{torque},9000\nsamples,2\n"
+
+
+def becomes_true(seconds, is_done):
+    deadline = time.monotonic() + seconds
+    while not is_done() and time.monotonic() < deadline:
+        time.sleep(0.02)
+    return is_done()
+
+
+class Line:
+    def __init__(self, name):
+        self.top = Path(name)
+        for folder in ["one", "two"]:
+            (self.top / folder).mkdir(parents=True)
+        self.write("tools", json.dumps({"A": WINDOWS}))
+        self.write("results", "")
+        self.watcher = None
+
+    def write(self, name, contents):
+        (self.top / name).write_text(contents)
+
+    # The lease lasts until the result is closed.
+    def lease(self, name, contents):
+        self.write(name, contents)
+        file = open(self.top / name, "r+")
+        fcntl.fcntl(file, fcntl.F_SETLEASE, fcntl.F_WRLCK)
+        return file
+
+    def start(self):
+        with open(self.top / "err", "w") as err:
+            self.watcher = subprocess.Popen(
+                [os.environ["PROGRAM"], "--tools", "tools", "--results", "results",
+                 "--archive", "archive", "one", "two"], cwd=self.top, stderr=err)
+
+    def verdicts(self):
+        lines = (self.top / "results").read_text().split("\n")[:-1]
+        return [(entry["cycle"], entry["verdict"]) for entry in map(json.loads, lines)]
+
+    def files_in(self, folder):
+        return sorted(path.read_text() for path in (self.top / folder).iterdir())
+
+    def log(self):
+        return (self.top / "err").read_text()
+
+
+def reused_name_elsewhere(line):
+    with line.lease("one/note", "notes"):
+        line.start()
+        for cycle in range(20):
+            line.write("two/last.csv", curve(cycle))
+            time.sleep(2)
+        assert line.verdicts() == [(cycle, "pass") for cycle in range(20)], line.log()
+        assert line.files_in("archive/A") == sorted(map(curve, range(20)))
+
+
+def signal_during_a_stall(line):
+    with line.lease("one/held", curve(1)):
+        line.start()
+        time.sleep(2)
+        line.watcher.terminate()
+        assert line.watcher.wait(15) == -signal.SIGTERM
+
+
+def run(case):
+    line = Line(case.__name__)
+    try:
+        case(line)
+    finally:
+        if line.watcher:
+            line.watcher.kill()
+            line.watcher.wait()
+
+
+signal.signal(signal.SIGIO, signal.SIG_IGN)  # This is how Linux asks for a lease back.
+CASES = [reused_name_elsewhere, signal_during_a_stall]
+with ThreadPoolExecutor(len(CASES)) as pool:
+    list(pool.map(run, CASES))

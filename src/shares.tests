@@ -63,3 +63,43 @@ test "a share that stops between a verdict and its file's removal doesn't stop a
     expect files_in("archive") == [curve_file(6), curve_file(7)]
   })
 }
+
+const last_operation = 200
+
+// A curve arrives in a new subfolder of in1, so the calls that add a watch are among those tried.
+fn stall_at(operation: Int, place: Str) -> Bool {
+  (_, stalled) = sim.pause_at_file_operation(
+    operation,
+    1m,
+    () => {
+      write_file("in1/station/a", curve_file(1))
+      wait(1s)
+    },
+    _ => set_disk_fault(:stalled(place), optional: true),
+  )
+
+  if operation == last_operation { expect stalled is none }  // So no call was left out.
+  stalled is not none
+}
+
+test "at whichever call a share stops, other folders go on, and no joint is lost or judged twice" {
+  set_time_limit(120s)
+  operation = each(1..=last_operation)
+  on_line(() => {
+    _ = start_watcher()
+    wait(1s)
+    if not stall_at(operation, "in1") { return }
+    rival = curve_file(1, torque: 0)
+    write_file("in2/a", rival)
+    write_file("in2/b", curve_file(2))
+    wait(1s)
+    judged = verdicts()
+    expect judged.size == 2 and judged.has("A 2 pass") and files_in("in2").is_empty()
+
+    wait(20s)
+    set_disk_fault(:ok)
+    wait(2s)
+    expect verdicts() == judged and files_in("in1").is_empty()
+    expect files_in("archive") == [rival, curve_file(1), curve_file(2)]
+  })
+}

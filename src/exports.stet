@@ -50,7 +50,7 @@ pub fn Export.wait(edit self) {
 }
 
 // Does the work that's due. Only a results log that can't be trusted makes it fail.
-pub fn Export.take_turn(edit self, edit intake: Intake) fails Untrusted {
+pub fn Export.take_turn(edit self, intake: Intake) fails Untrusted {
   @apply_changes()
   if Clock.monotonic() >= @next_scan { @scan() }
   start = Clock.monotonic()
@@ -58,7 +58,7 @@ pub fn Export.take_turn(edit self, edit intake: Intake) fails Untrusted {
     if tasks.is_canceled() or Clock.monotonic() - start >= turn_length { return }
 
     // A signal lets the file in hand finish.
-    tasks.uncanceled(forever, () => @take_file(edit intake, name, seen))
+    tasks.uncanceled(forever, () => @take_file(intake, name, seen))
   }
 }
 
@@ -148,7 +148,7 @@ fn list_files(path: Path, edit faults: Set<Text>) -> Map<Text, io.Stat> {
   listing
 }
 
-fn Export.take_file(edit self, edit intake: Intake, name: Str, seen: io.Stat) fails Untrusted {
+fn Export.take_file(edit self, intake: Intake, name: Str, seen: io.Stat) fails Untrusted {
   intake.take_file(io.Folder.open_to_edit(@path), name, seen) catch e {
     match e {
       Untrusted(problem) => fail problem

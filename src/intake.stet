@@ -5,15 +5,11 @@ import io
 import logging
 import sha256
 import ./curves { Curve, Flaw }
+import ./ledger
 import ./results { Results }
 import ./verdicts { Judgment, Tools }
 
-pub data Intake {
-  tools: Tools,
-  results: Results,
-  archive: Path,
-  max_bytes: Int = default_max_bytes,
-}
+pub data Intake { tools: Tools, archive: Path, max_bytes: Int = default_max_bytes }
 
 // That's room for five million samples.
 pub const default_max_bytes = 64_000_000
@@ -28,7 +24,7 @@ pub data InArchive {}
 pub data TooLarge {}
 
 // `seen` is how the file looked when it was last known to be at rest.
-pub fn Intake.take_file(edit self, folder: io.Folder, name: Str, seen: io.Stat) {
+pub fn Intake.take_file(self, folder: io.Folder, name: Str, seen: io.Stat) {
   // What's parsed is all of this file, read while it was at rest.
   claim before curves.parse(parsed) {
     any read_at_rest(_, read_name, read_seen) returned held {
@@ -37,11 +33,11 @@ pub fn Intake.take_file(edit self, folder: io.Folder, name: Str, seen: io.Stat) 
   }
 
   // However large the file is or becomes, no more than the limit is read into memory.
-  claim before io.File.read_all(_, most) { most <= old @max_bytes }
+  claim before io.File.read_all(_, most) { most <= @max_bytes }
 
   // Only a complete curve is judged, and only its bytes are archived, after its verdict is logged.
   claim before Results.record(_, judged, tools, _, _) {
-    curves.parse returned judged and identical(tools, old @tools)
+    curves.parse returned judged and identical(tools, @tools)
   }
 
   claim before io.save(_, saved, _) {
@@ -55,7 +51,7 @@ pub fn Intake.take_file(edit self, folder: io.Folder, name: Str, seen: io.Stat) 
   claim before io.save(path, saved, durable) {
     durable and any curves.parse(_) returned complete {
       name_in_archive = "{complete.id.cycle}-{codec.hex(sha256.sha256(saved)[..8])}.curve"
-      path == archive_path(old @archive, complete.id.tool, name_in_archive)
+      path == archive_path(@archive, complete.id.tool, name_in_archive)
         and Results.record(archived_as: "{complete.id.tool}/{name_in_archive}") returned _
     }
   }
@@ -88,22 +84,36 @@ pub fn Intake.take_file(edit self, folder: io.Folder, name: Str, seen: io.Stat) 
 
   if seen.size > @max_bytes { fail TooLarge {} }
   contents = read_at_rest(folder, name, seen)
+  kept = ledger.with_results((edit results) => {
+    @judge_and_archive(edit results, contents, folder.name_of(name), seen)
+  })
+
+  remove_if_unchanged(folder, name, seen, contents, kept)
+}
+
+// Returns the archived copy's path. Parsing takes the most memory, so it too is done in turns.
+fn Intake.judge_and_archive(
+  self,
+  edit results: Results,
+  contents: [u8],
+  file: Str,
+  seen: io.Stat,
+) -> Path {
   curve = curves.parse(contents)
-  file = folder.name_of(name)
 
   // The digest keeps a rewritten curve from replacing the one that was judged.
   archive_name = "{curve.id.cycle}-{codec.hex(sha256.sha256(contents)[..8])}.curve"
   archived_as = "{curve.id.tool}/{archive_name}"
   kept: Path = "{@archive}/{curve.id.tool}/{archive_name}"
   if is_at(seen, kept) { fail InArchive {} }
-  judgment = @results.record(curve, @tools, file, archived_as)
+  judgment = results.record(curve, @tools, file, archived_as)
   if judgment is some(new) { log_verdict(new, file) }
 
   // The archive gets the bytes that were judged, whatever the file holds by now.
   io.make_folders("{@archive}/{curve.id.tool}")
   io.save(kept, contents)
   if judgment is none { log_repeat(curve, file, archived_as) }
-  remove_if_unchanged(folder, name, seen, contents, kept)
+  kept
 }
 
 // This is only for the claim, which can't write out a Path. If the code called it too, one slip

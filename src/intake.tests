@@ -2,6 +2,7 @@ import clock { FakeRandom }
 import json
 import system { FakeDisk, FakeLog }
 import ./examples { curve_file, tools }
+import ./ledger { Ledger, Shelf }
 
 with Fs, Disk, FileInfo, FileControl = FakeDisk.new(),
   Log = FakeLog.new(),
@@ -13,8 +14,10 @@ fn export(name: Str, contents: Str) -> io.Stat {
 }
 
 fn take_seen(name: Str, seen: io.Stat) {
-  var intake = Intake { tools: tools(), results: Results.open("log"), archive: "archive" }
-  intake.take_file(io.Folder.open_to_edit("in"), name, seen)
+  intake = Intake { tools: tools(), archive: "archive" }
+  with Ledger = Shelf.new(Results.open("log")) {
+    intake.take_file(io.Folder.open_to_edit("in"), name, seen)
+  }
 }
 
 fn deliver(name: Str, contents: Str) { take_seen(name, export(name, contents)) }

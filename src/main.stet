@@ -10,7 +10,9 @@ import sockets
 import tasks
 import ./exports { Export }
 import ./intake { Intake, default_max_bytes }
+import ./ledger { Ledger, Shelf }
 import ./places
+import ./results { Results }
 import ./verdicts { Tools }
 
 // Once the archive and the log are open, only `take_file` changes files, so its claims cover every
@@ -52,21 +54,20 @@ const gather_time = 10ms
 // How long a signal waits for the file in hand.
 const grace = 10s
 
-fn prepare(options: Options) -> Intake {
+fn prepare(options: Options) -> (Intake, Results) {
   tools = settings.json_file<Tools>(options.tools.path())
   (log, archive) = (options.results.path(), options.archive.path())
   for folder in options.folders { places.check_export(folder.path(), log, archive) }
   io.make_folders(archive)
   results = places.open_results(log, archive, tools)
-  Intake { tools, results, archive, max_bytes: options.max_bytes }
+  (Intake { tools, archive, max_bytes: options.max_bytes }, results)
 }
 
-// One loop does all the judging, so two folders can't both find a cycle unjudged.
-fn watch(options: Options, edit intake: Intake) {
+fn watch(options: Options, intake: Intake) {
   var folders = options.folders.map(folder => Export.new(folder.path(), options.settle))
   logging.info("watching", [("folders", "{folders.size}"), ("tools", "{intake.tools.size}")])
   while not tasks.is_canceled() {
-    for edit folder in folders { folder.take_turn(edit intake) }
+    for edit folder in folders { folder.take_turn(intake) }
     wait_for_work(edit folders)
   }
 }
@@ -83,8 +84,11 @@ fn wait_for_work(edit folders: [Export]) {
 }
 
 fn run(options: Options) -> u8 {
-  var intake = prepare(options) catch e { return io.report(2, "curvewatch: {e}") }
-  watch(options, edit intake) catch e { return io.report(1, "curvewatch: {e}") }
+  (intake, results) = prepare(options) catch e { return io.report(2, "curvewatch: {e}") }
+  with Ledger = Shelf.new(results) {
+    watch(options, intake) catch e { return io.report(1, "curvewatch: {e}") }
+  }
+
   0
 }
 

@@ -13,6 +13,9 @@ None.
 6. No curve is lost: a file leaves an export folder only once the archive holds those very bytes.
 7. Every complete curve of a configured tool, up to `--max-bytes`, gets its verdict, even if it
    arrived while the program was down, and one bad file doesn't hold up the others.
+8. One file or export folder that doesn't answer never keeps the curves elsewhere from their
+   verdicts.
+9. However a stall begins or ends, rules 2 and 6 hold.
 
 ## Other rules
 - A curve file has README.md's format, in whole hundredths so that nothing is rounded.

@@ -14,7 +14,7 @@ import ./verdicts { UnknownTool }
 // Listing the folder finds what no event reports, such as another machine's writes to a share.
 const scan_interval = 10s
 
-// How long one folder's backlog may keep the other folders waiting.
+// How long a backlog may keep the folder's changes waiting.
 const turn_length = 1s
 
 pub type Export {

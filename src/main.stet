@@ -3,6 +3,7 @@
 //
 // Judges each curve file that appears in the export folders, once, and moves it to the archive.
 import cli
+import cores
 import io
 import logging
 import settings
@@ -48,10 +49,10 @@ type Settle = Duration where it > 0s, "must be more than 0s"
 type MaxBytes = Int where it > 0, "must be more than 0"
 type Folders = List<cli.File> where it.size > 0
 
-// Each round waits this long at least, so that every folder's watch gets to report.
+// Each round waits this long at least, so that the watch gets to report.
 const gather_time = 10ms
 
-// How long a signal waits for the file in hand.
+// How long a signal waits for the files in hand, and so for one that's stuck.
 const grace = 10s
 
 fn prepare(options: Options) -> (Intake, Results) {
@@ -63,32 +64,35 @@ fn prepare(options: Options) -> (Intake, Results) {
   (Intake { tools, archive, max_bytes: options.max_bytes }, results)
 }
 
+// A call on a share that doesn't answer blocks its whole thread, so each folder has its own.
 fn watch(options: Options, intake: Intake) {
-  var folders = options.folders.map(folder => Export.new(folder.path(), options.settle))
+  folders = options.folders
   logging.info("watching", [("folders", "{folders.size}"), ("tools", "{intake.tools.size}")])
-  while not tasks.is_canceled() {
-    for edit folder in folders { folder.take_turn(intake) }
-    wait_for_work(edit folders)
-  }
-}
+  threads = min(folders.size, cores.most_threads)
 
-fn wait_for_work(edit folders: [Export]) {
-  next_work = folders.map(folder => folder.next_work()).min() else panic("a folder is required")
-  tasks.limit_waits(max(next_work - Clock.monotonic(), gather_time), () => {
-    tasks.each(edit folders, (_, edit folder) => {
-      folder.wait()
-      _ = tasks.sleep(gather_time)
-      tasks.cancel_siblings()
+  // The first core is left free to handle signals.
+  cores.each(threads + 1, core => {
+    tasks.each_index(folders.size, index => {
+      if index % threads + 1 == core { follow(folders[index].path(), options.settle, intake) }
     })
   })
 }
 
+fn follow(path: Path, settle: Duration, intake: Intake) {
+  var folder = Export.new(path, settle)
+  while not tasks.is_canceled() {
+    // Returning would wait for the other threads, and one of them may be stuck.
+    folder.take_turn(intake) catch e { tasks.quit(io.report(1, "curvewatch: {e}")) }
+    tasks.limit_waits(max(folder.next_work() - Clock.monotonic(), gather_time), () => {
+      folder.wait()
+      _ = tasks.sleep(gather_time)
+    })
+  }
+}
+
 fn run(options: Options) -> u8 {
   (intake, results) = prepare(options) catch e { return io.report(2, "curvewatch: {e}") }
-  with Ledger = Shelf.new(results) {
-    watch(options, intake) catch e { return io.report(1, "curvewatch: {e}") }
-  }
-
+  with Ledger = Shelf.new(results) { watch(options, intake) }
   0
 }
 

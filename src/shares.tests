@@ -64,6 +64,24 @@ test "a share that stops between a verdict and its file's removal doesn't stop a
   })
 }
 
+test "a curve beside a stuck file is judged, and so is that file once it answers" {
+  on_line(() => {
+    write_file("in1/held", curve_file(1))
+    _ = start_watcher()
+    wait(100ms)
+    set_disk_fault(:stalled("in1/held"))
+    wait(2s)
+    write_file("in1/a", curve_file(2, torque: 2399))
+    wait(6s)
+    expect verdicts() == ["A 2 failed"]
+    wait(22s)
+    set_disk_fault(:ok)
+    wait(1s)
+    expect verdicts() == ["A 2 failed", "A 1 pass"] and files_in("in1").is_empty()
+    expect files_in("archive") == [curve_file(1), curve_file(2, torque: 2399)]
+  })
+}
+
 const last_operation = 200
 
 // A curve arrives in a new subfolder of in1, so the calls that add a watch are among those tried.

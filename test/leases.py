@@ -60,6 +60,27 @@ class Line:
         return (self.top / "err").read_text()
 
 
+def curve_arrives(line, folder, seconds):
+    with line.lease("one/held", curve(1)):
+        line.start()
+        released = time.monotonic() + 30
+        time.sleep(2)
+        line.write(f"{folder}/new", curve(2, 2399))
+        assert becomes_true(seconds, lambda: line.verdicts() == [(2, "fail")]), line.log()
+        time.sleep(released - time.monotonic())
+    assert becomes_true(60, lambda: not os.listdir(line.top / "one")), line.log()
+    assert line.verdicts() == [(2, "fail"), (1, "pass")]
+    assert line.files_in("archive/A") == [curve(1), curve(2, 2399)]
+
+
+def curve_elsewhere(line):
+    curve_arrives(line, "two", seconds=2)
+
+
+def curve_beside(line):
+    curve_arrives(line, "one", seconds=6)
+
+
 def reused_name_elsewhere(line):
     with line.lease("one/note", "notes"):
         line.start()
@@ -89,6 +110,6 @@ def run(case):
 
 
 signal.signal(signal.SIGIO, signal.SIG_IGN)  # This is how Linux asks for a lease back.
-CASES = [reused_name_elsewhere, signal_during_a_stall]
+CASES = [curve_elsewhere, curve_beside, reused_name_elsewhere, signal_during_a_stall]
 with ThreadPoolExecutor(len(CASES)) as pool:
     list(pool.map(run, CASES))

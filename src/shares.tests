@@ -1,8 +1,9 @@
 // The real main, while a file or a share doesn't answer.
+import io
 import sim
-import server/scenarios { becomes_true, read_file, set_disk_fault, wait, write_file }
+import server/scenarios { becomes_true, main_host, read_file, set_disk_fault, wait, write_file }
 import ./examples { curve_file }
-import ./line { files_in, on_line, start_watcher, verdicts }
+import ./line { files_in, on_disk, on_line, start_watcher, verdicts }
 
 with scenarios
 
@@ -84,7 +85,8 @@ test "a curve beside a stuck file is judged, and so is that file once it answers
 
 const last_operation = 200
 
-// A curve arrives in a new subfolder of in1, so the calls that add a watch are among those tried.
+// Writes cycle 1 to in1/station/a, and stalls `place` just before the program's nth file call.
+// Returns false if it makes fewer calls, or there's nothing at `place` by then.
 fn stall_at(operation: Int, place: Str) -> Bool {
   (_, stalled) = sim.pause_at_file_operation(
     operation,
@@ -93,13 +95,19 @@ fn stall_at(operation: Int, place: Str) -> Bool {
       write_file("in1/station/a", curve_file(1))
       wait(1s)
     },
-    _ => set_disk_fault(:stalled(place), optional: true),
+    _ => {
+      is_there = main_host().edit_disk(disk => disk.files.has(place) or disk.is_folder(place))
+      if is_there { set_disk_fault(:stalled(place), optional: true) }
+      is_there
+    },
   )
 
+  if operation == 1 { expect stalled == true }
   if operation == last_operation { expect stalled is none }  // So no call was left out.
-  stalled is not none
+  stalled == true
 }
 
+// The subfolder is new, so the calls that add a watch are among those tried.
 test "at whichever call a share stops, other folders go on, and no joint is lost or judged twice" {
   set_time_limit(120s)
   operation = each(1..=last_operation)
@@ -119,5 +127,31 @@ test "at whichever call a share stops, other folders go on, and no joint is lost
     wait(2s)
     expect verdicts() == judged and files_in("in1").is_empty()
     expect files_in("archive") == [rival, curve_file(1), curve_file(2)]
+  })
+}
+
+test "at whichever call a file or a subfolder stops, the curves beside it wait 5 seconds at most" {
+  set_time_limit(120s)
+  place = each("in1/station/a", "in1/station")
+  operation = each(1..=last_operation)
+  on_line(() => {
+    on_disk(() => io.make_folders("in1/station"))
+    _ = start_watcher()
+    wait(9s)  // The calls of a scan are among those tried.
+    if not stall_at(operation, place) { return }
+
+    // The stuck version is older, but it doesn't count. The later curves meet scans on the way.
+    files = [curve_file(1, torque: 0), curve_file(2), curve_file(3), curve_file(4)]
+    for index, file in files {
+      write_file("in1/b", file)
+      wait(5500ms)
+      expect verdicts().size == index + 1 and read_file("in1/b") is none
+    }
+
+    judged = verdicts()
+    set_disk_fault(:ok)
+    wait(11s)
+    expect verdicts() == judged and files_in("in1").is_empty()
+    expect files_in("archive") == (files[..] + [curve_file(1)]).sorted()
   })
 }

@@ -1,0 +1,104 @@
+// Times the jobs that are under way in one export folder, and decides when to go on without one.
+//
+// A call on a file can't be taken back, so a stuck job keeps its thread and its name until it ends.
+// The next job normally waits for it, which keeps the oldest version of a cycle first. But if it's
+// late, the folder around it is probed. An answer shows that it isn't the whole share that's slow
+// or dead, and the job is then passed over. A name here is a path below the export folder, which is
+// "".
+
+// How long a job may go without an answer before it's late.
+pub const patience = 1s
+
+// A probe that's answered sooner than this is prompt.
+const stall_time = 4s
+
+// So that one folder can't use up the threads. Leases can't reach this, since Linux breaks each one
+// after 45 seconds, and only one job is passed over in each second.
+pub const max_jobs = 50
+
+type Pending {
+  name: Text,
+  is_probe: Bool,
+  // When it last had an answer. It's none while it waits for a thread, the log or the archive.
+  since: MonotonicTime? = none,
+  is_passed_over: Bool = false,
+}
+
+pub type Stalls { jobs: Map<Int, Pending> = Map(), last_id: Int = 0 }
+
+pub fn Stalls.new() -> Stalls { Stalls {} }
+
+fn Pending.waited(self, now: MonotonicTime) -> Duration { now - (@since else now) }
+fn Pending.is_late(self, now: MonotonicTime) -> Bool { @waited(now) >= patience }
+fn Pending.is_in_the_way(self) -> Bool { not @is_probe and not @is_passed_over }
+
+fn is_below(name: Str, folder: Str) -> Bool {
+  if folder.is_empty() { not name.is_empty() } else { name.starts_with("{folder}/") }
+}
+
+fn parent(name: Str) -> Str? {
+  if name.is_empty() { return none }
+  (folder, last) = name.cut_last('/')
+  if last is none { "" } else { folder }
+}
+
+// Returns the job's id.
+pub fn Stalls.begin(edit self, name: Str, is_probe: Bool) -> Int {
+  @last_id += 1
+  @jobs[@last_id] = Pending { name, is_probe }
+  @last_id
+}
+
+pub fn Stalls.time_from(edit self, id: Int, since: MonotonicTime?) { @jobs[id].since = since }
+
+pub fn Stalls.end(edit self, id: Int, now: MonotonicTime) {
+  ended = @jobs.swap_remove(id) else panic("a job only ends once")
+  if not ended.is_probe { return }
+  took = ended.waited(now)
+  for _, edit job in @jobs {
+    // On a slow share, a job has to be far slower than the probe to be at fault.
+    is_at_fault = job.is_late(now) and (took < stall_time or took * 10 < job.waited(now))
+    if is_at_fault and is_below(job.name, ended.name) { job.is_passed_over = true }
+  }
+}
+
+pub fn Stalls.is_idle(self) -> Bool { @jobs.is_empty() }
+
+// Whether a job other than a probe may begin.
+pub fn Stalls.has_room(self) -> Bool {
+  @jobs.size < max_jobs and not @jobs.any((_, job) => job.is_in_the_way())
+}
+
+// Whether a job on this name would only get stuck behind one that was passed over.
+pub fn Stalls.holds(self, name: Str) -> Bool {
+  @jobs.any((_, job) => {
+    job.is_passed_over and (name == job.name or (job.is_probe and is_below(name, job.name)))
+  })
+}
+
+// Whether this name, or a folder above it, has yet to answer.
+pub fn Stalls.hides(self, name: Str) -> Bool {
+  @jobs.any((_, job) => job.is_passed_over and (name == job.name or is_below(name, job.name)))
+}
+
+// The nearest folder above the name whose answer would tell, unless it's being probed already.
+fn Stalls.probe_for(self, name: Str) -> Text? {
+  folder = try parent(name)
+  for _, job in @jobs {
+    if job.is_probe and job.name == folder {
+      return if job.is_passed_over { @probe_for(folder) } else { none }
+    }
+  }
+
+  folder
+}
+
+// A probe can be late too, as when a subfolder is a share, and then the folder above is next.
+pub fn Stalls.wanted_probe(self, now: MonotonicTime) -> Text? {
+  for _, job in @jobs {
+    if job.is_passed_over or not job.is_late(now) { continue }
+    if @probe_for(job.name) is some(folder) { return folder }
+  }
+
+  none
+}

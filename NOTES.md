@@ -31,6 +31,9 @@ None.
 - Every regular file is looked at, hidden or not. Links, pipes and devices are ignored.
 - Of several complete versions of a cycle that are due together in one export folder, the oldest is
   judged.
+- A file or subfolder that hasn't answered for a second is passed over, if the folder around it does
+  answer. Like an open file, it then isn't among the versions that are due. Its call is never given
+  up or repeated, so it's taken when it answers. On a share that's only slow, files keep their order.
 - A file that's open for writing waits until it's closed. Linux only tells a file's owner or root
   whether it's open, so for another user's file, a write holds it until its close or for a minute.
   Setting only its modification time counts as a write.

@@ -93,7 +93,6 @@ The trailer needs its line ending. The verdict is a line in results.jsonl, folde
     share, or else a pause of a minute.
   - A file that's kept open from cycle to cycle is removed, and the later curves are lost.
   - A file whose modification time is set after its close waits a minute, and may be overwritten.
-- A file that doesn't answer holds up its own export folder.
 - A results log or an archive that doesn't answer holds up everything, and an export folder that
   doesn't answer at the start holds up the start.
 - If the program is killed between writing a verdict and syncing or removing it, and the disk also

@@ -1,200 +1,214 @@
-// Follows one export folder, and passes each file to the intake when it's due.
-import file_watch { TreeWatch }
+// Decides what to do next in each export folder. It makes no calls on files, since any of those may
+// hang: it hands them out as jobs, and takes in their answers whenever they come.
 import io
 import logging
 import system
 import tasks
 import unix
-import ./curves { Flaw }
-import ./intake { Busy, InArchive, Intake, TooLarge }
-import ./results { Untrusted }
 import ./schedule { Schedule }
-import ./verdicts { UnknownTool }
+import ./stalls { Stalls }
 
 // Listing the folder finds what no event reports, such as another machine's writes to a share.
-const scan_interval = 10s
+pub const scan_interval = 10s
 
 // How long a backlog may keep the folder's changes waiting.
 const turn_length = 1s
 
+// How often to ask whether the jobs that are under way are late.
+pub const check_interval = 250ms
+
+// As in Linux's own queue, further changes are dropped, and a scan makes up for them.
+const max_changes = 16_384
+
+pub data Job { folder: Int, id: Int, name: Text, action: Action }
+
+pub type Action =
+  | look(awaits_close: Bool)  // at a name that has changed
+  | survey                    // one name of a scan
+  | judge(seen: io.Stat)
+  | probe
+
+pub type Answer =
+  | looked(file: io.Stat?, is_closed: Bool)
+  | found_file(io.Stat)
+  | found_folder(entries: List<Text>)
+  | found_fault(Text)
+  | nothing
+  | taken
+  | changed
+  | turned_down(Complaint)
+  | put_off(Complaint)
+
+pub data Complaint { level: logging.Level, message: LogLine, reason: LogLine }
+
+// A turn looks at what has changed, scans if it's time to, and takes the files that are due.
+type Step = look(Text) | survey(Text) | end_scan | pick_due | judge(Text, io.Stat)
+
+// Each operation's first argument is the folder's place on the command line.
+pub locked port Exports = Export { notice, note_watch, next_job, next_check, time_job, finish }
+
+const news = tasks.Notify.new()
+
+// This is woken when the folder may have a job, or a new time for its next check.
+pub fn news_of(folder: Int) -> tasks.Notify { news.derive(folder) }
+
 pub type Export {
-  path: Path,
+  shown_path: Text,
   schedule: Schedule,
-  watch: TreeWatch? = none,
+  next_scan: MonotonicTime,
+  stalls: Stalls = Stalls.new(),
   changes: List<unix.Change> = [],
-  next_scan: MonotonicTime = MonotonicTime.distant_past(),
+  needs_scan: Bool = false,
+  // The names that have changed, and haven't been looked at since.
+  changed: Set<Text> = Set(),
+  // The rest of this turn, last step first.
+  steps: List<Step> = [],
+  turn_end: MonotonicTime = MonotonicTime.distant_past(),
+  // What the next scan to end has found so far.
+  listing: Map<Text, io.Stat> = Map(),
+  new_faults: Set<Text> = Set(),
   // What went wrong in the last scan, so that a lasting fault is only logged once.
   faults: Set<Text> = Set(),
+  watch_fault: Text? = none,
 }
 
+// The first scan follows the start of the watch, unless that's stuck.
 pub fn Export.new(path: Path, settle: Duration) -> Export {
-  Export { path, schedule: Schedule.new(settle) }
+  next_scan = Clock.monotonic() + stalls.patience
+  Export { shown_path: path.display(), schedule: Schedule.new(settle), next_scan }
 }
 
-pub fn Export.next_work(self) -> MonotonicTime {
+fn Export.notice(edit self, folder: Int, take changes: List<unix.Change>) {
+  if @changes.size < max_changes { @changes.append(changes) } else { @needs_scan = true }
+  news_of(folder).wake_all()
+}
+
+// A scan follows each new watch, so that no file can arrive unseen between the two.
+fn Export.note_watch(edit self, folder: Int, take fault: Text?) {
+  if fault is none or fault != @watch_fault { @needs_scan = true }
+  @watch_fault = fault
+  news_of(folder).wake_all()
+}
+
+fn Export.next_check(self, _folder: Int) -> MonotonicTime {
+  if not @stalls.is_idle() { return Clock.monotonic() + check_interval }
   min(@next_scan, @schedule.next_due() else @next_scan)
 }
 
-// Returns when something has changed, or the task is canceled.
-pub fn Export.wait(edit self) {
-  edit watch = @watch else {
-    _ = tasks.sleep(forever)
-    return
-  }
-
-  @changes = watch.next() catch e {
-    logging.error("lost the watch on a folder", [("reason", "{e}")])
-    @watch = none  // The next scan starts another.
-    return
-  } else []
+fn Export.time_job(edit self, _folder: Int, id: Int, since: MonotonicTime?) {
+  @stalls.time_from(id, since)
 }
 
-// Does the work that's due. Only a results log that can't be trusted makes it fail.
-pub fn Export.take_turn(edit self, intake: Intake) fails Untrusted {
-  @apply_changes()
-  if Clock.monotonic() >= @next_scan { @scan() }
-  start = Clock.monotonic()
-  for (name, seen) in @schedule.due_files(start) {
-    if tasks.is_canceled() or Clock.monotonic() - start >= turn_length { return }
-
-    // A signal lets the file in hand finish.
-    tasks.uncanceled(forever, () => @take_file(intake, name, seen))
-  }
+// Whoever gets a job has to do it, and pass its answer to `finish`.
+fn Export.next_job(edit self, folder: Int) -> Job? {
+  (name, action) = try @next_action(Clock.monotonic())
+  Job { folder, id: @stalls.begin(name, is_probe: action is :probe), name, action }
 }
 
-fn Export.apply_changes(edit self) {
-  var names = Set<Text>()
+fn Export.next_action(edit self, now: MonotonicTime) -> (Text, Action)? {
+  if @stalls.wanted_probe(now) is some(name) { return (name, :probe) }
+  if not @stalls.has_room() { return none }
+  if @continue_turn(now) is some(next) { return next }
+  @plan_turn(now)
+  @continue_turn(now)
+}
+
+fn Export.plan_turn(edit self, now: MonotonicTime) {
   for change in replace(edit @changes, []) {
-    if change.kind is :watch_ended { @watch = none }
     if change.kind is :watch_ended | :events_lost | :unreadable {
-      @next_scan = MonotonicTime.distant_past()
+      @needs_scan = true
     } else {
       @schedule.notice(change)
-      if not change.is_folder { names.add(system.decode_file_name(change.name)) }
+      if not change.is_folder { @changed.add(system.decode_file_name(change.name)) }
     }
   }
 
-  for name in names { @look_again(name) }
+  @steps = [:pick_due]
+  if replace(edit @needs_scan, false) or now >= @next_scan { @steps += [:end_scan, :survey("")] }
+  for name in reverse @changed.keys() { @steps.push(:look(name)) }
 }
 
-// If the name can't be looked at, it counts as gone until the next scan finds it or says why not.
-fn Export.stat(self, name: Str) -> io.Stat? {
-  io.Folder.open_to_read(@path).stat(name) catch _ { none }
-}
-
-// Whether Linux says that nobody has the file open for writing. It can't always tell.
-fn Export.is_closed(self, name: Str) -> Bool {
-  (io.Folder.open_to_read(@path).is_open_for_writing(name) catch _ { none }) == false
-}
-
-fn Export.look_again(edit self, name: Str) {
-  is_closed = @schedule.awaits_close(name) and @is_closed(name)
-  if @stat(name) is some(seen) and seen.kind is :file {
-    @schedule.restart(name, seen, Clock.monotonic(), is_closed)
-  } else {
-    @schedule.forget(name)
-  }
-}
-
-fn Export.scan(edit self) {
-  var faults = Set<Text>()
-
-  // The watch begins before the listing, so that no file can arrive unseen between the two.
-  if @watch is none {
-    @watch = file_watch.watch_tree(@path, []) catch e {
-      faults.add(e.unquoted())
-      none
+// A name that's held is left for a later turn.
+fn Export.continue_turn(edit self, now: MonotonicTime) -> (Text, Action)? {
+  while @steps.pop() is some(step) {
+    match step {
+      :look(name) => if not @stalls.holds(name) {
+        _ = @changed.swap_remove(name)
+        return (name, :look(@schedule.awaits_close(name)))
+      }
+      :survey(name) => if not @stalls.holds(name) { return (name, :survey) }
+      :end_scan => @end_scan(now)
+      :pick_due => @pick_due(now)
+      :judge(name, seen) => if now < @turn_end and not @stalls.holds(name) {
+        return (name, :judge(seen))
+      }
     }
   }
 
-  listing = list_files(@path, edit faults) catch e {
-    faults.add(e.unquoted())
-    Map()
-  }
+  none
+}
 
-  if tasks.is_canceled() { return }
+// A file that's held is left out now, since its job may be done with it by the time its step comes.
+fn Export.pick_due(edit self, now: MonotonicTime) {
+  @turn_end = now + turn_length
+  for (name, seen) in reverse @schedule.due_files(now) {
+    if not @stalls.holds(name) and not @changed.has(name) { @steps.push(:judge(name, seen)) }
+  }
+}
+
+fn Export.end_scan(edit self, now: MonotonicTime) {
+  var listing = replace(edit @listing, Map()), faults = replace(edit @new_faults, Set())
+  if @watch_fault is some(fault) { faults.add(fault) }
   for fault in faults.difference(@faults) {
     logging.error("can't watch a folder", [("reason", "{fault}")])
   }
 
+  // A file that hasn't answered isn't gone.
+  for (name, seen) in @schedule.files_where(name => @stalls.hides(name)) {
+    if not listing.has(name) { listing[name] = seen }
+  }
+
   @faults = faults
-  @schedule.match_listing(listing, Clock.monotonic())
-  @next_scan = Clock.monotonic() + scan_interval
+  @schedule.match_listing(listing, now)
+  @next_scan = now + scan_interval
 }
 
-// Every regular file below the folder. `io.walk` won't do, since one name that can't be looked up,
-// such as a stale mount, makes it leave out all the others in that folder.
-fn list_files(path: Path, edit faults: Set<Text>) -> Map<Text, io.Stat> {
-  top = io.Folder.open_to_read(path)
-  var listing = Map<Text, io.Stat>(), subfolders: List<Text> = [""]
-  while subfolders.pop() is some(subfolder) {
-    entries = top.list_names(subfolder) catch e {
-      if e.reason is not :missing { faults.add(e.unquoted()) }
-      continue
+// Returns the next job, so that the same thread can go on with it.
+fn Export.finish(edit self, folder: Int, job: Job, take answer: Answer) -> Job? {
+  (name, now) = (job.name, Clock.monotonic())
+  @stalls.end(job.id, now)
+  match answer {
+    :looked(some(seen), is_closed) => @schedule.restart(name, seen, now, is_closed)
+    :looked(none, _) => @schedule.forget(name)
+    :found_file(seen) => @listing[name] = seen
+    :found_folder(entries) => for entry in reverse entries {
+      @steps.push(:survey(if name.is_empty() { entry } else { "{name}/{entry}" }))
     }
-
-    for entry in entries {
-      name = if subfolder.is_empty() { entry } else { "{subfolder}/{entry}" }
-      found = top.stat(name) catch e {
-        faults.add(e.unquoted())
-        continue
-      } else continue
-
-      if found.kind is :file { listing[name] = found }
-      if found.kind is :folder { subfolders.push(name) }
+    :found_fault(fault) => _ = @new_faults.add(fault)
+    :nothing => {}
+    // If the job was passed over, a controller may have begun the name's next file by now.
+    :taken => if not @changed.has(name) { @schedule.finish(name) }
+    :changed => _ = @changed.add(name)
+    :turned_down(complaint) => {
+      @complain(name, complaint)
+      @schedule.turn_down(name, now)
+    }
+    :put_off(complaint) => {
+      @complain(name, complaint)
+      @schedule.retry_later(name, now)
     }
   }
 
-  listing
+  next = @next_job(folder)
+  if next is none { news_of(folder).wake_all() }
+  next
 }
 
-fn Export.take_file(edit self, intake: Intake, name: Str, seen: io.Stat) fails Untrusted {
-  intake.take_file(io.Folder.open_to_edit(@path), name, seen) catch e {
-    match e {
-      Untrusted(problem) => fail problem
-      Flaw(flaw) => {
-        is_partial = flaw is :unfinished | :miscounted(_, _)
-        @complain(
-          name,
-          :warn,
-          if is_partial { "incomplete file" } else { "invalid file" },
-          "{flaw}",
-        )
-        @schedule.turn_down(name, Clock.monotonic())
-      }
-      UnknownTool(unknown) => {
-        @complain(name, :warn, "unknown tool", "{unknown.tool} has no windows")
-        @schedule.turn_down(name, Clock.monotonic())
-      }
-      TooLarge(_) => {
-        @complain(name, :warn, "file too large", "it's over --max-bytes")
-        @schedule.turn_down(name, Clock.monotonic())
-      }
-      InArchive(_) => {
-        @complain(name, :error, "the archive overlaps a folder", "this is the archive's own copy")
-        @schedule.turn_down(name, Clock.monotonic())
-      }
-      Busy(:open) => {
-        @complain(name, :warn, "incomplete file", "it's still open for writing")
-        @schedule.retry_later(name, Clock.monotonic())
-      }
-      Busy(:changed) => @look_again(name)
-      // A call also fails if a controller renames the file just then, and that's no fault.
-      io.Error(_) if @stat(name) != seen => @look_again(name)
-      io.Error(error) => {
-        @complain(name, :error, "can't take a file, and will try again", "{error}")
-        @schedule.retry_later(name, Clock.monotonic())
-      }
-    }
-
-    return
-  }
-
-  @schedule.finish(name)
-}
-
-fn Export.complain(edit self, name: Str, level: logging.Level, message: LogLine, reason: LogLine) {
-  if not @schedule.complain(name, reason.text()) { return }
-  file = "{@path.display()}/{name}"
-  logging.log(level, message, [("file", "{file}"), ("reason", reason)])
+fn Export.complain(edit self, name: Str, complaint: Complaint) {
+  if not @schedule.complain(name, complaint.reason.text()) { return }
+  file = "{@shown_path}/{name}"
+  logging.log(complaint.level, complaint.message, [
+    ("file", "{file}"),
+    ("reason", complaint.reason),
+  ])
 }

@@ -14,6 +14,12 @@ pub data Intake { tools: Tools, archive: Path, max_bytes: Int = default_max_byte
 // That's room for five million samples.
 pub const default_max_bytes = 64_000_000
 
+// Told what a take is about to wait for, so that a file is only blamed for its own calls.
+pub port Progress {
+  wait_for_folder()
+  wait_for_ledger()
+}
+
 // A controller is still at work on the file.
 pub type Busy = open | changed
 
@@ -84,10 +90,12 @@ pub fn Intake.take_file(self, folder: io.Folder, name: Str, seen: io.Stat) {
 
   if seen.size > @max_bytes { fail TooLarge {} }
   contents = read_at_rest(folder, name, seen)
+  Progress.wait_for_ledger()
   kept = ledger.with_results((edit results) => {
     @judge_and_archive(edit results, contents, folder.name_of(name), seen)
   })
 
+  Progress.wait_for_folder()
   remove_if_unchanged(folder, name, seen, contents, kept)
 }
 
@@ -148,6 +156,7 @@ fn read_at_rest(folder: io.Folder, name: Str, seen: io.Stat) -> List<u8> {
   check_at_rest(folder, name, seen)
   file = folder.open(name)
   check_ends(file, seen.size)
+  Progress.wait_for_folder()
   contents = file.read_all(seen.size)
   check_at_rest(folder, name, seen)
   contents
@@ -167,8 +176,10 @@ fn check_ends(file: io.File, size: Int) {
 }
 
 fn check_at_rest(folder: io.Folder, name: Str, seen: io.Stat) {
+  Progress.wait_for_folder()
   if folder.is_open_for_writing(name) == true { fail Busy.open }
   if folder.stat(name) != seen { fail Busy.changed }
+  Progress.wait_for_folder()
 }
 
 // Linux can't remove a name only if it still has certain contents, and a controller may reuse the

@@ -4,9 +4,17 @@ import system { FakeDisk, FakeLog }
 import ./examples { curve_file, tools }
 import ./ledger { Ledger, Shelf }
 
+type Untimed {}
+
+Untimed is Progress {
+  fn wait_for_folder(self) {}
+  fn wait_for_ledger(self) {}
+}
+
 with Fs, Disk, FileInfo, FileControl = FakeDisk.new(),
   Log = FakeLog.new(),
-  Random = FakeRandom.new()
+  Random = FakeRandom.new(),
+  Progress = Untimed {}
 
 fn export(name: Str, contents: Str) -> io.Stat {
   Fs.write_file("in/{name}", contents)

@@ -3,18 +3,16 @@
 //
 // Judges each curve file that appears in the export folders, once, and moves it to the archive.
 import cli
-import cores
 import io
 import logging
 import settings
 import sockets
-import tasks
-import ./exports { Export }
 import ./intake { Intake, default_max_bytes }
 import ./ledger { Ledger, Shelf }
 import ./places
 import ./results { Results }
 import ./verdicts { Tools }
+import ./workers
 
 // Once the archive and the log are open, only `take_file` changes files, so its claims cover every
 // verdict and every removal.
@@ -49,9 +47,6 @@ type Settle = Duration where it > 0s, "must be more than 0s"
 type MaxBytes = Int where it > 0, "must be more than 0"
 type Folders = List<cli.File> where it.size > 0
 
-// Each round waits this long at least, so that the watch gets to report.
-const gather_time = 10ms
-
 // How long a signal waits for the files in hand, and so for one that's stuck.
 const grace = 10s
 
@@ -64,35 +59,11 @@ fn prepare(options: Options) -> (Intake, Results) {
   (Intake { tools, archive, max_bytes: options.max_bytes }, results)
 }
 
-// A call on a share that doesn't answer blocks its whole thread, so each folder has its own.
-fn watch(options: Options, intake: Intake) {
-  folders = options.folders
-  logging.info("watching", [("folders", "{folders.size}"), ("tools", "{intake.tools.size}")])
-  threads = min(folders.size, cores.most_threads)
-
-  // The first core is left free to handle signals.
-  cores.each(threads + 1, core => {
-    tasks.each_index(folders.size, index => {
-      if index % threads + 1 == core { follow(folders[index].path(), options.settle, intake) }
-    })
-  })
-}
-
-fn follow(path: Path, settle: Duration, intake: Intake) {
-  var folder = Export.new(path, settle)
-  while not tasks.is_canceled() {
-    // Returning would wait for the other threads, and one of them may be stuck.
-    folder.take_turn(intake) catch e { tasks.quit(io.report(1, "curvewatch: {e}")) }
-    tasks.limit_waits(max(folder.next_work() - Clock.monotonic(), gather_time), () => {
-      folder.wait()
-      _ = tasks.sleep(gather_time)
-    })
-  }
-}
-
 fn run(options: Options) -> u8 {
   (intake, results) = prepare(options) catch e { return io.report(2, "curvewatch: {e}") }
-  with Ledger = Shelf.new(results) { watch(options, intake) }
+  paths = options.folders.map(folder => folder.path())
+  logging.info("watching", [("folders", "{paths.size}"), ("tools", "{intake.tools.size}")])
+  with Ledger = Shelf.new(results) { workers.follow(paths, options.settle, intake) }
   0
 }
 

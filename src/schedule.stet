@@ -154,6 +154,10 @@ pub fn Schedule.due_files(self, now: MonotonicTime) -> List<(Text, io.Stat)> {
   ready
 }
 
+pub fn Schedule.files_where(self, is_wanted: fn(Str) -> Bool) -> List<(Text, io.Stat)> {
+  @files.filter_map((name, file) => if is_wanted(name) { (name, file.seen) } else { none })
+}
+
 pub fn Schedule.next_due(self) -> MonotonicTime? { @files.map((_, file) => file.due).min() }
 
 // On a share, a file can be completed with no event and no change to its size or time. So one that

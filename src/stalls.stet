@@ -10,7 +10,7 @@
 pub const patience = 1s
 
 // A probe that's answered sooner than this is prompt.
-const stall_time = 4s
+pub const stall_time = 4s
 
 // So that one folder can't use up the threads. Leases can't reach this, since Linux breaks each one
 // after 45 seconds, and only one job is passed over in each second.
@@ -30,6 +30,7 @@ pub fn Stalls.new() -> Stalls { Stalls {} }
 
 fn Pending.waited(self, now: MonotonicTime) -> Duration { now - (@since else now) }
 fn Pending.is_late(self, now: MonotonicTime) -> Bool { @waited(now) >= patience }
+fn Pending.probes(self, folder: Str) -> Bool { @is_probe and @name == folder }
 fn Pending.is_in_the_way(self) -> Bool { not @is_probe and not @is_passed_over }
 
 fn is_below(name: Str, folder: Str) -> Bool {
@@ -83,14 +84,12 @@ pub fn Stalls.hides(self, name: Str) -> Bool {
 
 // The nearest folder above the name whose answer would tell, unless it's being probed already.
 fn Stalls.probe_for(self, name: Str) -> Text? {
-  folder = try parent(name)
-  for _, job in @jobs {
-    if job.is_probe and job.name == folder {
-      return if job.is_passed_over { @probe_for(folder) } else { none }
-    }
+  var folder: Str = try parent(name)
+  while @jobs.any((_, job) => job.probes(folder) and job.is_passed_over) {
+    folder = try parent(folder)
   }
 
-  folder
+  if @jobs.any((_, job) => job.probes(folder)) { none } else { folder }
 }
 
 // A probe can be late too, as when a subfolder is a share, and then the folder above is next.

@@ -7,7 +7,7 @@ import os
 import signal
 import subprocess
 import time
-from concurrent.futures import ThreadPoolExecutor
+from concurrent.futures import ProcessPoolExecutor
 from pathlib import Path
 
 WINDOWS = {"torque": {"min": 2400, "max": 2600}, "angle": {"min": 8000, "max": 10000}}
@@ -111,5 +111,6 @@ def run(case):
 
 signal.signal(signal.SIGIO, signal.SIG_IGN)  # This is how Linux asks for a lease back.
 CASES = [curve_elsewhere, curve_beside, reused_name_elsewhere, signal_during_a_stall]
-with ThreadPoolExecutor(len(CASES)) as pool:
+# With threads, one case's fork would have another's file open, and Linux would refuse its lease.
+with ProcessPoolExecutor(len(CASES)) as pool:
     list(pool.map(run, CASES))

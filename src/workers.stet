@@ -1,0 +1,193 @@
+// The threads that make the calls on export folders. A call that hangs blocks its whole thread, so
+// the main thread makes none. It only starts jobs, and handles signals. `cores.without_blocking`
+// won't do, since it doesn't cover adding a watch, or a rename under this program's file limits.
+import cores
+import file_watch
+import io
+import logging
+import tasks
+import ./curves { Flaw }
+import ./exports { Answer, Complaint, Export, Exports, Job, check_interval, news_of, scan_interval }
+import ./intake { Busy, InArchive, Intake, Progress, TooLarge }
+import ./results { Untrusted }
+import ./stalls
+import ./verdicts { UnknownTool }
+
+type Duty = watch(thread: Int) | work(Job)
+
+locked port Threads = cores.Crew<Duty>
+
+// Any more folders share these threads for their watches, which leaves the rest for jobs.
+const max_watch_threads = 128
+
+// A watch waits this long between reports, so that a busy writer doesn't cause a turn for each
+// write.
+const gather_time = 10ms
+
+// Returns once the task is canceled, and the jobs in hand have ended.
+pub fn follow(paths: [Path], settle: Duration, intake: Intake) {
+  with Exports = paths.map(path => Export.new(path, settle)), Threads = cores.Crew<Duty>.new() {
+    cores.with_threads(
+      Threads,
+      () => {
+        for thread in 0..min(paths.size, max_watch_threads) { start(:watch(thread)) }
+        tasks.each_index(paths.size, folder => supervise(folder))
+      },
+      duty => match duty {
+        :watch(thread) => tasks.each_index(paths.size, folder => {
+          if folder % max_watch_threads == thread { watch(folder, paths[folder]) }
+        })
+        :work(job) => work(job, paths[job.folder], intake)
+      },
+    )
+  }
+}
+
+// With very many folders, the threads can all be busy for a moment when nothing is stuck.
+fn start(duty: Duty) {
+  began = Clock.monotonic()
+  var has_complained = false
+  while not Threads.start(duty) and tasks.sleep(check_interval) is :woke {
+    if has_complained or Clock.monotonic() - began < stalls.stall_time { continue }
+    logging.error("no thread is free, and will try again")
+    has_complained = true
+  }
+}
+
+fn supervise(folder: Int) {
+  while not tasks.is_canceled() {
+    news_of(folder).watch(news => {
+      while Exports.next_job(folder) is some(job) { start(:work(job)) }
+      _ = news.wait(Exports.next_check(folder) - Clock.monotonic())
+    })
+  }
+}
+
+fn watch(folder: Int, path: Path) {
+  while not tasks.is_canceled() {
+    if not watch_until_lost(folder, path) { _ = tasks.sleep(scan_interval) }
+  }
+}
+
+// Returns whether the folder was moved or removed, in which case another may have its name by now.
+fn watch_until_lost(folder: Int, path: Path) -> Bool {
+  var tree = file_watch.watch_tree(path, []) catch e {
+    if not tasks.is_canceled() { Exports.note_watch(folder, e.unquoted()) }
+    return false
+  }
+
+  Exports.note_watch(folder, none)
+  loop {
+    changes = tree.next() catch e {
+      logging.error("lost the watch on a folder", [("reason", "{e}")])
+      return false
+    } else return false
+
+    has_ended = changes.any(change => change.kind is :watch_ended)
+    Exports.notice(folder, changes)
+    if has_ended { return true }
+    _ = tasks.sleep(gather_time)
+  }
+}
+
+type JobClock { folder: Int, id: Int }
+
+JobClock is Progress {
+  fn wait_for_folder(self) { Exports.time_job(@folder, @id, Clock.monotonic()) }
+  fn wait_for_ledger(self) { Exports.time_job(@folder, @id, none) }
+}
+
+// Does jobs for as long as the folder has another. A signal lets the one in hand finish.
+fn work(first: Job, path: Path, intake: Intake) {
+  var next: Job? = first, scanned: io.Folder? = none
+  while next.take() is some(job) and not tasks.is_canceled() {
+    with Progress = JobClock { folder: job.folder, id: job.id } {
+      Progress.wait_for_folder()
+      if job.action is not :survey or job.name.is_empty() { scanned = none }
+      answer = tasks.uncanceled(forever, () => match job.action {
+        :look(awaits_close) => look(path, job.name, awaits_close)
+        :survey => survey(path, job.name, edit scanned)
+        :judge(seen) => take_file(intake, path, job.name, seen)
+        :probe => probe(path, job.name)
+      })
+
+      next = Exports.finish(job.folder, job, answer)
+    }
+  }
+}
+
+// If the name can't be looked at, it counts as gone until the next scan finds it or says why not.
+fn stat(path: Path, name: Str) -> io.Stat? {
+  io.Folder.open_to_read(path).stat(name) catch _ { none }
+}
+
+// Whether Linux says that nobody has the file open for writing. It can't always tell.
+fn is_closed(path: Path, name: Str) -> Bool {
+  (io.Folder.open_to_read(path).is_open_for_writing(name) catch _ { none }) == false
+}
+
+fn look(path: Path, name: Str, awaits_close: Bool) -> Answer {
+  was_closed = awaits_close and is_closed(path, name)
+  seen = stat(path, name)
+  :looked(if seen?.kind == :file { seen } else { none }, was_closed)
+}
+
+// A scan is a job for each name, so that one that fails or hangs hides no other. `scanned` keeps
+// the export folder open from one to the next.
+fn survey(path: Path, name: Str, edit scanned: io.Folder?) -> Answer {
+  if scanned is none {
+    scanned = io.Folder.open_to_read(path) catch e { return :found_fault(e.unquoted()) }
+  }
+
+  top = scanned else panic("it was just opened")
+  {
+    if not name.is_empty() {
+      found = top.stat(name) else return :nothing
+      if found.kind is :file { return :found_file(found) }
+      if found.kind is not :folder { return :nothing }
+    }
+
+    :found_folder(top.list_names(name))
+  } catch e {
+    if e.reason is :missing { :nothing } else { :found_fault(e.unquoted()) }
+  }
+}
+
+// A share is likelier to be asked for a listing than for a Stat. A failure is an answer too.
+fn probe(path: Path, name: Str) -> Answer {
+  _ = io.Folder.open_to_read(path).list_names(name) catch _ { [] }
+  :nothing
+}
+
+fn warning(message: LogLine, reason: LogLine) -> Complaint {
+  Complaint { level: :warn, message, reason }
+}
+
+fn error(message: LogLine, reason: LogLine) -> Complaint {
+  Complaint { level: :error, message, reason }
+}
+
+fn take_file(intake: Intake, path: Path, name: Str, seen: io.Stat) -> Answer {
+  intake.take_file(io.Folder.open_to_edit(path), name, seen) catch e {
+    Progress.wait_for_folder()
+    return match e {
+      // Failing would wait for the other threads, and one of them may be stuck.
+      Untrusted(problem) => tasks.quit(io.report(1, "curvewatch: {problem}"))
+      Flaw(flaw) => {
+        is_partial = flaw is :unfinished | :miscounted(_, _)
+        :turned_down(warning(if is_partial { "incomplete file" } else { "invalid file" }, "{flaw}"))
+      }
+      UnknownTool(unknown) => :turned_down(warning("unknown tool", "{unknown.tool} has no windows"))
+      TooLarge(_) => :turned_down(warning("file too large", "it's over --max-bytes"))
+      InArchive(_) =>
+        :turned_down(error("the archive overlaps a folder", "this is the archive's own copy"))
+      Busy(:open) => :put_off(warning("incomplete file", "it's still open for writing"))
+      Busy(:changed) => :changed
+      // A call also fails if a controller renames the file just then, and that's no fault.
+      io.Error(_) if stat(path, name) != seen => :changed
+      io.Error(fault) => :put_off(error("can't take a file, and will try again", "{fault}"))
+    }
+  }
+
+  :taken
+}

@@ -1,11 +1,19 @@
 // The real main, while a file or a share doesn't answer.
 import io
 import sim
-import server/scenarios { becomes_true, main_host, read_file, set_disk_fault, wait, write_file }
+import server/scenarios {
+  HostProcess, becomes_true, main_host, read_file, set_disk_fault, wait, write_file,
+}
 import ./examples { curve_file }
 import ./line { files_in, on_disk, on_line, start_watcher, verdicts }
 
 with scenarios
+
+// What each "not answering" warning names.
+fn stalls_of(watcher: HostProcess) -> List<Text> {
+  warnings = watcher.stderr().lines().filter_map(line => line.cut_text("not answering ").1)
+  warnings.map(fields => copy (fields.split('"').get(1) else ""))
+}
 
 test "a controller that reuses a name loses no joint to a stuck file in another folder" {
   on_line(() => {
@@ -68,18 +76,21 @@ test "a share that stops between a verdict and its file's removal doesn't stop a
 test "a curve beside a stuck file is judged, and so is that file once it answers" {
   on_line(() => {
     write_file("in1/held", curve_file(1))
-    _ = start_watcher()
+    watcher = start_watcher()
     wait(100ms)
     set_disk_fault(:stalled("in1/held"))
     wait(2s)
     write_file("in1/a", curve_file(2, torque: 2399))
     wait(6s)
     expect verdicts() == ["A 2 failed"]
-    wait(22s)
+    wait(7s)
+    expect stalls_of(watcher) == ["in1/held"]
+    wait(15s)
     set_disk_fault(:ok)
     wait(1s)
     expect verdicts() == ["A 2 failed", "A 1 pass"] and files_in("in1").is_empty()
     expect files_in("archive") == [curve_file(1), curve_file(2, torque: 2399)]
+    expect stalls_of(watcher) == ["in1/held"]
   })
 }
 

@@ -4,6 +4,7 @@
 import fcntl
 import json
 import os
+import re
 import signal
 import subprocess
 import time
@@ -59,6 +60,9 @@ class Line:
     def log(self):
         return (self.top / "err").read_text()
 
+    def stalls(self):
+        return re.findall(r'not answering \w+="(.*)"', self.log())
+
 
 def curve_arrives(line, folder, seconds):
     with line.lease("one/held", curve(1)):
@@ -67,10 +71,12 @@ def curve_arrives(line, folder, seconds):
         time.sleep(2)
         line.write(f"{folder}/new", curve(2, 2399))
         assert becomes_true(seconds, lambda: line.verdicts() == [(2, "fail")]), line.log()
+        assert becomes_true(released - 15 - time.monotonic(), line.stalls), line.log()
         time.sleep(released - time.monotonic())
     assert becomes_true(60, lambda: not os.listdir(line.top / "one")), line.log()
     assert line.verdicts() == [(2, "fail"), (1, "pass")]
     assert line.files_in("archive/A") == [curve(1), curve(2, 2399)]
+    assert line.stalls() == ["one/held"], line.log()
 
 
 def curve_elsewhere(line):

@@ -123,7 +123,7 @@ test "at whichever call a share stops, other folders go on, and no joint is lost
   set_time_limit(120s)
   operation = each(1..=last_operation)
   on_line(() => {
-    _ = start_watcher()
+    watcher = start_watcher()
     wait(1s)
     if not stall_at(operation, "in1") { return }
     rival = curve_file(1, torque: 0)
@@ -133,9 +133,12 @@ test "at whichever call a share stops, other folders go on, and no joint is lost
     judged = verdicts()
     expect judged.size == 2 and judged.has("A 2 pass") and files_in("in2").is_empty()
 
-    wait(20s)
+    wait(13s)
+    expect stalls_of(watcher) == ["in1"]
+    wait(7s)
     set_disk_fault(:ok)
     wait(2s)
+    expect stalls_of(watcher) == ["in1"]
     expect verdicts() == judged and files_in("in1").is_empty()
     expect files_in("archive") == [rival, curve_file(1), curve_file(2)]
   })
@@ -147,7 +150,7 @@ test "at whichever call a file or a subfolder stops, the curves beside it wait 5
   operation = each(1..=last_operation)
   on_line(() => {
     on_disk(() => io.make_folders("in1/station"))
-    _ = start_watcher()
+    watcher = start_watcher()
     wait(9s)  // The calls of a scan are among those tried.
     if not stall_at(operation, place) { return }
 
@@ -162,7 +165,43 @@ test "at whichever call a file or a subfolder stops, the curves beside it wait 5
     judged = verdicts()
     set_disk_fault(:ok)
     wait(11s)
+    expect stalls_of(watcher) == [place]
     expect verdicts() == judged and files_in("in1").is_empty()
     expect files_in("archive") == (files[..] + [curve_file(1)]).sorted()
+  })
+}
+
+table Spot  | path: Str {
+  share     | "in1"
+  subfolder | "in1/station"
+  file      | "in1/station/note"
+}
+
+table Length | time: Duration {
+  short      | 15s
+  long       | 2m
+}
+
+type Outages = List<(Spot, Length)> where it.size <= 4
+
+test "each stall is reported once, within 15 seconds, however soon it follows" (outages: Outages) {
+  set_time_limit(120s)
+  on_line(() => {
+    write_file("in1/station/note", "notes")
+    watcher = start_watcher()
+    wait(1s)
+    var expected = List<Text>()
+    for (spot, length) in outages {
+      set_disk_fault(:stalled(spot.path))
+      expected.push(spot.path)
+      wait(length.time)
+      expect stalls_of(watcher) == expected
+      set_disk_fault(:ok)
+      wait(1s)
+    }
+
+    wait(1m)
+    expect stalls_of(watcher) == expected and not watcher.stderr().contains("error")
+    expect watcher.stderr().count("incomplete file") == 1
   })
 }

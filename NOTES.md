@@ -34,6 +34,9 @@ None.
 - A file or subfolder that hasn't answered for a second is passed over, if the folder around it does
   answer. Like an open file, it then isn't among the versions that are due. Its call is never given
   up or repeated, so it's taken when it answers. On a share that's only slow, files keep their order.
+- "not answering" is logged after 4 seconds with no answer, once for each stall. It names a folder
+  in place of the files in it. A stall lasts until its place answers promptly again, so a very slow
+  share is reported too, once.
 - A file that's open for writing waits until it's closed. Linux only tells a file's owner or root
   whether it's open, so for another user's file, a write holds it until its close or for a minute.
   Setting only its modification time counts as a write.

@@ -45,7 +45,15 @@ pub data Complaint { level: logging.Level, message: LogLine, reason: LogLine }
 type Step = look(Text) | survey(Text) | end_scan | pick_due | judge(Text, io.Stat)
 
 // Each operation's first argument is the folder's place on the command line.
-pub locked port Exports = Export { notice, note_watch, next_job, next_check, time_job, finish }
+pub locked port Exports = Export {
+  notice,
+  note_watch,
+  next_job,
+  check,
+  time_job,
+  set_aside,
+  finish,
+}
 
 const news = tasks.Notify.new()
 
@@ -90,14 +98,23 @@ fn Export.note_watch(edit self, folder: Int, take fault: Text?) {
   news_of(folder).wake_all()
 }
 
-fn Export.next_check(self, _folder: Int) -> MonotonicTime {
-  if not @stalls.is_idle() { return Clock.monotonic() + check_interval }
+// Logs any new stall, and returns when to check again.
+fn Export.check(edit self, _folder: Int) -> MonotonicTime {
+  now = Clock.monotonic()
+  while @stalls.report(now) is some(name) {
+    path = if name.is_empty() { @shown_path } else { "{@shown_path}/{name}" }
+    logging.warn("not answering", [("path", "{path}")])
+  }
+
+  if not @stalls.is_idle() { return now + check_interval }
   min(@next_scan, @schedule.next_due() else @next_scan)
 }
 
 fn Export.time_job(edit self, _folder: Int, id: Int, since: MonotonicTime?) {
   @stalls.time_from(id, since)
 }
+
+fn Export.set_aside(edit self, _folder: Int, id: Int, name: Str) { @stalls.set_aside(id, name) }
 
 // Whoever gets a job has to do it, and pass its answer to `finish`.
 fn Export.next_job(edit self, folder: Int) -> Job? {

@@ -18,6 +18,9 @@ pub const default_max_bytes = 64_000_000
 pub port Progress {
   wait_for_folder()
   wait_for_ledger()
+
+  // The file is about to have this name, and no other job should take it there.
+  set_aside(name: Str)
 }
 
 // A controller is still at work on the file.
@@ -204,6 +207,7 @@ fn remove_if_unchanged(folder: io.Folder, name: Str, seen: io.Stat, archived: [u
   (before_slash, after_slash) = name.cut_last('/')
   subfolder = if after_slash is none { "" } else { "{before_slash}/" }
   aside = "{subfolder}.curvewatch-{codec.hex(Random.bytes(8))}"
+  Progress.set_aside(aside)
   folder.rename_new(name, aside, durable: false)
   {
     // The next curve begins with the same bytes, so only the time may show that it has been begun.

@@ -9,6 +9,7 @@ type Untimed {}
 Untimed is Progress {
   fn wait_for_folder(self) {}
   fn wait_for_ledger(self) {}
+  fn set_aside(self, _name: Str) {}
 }
 
 with Fs, Disk, FileInfo, FileControl = FakeDisk.new(),

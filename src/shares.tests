@@ -186,12 +186,19 @@ type Outages = List<(Spot, Length)> where it.size <= 4
 
 test "each stall is reported once, within 15 seconds, however soon it follows" (outages: Outages) {
   set_time_limit(120s)
+  sim.set_max_delay(0ms)  // Otherwise, waits in a long run end seconds late.
   on_line(() => {
     write_file("in1/station/note", "notes")
     watcher = start_watcher()
     wait(1s)
     var expected = List<Text>()
     for (spot, length) in outages {
+      // The fake disk only stalls a file's own calls when it's opened, so this has it read again.
+      if spot is :file {
+        write_file(spot.path, "notes")
+        wait(100ms)
+      }
+
       set_disk_fault(:stalled(spot.path))
       expected.push(spot.path)
       wait(length.time)
@@ -203,5 +210,84 @@ test "each stall is reported once, within 15 seconds, however soon it follows" (
     wait(1m)
     expect stalls_of(watcher) == expected and not watcher.stderr().contains("error")
     expect watcher.stderr().count("incomplete file") == 1
+  })
+}
+
+test "a stall that lasts for days opens no more files, and is reported no more" {
+  set_time_limit(120s)
+  sim.set_max_delay(0ms)
+
+  // The simulator ends any program whose listing of a subfolder has stalled for 1,000 seconds.
+  (spot, time) = each((Spot.share, 72h), (Spot.file, 72h), (Spot.subfolder, 15m))
+  on_line(() => {
+    write_file("in1/station/note", "notes")
+    watcher = start_watcher()
+    wait(100ms)
+    set_disk_fault(:stalled(spot.path))
+    wait(65s)
+    open_files = main_host().edit_disk(disk => disk.open_count())
+    wait(time, jumps: 1000)
+    expect main_host().edit_disk(disk => disk.open_count()) == open_files
+    expect stalls_of(watcher) == [spot.path]
+    set_disk_fault(:ok)
+    write_file("in1/a", curve_file(1))
+    wait(2s)
+    expect verdicts() == ["A 1 pass"]
+  })
+}
+
+// Lets the calls that are waiting for in1 through, and stalls it again at the next pause point.
+fn answer_briefly() {
+  _ = sim.pause_at_file_operation(
+    1,
+    1m,
+    () => {
+      set_disk_fault(:ok)
+      wait(1s)
+    },
+    _ => set_disk_fault(:stalled("in1"), optional: true),
+  )
+
+  set_disk_fault(:stalled("in1"), optional: true)
+}
+
+test "a share that only answers every 6 seconds has its curves judged, oldest first" {
+  set_time_limit(120s)
+  sim.set_max_delay(0ms)
+  on_line(() => {
+    _ = start_watcher()
+    wait(1s)
+    long = "tool,A\ncycle,1\ntorque,angle\n{"2600,9000\n".repeat(500)}samples,500\n"
+    write_file("in1/older", long)
+    wait(10ms)
+    write_file("in1/newer", curve_file(1, torque: 0))
+    wait(100ms)
+    set_disk_fault(:stalled("in1"))
+    for round in 0..300 {
+      wait(6s)
+      answer_briefly()
+      if round == 4 { expect verdicts().is_empty() }  // So it really is slow.
+    }
+
+    expect verdicts() == ["A 1 pass"]
+    expect files_in("archive") == [curve_file(1, torque: 0), long].sorted()
+    expect main_host().edit_disk(disk => not disk.files.any((name, _) => name.starts_with("in1/")))
+  })
+}
+
+test "a stuck log is blamed on no file, and its curves keep their order" {
+  on_line(() => {
+    watcher = start_watcher()
+    wait(1s)
+    set_disk_fault(:stalled("log"))
+    for torque in [0, 2500] {
+      write_file("in1/{torque}", curve_file(1, torque: torque))
+      wait(1m)
+    }
+
+    set_disk_fault(:ok)
+    wait(2s)
+    expect verdicts() == ["A 1 failed"] and files_in("in1").is_empty()
+    expect stalls_of(watcher).is_empty()
   })
 }

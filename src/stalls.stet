@@ -9,7 +9,8 @@
 // How long a job may go without an answer before it's late.
 pub const patience = 1s
 
-// A probe that's answered sooner than this is prompt.
+// After this long with no answer, it's a stall. An idle folder's next scan may be 10 seconds away,
+// and the warning is due within 15.
 pub const stall_time = 4s
 
 // So that one folder can't use up the threads. Leases can't reach this, since Linux breaks each one
@@ -19,12 +20,19 @@ pub const max_jobs = 50
 type Pending {
   name: Text,
   is_probe: Bool,
+  // The name that it has moved its file to.
+  aside: Text? = none,
   // When it last had an answer. It's none while it waits for a thread, the log or the archive.
   since: MonotonicTime? = none,
   is_passed_over: Bool = false,
 }
 
-pub type Stalls { jobs: Map<Int, Pending> = Map(), last_id: Int = 0 }
+pub type Stalls {
+  jobs: Map<Int, Pending> = Map(),
+  last_id: Int = 0,
+  // A stall lasts until its place answers a probe promptly, so a slow share is only reported once.
+  reported: Set<Text> = Set(),
+}
 
 pub fn Stalls.new() -> Stalls { Stalls {} }
 
@@ -52,14 +60,26 @@ pub fn Stalls.begin(edit self, name: Str, is_probe: Bool) -> Int {
 
 pub fn Stalls.time_from(edit self, id: Int, since: MonotonicTime?) { @jobs[id].since = since }
 
+pub fn Stalls.set_aside(edit self, id: Int, name: Str) { @jobs[id].aside = name }
+
 pub fn Stalls.end(edit self, id: Int, now: MonotonicTime) {
   ended = @jobs.swap_remove(id) else panic("a job only ends once")
   if not ended.is_probe { return }
   took = ended.waited(now)
+  is_back = took < stall_time and @reported.swap_remove(ended.name)
   for _, edit job in @jobs {
+    if not is_below(job.name, ended.name) { continue }
+
+    // What was stuck along with the folder gets its own chance to answer.
+    if is_back and job.since is not none {
+      job.since = now
+      job.is_passed_over = false
+    }
+
     // On a slow share, a job has to be far slower than the probe to be at fault.
-    is_at_fault = job.is_late(now) and (took < stall_time or took * 10 < job.waited(now))
-    if is_at_fault and is_below(job.name, ended.name) { job.is_passed_over = true }
+    if job.is_late(now) and (took < stall_time or took * 10 < job.waited(now)) {
+      job.is_passed_over = true
+    }
   }
 }
 
@@ -73,7 +93,8 @@ pub fn Stalls.has_room(self) -> Bool {
 // Whether a job on this name would only get stuck behind one that was passed over.
 pub fn Stalls.holds(self, name: Str) -> Bool {
   @jobs.any((_, job) => {
-    job.is_passed_over and (name == job.name or (job.is_probe and is_below(name, job.name)))
+    job.is_passed_over
+      and (name == job.name or job.aside == name or (job.is_probe and is_below(name, job.name)))
   })
 }
 
@@ -97,6 +118,28 @@ pub fn Stalls.wanted_probe(self, now: MonotonicTime) -> Text? {
   for _, job in @jobs {
     if job.is_passed_over or not job.is_late(now) { continue }
     if @probe_for(job.name) is some(folder) { return folder }
+  }
+
+  for place in @reported {
+    if not @jobs.any((_, job) => job.name == place) { return place }
+  }
+
+  none
+}
+
+// Returns a place that has stalled, once for each stall. If a folder has, it stands for all below
+// it.
+pub fn Stalls.report(edit self, now: MonotonicTime) -> Text? {
+  claim if result is some(place) { @reported.has(place) and not (old @reported).has(place) }
+
+  for _, job in @jobs {
+    is_at_fault = (job.is_passed_over or job.name.is_empty())
+      and not @jobs.any((_, other) => other.is_late(now) and is_below(job.name, other.name))
+    is_known = @reported.has(job.name) or @reported.any(place => is_below(job.name, place))
+    if job.waited(now) >= stall_time and is_at_fault and not is_known {
+      @reported.add(job.name)
+      return job.name
+    }
   }
 
   none

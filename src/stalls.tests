@@ -124,3 +124,19 @@ test "a job that began below a late probe is passed over too" {
   stalls.end(stalls.probe("", 2s), at(2s))
   expect stalls.has_room()
 }
+
+test "a slow share is reported once, until it answers promptly" {
+  var stalls = Stalls.new()
+  job = stalls.start("a", 0s)
+  first = stalls.probe("", 1s)
+  expect stalls.report(at(4999ms)) is none and stalls.report(at(5s)) == ""
+  stalls.end(job, at(6s))
+  stalls.end(first, at(7s))
+  second = stalls.probe("", 7s)
+  expect stalls.report(at(12s)) is none
+  stalls.end(second, at(13s))
+  stalls.end(stalls.probe("", 13s), at(13s))
+  expect stalls.wanted_probe(at(13s)) is none
+  _ = stalls.start("", 20s)
+  expect stalls.report(at(24s)) == ""
+}

@@ -58,7 +58,7 @@ fn supervise(folder: Int) {
   while not tasks.is_canceled() {
     news_of(folder).watch(news => {
       while Exports.next_job(folder) is some(job) { start(:work(job)) }
-      _ = news.wait(Exports.next_check(folder) - Clock.monotonic())
+      _ = news.wait(Exports.check(folder) - Clock.monotonic())
     })
   }
 }
@@ -90,18 +90,19 @@ fn watch_until_lost(folder: Int, path: Path) -> Bool {
   }
 }
 
-type JobClock { folder: Int, id: Int }
+type JobProgress { folder: Int, id: Int }
 
-JobClock is Progress {
+JobProgress is Progress {
   fn wait_for_folder(self) { Exports.time_job(@folder, @id, Clock.monotonic()) }
   fn wait_for_ledger(self) { Exports.time_job(@folder, @id, none) }
+  fn set_aside(self, name: Str) { Exports.set_aside(@folder, @id, name) }
 }
 
 // Does jobs for as long as the folder has another. A signal lets the one in hand finish.
 fn work(first: Job, path: Path, intake: Intake) {
   var next: Job? = first, scanned: io.Folder? = none
   while next.take() is some(job) and not tasks.is_canceled() {
-    with Progress = JobClock { folder: job.folder, id: job.id } {
+    with Progress = JobProgress { folder: job.folder, id: job.id } {
       Progress.wait_for_folder()
       if job.action is not :survey or job.name.is_empty() { scanned = none }
       answer = tasks.uncanceled(forever, () => match job.action {

@@ -136,7 +136,10 @@ fn Export.plan_turn(edit self, now: MonotonicTime) {
       @needs_scan = true
     } else {
       @schedule.notice(change)
-      if not change.is_folder { @changed.add(system.decode_file_name(change.name)) }
+      if change.is_folder { continue }
+      name = system.decode_file_name(change.name)
+      if change.kind is :created | :moved_here { @stalls.replace_file(name) }
+      @changed.add(name)
     }
   }
 
@@ -192,8 +195,15 @@ fn Export.end_scan(edit self, now: MonotonicTime) {
 
 // Returns the next job, so that the same thread can go on with it.
 fn Export.finish(edit self, folder: Int, job: Job, take answer: Answer) -> Job? {
-  (name, now) = (job.name, Clock.monotonic())
+  now = Clock.monotonic()
+  if not @stalls.is_replaced(job.id) { @apply(job.name, answer, now) }
   @stalls.end(job.id, now)
+  next = @next_job(folder)
+  if next is none { news_of(folder).wake_all() }
+  next
+}
+
+fn Export.apply(edit self, name: Str, take answer: Answer, now: MonotonicTime) {
   match answer {
     :looked(some(seen), is_closed) => @schedule.restart(name, seen, now, is_closed)
     :looked(none, _) => @schedule.forget(name)
@@ -215,10 +225,6 @@ fn Export.finish(edit self, folder: Int, job: Job, take answer: Answer) -> Job? 
       @schedule.retry_later(name, now)
     }
   }
-
-  next = @next_job(folder)
-  if next is none { news_of(folder).wake_all() }
-  next
 }
 
 fn Export.complain(edit self, name: Str, complaint: Complaint) {

@@ -291,3 +291,28 @@ test "a stuck log is blamed on no file, and its curves keep their order" {
     expect stalls_of(watcher).is_empty()
   })
 }
+
+test "at whichever call a file stops, the next curves that take its name aren't held up" {
+  set_time_limit(120s)
+  operation = each(1..=last_operation)
+  on_line(() => {
+    on_disk(() => io.make_folders("in1/station"))
+    watcher = start_watcher()
+    wait(1s)
+    if not stall_at(operation, "in1/station/a") { return }
+    for cycle in 2..=4 {
+      on_disk(() => {
+        io.save("in1/new", curve_file(cycle))
+        io.rename("in1/new", "in1/station/a")
+      })
+
+      wait(5500ms)
+      expect verdicts().has("A {cycle} pass")
+    }
+
+    set_disk_fault(:ok)
+    wait(11s)
+    expect files_in("in1").is_empty() and not watcher.stderr().contains("error")
+    expect files_in("archive").size == verdicts().size
+  })
+}

@@ -25,6 +25,8 @@ type Pending {
   // When it last had an answer. It's none while it waits for a thread, the log or the archive.
   since: MonotonicTime? = none,
   is_passed_over: Bool = false,
+  // Another file has its name now.
+  is_replaced: Bool = false,
 }
 
 pub type Stalls {
@@ -40,6 +42,10 @@ fn Pending.waited(self, now: MonotonicTime) -> Duration { now - (@since else now
 fn Pending.is_late(self, now: MonotonicTime) -> Bool { @waited(now) >= patience }
 fn Pending.probes(self, folder: Str) -> Bool { @is_probe and @name == folder }
 fn Pending.is_in_the_way(self) -> Bool { not @is_probe and not @is_passed_over }
+
+fn Pending.holds(self, name: Str) -> Bool {
+  (name == @name and not @is_replaced) or @aside == name or (@is_probe and is_below(name, @name))
+}
 
 fn is_below(name: Str, folder: Str) -> Bool {
   if folder.is_empty() { not name.is_empty() } else { name.starts_with("{folder}/") }
@@ -61,6 +67,15 @@ pub fn Stalls.begin(edit self, name: Str, is_probe: Bool) -> Int {
 pub fn Stalls.time_from(edit self, id: Int, since: MonotonicTime?) { @jobs[id].since = since }
 
 pub fn Stalls.set_aside(edit self, id: Int, name: Str) { @jobs[id].aside = name }
+
+// A controller that reuses a name mustn't lose its next curves to a file that's no longer there.
+pub fn Stalls.replace_file(edit self, name: Str) {
+  for _, edit job in @jobs {
+    if job.name == name and not job.is_probe { job.is_replaced = true }
+  }
+}
+
+pub fn Stalls.is_replaced(self, id: Int) -> Bool { @jobs[id].is_replaced }
 
 pub fn Stalls.end(edit self, id: Int, now: MonotonicTime) {
   ended = @jobs.swap_remove(id) else panic("a job only ends once")
@@ -92,10 +107,7 @@ pub fn Stalls.has_room(self) -> Bool {
 
 // Whether a job on this name would only get stuck behind one that was passed over.
 pub fn Stalls.holds(self, name: Str) -> Bool {
-  @jobs.any((_, job) => {
-    job.is_passed_over
-      and (name == job.name or job.aside == name or (job.is_probe and is_below(name, job.name)))
-  })
+  @jobs.any((_, job) => job.is_passed_over and job.holds(name))
 }
 
 // Whether this name, or a folder above it, has yet to answer.

@@ -1,4 +1,5 @@
 // The real main, on files that Linux won't say are open or closed.
+import io
 import server/scenarios { HostProcess, main_host, wait, write_file }
 import ./examples { curve_file }
 import ./line { files_in, on_disk, on_line, start_watcher, verdicts }
@@ -34,5 +35,48 @@ test "another user's curves are judged, with one warning for their export folder
 
     expect verdicts().size == 6 and files_in("in1").is_empty() and files_in("in2").is_empty()
     expect doubts_of(watcher) == ["in1"]
+  })
+}
+
+table Folder | name: Str {
+  one        | "in1"
+  two        | "in2"
+}
+
+type Habit = closes | keeps_open | stops_short | is_there_at_start
+data Arrival { folder: Folder, is_own: Bool, habit: Habit }
+type Arrivals = List<Arrival> where it.size <= 6
+
+// A file that stays open, or keeps being written, may never be read. It can still lose joints.
+test "each run warns once of each folder with such files, however written" (arrivals: Arrivals) {
+  set_time_limit(120s)
+  on_line(() => {
+    as_user(program_user, () => {})
+    var watcher = start_watcher(), writers = List<io.File>(), expected = Set<Text>()
+    wait(1s)
+    for cycle, Arrival { folder, is_own, habit } in arrivals {
+      if habit is :is_there_at_start {
+        watcher.signal(:kill)
+        expected.clear()
+        on_disk(
+          () => for name in ["in1", "in2"] {
+            io.remove_tree("./{name}")
+            io.make_folders("./{name}")
+          }
+        )
+      }
+
+      (name, file) = ("{cycle}.csv", curve_file(cycle))
+      as_user(if is_own { program_user } else { 2000 }, () => on_disk(() => {
+        writer = io.Folder.open_to_edit("./{folder.name}").open_to_write(name, durable: false)
+        writer.add(if habit is :stops_short { file[..20] } else { file[..] })
+        if habit is :keeps_open { writers.push(writer) }
+      }))
+
+      if not is_own { expected.add(folder.name) }
+      if habit is :is_there_at_start { watcher = start_watcher() }
+      wait(1s)
+      expect doubts_of(watcher).sorted() == expected.keys().sorted()
+    }
   })
 }

@@ -40,6 +40,9 @@ None.
 - A file that's open for writing waits until it's closed. Linux only tells a file's owner or root
   whether it's open, so for another user's file, a write holds it until its close or for a minute.
   Setting only its modification time counts as a write.
+- A file that Linux won't say is open or closed is taken all the same. By the time the first one in
+  an export folder is read, or is seen being written, "can't tell if files are open" is logged, once
+  for each export folder and run.
 - Folders are also listed every 10 seconds, which finds other machines' writes to a network share.
   For those, only `--settle` and the trailer show that the writer has finished.
 - An archived curve is named SERIAL/CYCLE-DIGEST.curve, by the first 16 digits of its SHA-256. It's

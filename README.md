@@ -87,7 +87,8 @@ The trailer needs its line ending. The verdict is a line in results.jsonl, folde
 
 ## What isn't covered
 - Linux only says whether a file is open if it's on a local disk, and the program runs as its owner
-  or as root. Otherwise, have controllers give each curve a new name. If one reuses a name:
+  or as root. Otherwise it warns "can't tell if files are open", once for each export folder, and
+  controllers must give each curve a new name. If one reuses a name:
   - An overwrite in place can be judged half done, with the last cycle's samples. That takes a pause
     longer than `--settle` in a write that the program didn't see begin, as after a restart or on a
     share, or else a pause of a minute.

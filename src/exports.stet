@@ -29,7 +29,8 @@ pub type Action =
   | probe
 
 pub type Answer =
-  | looked(file: io.Stat?, is_closed: Bool)
+  | looked(file: io.Stat, is_closed: Bool)
+  | gone
   | found_file(io.Stat)
   | found_folder(entries: List<Text>)
   | found_fault(Text)
@@ -52,6 +53,7 @@ pub locked port Exports = Export {
   check,
   time_job,
   set_aside,
+  doubt,
   finish,
 }
 
@@ -78,6 +80,7 @@ pub type Export {
   // What went wrong in the last scan, so that a lasting fault is only logged once.
   faults: Set<Text> = Set(),
   watch_fault: Text? = none,
+  has_doubted: Bool = false,
 }
 
 // The first scan follows the start of the watch, unless that's stuck.
@@ -115,6 +118,14 @@ fn Export.time_job(edit self, _folder: Int, id: Int, since: MonotonicTime?) {
 }
 
 fn Export.set_aside(edit self, _folder: Int, id: Int, name: Str) { @stalls.set_aside(id, name) }
+
+fn Export.doubt(edit self, _folder: Int) {
+  if replace(edit @has_doubted, true) { return }
+  logging.warn("can't tell if files are open", [
+    ("folder", "{@shown_path}"),
+    ("advice", "controllers must give each curve a new name"),
+  ])
+}
 
 // Whoever gets a job has to do it, and pass its answer to `finish`.
 fn Export.next_job(edit self, folder: Int) -> Job? {
@@ -205,8 +216,8 @@ fn Export.finish(edit self, folder: Int, job: Job, take answer: Answer) -> Job? 
 
 fn Export.apply(edit self, name: Str, take answer: Answer, now: MonotonicTime) {
   match answer {
-    :looked(some(seen), is_closed) => @schedule.restart(name, seen, now, is_closed)
-    :looked(none, _) => @schedule.forget(name)
+    :looked(seen, is_closed) => @schedule.restart(name, seen, now, is_closed)
+    :gone => @schedule.forget(name)
     :found_file(seen) => @listing[name] = seen
     :found_folder(entries) => for entry in reverse entries {
       @steps.push(:survey(if name.is_empty() { entry } else { "{name}/{entry}" }))

@@ -14,13 +14,17 @@ pub data Intake { tools: Tools, archive: Path, max_bytes: Int = default_max_byte
 // That's room for five million samples.
 pub const default_max_bytes = 64_000_000
 
-// Told what a take is about to wait for, so that a file is only blamed for its own calls.
+// Hears how a take is going.
 pub port Progress {
+  // These two say what it's about to wait for, so that a file is only blamed for its own calls.
   wait_for_folder()
   wait_for_ledger()
 
   // The file is about to have this name, and no other job should take it there.
   set_aside(name: Str)
+
+  // Linux won't say whether the file is open, and it's about to be read anyway.
+  cant_tell_if_open()
 }
 
 // A controller is still at work on the file.
@@ -40,6 +44,11 @@ pub fn Intake.take_file(self, folder: io.Folder, name: Str, seen: io.Stat) {
       read_name == name and read_seen == seen and held == parsed
     }
   }
+
+  // Not a byte is read in silence from a file that Linux won't say is closed.
+  claim before io.File.read_exact(_, _, _) { was_closed_or_reported() }
+  claim before io.File.read_all(_, _) { was_closed_or_reported() }
+  claim before Progress.cant_tell_if_open() { last io.Folder.is_open_for_writing returned none }
 
   // However large the file is or becomes, no more than the limit is read into memory.
   claim before io.File.read_all(_, most) { most <= @max_bytes }
@@ -143,6 +152,10 @@ spec fn was_at_rest(name: Str, seen: io.Stat) -> Bool {
     and found == seen
 }
 
+spec fn was_closed_or_reported() -> Bool {
+  last io.Folder.is_open_for_writing returned some(false) or Progress.cant_tell_if_open called
+}
+
 // A file that's being overwritten in place can have one cycle's header and another's samples and
 // trailer, and look complete. So this only returns what nobody was writing.
 fn read_at_rest(folder: io.Folder, name: Str, seen: io.Stat) -> List<u8> {
@@ -156,12 +169,13 @@ fn read_at_rest(folder: io.Folder, name: Str, seen: io.Stat) -> List<u8> {
       and after io.File.read_all(_, _) returned _ { was_at_rest(name, seen) }
   }
 
-  check_at_rest(folder, name, seen)
+  is_known_closed = check_at_rest(folder, name, seen)
   file = folder.open(name)
+  if not is_known_closed { Progress.cant_tell_if_open() }
   check_ends(file, seen.size)
   Progress.wait_for_folder()
   contents = file.read_all(seen.size)
-  check_at_rest(folder, name, seen)
+  _ = check_at_rest(folder, name, seen)
   contents
 }
 
@@ -178,11 +192,14 @@ fn check_ends(file: io.File, size: Int) {
   if not curves.may_have_trailer(ending) { fail Flaw.unfinished }
 }
 
-fn check_at_rest(folder: io.Folder, name: Str, seen: io.Stat) {
+// Returns whether Linux says that the file is closed. It can't always tell.
+fn check_at_rest(folder: io.Folder, name: Str, seen: io.Stat) -> Bool {
   Progress.wait_for_folder()
-  if folder.is_open_for_writing(name) == true { fail Busy.open }
+  is_open = folder.is_open_for_writing(name)
+  if is_open == true { fail Busy.open }
   if folder.stat(name) != seen { fail Busy.changed }
   Progress.wait_for_folder()
+  is_open == false
 }
 
 // Linux can't remove a name only if it still has certain contents, and a controller may reuse the

@@ -4,18 +4,19 @@ import system { FakeDisk, FakeLog }
 import ./examples { curve_file, tools }
 import ./ledger { Ledger, Shelf }
 
-type Untimed {}
+type Unheard {}
 
-Untimed is Progress {
+Unheard is Progress {
   fn wait_for_folder(self) {}
   fn wait_for_ledger(self) {}
   fn set_aside(self, _name: Str) {}
+  fn cant_tell_if_open(self) {}
 }
 
 with Fs, Disk, FileInfo, FileControl = FakeDisk.new(),
   Log = FakeLog.new(),
   Random = FakeRandom.new(),
-  Progress = Untimed {}
+  Progress = Unheard {}
 
 fn export(name: Str, contents: Str) -> io.Stat {
   Fs.write_file("in/{name}", contents)

@@ -96,6 +96,7 @@ JobProgress is Progress {
   fn wait_for_folder(self) { Exports.time_job(@folder, @id, Clock.monotonic()) }
   fn wait_for_ledger(self) { Exports.time_job(@folder, @id, none) }
   fn set_aside(self, name: Str) { Exports.set_aside(@folder, @id, name) }
+  fn cant_tell_if_open(self) { Exports.doubt(@folder) }
 }
 
 // Does jobs for as long as the folder has another. A signal lets the one in hand finish.
@@ -122,15 +123,19 @@ fn stat(path: Path, name: Str) -> io.Stat? {
   io.Folder.open_to_read(path).stat(name) catch _ { none }
 }
 
-// Whether Linux says that nobody has the file open for writing. It can't always tell.
-fn is_closed(path: Path, name: Str) -> Bool {
-  (io.Folder.open_to_read(path).is_open_for_writing(name) catch _ { none }) == false
-}
-
 fn look(path: Path, name: Str, awaits_close: Bool) -> Answer {
-  was_closed = awaits_close and is_closed(path, name)
-  seen = stat(path, name)
-  :looked(if seen?.kind == :file { seen } else { none }, was_closed)
+  // That leaves it to the events, unless Linux is asked and knows better.
+  var is_open: Bool? = true
+  if awaits_close {
+    is_open = io.Folder.open_to_read(path).is_open_for_writing(name) catch _ { true }
+  }
+
+  seen = stat(path, name) else return :gone
+  if seen.kind is not :file { return :gone }
+
+  // This can't wait for the read, since a file that's written again and again may never be due.
+  if is_open is none { Progress.cant_tell_if_open() }
+  :looked(seen, is_closed: is_open == false)
 }
 
 // A scan is a job for each name, so that one that fails or hangs hides no other. `scanned` keeps

@@ -2,10 +2,10 @@
 import io
 import sim
 import server/scenarios {
-  HostProcess, becomes_true, main_host, read_file, set_disk_fault, wait, write_file,
+  HostProcess, becomes_true, main_host, read_file, set_disk_fault, start_command, wait, write_file,
 }
 import ./examples { curve_file }
-import ./line { files_in, on_disk, on_line, start_watcher, verdicts }
+import ./line { arguments, files_in, on_disk, on_line, start_watcher, verdicts }
 
 with scenarios
 
@@ -314,5 +314,34 @@ test "at whichever call a file stops, the next curves that take its name aren't 
     wait(11s)
     expect files_in("in1").is_empty() and not watcher.stderr().contains("error")
     expect files_in("archive").size == verdicts().size
+  })
+}
+
+test "a log that loses verdicts still stops the program during a stall" {
+  on_line(() => {
+    watcher = start_watcher()
+    write_file("in2/a", curve_file(1))
+    wait(1s)
+    set_disk_fault(:stalled("in1"))
+    wait(15s)
+    write_file("log", "")
+    write_file("in2/a", curve_file(1))
+    expect watcher.wait_for_exit(2s) == 1
+  })
+}
+
+test "with more export folders than threads, each is still watched, and a stall stops no other" {
+  set_time_limit(120s)
+  on_line(() => {
+    folders = List.filled_by(300, index => "line{index}")
+    on_disk(() => for folder in folders { io.make_folders("./{folder}") })
+    watcher = start_command("{arguments} {folders.join(" ")}")
+    wait(2s)
+    write_file("in1/a", curve_file(1000))
+    wait(100ms)
+    set_disk_fault(:stalled("in1"))
+    for cycle in 0..300 by 13 { write_file("{folders[cycle]}/a", curve_file(cycle)) }
+    wait(2s)
+    expect verdicts().size == 24 and not watcher.stderr().contains("error")
   })
 }

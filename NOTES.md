@@ -43,8 +43,9 @@ None.
 - A file that Linux won't say is open or closed is taken all the same. By the time the first one in
   an export folder is read, or is seen being written, "can't tell if files are open" is logged, once
   for each export folder and run.
-- Folders are also listed every 10 seconds, which finds other machines' writes to a network share.
-  For those, only `--settle` and the trailer show that the writer has finished.
+- Folders are also listed every 10 seconds, or every 3 while something in them is stuck. That finds
+  other machines' writes to a network share. For those, only `--settle` and the trailer show that
+  the writer has finished.
 - An archived curve is named SERIAL/CYCLE-DIGEST.curve, by the first 16 digits of its SHA-256. It's
   a new file, which may be on another disk, and doesn't keep the export's owner or times.
 - A file is renamed to .curvewatch-… just before it's removed. If a crash leaves one, it's taken

@@ -11,6 +11,9 @@ import ./stalls { Stalls }
 // Listing the folder finds what no event reports, such as another machine's writes to a share.
 pub const scan_interval = 10s
 
+// While something is stuck, the watch may be stuck on it too, and then only scans find new curves.
+const stalled_scan_interval = 3s
+
 // How long a backlog may keep the folder's changes waiting.
 const turn_length = 1s
 
@@ -201,7 +204,7 @@ fn Export.end_scan(edit self, now: MonotonicTime) {
 
   @faults = faults
   @schedule.match_listing(listing, now)
-  @next_scan = now + scan_interval
+  @next_scan = now + if @stalls.is_idle() { scan_interval } else { stalled_scan_interval }
 }
 
 // Returns the next job, so that the same thread can go on with it.

@@ -345,3 +345,20 @@ test "with more export folders than threads, each is still watched, and a stall 
     expect verdicts().size == 24 and not watcher.stderr().contains("error")
   })
 }
+
+test "when the watch gets stuck on a subfolder, the curves beside it are still found" {
+  on_line(() => {
+    write_file("in1/station/a", curve_file(0))
+    set_disk_fault(:stalled("in1/station"))
+    _ = start_watcher()
+    for cycle in 1..=5 {
+      write_file("in1/a", curve_file(cycle))
+      wait(5500ms)
+      expect verdicts().size == cycle
+    }
+
+    set_disk_fault(:ok)
+    wait(11s)
+    expect verdicts().size == 6 and files_in("in1").is_empty()
+  })
+}

@@ -62,6 +62,8 @@ None.
 - The archive can't overlap an export folder, and the results log can't be inside one. If a mount or
   a later link hides the overlap from the start's check, archived curves are left where they are.
 - The results log is synced at each start, and isn't copied.
+- Export folders are worked on side by side. So if they overlap, a file can be taken by both, and is
+  then also logged as a repeated cycle.
 - A last line of the results log that a crash tore is removed. Any other damage stops the program.
 - It won't start if the archive has a curve of a configured tool whose cycle has no verdict in the
   log. It goes by the curves' names, so a lost line isn't noticed if its curve has gone too.

@@ -41,12 +41,15 @@ The trailer needs its line ending. The verdict is a line in results.jsonl, folde
 - Incomplete and invalid files, and those of unknown tools, stay where they are. So do files over
   `--max-bytes`, which by default is 64000000, or about five million samples. A repeated cycle is
   archived beside the first. Standard error reports all of these, and each verdict.
+- A file or share that stops answering is reported once, as "not answering", and its curves are taken
+  when it's back. Other export folders aren't held up, and the curves beside a stuck file wait for
+  about a second.
 - **Don't rotate or trim the results log.** It's the record of which cycles have been judged. To
   start afresh, name a new log and a new archive together. If it has lost an archived curve's
   verdict, the program won't start. Put the log back, or move that cycle's curves to an export
   folder to have them judged again.
 - It runs until SIGINT, SIGTERM or SIGHUP. It exits with 2 if it can't start, and with 1 if the
-  results log is damaged or loses verdicts while it runs.
+  results log is damaged or loses verdicts while it runs. During a stall, a signal takes 10 seconds.
 
 ## What's proved
 - A file's bytes are accepted as a curve exactly when they have the header, one or more samples, and
@@ -58,11 +61,13 @@ The trailer needs its line ending. The verdict is a line in results.jsonl, folde
   windows of that curve's tool. Reading the windows from the tools file is only tested.
 - A file is only parsed if it looked unchanged, and wasn't known to be open for writing, both before
   and after it was read. That those looks notice a writer is only tested.
+- No byte is read from a file that Linux won't say is closed until that has been reported. That the
+  report is logged, once for each export folder and run, is only tested.
 - Each verdict is appended as one line, which reads back as that same verdict.
 - A start reads the whole log, and each later curve first reads what's new in it. No verdict is
   appended for a cycle that the program has recorded or read one for, and no other cycle is passed
   over as a repeat. This trusts Stet's library to return the file's lines, to lock it, and to say
-  which part is new.
+  which part is new. That the threads take turns at the log is only tested.
 - Reading the log only ever cuts off a last line that isn't a verdict, and that begins like one or
   with zeros. A failed append only takes back its own line. That the log then ends in a whole line
   is only tested.
@@ -80,6 +85,9 @@ The trailer needs its line ending. The verdict is a line in results.jsonl, folde
 ## What's only tested
 - That every complete curve is found and judged, and that a bad file, a missing folder or another
   folder's backlog doesn't hold it up.
+- All that's said here about stalls. A share, a subfolder and a file are stopped at each step in the
+  simulator. test/leases.py uses real leases, and slow/shares.py holds up the program's real system
+  calls. No real network share has been tried.
 - The whole program, against a plain model, on generated writes, renames, removals and kills.
 - Two copies that share a log, and the refusal of overlapping folders or a log that lost lines.
 - Kills, power cuts, failing disks, and a controller that renames or rewrites a file between any two
@@ -94,8 +102,19 @@ The trailer needs its line ending. The verdict is a line in results.jsonl, folde
     share, or else a pause of a minute.
   - A file that's kept open from cycle to cycle is removed, and the later curves are lost.
   - A file whose modification time is set after its close waits a minute, and may be overwritten.
-- A results log or an archive that doesn't answer holds up everything, and an export folder that
-  doesn't answer at the start holds up the start.
+- Some waits remain:
+  - A results log, an archive or a standard error that doesn't answer holds up everything, and an
+    export folder that doesn't answer at the start holds up the start.
+  - Stuck files are passed over one at a time, at about a second each, or longer on a share that's
+    slow to list. With 50 stuck at once in one export folder, the rest of that folder waits.
+  - A subfolder that's already stuck when it appears can block its export folder's watch. The curves
+    beside it then wait for a scan: up to 10 seconds at first, and 3 after that.
+  - There are 255 threads. Each export folder's watch takes one, up to 128, beyond which they share.
+    Each stuck file takes one, and a dead share usually one or two. If they run out, all work waits,
+    with an error.
+  - If Linux won't interrupt a call, as on some FUSE shares, the program can't fully exit until
+    that call ends.
+- Each export folder can have a file in memory at once, and one more for each that's stuck.
 - If the program is killed between writing a verdict and syncing or removing it, and the disk also
   fails to save that line, a later run can still read it from the system's cache and trust it. After
   a disk error on the results log, restart the machine and not just the program. If the line is

@@ -122,6 +122,7 @@ fn Export.time_job(edit self, _folder: Int, id: Int, since: MonotonicTime?) {
 
 fn Export.set_aside(edit self, _folder: Int, id: Int, name: Str) { @stalls.set_aside(id, name) }
 
+// Linux won't say whether one of the folder's files is open.
 fn Export.doubt(edit self, _folder: Int) {
   if replace(edit @has_doubted, true) { return }
   logging.warn("can't tell if files are open", [

@@ -3,8 +3,9 @@
 // A call on a file can't be taken back, so a stuck job keeps its thread and its name until it ends.
 // The next job normally waits for it, which keeps the oldest version of a cycle first. But if it's
 // late, the folder around it is probed. An answer shows that it isn't the whole share that's slow
-// or dead, and the job is then passed over. A name here is a path below the export folder, which is
-// "".
+// or dead, and the job is then passed over.
+//
+// A name here is a path below the export folder, whose own name is "".
 
 // How long a job may go without an answer before it's late.
 pub const patience = 1s
@@ -139,8 +140,7 @@ pub fn Stalls.wanted_probe(self, now: MonotonicTime) -> Text? {
   none
 }
 
-// Returns a place that has stalled, once for each stall. If a folder has, it stands for all below
-// it.
+// Returns a place that has stalled, once for each stall. A folder stands for all that's below it.
 pub fn Stalls.report(edit self, now: MonotonicTime) -> Text? {
   claim if result is some(place) { @reported.has(place) and not (old @reported).has(place) }
 

@@ -20,8 +20,7 @@ locked port Threads = cores.Crew<Duty>
 // Any more folders share these threads for their watches, which leaves the rest for jobs.
 const max_watch_threads = 128
 
-// A watch waits this long between reports, so that a busy writer doesn't cause a turn for each
-// write.
+// A watch waits this long between reports, or a busy writer would cause a turn for each write.
 const gather_time = 10ms
 
 // Returns once the task is canceled, and the jobs in hand have ended.
@@ -124,7 +123,7 @@ fn stat(path: Path, name: Str) -> io.Stat? {
 }
 
 fn look(path: Path, name: Str, awaits_close: Bool) -> Answer {
-  // That leaves it to the events, unless Linux is asked and knows better.
+  // Unless Linux says that the file is closed, the schedule goes by the events.
   var is_open: Bool? = true
   if awaits_close {
     is_open = io.Folder.open_to_read(path).is_open_for_writing(name) catch _ { true }

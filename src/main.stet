@@ -61,9 +61,9 @@ fn prepare(options: Options) -> (Intake, Results) {
 
 fn run(options: Options) -> u8 {
   (intake, results) = prepare(options) catch e { return io.report(2, "curvewatch: {e}") }
-  paths = options.folders.map(folder => folder.path())
-  logging.info("watching", [("folders", "{paths.size}"), ("tools", "{intake.tools.size}")])
-  with Ledger = Shelf.new(results) { workers.follow(paths, options.settle, intake) }
+  folders = options.folders
+  logging.info("watching", [("folders", "{folders.size}"), ("tools", "{intake.tools.size}")])
+  with Ledger = Shelf.new(results) { workers.follow(folders, options.settle, intake) }
   0
 }
 

@@ -1,6 +1,7 @@
 // The threads that make the calls on export folders. A call that hangs blocks its whole thread, so
 // the main thread makes none. It only starts jobs, and handles signals. `cores.without_blocking`
 // won't do, since it doesn't cover adding a watch, or a rename under this program's file limits.
+import cli
 import cores
 import file_watch
 import io
@@ -24,19 +25,20 @@ const max_watch_threads = 128
 const gather_time = 10ms
 
 // Returns once the task is canceled, and the jobs in hand have ended.
-pub fn follow(paths: [Path], settle: Duration, intake: Intake) {
-  with Exports = paths.map(path => Export.new(path, settle)), Threads = cores.Crew<Duty>.new() {
+pub fn follow(folders: [cli.File], settle: Duration, intake: Intake) {
+  with Exports = folders.map(folder => Export.new(folder.path(), settle)),
+      Threads = cores.Crew<Duty>.new() {
     cores.with_threads(
       Threads,
       () => {
-        for thread in 0..min(paths.size, max_watch_threads) { start(:watch(thread)) }
-        tasks.each_index(paths.size, folder => supervise(folder))
+        for thread in 0..min(folders.size, max_watch_threads) { start(:watch(thread)) }
+        tasks.each_index(folders.size, folder => supervise(folder))
       },
       duty => match duty {
-        :watch(thread) => tasks.each_index(paths.size, folder => {
-          if folder % max_watch_threads == thread { watch(folder, paths[folder]) }
+        :watch(thread) => tasks.each_index(folders.size, folder => {
+          if folder % max_watch_threads == thread { watch(folder, folders[folder].path()) }
         })
-        :work(job) => work(job, paths[job.folder], intake)
+        :work(job) => work(job, folders[job.folder].path(), intake)
       },
     )
   }

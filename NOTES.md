@@ -31,9 +31,10 @@ None.
 - Every regular file is looked at, hidden or not. Links, pipes and devices are ignored.
 - Of several complete versions of a cycle that are due together in one export folder, the oldest is
   judged.
-- A file or subfolder that hasn't answered for a second is passed over, if the folder around it does
-  answer. Like an open file, it then isn't among the versions that are due. Its call is never given
-  up or repeated, so it's taken when it answers. On a share that's only slow, files keep their order.
+- A file or subfolder that hasn't answered for a second is passed over, if the folder around it can
+  be listed within 4 seconds, or in a tenth of the time that it has waited. Like an open file, it
+  then isn't among the versions that are due. Its call is never given up, so it's taken when it
+  answers. A new file that takes its name doesn't wait for it, if an event reports that.
 - "not answering" is logged after 4 seconds with no answer, once for each stall. It names a folder
   in place of the files in it. A stall lasts until its place answers promptly again, so a very slow
   share is reported too, once.

@@ -41,9 +41,9 @@ The trailer needs its line ending. The verdict is a line in results.jsonl, folde
 - Incomplete and invalid files, and those of unknown tools, stay where they are. So do files over
   `--max-bytes`, which by default is 64000000, or about five million samples. A repeated cycle is
   archived beside the first. Standard error reports all of these, and each verdict.
-- A file or share that stops answering is reported once, as "not answering", and its curves are taken
-  when it's back. Other export folders aren't held up, and the curves beside a stuck file wait for
-  about a second.
+- A file or share that stops answering is reported once, as "not answering", and its curves are
+  taken when it's back. Other export folders aren't held up, and the curves beside a stuck file wait
+  for about a second.
 - **Don't rotate or trim the results log.** It's the record of which cycles have been judged. To
   start afresh, name a new log and a new archive together. If it has lost an archived curve's
   verdict, the program won't start. Put the log back, or move that cycle's curves to an export

@@ -84,16 +84,16 @@ pub fn Stalls.end(edit self, id: Int, now: MonotonicTime) {
   took = ended.waited(now)
   is_back = took < stall_time and @reported.swap_remove(ended.name)
   for _, edit job in @jobs {
-    if not is_below(job.name, ended.name) { continue }
+    is_inside = is_below(job.name, ended.name)
 
     // What was stuck along with the folder gets its own chance to answer.
-    if is_back and job.since is not none {
+    if is_back and (is_inside or job.name == ended.name) and job.since is not none {
       job.since = now
       job.is_passed_over = false
     }
 
     // On a slow share, a job has to be far slower than the probe to be at fault.
-    if job.is_late(now) and (took < stall_time or took * 10 < job.waited(now)) {
+    if is_inside and job.is_late(now) and (took < stall_time or took * 10 < job.waited(now)) {
       job.is_passed_over = true
     }
   }

@@ -140,3 +140,12 @@ test "a slow share is reported once, until it answers promptly" {
   _ = stalls.start("", 20s)
   expect stalls.report(at(24s)) == ""
 }
+
+test "a folder that's back isn't reported again for a job of its own that's about to end" {
+  var stalls = Stalls.new()
+  _ = stalls.start("sub", 0s)
+  stalls.end(stalls.probe("", 1s), at(1s))
+  expect stalls.report(at(4s)) == "sub"
+  stalls.end(stalls.start("sub", 10s, is_probe: true), at(10s))
+  expect stalls.report(at(10s)) is none
+}

@@ -16,6 +16,10 @@ None.
 8. One file or export folder that doesn't answer never keeps the curves elsewhere from their
    verdicts.
 9. However a stall begins or ends, rules 2 and 6 hold.
+10. A report changes no file, and never holds up a verdict for over a second.
+11. If a report has no findings, every verdict in its period is a pass that its archived curve bears
+    out, with no number skipped just below it.
+12. Over unchanged files, splitting a period in two neither loses nor repeats any tool's finding.
 
 ## Other rules
 - A curve file has README.md's format, in whole hundredths so that nothing is rounded.
@@ -69,3 +73,21 @@ None.
 - It won't start if the archive has a curve of a configured tool whose cycle has no verdict in the
   log. It goes by the curves' names, so a lost line isn't noticed if its curve has gone too.
 - The windows are read at the start. Changing them takes a restart, and changes no earlier verdict.
+
+### Reports
+- A report goes by the log as it stood when the report began to read it. It takes no lock, and
+  leaves out a last verdict that the watcher takes back while the curves are being checked.
+- It waits up to 5 seconds in all for verdicts' curves that aren't in the archive yet.
+- A file is named like an archived curve if the watcher could have given it that path: no leading
+  zeros, and 16 lowercase digits. A verdict whose line gives any other path is "not archived", and
+  so is one whose curve has a folder or a pipe in its place.
+- A verdict's curve is the one that its line names. Its findings go under the line's tool and cycle,
+  and any other curve's go under those in its path.
+- A folder or a curve in the archive that has to be read, and can't be, makes the archive
+  unreadable. An unreadable lost+found doesn't, nor does a stray link that leads out of the archive.
+- A file in an export folder is waiting if its time is over a minute ahead, too. It's never opened.
+  Links below an export folder aren't followed, and what vanishes during the listing is left out.
+- An export folder may take any time to list, as long as it never goes 10 seconds without an answer.
+  The folders are listed side by side.
+- Control characters, and bytes that aren't UTF-8, are printed as U+FFFD, so a finding is one line.
+- If the report can't be written out, the exit code is 2.

@@ -1,5 +1,6 @@
 // The results log, which has a line of JSON for each verdict. It's the only record of which cycles
 // have been judged, so a crash can't leave it disagreeing with another.
+import file_details
 import io
 import json { Json }
 import logging
@@ -308,6 +309,45 @@ fn read_verdicts(edit log: io.Appender, from: Size, edit judged: Judged) {
 
   // Whoever wrote these lines may have been killed before syncing them.
   log.sync()
+}
+
+// Reads the log for a report. It takes no lock, so it can't hold up a verdict even if it's
+// suspended. That's safe because a watcher only ever changes the last line, which is read all at
+// once.
+pub fn read_entries(path: Path) -> List<Entry> {
+  file = file_details.open_regular_file(path)
+  (last_at, last) = read_last_line(file)
+  var reader = file.reader(max_bytes: last_at), entries = List<Entry>(), at = 0
+  while reader.read_until('\n') is some(line) {
+    entries.push(read_entry(line) else fail Untrusted.damaged(at))
+    at += line.size + 1
+  }
+
+  if at != last_at { fail file.error(:changed) }
+  (line, ending) = last.cut('\n')
+  if read_entry(line) is some(entry) {
+    entries.push(entry)
+  } else if not is_torn(line, has_ending: ending is not none) {
+    fail Untrusted.damaged(at)
+  }
+
+  entries
+}
+
+// Returns where the line begins, and its bytes with any line ending.
+fn read_last_line(file: io.File) -> (Size, List<u8>) {
+  var reach = 4096
+  loop {
+    size = file.size()
+    from = max(size - reach, 0)
+    tail = file.read_exact(from, size - from) else continue  // A watcher has just cut it.
+    if (tail.strip_suffix("\n") else tail).find_last('\n') is some(at) {
+      return (from + at + 1, tail[at + 1..])
+    }
+
+    if from == 0 { return (0, tail) }
+    reach *= 2
+  }
 }
 
 const entry_start = `{"time":"`

@@ -162,3 +162,39 @@ test "a file that's named as the log by mistake isn't emptied" {
   expect Results.open("log") fails Untrusted.damaged(0)
   expect io.read_text("log") == other
 }
+
+type Piece = verdict | long_verdict | torn | zeros | junk | line_ending
+
+test "a report reads a log as a start would, and leaves it as it was" (pieces: List<Piece>) {
+  _ = log_with([1])
+  line = io.read_text("log").trim()
+  contents = pieces
+    .map(piece => match piece {
+      :verdict => "{line}\n"
+      :long_verdict => line.replace("in/x", "x".repeat(9000))
+      :torn => `{"time":"20`
+      :zeros => "\0\0"
+      :junk => "junk"
+      :line_ending => "\n"
+    })
+    .join("")
+
+  io.save("log", contents)
+  entries = read_entries("log") catch Untrusted.damaged(at) {
+    expect Results.open("log") fails Untrusted.damaged(found) and found == at
+    return
+  }
+
+  expect io.read_text("log") == contents
+  _ = Results.open("log")
+  expect entries == io.read_text("log").lines().map(kept => json.decode<Entry>(kept))
+}
+
+test "a report counts a line that's cut short only if just its ending is missing" {
+  _ = log_with([1, 2])
+  whole = io.read("log")
+  for size in 0..=whole.size {
+    io.save("log", whole[..size])
+    expect read_entries("log").size == (size + 1) / (whole.size / 2)
+  }
+}

@@ -6,7 +6,7 @@ import json { Json }
 import logging
 import system
 import tasks
-import ./curves { Curve, CurveId, Serial }
+import ./curves { Curve, CurveId, Sample, Serial }
 import ./verdicts { Judgment, Tools, Verdict, Windows }
 
 // A Judgment's fields are repeated here, since JSON isn't proved to read back through a
@@ -29,6 +29,8 @@ fn Entry.of(judgment: Judgment, time: Moment, file: Str, archived_as: Str) -> En
   Judgment { tool, cycle, verdict, torque, angle, windows } = judgment
   Entry { time, tool, cycle, verdict, torque, angle, windows, file, archived_as }
 }
+
+pub fn Entry.last(self) -> Sample { Sample { torque: @torque, angle: @angle } }
 
 spec fn Entry.states(self, judgment: Judgment) -> Bool {
   @tool == judgment.tool

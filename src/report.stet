@@ -1,0 +1,81 @@
+// curvewatch report --results FILE --archive DIR [--from TIME] [--to TIME] [FOLDER...]
+//
+// Says what failed in a shift, and what was never judged.
+import cli
+import io
+import printf
+import ./curves { Serial }
+import ./findings { Finding, Period }
+import ./history { History }
+import ./results
+
+type Command =
+  | report(Options)  // say what failed in a shift, and what was never judged
+
+Command is cli.Cli
+
+data Options {
+  results: cli.File,  // the watcher's log of verdicts
+  archive: cli.File,  // the watcher's archive
+  from: Moment?,      // when the shift began, as in 2027-01-07T06:00:00Z
+  to: Moment?,        // when the next one began
+} where is_in_order(from, to), "--from isn't before --to"
+
+Options is cli.Cli {
+  results as "--results FILE"
+  archive as "--archive DIR"
+  from as "--from TIME"
+  to as "--to TIME"
+}
+
+fn is_in_order(from: Moment?, to: Moment?) -> Bool {
+  not (from is some(start) and to is some(end) and start >= end)
+}
+
+// What's printed about one tool.
+data Section { passes: Int = 0, failures: Int = 0, findings: List<Finding> = [] }
+
+pub fn run() -> u8 {
+  :report(options) = cli.read<Command>("curvewatch") catch e { return cli.report(e) }
+  period = Period { from: options.from, to: options.to }
+  sections = review(options.results.path(), period) catch e {
+    return io.report(2, "curvewatch: {e}")
+  }
+
+  (text, finding_count) = lay_out(sections)
+  io.write_stdout(text) catch e { return io.report(2, "curvewatch: the report was lost: {e}") }
+  if finding_count == 0 { 0 } else { 1 }
+}
+
+fn review(log: Path, period: Period) -> Map<Serial, Section> {
+  judged = History.of(results.read_entries(log))
+  var sections = Map<Serial, Section>()
+  for entry in judged.entries {
+    if not period.has(entry.time) { continue }
+    edit section = sections.get_or_insert(entry.tool, Section {})
+    if entry.verdict is :pass { section.passes += 1 } else { section.failures += 1 }
+  }
+
+  for finding in findings.find(judged, period) {
+    sections.get_or_insert(finding.tool, Section {}).findings.push(finding)
+  }
+
+  sections
+}
+
+// Returns the report, and how many findings it has.
+fn lay_out(sections: Map<Serial, Section>) -> (Text, Int) {
+  var lines = List<Text>(), verdict_count = 0, finding_count = 0
+  for tool in sections.keys().sorted() {
+    section = sections[tool]
+    lines.push("tool {tool}: {section.passes} pass, {section.failures} fail")
+    for finding in section.findings { lines.push("  {finding.text()}") }
+    verdict_count += section.passes + section.failures
+    finding_count += section.findings.size
+  }
+
+  lines.push("verdicts: {verdict_count}, findings: {finding_count}")
+
+  // A name with a line ending in it could otherwise pass for a line of the report.
+  (lines.map(line => "{printf.replace_control_chars(line)}\n").join(""), finding_count)
+}

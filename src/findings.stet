@@ -1,6 +1,8 @@
 // The rules for what a report finds among a tool's cycles, and how each finding is worded.
-import ./curves { Sample, Serial }
+import ./archive { Contents, Name }
+import ./curves { Curve, Sample, Serial }
 import ./history { History }
+import ./results { Entry }
 import ./verdicts { Window, Windows }
 
 // An end that's none is unbounded.
@@ -12,13 +14,24 @@ pub fn Period.has(self, time: Moment) -> Bool {
 
 pub data Finding { tool: Serial, cycle: u64, problem: Problem }
 
-pub type Problem = failed(Sample, Windows) | no_verdict(last: u64)
+// Each Text is a curve's path within the archive.
+pub type Problem =
+  | failed(Sample, Windows)
+  | no_verdict(last: u64)
+  | not_archived(Text)
+  | mismatched(Text)
+  | came_again(Text, Sample, is_inside: Bool)
+  | unjudged(Text)
 
 // How the findings of one cycle are ordered.
-fn Problem.rank(self) -> Int {
+fn Problem.rank(self) -> (Int, Str) {
   match self {
-    :failed(_, _) => 1
-    :no_verdict(_) => 2
+    :failed(_, _) => (1, "")
+    :no_verdict(_) => (2, "")
+    :not_archived(curve) => (3, curve)
+    :mismatched(curve) => (4, curve)
+    :came_again(curve, _, _) => (5, curve)
+    :unjudged(curve) => (6, curve)
   }
 }
 
@@ -35,6 +48,13 @@ pub fn Finding.text(self) -> Text {
     } else {
       "{@cycle}-{last} no verdict"
     }
+    :not_archived(curve) => "{@cycle} not archived: {curve}"
+    :mismatched(curve) => "{@cycle} doesn't match: {curve}"
+    :came_again(curve, last, is_inside) => {
+      side = if is_inside { "inside" } else { "outside" }
+      "{@cycle} came again: {curve}, torque {last.torque}, angle {last.angle}, {side} the windows"
+    }
+    :unjudged(curve) => "{@cycle} archived with no verdict: {curve}"
   }
 }
 
@@ -44,18 +64,32 @@ fn broken(name: Str, value: Int, window: Window) -> List<Text> {
   []
 }
 
+// What the archive holds for a period.
+pub data Holdings {
+  // The curves that its verdicts name, by their paths.
+  named: Map<Text, Contents>,
+  // The curves that were last modified in it, and that no verdict names.
+  others: List<(Name, Contents)>,
+}
+
 // Returns the period's findings, in the order that they're printed.
-pub fn find(history: History, period: Period) -> List<Finding> {
+pub fn find(history: History, period: Period, holdings: Holdings) -> List<Finding> {
   var found = List<Finding>()
   for at, entry in history.entries {
-    if period.has(entry.time) { found += of_verdict(history, at) }
+    if period.has(entry.time) { found += of_verdict(history, at, holdings) }
+  }
+
+  for (name, contents) in holdings.others {
+    if problem_of_other(history, name, contents) is some(problem) {
+      found.push(Finding { tool: name.id.tool, cycle: name.id.cycle, problem })
+    }
   }
 
   found.sort_by(finding => (finding.tool[..], finding.cycle, finding.problem.rank()))
   found
 }
 
-fn of_verdict(history: History, at: Int) -> List<Finding> {
+fn of_verdict(history: History, at: Int, holdings: Holdings) -> List<Finding> {
   entry = history.entries[at]
   (tool, cycle, last) = (entry.tool, entry.cycle, entry.last())
   var found = List<Finding>()
@@ -67,5 +101,36 @@ fn of_verdict(history: History, at: Int) -> List<Finding> {
     found.push(Finding { tool, cycle: lowest, problem: :no_verdict(highest) })
   }
 
+  if problem_of_curve(entry, holdings.named.get(entry.archived_as) else :missing) is some(problem) {
+    found.push(Finding { tool, cycle, problem })
+  }
+
   found
+}
+
+fn problem_of_curve(entry: Entry, contents: Contents) -> Problem? {
+  match contents {
+    :missing => :not_archived(entry.archived_as)
+    :intact(curve) if bears_out(curve, entry) => none
+    :intact(_) | :corrupt => :mismatched(entry.archived_as)
+  }
+}
+
+fn bears_out(curve: Curve, entry: Entry) -> Bool {
+  curve.id.tool == entry.tool
+    and curve.id.cycle == entry.cycle
+    and curve.last == entry.last()
+    and entry.windows.judge(curve.last) == entry.verdict
+}
+
+fn problem_of_other(history: History, name: Name, contents: Contents) -> Problem? {
+  match contents {
+    :missing => none
+    :corrupt => :mismatched(name.text())
+    :intact(curve) => {
+      entry = history.verdict_for(name.id) else return :unjudged(name.text())
+      if curve.last == entry.last() { return none }
+      :came_again(name.text(), curve.last, entry.windows.judge(curve.last) is :pass)
+    }
+  }
 }

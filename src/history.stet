@@ -25,6 +25,12 @@ pub fn History.of(take entries: List<Entry>) -> History {
   History { entries }
 }
 
+pub fn History.verdict_for(self, id: CurveId) -> read Entry? {
+  at = @entries.partition_point(entry => (entry.tool[..], entry.cycle) < (id.tool[..], id.cycle))
+  found = try @entries.get(at)
+  if found.tool == id.tool and found.cycle == id.cycle { found } else { none }
+}
+
 // The first and last of the numbers that the tool skipped just below an entry's cycle.
 pub fn History.skipped_below(self, at: Int) -> (u64, u64)? {
   require 0 <= at < @entries.size

@@ -180,7 +180,7 @@ fn read_at_rest(folder: io.Folder, name: Str, seen: io.Stat) -> List<u8> {
 }
 
 // A file is only read whole if both its ends could be a curve's, so most bad ones cost little.
-fn check_ends(file: io.File, size: Int) {
+pub fn check_ends(file: io.File, size: Int) {
   claim if succeeds and size >= curves.ending_size { curves.may_have_trailer returned true }
 
   if file.read_exact(0, curves.signature_size) is some(start) and not curves.is_signature(start) {

@@ -4,8 +4,9 @@
 import cli
 import io
 import printf
+import ./archive { Contents, Name }
 import ./curves { Serial }
-import ./findings { Finding, Period }
+import ./findings { Finding, Holdings, Period }
 import ./history { History }
 import ./results
 
@@ -38,7 +39,7 @@ data Section { passes: Int = 0, failures: Int = 0, findings: List<Finding> = [] 
 pub fn run() -> u8 {
   :report(options) = cli.read<Command>("curvewatch") catch e { return cli.report(e) }
   period = Period { from: options.from, to: options.to }
-  sections = review(options.results.path(), period) catch e {
+  sections = review(options.results.path(), options.archive.path(), period) catch e {
     return io.report(2, "curvewatch: {e}")
   }
 
@@ -47,8 +48,30 @@ pub fn run() -> u8 {
   if finding_count == 0 { 0 } else { 1 }
 }
 
-fn review(log: Path, period: Period) -> Map<Serial, Section> {
+fn gather(log: Path, folder: Path, period: Period) -> (History, Holdings) {
+  // The listing comes first, so a working watcher has logged the verdict of every curve in it.
+  var unnamed = archive.list(folder)
   judged = History.of(results.read_entries(log))
+  var named = Map<Text, Contents>(), others = List<(Name, Contents)>()
+  for entry in judged.entries {
+    _ = unnamed.swap_remove(entry.archived_as)
+    if period.has(entry.time) and Name.parse(entry.archived_as) is some(name) {
+      named[entry.archived_as] = archive.examine(folder, name)
+    }
+  }
+
+  for path in unnamed {
+    name = Name.parse(path) else continue
+    if archive.stat(folder, name) is some(found) and period.has(found.modified.moment()) {
+      others.push((name, archive.examine(folder, name)))
+    }
+  }
+
+  (judged, Holdings { named, others })
+}
+
+fn review(log: Path, folder: Path, period: Period) -> Map<Serial, Section> {
+  (judged, holdings) = gather(log, folder, period)
   var sections = Map<Serial, Section>()
   for entry in judged.entries {
     if not period.has(entry.time) { continue }
@@ -56,7 +79,7 @@ fn review(log: Path, period: Period) -> Map<Serial, Section> {
     if entry.verdict is :pass { section.passes += 1 } else { section.failures += 1 }
   }
 
-  for finding in findings.find(judged, period) {
+  for finding in findings.find(judged, period, holdings) {
     sections.get_or_insert(finding.tool, Section {}).findings.push(finding)
   }
 

@@ -1,9 +1,15 @@
 // The real main's reports, on what the real watcher has left.
+import codec
+import file_details
+import io
+import sha256
+import time
 import server/scenarios {
-  CommandResult, main_host, read_file, run_command, start_command, wait, write_file,
+  CommandResult, main_host, move_clock, read_file, remove_file, run_command, start_command, wait,
+  write_file,
 }
 import ./examples { curve_file, tools_json }
-import ./line { on_line, start_watcher }
+import ./line { on_disk, on_line, start_watcher }
 
 with scenarios
 
@@ -19,6 +25,16 @@ fn judge(files: [Text]) {
 
   watcher.signal(:kill)
 }
+
+fn set_clock(time_of_day: Str) {
+  moment = time.parse("2027-01-07T{time_of_day}:00Z") else panic("that isn't a time")
+  move_clock(moment - on_disk(() => Clock.now()))
+}
+
+fn digest(file: Str) -> Text { codec.hex(sha256.sha256(file)[..8]) }
+
+// Where the watcher archives one of tool A's curves.
+fn path_of(cycle: Int, file: Str) -> Text { "A/{cycle}-{digest(file)}.curve" }
 
 fn edit_log(f: fn(List<Text>) -> List<Text>) {
   lines = (read_file("log") else "").lines().map(line => "{line}\n")
@@ -94,7 +110,7 @@ test "a period includes its start and not its end, and a run goes with the verdi
   })
 }
 
-test "bad options and a log that can't be trusted are refused, with no output" {
+test "bad options and a log or archive that can't be trusted are refused, with no output" {
   on_line(() => {
     judge([curve_file(1), curve_file(2)])
     six = "2027-01-07T06:00:00"
@@ -104,6 +120,8 @@ test "bad options and a log that can't be trusted are refused, with no output" {
     expect_refusal("report --results log", "--archive")
     expect_refusal("report --results nothing --archive archive", "no such file")
     expect_refusal("report --results in1 --archive archive", "folder")
+    expect_refusal("report --results log --archive nothing", "no such file")
+    expect_refusal("report --results log --archive log", "folder")
 
     // The fault needn't be in the period.
     edit_log(lines => [lines[0], "junk\n", lines[1]])
@@ -119,5 +137,119 @@ test "an export folder can still be called report" {
     _ = start_command("--tools tools.json --results log --archive archive report")
     wait(1s)
     expect_report("", 0, "tool A: 1 pass, 0 fail\nverdicts: 1, findings: 0")
+  })
+}
+
+test "cycles that come again show in the period that made them, if their final sample differs" {
+  on_line(() => {
+    set_clock("07:00")
+    judge([curve_file(1), curve_file(2, torque: 2399), curve_file(3)])
+    set_clock("15:00")
+    again = [curve_file(1, torque: 900), curve_file(2), curve_file(3).replace("\n", "\r\n")]
+    judge(again)
+    expect_report("--from 2027-01-07T14:00:00Z", 1, """
+      tool A: 0 pass, 0 fail
+        1 came again: {path_of(1, again[0])}, torque 900, angle 9000, outside the windows
+        2 came again: {path_of(2, again[1])}, torque 2500, angle 9000, inside the windows
+      verdicts: 0, findings: 2
+      """)
+
+    expect_report("--to 2027-01-07T14:00:00Z", 1, """
+      tool A: 2 pass, 1 fail
+        2 fail: torque 2399 below 2400
+      verdicts: 3, findings: 1
+      """)
+  })
+}
+
+test "lost and altered curves and lines are found, and a stray file isn't" {
+  on_line(() => {
+    files = List.filled_by(5, at => curve_file(at + 1, torque: if at == 2 { 2399 } else { 2500 }))
+    paths = List.filled_by(5, at => path_of(at + 1, files[at]))
+    judge(files)
+    remove_file("archive/{paths[0]}")
+    write_file("archive/{paths[1]}", files[1].replace("10,20", "11,20"))
+    edit_log(lines => [lines[0], lines[1], lines[2].replace("fail", "pass"), lines[4]])
+    write_file("archive/A/notes.txt", "notes")
+    expect_report("", 1, """
+      tool A: 4 pass, 0 fail
+        1 not archived: {paths[0]}
+        2 doesn't match: {paths[1]}
+        3 doesn't match: {paths[2]}
+        4 no verdict
+        4 archived with no verdict: {paths[3]}
+      verdicts: 4, findings: 5
+      """)
+  })
+}
+
+test "a line that's edited in any one field doesn't match its curve" {
+  (field, edited, heading, cycle) = each(
+    (`"tool":"A"`, `"tool":"C"`, "C: 1 pass, 0 fail", 1),
+    (`"cycle":1`, `"cycle":2`, "A: 1 pass, 0 fail", 2),
+    (`"torque":2500`, `"torque":2501`, "A: 1 pass, 0 fail", 1),
+    (`"angle":9000`, `"angle":9001`, "A: 1 pass, 0 fail", 1),
+    (`"pass"`, `"fail"`, "A: 0 pass, 1 fail", 1),
+    (`"max":2600`, `"max":2499`, "A: 1 pass, 0 fail", 1),
+  )
+
+  on_line(() => {
+    judge([curve_file(1)])
+    edit_log(lines => [lines[0].replace(field, edited)])
+    expect_report("", 1, """
+      tool {heading}
+        {cycle} doesn't match: {path_of(1, curve_file(1))}
+      verdicts: 1, findings: 1
+      """)
+  })
+}
+
+test "a line can't lead the report out of the archive, or forge a line of it" {
+  on_line(() => {
+    judge([curve_file(1)])
+    path = path_of(1, curve_file(1))
+    edit_log(lines => [lines[0].replace(path, "../in1/a\\nverdicts: 1")])
+    write_file("in1/a\nverdicts: 1", curve_file(1))
+    remove_file("archive/{path}")
+    expect_report("", 1, """
+      tool A: 1 pass, 0 fail
+        1 not archived: ../in1/a\u{fffd}verdicts: 1
+      verdicts: 1, findings: 1
+      """)
+  })
+}
+
+test "only regular files with the watcher's kind of name count as archived curves" {
+  on_line(() => {
+    judge([curve_file(1)])
+    (file, sum) = (curve_file(2), "0123456789abcdef")
+    for name in [
+      "2-{sum}.curve",
+      "A/02-{sum}.curve",
+      "A/2-{sum}0.curve",
+      "A/2-{sum.upper_ascii()}.curve",
+      "A/2-{sum}.curve.bak",
+      "A/old/2-{sum}.curve",
+      "A/2-{sum}.curve/x",
+      "A /2-{sum}.curve",
+      "A/18446744073709551616-{sum}.curve",
+      "lost+found/x",
+    ] {
+      write_file("archive/{name}", file)
+    }
+
+    on_disk(() => file_details.make_symlink("../in1", "archive/exports"))
+    main_host().edit_disk(disk => disk.denied = ["archive/lost+found"])
+    expect_report("", 0, "tool A: 1 pass, 0 fail\nverdicts: 1, findings: 0")
+  })
+}
+
+test "an archive that can only be read in part is refused" {
+  on_line(() => {
+    judge([curve_file(1)])
+    on_disk(() => io.make_folders("archive/B"))
+    denied = each("archive", "archive/B", "archive/{path_of(1, curve_file(1))}")
+    main_host().edit_disk(disk => disk.denied = [denied])
+    expect_refusal(command, "denied")
   })
 }

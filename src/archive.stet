@@ -1,0 +1,78 @@
+// Reads the archive for a report.
+import codec
+import io
+import sha256
+import ./curves { Curve, CurveId, Flaw, Serial }
+import ./intake { Busy, default_max_bytes }
+
+// A path within the archive, as the watcher would give it: SERIAL/CYCLE-DIGEST.curve.
+pub type Name { pub readonly id: CurveId, digest: Text }
+
+pub fn Name.parse(path: Str) -> Name? {
+  (folder, file) = path.cut('/')
+  (digits, rest) = (try (try file).strip_suffix(".curve")).cut('-')
+  (cycle, digest) = (try digits.to_u64(), try rest)
+  if digits != "{cycle}" or digest.size != 16 { return none }
+  if not digest.bytes.all(digit => digit is '0'..='9' | 'a'..='f') { return none }
+  Name { id: CurveId { tool: try Serial.of(folder), cycle }, digest }
+}
+
+pub fn Name.text(self) -> Text { "{@id.tool}/{@id.cycle}-{@digest}.curve" }
+
+fn Name.path(self, archive: Path) -> Path { "{archive}/{@id.tool}/{@id.cycle}-{@digest}.curve" }
+
+fn Name.has_digest(self, sum: [u8; 32]) -> Bool { codec.hex(sum[..8]) == @digest }
+
+// An intact file is a complete curve, with the serial, cycle and digest in its path.
+pub type Contents = missing | corrupt | intact(Curve)
+
+// Returns the paths of all that's in the tools' folders.
+pub fn list(archive: Path) -> Set<Text> {
+  var paths = Set<Text>()
+  for tool in io.list_names(archive) {
+    if Serial.of(tool) is none { continue }
+    folder: Path = "{archive}/{tool}"
+    names = io.list_names(folder) catch e {
+      if e.reason is :missing | :not_folder { continue }
+
+      // Only root can read a disk's lost+found, and the watcher can't follow a link that leads out.
+      if e.reason is not :denied { fail e }
+      if tool == "lost+found" or io.stat_no_follow(folder)?.kind == :link { continue }
+      fail e
+    }
+
+    for name in names { paths.add("{tool}/{name}") }
+  }
+
+  paths
+}
+
+// Returns none unless it's a regular file.
+pub fn stat(archive: Path, name: Name) -> io.Stat? {
+  found = try io.stat(name.path(archive))
+  if found.kind is :file { found } else { none }
+}
+
+pub fn examine(archive: Path, name: Name) -> Contents {
+  found = stat(archive, name) else return :missing
+  path = name.path(archive)
+  if found.size > default_max_bytes and not may_be_intact(io.open(path), name) { return :corrupt }
+  bytes = io.read(path)
+  if not name.has_digest(sha256.sha256(bytes)) { return :corrupt }
+  curve = curves.parse(bytes) catch _ { return :corrupt }
+  if curve.id == name.id { :intact(curve) } else { :corrupt }
+}
+
+// A huge file could use up the memory, so it's only read whole if it's what the watcher archived.
+fn may_be_intact(file: io.File, name: Name) -> Bool {
+  intake.check_ends(file, file.size()) catch e {
+    match e {
+      Flaw(_) | Busy(_) => return false
+      io.Error(fault) => fail fault
+    }
+  }
+
+  var hash = sha256.Sha256.new()
+  file.read_with(chunk => hash.add(chunk))
+  name.has_digest(hash.digest())
+}

@@ -2,6 +2,7 @@
 import codec
 import io
 import sha256
+import tasks
 import ./curves { Curve, CurveId, Flaw, Serial }
 import ./intake { Busy, default_max_bytes }
 
@@ -61,6 +62,18 @@ pub fn examine(archive: Path, name: Name) -> Contents {
   if not name.has_digest(sha256.sha256(bytes)) { return :corrupt }
   curve = curves.parse(bytes) catch _ { return :corrupt }
   if curve.id == name.id { :intact(curve) } else { :corrupt }
+}
+
+const poll_interval = 50ms
+
+// The watcher saves a curve after its verdict, so one that's missing may be on its way.
+pub fn examine_by(archive: Path, name: Name, deadline: MonotonicTime) -> Contents {
+  loop {
+    is_last_look = Clock.monotonic() >= deadline
+    contents = examine(archive, name)
+    if contents is not :missing or is_last_look { return contents }
+    _ = tasks.sleep(poll_interval)
+  }
 }
 
 // A huge file could use up the memory, so it's only read whole if it's what the watcher archived.

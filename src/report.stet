@@ -8,7 +8,7 @@ import ./archive { Contents, Name }
 import ./curves { Serial }
 import ./findings { Finding, Holdings, Period }
 import ./history { History }
-import ./results
+import ./results { Snapshot }
 
 type Command =
   | report(Options)  // say what failed in a shift, and what was never judged
@@ -48,18 +48,23 @@ pub fn run() -> u8 {
   if finding_count == 0 { 0 } else { 1 }
 }
 
+// How long after its verdict a curve may be archived.
+const archive_delay = 5s
+
 fn gather(log: Path, folder: Path, period: Period) -> (History, Holdings) {
   // The listing comes first, so a working watcher has logged the verdict of every curve in it.
   var unnamed = archive.list(folder)
-  judged = History.of(results.read_entries(log))
+  snapshot = Snapshot.of(log)
+  deadline = Clock.monotonic() + archive_delay
   var named = Map<Text, Contents>(), others = List<(Name, Contents)>()
-  for entry in judged.entries {
-    _ = unnamed.swap_remove(entry.archived_as)
+  for entry in snapshot.entries {
     if period.has(entry.time) and Name.parse(entry.archived_as) is some(name) {
-      named[entry.archived_as] = archive.examine(folder, name)
+      named[entry.archived_as] = archive.examine_by(folder, name, deadline)
     }
   }
 
+  judged = History.of(snapshot.confirm())
+  for entry in judged.entries { _ = unnamed.swap_remove(entry.archived_as) }
   for path in unnamed {
     name = Name.parse(path) else continue
     if archive.stat(folder, name) is some(found) and period.has(found.modified.moment()) {

@@ -3,13 +3,14 @@ import codec
 import file_details
 import io
 import sha256
+import sim
 import time
 import server/scenarios {
-  CommandResult, main_host, move_clock, read_file, remove_file, run_command, start_command, wait,
-  write_file,
+  CommandResult, main_host, move_clock, read_file, remove_file, run_command, set_disk_fault,
+  start_command, wait, write_file,
 }
 import ./examples { curve_file, tools_json }
-import ./line { on_disk, on_line, start_watcher }
+import ./line { on_disk, on_line, start_watcher, verdicts }
 
 with scenarios
 
@@ -251,5 +252,84 @@ test "an archive that can only be read in part is refused" {
     denied = each("archive", "archive/B", "archive/{path_of(1, curve_file(1))}")
     main_host().edit_disk(disk => disk.denied = [denied])
     expect_refusal(command, "denied")
+  })
+}
+
+test "a curve is waited for until 5 seconds after its verdict" {
+  (delay, exit_code) = each((4990ms, 0), (6s, 1))
+  on_line(() => {
+    judge([curve_file(1)])
+    path = "archive/{path_of(1, curve_file(1))}"
+    remove_file(path)
+    report = start_command(command)
+    wait(delay)
+    write_file(path, curve_file(1))
+    expect report.wait_for_exit(1s) == exit_code
+  })
+}
+
+test "a verdict that the watcher takes back isn't reported" {
+  is_judged_again = each(false, true)
+  on_line(() => {
+    judge([curve_file(1), curve_file(2)])
+    remove_file("archive/{path_of(2, curve_file(2))}")
+    report = start_command(command)
+    wait(1s)
+    edit_log(lines => [lines[0]])
+    if is_judged_again { judge([curve_file(2, torque: 2501)]) }
+    expect report.wait_for_exit(5s) == 0
+    expect report.stdout() == "tool A: 1 pass, 0 fail\nverdicts: 1, findings: 0\n"
+  })
+}
+
+test "a report doesn't wait for a watcher that has the log locked" {
+  on_line(() => {
+    judge([curve_file(1)])
+    _lock = on_disk(() => io.lock("log"))
+    expect_report("", 0, "tool A: 1 pass, 0 fail\nverdicts: 1, findings: 0")
+  })
+}
+
+const last_operation = 60
+
+test "wherever a report is suspended, a watcher can mend the log and judge, and nothing is found" {
+  set_time_limit(120s)
+  operation = each(1..=last_operation)
+  on_line(() => {
+    judge([curve_file(1), curve_file(2)])
+    edit_log(lines => lines + [`{"time":"20`])
+    (result, paused) = sim.pause_at_file_operation(
+      operation,
+      1m,
+      () => run_command(command),
+      _ => {
+        judge([curve_file(3), curve_file(4)])
+        expect verdicts().size == 4
+      },
+    )
+
+    if operation == 1 { expect paused is not none }
+    if operation == last_operation { expect paused is none }  // So no call was left out.
+    expect result.exit_code == 0
+  })
+}
+
+test "reports that run beside a watcher on a slow disk find nothing" {
+  on_line(() => {
+    _ = start_watcher()
+    wait(1s)
+    set_disk_fault(:slow(100ms))
+    var reports = List<scenarios.HostProcess>()
+    for cycle in 1..=5 {
+      write_file("in1/{cycle}", curve_file(cycle))
+      for _ in 0..8 {
+        reports.push(start_command(command))
+        wait(130ms)
+      }
+    }
+
+    expect reports.all(report => report.wait_for_exit(10s) == 0)
+    wait(10s)
+    expect verdicts().size == 5
   })
 }

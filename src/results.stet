@@ -313,10 +313,13 @@ fn read_verdicts(edit log: io.Appender, from: Size, edit judged: Judged) {
   log.sync()
 }
 
-// Reads the log for a report. It takes no lock, so it can't hold up a verdict even if it's
-// suspended. That's safe because a watcher only ever changes the last line, which is read all at
-// once.
-pub fn read_entries(path: Path) -> List<Entry> {
+// The log as a report found it. If its last line is a verdict, `last` has that line's place and
+// bytes.
+pub type Snapshot { pub readonly entries: List<Entry>, file: io.File, last: (Size, List<u8>)? }
+
+// This takes no lock, so a report can't hold up a verdict even if it's suspended. That's safe
+// because a watcher only ever changes the last line, which is read all at once.
+pub fn Snapshot.of(path: Path) -> Snapshot {
   file = file_details.open_regular_file(path)
   (last_at, last) = read_last_line(file)
   var reader = file.reader(max_bytes: last_at), entries = List<Entry>(), at = 0
@@ -329,11 +332,19 @@ pub fn read_entries(path: Path) -> List<Entry> {
   (line, ending) = last.cut('\n')
   if read_entry(line) is some(entry) {
     entries.push(entry)
-  } else if not is_torn(line, has_ending: ending is not none) {
-    fail Untrusted.damaged(at)
+    return Snapshot { entries, file, last: (last_at, last) }
   }
 
-  entries
+  if not is_torn(line, has_ending: ending is not none) { fail Untrusted.damaged(at) }
+  Snapshot { entries, file, last: none }
+}
+
+// Returns the entries, without the last if a watcher has since failed to sync it and taken it back.
+pub fn Snapshot.confirm(take self) -> List<Entry> {
+  Snapshot { entries, file, last } = take self
+  var kept = entries
+  if last is some((at, line)) and file.read_exact(at, line.size) != line { _ = kept.pop() }
+  kept
 }
 
 // Returns where the line begins, and its bytes with any line ending.

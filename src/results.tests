@@ -180,7 +180,7 @@ test "a report reads a log as a start would, and leaves it as it was" (pieces: L
     .join("")
 
   io.save("log", contents)
-  entries = read_entries("log") catch Untrusted.damaged(at) {
+  entries = Snapshot.of("log").confirm() catch Untrusted.damaged(at) {
     expect Results.open("log") fails Untrusted.damaged(found) and found == at
     return
   }
@@ -195,6 +195,6 @@ test "a report counts a line that's cut short only if just its ending is missing
   whole = io.read("log")
   for size in 0..=whole.size {
     io.save("log", whole[..size])
-    expect read_entries("log").size == (size + 1) / (whole.size / 2)
+    expect Snapshot.of("log").confirm().size == (size + 1) / (whole.size / 2)
   }
 }

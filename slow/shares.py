@@ -4,6 +4,7 @@
 # as a lock in the runtime, or a thread that leaks. It's for x86-64, and takes about 20 minutes.
 import ctypes
 import fcntl
+import itertools
 import json
 import os
 import signal
@@ -69,16 +70,28 @@ class Line:
             os.makedirs(folder)
         Path("tools").write_text(json.dumps({"A": WINDOWS}))
 
-    def start(self):
+    def launch(self, *arguments):
         ours, theirs = socket.socketpair()
         threading.Thread(target=self.serve, args=[ours], daemon=True).start()
         with open("err", "w") as err:
             self.watcher = subprocess.Popen(
-                [os.environ["PROGRAM"], "--tools", "tools", "--results", "results",
-                 "--archive", "archive", "one", "two"],
-                stderr=err, preexec_fn=lambda: install_filter(theirs))
+                [os.environ["PROGRAM"], *arguments, "--results", "results", "--archive", "archive"],
+                stdout=subprocess.PIPE, stderr=err, text=True,
+                preexec_fn=lambda: install_filter(theirs))
+
+    def start(self):
+        self.launch("--tools", "tools", "one", "two")
         assert becomes_true(5, lambda: "watching" in self.log())
         time.sleep(1)
+
+    # Stops the watcher, and returns what a report prints.
+    def report(self, *folders, seconds=15):
+        self.watcher.kill()
+        self.watcher.wait()
+        self.launch("report", *folders)
+        printed = self.watcher.communicate(timeout=seconds)[0]
+        assert self.watcher.returncode == 1
+        return printed.splitlines()
 
     def serve(self, from_child):
         [listener] = socket.recv_fds(from_child, 1, 1)[1]
@@ -196,6 +209,59 @@ def slow_subfolder(line):
     slow_share(line, "one/station", delay=5)
 
 
+def leave_file(name):
+    Path(name).write_text("notes")
+    os.utime(name, (0, 0))
+
+
+def report_on_dead_share(line):
+    leave_file("one/station/a")
+    os.symlink("one", "link")
+    line.stall("two")
+    assert line.report("two", "one", "three", "link") == [
+        "can't list: two", "waiting: one/station/a", "can't list: three", "waiting: link/station/a",
+        "verdicts: 0, findings: 4"]
+
+
+def report_as_share_stops(line):
+    names = ["one/station/a", "one/station2/a", "one/z"]
+    os.mkdir("one/station2")
+    for name in names + ["two/a"]:
+        leave_file(name)
+    line.watcher.kill()
+    line.watcher.wait()
+    for answers in itertools.count():
+        asked = set()
+
+        # Each call has a thread of its own here. A close asks nothing, so it isn't counted.
+        def hangs(call, path):
+            is_on_share = f"{path}/".startswith("one/")
+            if is_on_share and call != "close":
+                asked.add(threading.current_thread())
+            return is_on_share and len(asked) > answers
+
+        line.hangs = hangs
+        printed = line.report("one", "two")[:-1]
+        if len(asked) <= answers:
+            break
+        assert printed == ["can't list: one", "waiting: two/a"], (answers, printed)
+        line.stall("nothing")
+        time.sleep(0.5)
+    assert answers > 15 and printed == [f"waiting: {name}" for name in names + ["two/a"]]
+
+    line.stall("one", ["close"])
+    assert line.report("one")[:-1] == ["can't list: one"]
+
+
+def report_on_slow_share(line):
+    names = [f"one/station/{letter * 200}{count}" for letter in "ab" for count in range(10, 99)]
+    for name in names:
+        leave_file(name)
+    line.delay = 6
+    line.stall("one", ["openat2", "getdents", "close"])
+    assert line.report("one", seconds=120)[:-1] == [f"waiting: {name}" for name in names]
+
+
 def run(case):
     os.makedirs(TOP / case.__name__)
     os.chdir(TOP / case.__name__)
@@ -213,7 +279,7 @@ def run(case):
 
 TOP = Path.cwd()
 CASES = [stuck_removal, stuck_unlink, stuck_watch, dead_file, dead_share, dead_subfolder, slow_share,
-         slow_subfolder]
+         slow_subfolder, report_on_dead_share, report_as_share_stops, report_on_slow_share]
 chosen = [case for case in CASES if case.__name__ in sys.argv[1:]] or CASES
 with ProcessPoolExecutor(len(chosen)) as pool:
     list(pool.map(run, chosen))

@@ -9,6 +9,7 @@ import ./curves { Serial }
 import ./findings { Finding, Holdings, Period }
 import ./history { History }
 import ./results { Snapshot }
+import ./waiting
 
 type Command =
   | report(Options)  // say what failed in a shift, and what was never judged
@@ -16,10 +17,11 @@ type Command =
 Command is cli.Cli
 
 data Options {
-  results: cli.File,  // the watcher's log of verdicts
-  archive: cli.File,  // the watcher's archive
-  from: Moment?,      // when the shift began, as in 2027-01-07T06:00:00Z
-  to: Moment?,        // when the next one began
+  results: cli.File,        // the watcher's log of verdicts
+  archive: cli.File,        // the watcher's archive
+  from: Moment?,            // when the shift began, as in 2027-01-07T06:00:00Z
+  to: Moment?,              // when the next one began
+  folders: List<cli.File>,  // the export folders to look for waiting files in
 } where is_in_order(from, to), "--from isn't before --to"
 
 Options is cli.Cli {
@@ -27,6 +29,7 @@ Options is cli.Cli {
   archive as "--archive DIR"
   from as "--from TIME"
   to as "--to TIME"
+  folders as "FOLDER"
 }
 
 fn is_in_order(from: Moment?, to: Moment?) -> Bool {
@@ -43,7 +46,7 @@ pub fn run() -> u8 {
     return io.report(2, "curvewatch: {e}")
   }
 
-  (text, finding_count) = lay_out(sections)
+  (text, finding_count) = lay_out(sections, waiting.find(options.folders))
   io.write_stdout(text) catch e { return io.report(2, "curvewatch: the report was lost: {e}") }
   if finding_count == 0 { 0 } else { 1 }
 }
@@ -92,7 +95,7 @@ fn review(log: Path, folder: Path, period: Period) -> Map<Serial, Section> {
 }
 
 // Returns the report, and how many findings it has.
-fn lay_out(sections: Map<Serial, Section>) -> (Text, Int) {
+fn lay_out(sections: Map<Serial, Section>, in_folders: [Text]) -> (Text, Int) {
   var lines = List<Text>(), verdict_count = 0, finding_count = 0
   for tool in sections.keys().sorted() {
     section = sections[tool]
@@ -102,6 +105,8 @@ fn lay_out(sections: Map<Serial, Section>) -> (Text, Int) {
     finding_count += section.findings.size
   }
 
+  lines.extend(in_folders)
+  finding_count += in_folders.size
   lines.push("verdicts: {verdict_count}, findings: {finding_count}")
 
   // A name with a line ending in it could otherwise pass for a line of the report.

@@ -4,6 +4,7 @@ import file_details
 import io
 import sha256
 import sim
+import system { FileTime }
 import time
 import server/scenarios {
   CommandResult, main_host, move_clock, read_file, remove_file, run_command, set_disk_fault,
@@ -19,6 +20,7 @@ const command = "report --results log --archive archive"
 // Has a watcher take the curves, one after another, and then stops it.
 fn judge(files: [Text]) {
   watcher = start_watcher()
+  wait(100ms)
   for file in files {
     write_file("in1/a", file)
     wait(1s)
@@ -290,7 +292,7 @@ test "a report doesn't wait for a watcher that has the log locked" {
   })
 }
 
-const last_operation = 60
+const last_operation = 30
 
 test "wherever a report is suspended, a watcher can mend the log and judge, and nothing is found" {
   set_time_limit(120s)
@@ -331,5 +333,114 @@ test "reports that run beside a watcher on a slow disk find nothing" {
     expect reports.all(report => report.wait_for_exit(10s) == 0)
     wait(10s)
     expect verdicts().size == 5
+  })
+}
+
+fn leave_file(path: Path, age: Duration, contents: Str = "notes") {
+  write_file(path.display(), contents)
+  on_disk(() => {
+    modified = FileTime.of(Clock.now() - age)
+    file_details.set_times(path, modified, modified)
+  })
+}
+
+test "files that wait and folders that can't be listed follow, in the order that they're named" {
+  on_line(() => {
+    judge([curve_file(1)])
+    leave_file("one/z.csv", 1h, curve_file(2).replace("samples,2\n", ""))
+    leave_file("one/sub/b.csv", 1h, curve_file(1, "C"))
+    leave_file("one/new.csv", 5s, curve_file(3)[..20])
+    leave_file("two/a.csv", 1h)
+    set_disk_fault(:stalled("two"))
+    report = start_command("{command} two one three")
+    expect report.wait_for_exit(11s) == 1
+    expect report.stdout() == """
+      tool A: 1 pass, 0 fail
+      can't list: two
+      waiting: one/sub/b.csv
+      waiting: one/z.csv
+      can't list: three
+      verdicts: 1, findings: 4
+
+      """
+  })
+}
+
+test "a regular file waits if its time is over a minute from now, whatever the period" {
+  on_line(() => {
+    judge([])
+    leave_file("in1/a/x", 61s)
+    leave_file("in1/a.csv", -61s)
+    leave_file("in1/.hidden", 1h)
+    leave_file("in1/recent", 59s)
+    leave_file("in1/soon", -59s)
+    leave_file("in2/x", 1h)
+    on_disk(() => file_details.make_symlink("../in2", "in1/link"))
+    expect_report("--to 2000-01-01T00:00:00Z in1/", 1, """
+      waiting: in1/.hidden
+      waiting: in1/a.csv
+      waiting: in1/a/x
+      verdicts: 0, findings: 3
+      """)
+  })
+}
+
+test "a folder that can only be listed in part gives no files, and dead ones share their wait" {
+  is_stalled = each(false, true)
+  on_line(() => {
+    judge([])
+    leave_file("in1/a", 1h)
+    leave_file("in1/station/a", 1h)
+    leave_file("in2/a", 1h)
+    if is_stalled {
+      set_disk_fault(:stalled("in1/station"))
+    } else {
+      main_host().edit_disk(disk => disk.denied = ["in1/station"])
+    }
+
+    report = start_command("{command} in1 in1/station in2 log")
+    expect report.wait_for_exit(11s) == 1
+    expect report.stdout() == """
+      can't list: in1
+      can't list: in1/station
+      waiting: in2/a
+      can't list: log
+      verdicts: 0, findings: 4
+
+      """
+  })
+}
+
+test "a share that's silent for less than 10 seconds is listed" {
+  on_line(() => {
+    judge([])
+    leave_file("in1/a", 1h)
+    set_disk_fault(:stalled("in1"))
+    report = start_command("{command} in1")
+    wait(9900ms)
+    set_disk_fault(:ok)
+    expect report.wait_for_exit(1s) == 1
+    expect report.stdout() == "waiting: in1/a\nverdicts: 0, findings: 1\n"
+  })
+}
+
+// The fake disk doesn't stall a folder that's already open, so slow/shares.py stops one at each
+// call.
+test "at whichever call a subfolder goes away, the rest of its folder is listed" {
+  set_time_limit(120s)
+  operation = each(1..=last_operation)
+  on_line(() => {
+    judge([])
+    write_file("in1/station/new", "notes")
+    leave_file("in1/z", 1h)
+    (result, paused) = sim.pause_at_file_operation(
+      operation,
+      1m,
+      () => run_command("{command} in1"),
+      _ => on_disk(() => io.remove_tree("in1/station")),
+    )
+
+    if operation == last_operation { expect paused is none }  // So no call was left out.
+    expect result.stdout == "waiting: in1/z\nverdicts: 0, findings: 1\n"
   })
 }

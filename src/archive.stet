@@ -55,6 +55,13 @@ pub fn stat(archive: Path, name: Name) -> io.Stat? {
 }
 
 pub fn examine(archive: Path, name: Name) -> Contents {
+  claim if succeeds and result is :intact(curve) {
+    curve.id == name.id and any io.read(_, _) returned bytes {
+      curves.parse(contents: bytes) returned curve
+        and codec.hex(sha256.sha256(bytes)[..8]) == name.digest
+    }
+  }
+
   found = stat(archive, name) else return :missing
   path = name.path(archive)
   if found.size > default_max_bytes and not may_be_intact(io.open(path), name) { return :corrupt }

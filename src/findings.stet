@@ -9,7 +9,18 @@ import ./verdicts { Window, Windows }
 pub data Period { from: Moment? = none, to: Moment? = none }
 
 pub fn Period.has(self, time: Moment) -> Bool {
+  claim result == ((@from else time) <= time and (@to is none or time < (@to else time)))
+
   not (@from is some(from) and time < from) and not (@to is some(to) and time >= to)
+}
+
+// Whatever happened in a period happened in just one of its halves.
+pub proof fn halves_add_up(whole: Period, split: Moment, time: Moment) {
+  require whole.has(split)
+  claim whole.has(time)
+    == (Period { ..whole, to: split }.has(time) or Period { ..whole, from: split }.has(time))
+
+  claim not (Period { ..whole, to: split }.has(time) and Period { ..whole, from: split }.has(time))
 }
 
 pub data Finding { tool: Serial, cycle: u64, problem: Problem }
@@ -72,8 +83,29 @@ pub data Holdings {
   others: List<(Name, Contents)>,
 }
 
+// Whether the verdict is a pass, and its curve is of that joint and ends inside the windows.
+spec fn is_sound(entry: Entry, holdings: Holdings) -> Bool {
+  entry.verdict == :pass
+    and holdings.named.get(entry.archived_as) is some(:intact(curve))
+    and curve.id.tool == entry.tool
+    and curve.id.cycle == entry.cycle
+    and curve.last.torque == entry.torque
+    and curve.last.angle == entry.angle
+    and entry.windows.torque.min <= curve.last.torque <= entry.windows.torque.max
+    and entry.windows.angle.min <= curve.last.angle <= entry.windows.angle.max
+}
+
 // Returns the period's findings, in the order that they're printed.
 pub fn find(history: History, period: Period, holdings: Holdings) -> List<Finding> {
+  // A clean report hides no bad joint.
+  claim if result.is_empty() {
+    every entry in history.entries {
+      if period.has(entry.time) {
+        is_sound(entry, holdings) and history.has_no_gap_below(entry)
+      }
+    }
+  }
+
   var found = List<Finding>()
   for at, entry in history.entries {
     if period.has(entry.time) { found += of_verdict(history, at, holdings) }
@@ -90,6 +122,10 @@ pub fn find(history: History, period: Period, holdings: Holdings) -> List<Findin
 }
 
 fn of_verdict(history: History, at: Int, holdings: Holdings) -> List<Finding> {
+  require 0 <= at < history.entries.size
+  claim result.is_empty()
+    == (is_sound(history.entries[at], holdings) and history.has_no_gap_below(history.entries[at]))
+
   entry = history.entries[at]
   (tool, cycle, last) = (entry.tool, entry.cycle, entry.last())
   var found = List<Finding>()

@@ -40,6 +40,9 @@ fn is_in_order(from: Moment?, to: Moment?) -> Bool {
 data Section { passes: Int = 0, failures: Int = 0, findings: List<Finding> = [] }
 
 pub fn run() -> u8 {
+  // It changes no file, and takes no lock that a watcher could be waiting for.
+  claim never uses files except [files.read]
+
   :report(options) = cli.read<Command>("curvewatch") catch e { return cli.report(e) }
   period = Period { from: options.from, to: options.to }
   sections = review(options.results.path(), options.archive.path(), period) catch e {

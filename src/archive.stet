@@ -65,7 +65,7 @@ pub fn examine(archive: Path, name: Name) -> Contents {
   found = stat(archive, name) else return :missing
   path = name.path(archive)
   if found.size > default_max_bytes and not may_be_intact(io.open(path), name) { return :corrupt }
-  bytes = io.read(path)
+  bytes = io.read(path) catch io.Error { reason: :missing, .. } { return :missing }
   if not name.has_digest(sha256.sha256(bytes)) { return :corrupt }
   curve = curves.parse(bytes) catch _ { return :corrupt }
   if curve.id == name.id { :intact(curve) } else { :corrupt }

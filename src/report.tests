@@ -444,3 +444,22 @@ test "at whichever call a subfolder goes away, the rest of its folder is listed"
     expect result.stdout == "waiting: in1/z\nverdicts: 0, findings: 1\n"
   })
 }
+
+test "at whichever call a verdict's curve goes away, it's read or it's not archived" {
+  set_time_limit(120s)
+  operation = each(1..=last_operation)
+  on_line(() => {
+    judge([curve_file(1)])
+    path = path_of(1, curve_file(1))
+    (result, _) = sim.pause_at_file_operation(
+      operation,
+      1m,
+      () => run_command(command),
+      _ => { remove_file("archive/{path}") },
+    )
+
+    finding = if result.exit_code == 0 { "" } else { "  1 not archived: {path}\n" }
+    expect result.stdout
+      == "tool A: 1 pass, 0 fail\n{finding}verdicts: 1, findings: {result.exit_code}\n"
+  })
+}

@@ -1,7 +1,10 @@
 # Notes
 
 ## Open questions
-None.
+- Is a report that survives a dead share worth the runtime's check on paths? With `may edit args`,
+  Stet looks up every argument before the program starts, and hangs there. So package.stet now says
+  `may edit anything`, for the watcher too. The alternative is to build the report as a second
+  program.
 
 ## Rules that must always hold
 1. A half-written curve is never judged: its trailer's count has to equal the samples that it holds.

@@ -3,6 +3,7 @@
 Watches nutrunner export folders on Linux. It judges each complete curve against its tool's torque
 and angle windows, appends the verdict to a results log, and moves the file to an archive. A tool
 serial and cycle number get one verdict, however often their file is renamed or rewritten.
+`curvewatch report` says what failed in a shift, and what was never judged.
 
 ## Running it
 Build it with `stet release -o out/curvewatch`. Torque and angle are whole hundredths everywhere,
@@ -51,6 +52,56 @@ The trailer needs its line ending. The verdict is a line in results.jsonl, folde
 - It runs until SIGINT, SIGTERM or SIGHUP. It exits with 2 if it can't start, and with 1 if the
   results log is damaged or loses verdicts while it runs. During a stall, a signal takes 10 seconds.
 
+## Reporting on a shift
+```sh
+out/curvewatch report --results results.jsonl --archive archive \
+  --from 2027-01-07T06:00:00+01:00 --to 2027-01-07T14:00:00+01:00 exports /mnt/station2
+```
+
+```
+tool NR-1042: 412 pass, 1 fail
+  7 came again: NR-1042/7-3b1f09c2d4e5a687.curve, torque 900, angle 9000, outside the windows
+  18240 fail: torque 2399 below 2400, angle 10001 above 10000
+  18305-18307 no verdict
+  18410 not archived: NR-1042/18410-9c0e5d7a41b2f368.curve
+tool NR-2077: 398 pass, 0 fail
+waiting: exports/new-tool.csv
+can't list: /mnt/station2
+verdicts: 811, findings: 6
+```
+
+The period includes `--from` and excludes `--to`, and either can be left out. A verdict and its
+curve go by the verdict's time, and any other archived curve by its modification time. The export
+folders are shown as they are now, whatever the period.
+
+| Finding | What it means |
+|-|-|
+| `fail` | The joint broke these limits of the windows that it was judged by. |
+| `no verdict` | The tool's numbers skip these. They go with the period of the verdict just above. |
+| `not archived` | A verdict's curve is missing. |
+| `doesn't match` | The file isn't the curve that its name says, or doesn't give its verdict's line. |
+| `came again` | A judged cycle came with another final torque or angle, as after a counter's reset. |
+| `archived with no verdict` | The log has no line for this curve's cycle. |
+| `waiting` | A file in an export folder whose time isn't within a minute of now. |
+| `can't list` | An export folder can't be listed in full, or didn't answer for 10 seconds. |
+
+It exits with 0 if there are no findings, and with 1 if there are. It exits with 2, and prints only
+a reason, for bad options, a log or archive that's missing or unreadable, a damaged line, or two
+verdicts for one cycle. It can run beside the watcher, and waits 5 seconds if a curve is missing. A
+shift among a million verdicts took under 2 seconds and 275 MB, with the files in the cache.
+
+### What a report can't see
+- A lost joint with no judged cycle above it, or none below. So a shift's last joints, if they're
+  lost, show in the shift of the tool's next verdict, and a tool that exports nothing never shows.
+- A joint that reuses a cycle number, if its file is lost, or it ends on exactly the same torque and
+  angle as the first. Nor can it tell such a joint from a rewritten file.
+- Files in export folders that you don't name, or that changed in the last minute, as one does
+  that's rewritten for every cycle. A tool with no windows only shows by its waiting files.
+- When a joint was made. One that's judged late belongs to the later shift, and fills its gap in
+  the earlier one. Copying the archive without its times moves the curves that no verdict names.
+- Whether the windows were the right ones, or whether a line and its curve were forged together.
+- Anything wrong with the curve of a verdict outside the period.
+
 ## What's proved
 - A file's bytes are accepted as a curve exactly when they have the header, one or more samples, and
   a whole trailer line that counts them. The curve's serial, cycle and final sample are the ones
@@ -81,6 +132,14 @@ The trailer needs its line ending. The verdict is a line in results.jsonl, folde
 - A file that a folder's listing shows as new or changed gets a time to be read, which is no sooner
   than the settling time, and is due from then on. Making the listing, passing `--settle` on and
   taking the files that are due are only tested.
+- A report only reads files. It changes none, and takes no lock that could hold up a verdict.
+- If a report's rules find nothing, each verdict in the period is a pass, with no number skipped
+  just below it, and the curve found for it is of that joint and ends on its torque and angle,
+  inside its windows. A file only counts as that curve if it's complete and has its name's serial,
+  cycle and digest. Reading the log, fetching the file that each line names and printing are only
+  tested.
+- Each moment of a period is in exactly one of its two halves. That their findings add up to the
+  whole period's is only tested.
 
 ## What's only tested
 - That every complete curve is found and judged, and that a bad file, a missing folder or another
@@ -92,6 +151,9 @@ The trailer needs its line ending. The verdict is a line in results.jsonl, folde
 - Two copies that share a log, and the refusal of overlapping folders or a log that lost lines.
 - Kills, power cuts, failing disks, and a controller that renames or rewrites a file between any two
   of the program's file calls. These are simulated. The scripts in test/ use real files and kills.
+- A report's other findings, wording and order, against a plain model on generated logs and
+  archives. test/shift.py runs reports beside a real watcher and among a million verdicts, and
+  slow/shares.py runs them on shares that hang or crawl.
 
 ## What isn't covered
 - Linux only says whether a file is open if it's on a local disk, and the program runs as its owner
@@ -114,6 +176,10 @@ The trailer needs its line ending. The verdict is a line in results.jsonl, folde
     with an error.
   - If Linux won't interrupt a call, as on some FUSE shares, the program can't fully exit until
     that call ends.
+- A report waits for a log or an archive that doesn't answer. Opening a folder takes up to three
+  calls, which share one limit of 10 seconds.
+- Stet's runtime doesn't confine the program to the paths on its command line, since looking them up
+  at the start would hang a report on a dead share. The code uses no others.
 - Each export folder can have a file in memory at once, and one more for each that's stuck.
 - If the program is killed between writing a verdict and syncing or removing it, and the disk also
   fails to save that line, a later run can still read it from the system's cache and trust it. After

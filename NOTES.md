@@ -1,10 +1,9 @@
 # Notes
 
 ## Open questions
-- Is a report that survives a dead share worth the runtime's check on paths? With `may edit args`,
-  Stet looks up every argument before the program starts, and hangs there. So package.stet now says
-  `may edit anything`, for the watcher too. The alternative is to build the report as a second
-  program.
+- May a pattern such as `.*` hide the watcher's own .curvewatch-… files? It's taken that it may not.
+  A crash or a reused name can leave an unjudged curve under such a name, which the watcher gave it,
+  so ignoring it would break rules 7 and 13. Both programs treat these files as if nothing matched.
 
 ## Rules that must always hold
 1. A half-written curve is never judged: its trailer's count has to equal the samples that it holds.
@@ -14,8 +13,9 @@
 4. A curve is known by the tool serial and cycle number inside it, and never by its file's name.
 5. No curve is archived until its verdict is safely in the results log.
 6. No curve is lost: a file leaves an export folder only once the archive holds those very bytes.
-7. Every complete curve of a configured tool, up to `--max-bytes`, gets its verdict, even if it
-   arrived while the program was down, and one bad file doesn't hold up the others.
+7. Every complete curve of a configured tool, up to `--max-bytes`, gets its verdict unless its name
+   is ignored, even if it arrived while the program was down, and one bad file doesn't hold up the
+   others.
 8. One file or export folder that doesn't answer never keeps the curves elsewhere from their
    verdicts.
 9. However a stall begins or ends, rules 2 and 6 hold.
@@ -23,6 +23,9 @@
 11. If a report has no findings, every verdict in its period is a pass that its archived curve bears
     out, with no number skipped just below it.
 12. Over unchanged files, splitting a period in two neither loses nor repeats any tool's finding.
+13. An `--ignore` pattern changes nothing for a file whose name it doesn't match.
+14. The watcher has no access outside the paths that it's given, and the report has none to change a
+    file.
 
 ## Other rules
 - A curve file has README.md's format, in whole hundredths so that nothing is rounded.
@@ -35,7 +38,12 @@
 - A curve is UTF-8. It may have a byte-order mark, CR LF, spaces around any field, and blank lines
   after the trailer. Any other line that isn't a sample makes it invalid.
 - A file is only read whole if it begins like a curve and, from 4 KB up, ends like one.
-- Every regular file is looked at, hidden or not. Links, pipes and devices are ignored.
+- Every regular file that no pattern matches is looked at, hidden or not. Links, pipes and devices
+  are skipped.
+- An ignored file is never opened, even if it holds a curve, and doesn't cause "can't tell if files
+  are open". Both programs still ask whether it's a folder, so it can be "not answering", or make
+  its folder one that a report can't list.
+- The argument after `--ignore` is its pattern, even if it begins with a dash.
 - Of several complete versions of a cycle that are due together in one export folder, the oldest is
   judged.
 - A file or subfolder that hasn't answered for a second is passed over, if the folder around it can
@@ -57,7 +65,8 @@
 - An archived curve is named SERIAL/CYCLE-DIGEST.curve, by the first 16 digits of its SHA-256. It's
   a new file, which may be on another disk, and doesn't keep the export's owner or times.
 - A file is renamed to .curvewatch-… just before it's removed. If a crash leaves one, it's taken
-  like any other. A file that's taken again after a crash or a fault is logged as a repeated cycle.
+  like any other, and no pattern hides it. That's so only for .curvewatch- and 16 lowercase hex
+  digits. A file that's taken again after a crash or a fault is logged as a repeated cycle.
 - A file's problem is logged once for each name and run, and again only if the problem changes.
 - A file that can't be judged is read again when it changes. In case a change doesn't show, it's
   also read after 10 seconds, and then whenever its wait has doubled, behind the other files that

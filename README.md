@@ -3,10 +3,10 @@
 Watches nutrunner export folders on Linux. It judges each complete curve against its tool's torque
 and angle windows, appends the verdict to a results log, and moves the file to an archive. A tool
 serial and cycle number get one verdict, however often their file is renamed or rewritten.
-`curvewatch report` says what failed in a shift, and what was never judged.
+A second program, `curvewatch-report`, says what failed in a shift, and what was never judged.
 
 ## Running it
-Build it with `stet release -o out/curvewatch`. Torque and angle are whole hundredths everywhere,
+Build both with `stet release -o out/curvewatch`. Torque and angle are whole hundredths everywhere,
 so 2450 is 24.50 Nm. This configures a tool, exports one curve and starts the watcher:
 
 ```sh
@@ -54,7 +54,7 @@ The trailer needs its line ending. The verdict is a line in results.jsonl, folde
 
 ## Reporting on a shift
 ```sh
-out/curvewatch report --results results.jsonl --archive archive \
+out/curvewatch-report --results results.jsonl --archive archive \
   --from 2027-01-07T06:00:00+01:00 --to 2027-01-07T14:00:00+01:00 exports /mnt/station2
 ```
 
@@ -178,8 +178,11 @@ shift among a million verdicts took under 2 seconds and 275 MB, with the files i
     that call ends.
 - A report waits for a log or an archive that doesn't answer. Opening a folder takes up to three
   calls, which share one limit of 10 seconds.
-- Stet's runtime doesn't confine the program to the paths on its command line, since looking them up
-  at the start would hang a report on a dead share. The code uses no others.
+- Stet's runtime confines the watcher to the paths on its command line. If one of those is a link,
+  it's followed wherever it's pointed, unless it's inside another of them. The report can't be built
+  with a call that changes a file, but nothing confines what it reads, since looking its paths up at
+  the start would hang it on a dead share. Its code uses no others. Neither check is a sandbox
+  against code that has taken a program over.
 - Each export folder can have a file in memory at once, and one more for each that's stuck.
 - If the program is killed between writing a verdict and syncing or removing it, and the disk also
   fails to save that line, a later run can still read it from the system's cache and trust it. After

@@ -1,7 +1,8 @@
 #!/usr/bin/env python3
-# Runs $PROGRAM, in an empty folder, on shares that hang or crawl. A seccomp filter sends each of its
-# file calls here, to be held up if it's on the share. That shows what the simulated disk can't, such
-# as a lock in the runtime, or a thread that leaks. It's for x86-64, and takes about 20 minutes.
+# Runs $PROGRAM and $BIN/curvewatch-report, in an empty folder, on shares that hang or crawl. A
+# seccomp filter sends each of their file calls here, to be held up if it's on the share. That shows
+# what the simulated disk can't, such as a lock in the runtime, or a thread that leaks. It's for
+# x86-64, and takes about 20 minutes.
 import ctypes
 import fcntl
 import itertools
@@ -70,17 +71,17 @@ class Line:
             os.makedirs(folder)
         Path("tools").write_text(json.dumps({"A": WINDOWS}))
 
-    def launch(self, *arguments):
+    def launch(self, *command):
         ours, theirs = socket.socketpair()
         threading.Thread(target=self.serve, args=[ours], daemon=True).start()
         with open("err", "w") as err:
             self.watcher = subprocess.Popen(
-                [os.environ["PROGRAM"], *arguments, "--results", "results", "--archive", "archive"],
+                [*command, "--results", "results", "--archive", "archive"],
                 stdout=subprocess.PIPE, stderr=err, text=True,
                 preexec_fn=lambda: install_filter(theirs))
 
     def start(self):
-        self.launch("--tools", "tools", "one", "two")
+        self.launch(os.environ["PROGRAM"], "--tools", "tools", "one", "two")
         assert becomes_true(5, lambda: "watching" in self.log())
         time.sleep(1)
 
@@ -88,7 +89,7 @@ class Line:
     def report(self, *folders, seconds=15):
         self.watcher.kill()
         self.watcher.wait()
-        self.launch("report", *folders)
+        self.launch(Path(os.environ["BIN"], "curvewatch-report"), *folders)
         printed = self.watcher.communicate(timeout=seconds)[0]
         assert self.watcher.returncode == 1
         return printed.splitlines()

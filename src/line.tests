@@ -1,7 +1,10 @@
-// A simulated assembly line for tests of the real main: two export folders, a log and an archive.
+// A simulated assembly line for tests of both programs: two export folders, a log and an archive.
 import io
 import json
-import server/scenarios { HostProcess, main_host, read_file, start_command }
+import server/scenarios {
+  CommandResult, HostProcess, main_host, read_file, run_command, start_command,
+}
+import ./curvewatch-report/main as report
 import ./examples { tools_json }
 import ./main
 import ./results { Entry }
@@ -9,13 +12,28 @@ import ./results { Entry }
 pub const arguments = "--tools tools.json --results log --archive archive in1 in2"
 
 pub fn on_line(scene: fn()) {
-  scenarios.run(main.main, autostart: false, files: [("tools.json", tools_json)], () => {
-    on_disk(() => for folder in ["in1", "in2"] { io.make_folders("./{folder}") })
-    scene()
-  })
+  files: [(Str, [u8])] = [("tools.json", tools_json)]
+  scenarios.run(
+    main.main,
+    autostart: false,
+    files: files,
+    other_programs: _ => report.main(),
+    () => {
+      on_disk(() => for folder in ["in1", "in2"] { io.make_folders("./{folder}") })
+      scene()
+    },
+  )
 }
 
 pub fn start_watcher() -> HostProcess { start_command(arguments) }
+
+pub fn start_report(options: Str) -> HostProcess {
+  start_command(options, program: "curvewatch-report")
+}
+
+pub fn run_report(options: Str) -> CommandResult {
+  run_command(options.trim(), program: "curvewatch-report")
+}
 
 // Acts on the machine's files, as a controller or an operator would.
 pub fn on_disk<R>(f: fn() -> R fails io.Error) -> R {

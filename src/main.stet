@@ -2,7 +2,6 @@
 //   [--max-bytes N] FOLDER...
 //
 // Judges each curve file that appears in the export folders, once, and moves it to the archive.
-// With `report` as its first argument, it runs report.stet instead.
 import cli
 import io
 import logging
@@ -11,7 +10,6 @@ import sockets
 import ./intake { Intake, default_max_bytes }
 import ./ledger { Ledger, Shelf }
 import ./places
-import ./report
 import ./results { Results }
 import ./verdicts { Tools }
 import ./workers
@@ -27,7 +25,7 @@ claim never uses files except [
 ]
 
 // Judges each tightening curve that appears in the export folders, exactly once.
-// To report on a shift, see `curvewatch report --help`.
+// To report on a shift, see `curvewatch-report --help`.
 data Options {
   tools: cli.File,                          // each tool's torque and angle windows, as JSON
   results: cli.File,                        // the log that verdicts are appended to
@@ -71,7 +69,6 @@ fn run(options: Options) -> u8 {
 }
 
 fn main() -> u8 {
-  if Env.args() is [first, ..] and first == "report" { return report.run() }
   options = cli.read<Options>("curvewatch") catch e { return cli.report(e) }
   (exit_code, received) = sockets.until_signal([:int, :term, :hup], grace, () => run(options))
   if received is some(signal) { Signals.exit_with_signal(signal) }

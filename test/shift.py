@@ -1,5 +1,5 @@
 #!/usr/bin/env python3
-# Runs $PROGRAM's reports beside a real watcher, on odd and leased files, and on a long history.
+# Runs curvewatch-report beside a real watcher, on odd and leased files, and on a long history.
 import fcntl
 import hashlib
 import json
@@ -11,6 +11,7 @@ import time
 from pathlib import Path
 
 WINDOWS = {"torque": {"min": 2400, "max": 2600}, "angle": {"min": 8000, "max": 10000}}
+REPORT = Path(os.environ["BIN"], "curvewatch-report")
 PLACES = ["--results", "results", "--archive", "archive"]
 
 
@@ -32,7 +33,7 @@ def line_for(cycle, path, hour=7):
 
 
 def report(*options, seconds):
-    done = subprocess.run([os.environ["PROGRAM"], "report", *PLACES, *options],
+    done = subprocess.run([REPORT, *PLACES, *options],
                           stdout=subprocess.PIPE, text=True, timeout=seconds)
     return done.returncode, done.stdout.splitlines()
 

@@ -5,10 +5,10 @@ import io
 import json
 import sha256
 import system { FileTime }
-import server/scenarios { run_command, write_file }
-import ./examples { curve_file, tools }
-import ./line { on_disk, on_line }
-import ./results { Entry }
+import server/scenarios { write_file }
+import ../examples { curve_file, tools }
+import ../line { on_disk, on_line, run_report }
+import ../results { Entry }
 
 with scenarios
 
@@ -154,7 +154,7 @@ fn model_report(versions: [Version], from: Int, to: Int) -> List<Text> {
 }
 
 fn real_report(period: Str) -> List<Text> {
-  result = run_command("report --results log --archive archive {period}".trim())
+  result = run_report("--results log --archive archive {period}")
   expect result.exit_code == if result.stdout.ends_with("findings: 0\n") { 0 } else { 1 }
   result.stdout.lines().map(line => copy line)
 }

@@ -1,21 +1,17 @@
-// curvewatch report --results FILE --archive DIR [--from TIME] [--to TIME] [FOLDER...]
+// curvewatch-report --results FILE --archive DIR [--from TIME] [--to TIME] [FOLDER...]
 //
-// Says what failed in a shift, and what was never judged.
+// It's a program of its own, so that it and the watcher can have different limits in package.stet.
 import cli
 import io
 import printf
 import ./archive { Contents, Name }
-import ./curves { Serial }
+import ../curves { Serial }
 import ./findings { Finding, Holdings, Period }
 import ./history { History }
-import ./results { Snapshot }
+import ../results { Snapshot }
 import ./waiting
 
-type Command =
-  | report(Options)  // say what failed in a shift, and what was never judged
-
-Command is cli.Cli
-
+// Says what failed in a shift, and what was never judged.
 data Options {
   results: cli.File,        // the watcher's log of verdicts
   archive: cli.File,        // the watcher's archive
@@ -39,18 +35,21 @@ fn is_in_order(from: Moment?, to: Moment?) -> Bool {
 // What's printed about one tool.
 data Section { passes: Int = 0, failures: Int = 0, findings: List<Finding> = [] }
 
-pub fn run() -> u8 {
+fn main() -> u8 {
   // It changes no file, and takes no lock that a watcher could be waiting for.
   claim never uses files except [files.read]
 
-  :report(options) = cli.read<Command>("curvewatch") catch e { return cli.report(e) }
+  options = cli.read<Options>("curvewatch-report") catch e { return cli.report(e) }
   period = Period { from: options.from, to: options.to }
   sections = review(options.results.path(), options.archive.path(), period) catch e {
-    return io.report(2, "curvewatch: {e}")
+    return io.report(2, "curvewatch-report: {e}")
   }
 
   (text, finding_count) = lay_out(sections, waiting.find(options.folders))
-  io.write_stdout(text) catch e { return io.report(2, "curvewatch: the report was lost: {e}") }
+  io.write_stdout(text) catch e {
+    return io.report(2, "curvewatch-report: the report was lost: {e}")
+  }
+
   if finding_count == 0 { 0 } else { 1 }
 }
 

@@ -1,6 +1,6 @@
 // All of the log's verdicts, in the order that a report needs.
-import ./curves { CurveId }
-import ./results { Entry }
+import ../curves { CurveId }
+import ../results { Entry }
 
 pub type History { pub readonly entries: List<Entry> }
   // The entries are in order of tool and then cycle, and no cycle has two.

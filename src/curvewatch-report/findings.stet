@@ -1,9 +1,9 @@
 // The rules for what a report finds among a tool's cycles, and how each finding is worded.
 import ./archive { Contents, Name }
-import ./curves { Curve, Sample, Serial }
+import ../curves { Curve, Sample, Serial }
 import ./history { History }
-import ./results { Entry }
-import ./verdicts { Window, Windows }
+import ../results { Entry }
+import ../verdicts { Window, Windows }
 
 // An end that's none is unbounded.
 pub data Period { from: Moment? = none, to: Moment? = none }

@@ -10,12 +10,12 @@ import server/scenarios {
   CommandResult, main_host, move_clock, read_file, remove_file, run_command, set_disk_fault,
   start_command, wait, write_file,
 }
-import ./examples { curve_file, tools_json }
-import ./line { on_disk, on_line, start_watcher, verdicts }
+import ../examples { curve_file, tools_json }
+import ../line { on_disk, on_line, run_report, start_report, start_watcher, verdicts }
 
 with scenarios
 
-const command = "report --results log --archive archive"
+const command = "--results log --archive archive"
 
 // Has a watcher take the curves, one after another, and then stops it.
 fn judge(files: [Text]) {
@@ -47,7 +47,7 @@ fn edit_log(f: fn(List<Text>) -> List<Text>) {
 // Runs the program, which mustn't change any file.
 fn run_reading(arguments: Str) -> CommandResult {
   files = main_host().edit_disk(disk => copy disk.files)
-  result = run_command(arguments.trim())
+  result = run_report(arguments)
   expect main_host().edit_disk(disk => copy disk.files) == files
   result
 }
@@ -120,17 +120,25 @@ test "bad options and a log or archive that can't be trusted are refused, with n
     expect_refusal("{command} --from {six}", "--from has to be a time")
     expect_refusal("{command} --from {six}Z --to {six}Z", "--from isn't before --to")
     expect_refusal("{command} --from {six}Z --to {six}+01:00", "--from isn't before --to")
-    expect_refusal("report --results log", "--archive")
-    expect_refusal("report --results nothing --archive archive", "no such file")
-    expect_refusal("report --results in1 --archive archive", "folder")
-    expect_refusal("report --results log --archive nothing", "no such file")
-    expect_refusal("report --results log --archive log", "folder")
+    expect_refusal("--results log", "--archive")
+    expect_refusal("--results nothing --archive archive", "no such file")
+    expect_refusal("--results in1 --archive archive", "folder")
+    expect_refusal("--results log --archive nothing", "no such file")
+    expect_refusal("--results log --archive log", "folder")
 
     // The fault needn't be in the period.
     edit_log(lines => [lines[0], "junk\n", lines[1]])
     expect_refusal("{command} --from 2099-01-01T00:00:00Z", "isn't a verdict")
     edit_log(lines => [lines[0], lines[2], lines[0]])
     expect_refusal("{command} --from 2099-01-01T00:00:00Z", "two verdicts for cycle 1 of A")
+  })
+}
+
+test "the watcher makes no report" {
+  on_line(() => {
+    judge([])
+    result = run_command("report {command}")
+    expect result.exit_code == 2 and result.stdout.is_empty()
   })
 }
 
@@ -263,7 +271,7 @@ test "a curve is waited for until 5 seconds after its verdict" {
     judge([curve_file(1)])
     path = "archive/{path_of(1, curve_file(1))}"
     remove_file(path)
-    report = start_command(command)
+    report = start_report(command)
     wait(delay)
     write_file(path, curve_file(1))
     expect report.wait_for_exit(1s) == exit_code
@@ -275,7 +283,7 @@ test "a verdict that the watcher takes back isn't reported" {
   on_line(() => {
     judge([curve_file(1), curve_file(2)])
     remove_file("archive/{path_of(2, curve_file(2))}")
-    report = start_command(command)
+    report = start_report(command)
     wait(1s)
     edit_log(lines => [lines[0]])
     if is_judged_again { judge([curve_file(2, torque: 2501)]) }
@@ -303,7 +311,7 @@ test "wherever a report is suspended, a watcher can mend the log and judge, and 
     (result, paused) = sim.pause_at_file_operation(
       operation,
       1m,
-      () => run_command(command),
+      () => run_report(command),
       _ => {
         judge([curve_file(3), curve_file(4)])
         expect verdicts().size == 4
@@ -325,7 +333,7 @@ test "reports that run beside a watcher on a slow disk find nothing" {
     for cycle in 1..=5 {
       write_file("in1/{cycle}", curve_file(cycle))
       for _ in 0..8 {
-        reports.push(start_command(command))
+        reports.push(start_report(command))
         wait(130ms)
       }
     }
@@ -352,7 +360,7 @@ test "files that wait and folders that can't be listed follow, in the order that
     leave_file("one/new.csv", 5s, curve_file(3)[..20])
     leave_file("two/a.csv", 1h)
     set_disk_fault(:stalled("two"))
-    report = start_command("{command} two one three")
+    report = start_report("{command} two one three")
     expect report.wait_for_exit(11s) == 1
     expect report.stdout() == """
       tool A: 1 pass, 0 fail
@@ -398,7 +406,7 @@ test "a folder that can only be listed in part gives no files, and dead ones sha
       main_host().edit_disk(disk => disk.denied = ["in1/station"])
     }
 
-    report = start_command("{command} in1 in1/station in2 log")
+    report = start_report("{command} in1 in1/station in2 log")
     expect report.wait_for_exit(11s) == 1
     expect report.stdout() == """
       can't list: in1
@@ -416,7 +424,7 @@ test "a share that's silent for less than 10 seconds is listed" {
     judge([])
     leave_file("in1/a", 1h)
     set_disk_fault(:stalled("in1"))
-    report = start_command("{command} in1")
+    report = start_report("{command} in1")
     wait(9900ms)
     set_disk_fault(:ok)
     expect report.wait_for_exit(1s) == 1
@@ -436,7 +444,7 @@ test "at whichever call a subfolder goes away, the rest of its folder is listed"
     (result, paused) = sim.pause_at_file_operation(
       operation,
       1m,
-      () => run_command("{command} in1"),
+      () => run_report("{command} in1"),
       _ => on_disk(() => io.remove_tree("in1/station")),
     )
 
@@ -454,7 +462,7 @@ test "at whichever call a verdict's curve goes away, it's read or it's not archi
     (result, _) = sim.pause_at_file_operation(
       operation,
       1m,
-      () => run_command(command),
+      () => run_report(command),
       _ => { remove_file("archive/{path}") },
     )
 

@@ -3,8 +3,8 @@ import codec
 import io
 import sha256
 import tasks
-import ./curves { Curve, CurveId, Flaw, Serial }
-import ./intake { Busy, default_max_bytes }
+import ../curves { Curve, CurveId, Flaw, Serial }
+import ../intake { Busy, default_max_bytes }
 
 // A path within the archive, as the watcher would give it: SERIAL/CYCLE-DIGEST.curve.
 pub type Name { pub readonly id: CurveId, digest: Text }

@@ -1,4 +1,5 @@
-// curvewatch-report --results FILE --archive DIR [--from TIME] [--to TIME] [FOLDER...]
+// curvewatch-report --results FILE --archive DIR [--from TIME] [--to TIME]
+//   [--ignore PATTERN]... [FOLDER...]
 //
 // It's a program of its own, so that it and the watcher can have different limits in package.stet.
 import cli
@@ -8,6 +9,7 @@ import ./archive { Contents, Name }
 import ../curves { Serial }
 import ./findings { Finding, Holdings, Period }
 import ./history { History }
+import ../patterns { Ignored, Patterns }
 import ../results { Snapshot }
 import ./waiting
 
@@ -17,6 +19,7 @@ data Options {
   archive: cli.File,        // the watcher's archive
   from: Moment?,            // when the shift began, as in 2027-01-07T06:00:00Z
   to: Moment?,              // when the next one began
+  ignore: Patterns,         // a file name to leave out, in which * stands for anything
   folders: List<cli.File>,  // the export folders to look for waiting files in
 } where is_in_order(from, to), "--from isn't before --to"
 
@@ -25,6 +28,7 @@ Options is cli.Cli {
   archive as "--archive DIR"
   from as "--from TIME"
   to as "--to TIME"
+  ignore as "--ignore PATTERN"
   folders as "FOLDER"
 }
 
@@ -45,7 +49,8 @@ fn main() -> u8 {
     return io.report(2, "curvewatch-report: {e}")
   }
 
-  (text, finding_count) = lay_out(sections, waiting.find(options.folders))
+  in_folders = waiting.find(options.folders, Ignored.of(options.ignore))
+  (text, finding_count) = lay_out(sections, in_folders)
   io.write_stdout(text) catch e {
     return io.report(2, "curvewatch-report: the report was lost: {e}")
   }

@@ -5,6 +5,7 @@ import logging
 import system
 import tasks
 import unix
+import ./patterns { Ignored }
 import ./schedule { Schedule }
 import ./stalls { Stalls }
 
@@ -67,6 +68,7 @@ pub fn news_of(folder: Int) -> tasks.Notify { news.derive(folder) }
 
 pub type Export {
   shown_path: Text,
+  ignored: Ignored,
   schedule: Schedule,
   next_scan: MonotonicTime,
   stalls: Stalls = Stalls.new(),
@@ -87,9 +89,9 @@ pub type Export {
 }
 
 // The first scan follows the start of the watch, unless that's stuck.
-pub fn Export.new(path: Path, settle: Duration) -> Export {
+pub fn Export.new(path: Path, settle: Duration, ignored: Ignored) -> Export {
   next_scan = Clock.monotonic() + stalls.patience
-  Export { shown_path: path.display(), schedule: Schedule.new(settle), next_scan }
+  Export { shown_path: path.display(), ignored, schedule: Schedule.new(settle), next_scan }
 }
 
 fn Export.notice(edit self, folder: Int, take changes: List<unix.Change>) {
@@ -150,11 +152,12 @@ fn Export.plan_turn(edit self, now: MonotonicTime) {
     if change.kind is :watch_ended | :events_lost | :unreadable {
       @needs_scan = true
     } else {
+      // This follows ignored files too, since one may be renamed while it's still being written.
       @schedule.notice(change)
       if change.is_folder { continue }
       name = system.decode_file_name(change.name)
       if change.kind is :created | :moved_here { @stalls.replace_file(name) }
-      @changed.add(name)
+      if not @ignored.has(name) { @changed.add(name) }
     }
   }
 
@@ -222,7 +225,7 @@ fn Export.apply(edit self, name: Str, take answer: Answer, now: MonotonicTime) {
   match answer {
     :looked(seen, is_closed) => @schedule.restart(name, seen, now, is_closed)
     :gone => @schedule.forget(name)
-    :found_file(seen) => @listing[name] = seen
+    :found_file(seen) => if not @ignored.has(name) { @listing[name] = seen }
     :found_folder(entries) => for entry in reverse entries {
       @steps.push(:survey(if name.is_empty() { entry } else { "{name}/{entry}" }))
     }

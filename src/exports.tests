@@ -3,7 +3,7 @@ import system { FakeLog }
 with Log = FakeLog.new()
 
 test "changes don't pile up behind a stuck job, and a scan makes up for those that were dropped" {
-  var export = Export.new("in", 1s)
+  var export = Export.new("in", 1s, Ignored.of([]))
   export.note_watch(0, none)
   scan = export.next_job(0) else panic("a scan follows the watch")
   for _ in 0..max_changes * 2 {

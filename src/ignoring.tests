@@ -2,8 +2,12 @@
 import file_details
 import io
 import system { FileTime }
-import server/scenarios { CommandResult, main_host, set_disk_fault, write_file }
-import ./line { on_disk, on_line, run_report, start_report }
+import server/scenarios {
+  CommandResult, HostProcess, main_host, read_file, run_command, set_disk_fault, start_command,
+  wait, write_file,
+}
+import ./examples { curve_file }
+import ./line { entries, files_in, on_disk, on_line, run_report, start_report, verdicts }
 
 with scenarios
 
@@ -17,6 +21,18 @@ fn with_empty_log(scene: fn()) {
   })
 }
 
+fn start_watching(options: Str) -> HostProcess {
+  start_command("--tools tools.json {places} {options} in")
+}
+
+// Each warning or error, up to the end of the name that it gives.
+fn complaints_of(watcher: HostProcess) -> List<Text> {
+  lines = watcher.stderr().lines().filter(line => not line.starts_with("info: "))
+  lines.map(line => line.cut_text(" reason=").0.replace("\"", "")).sorted()
+}
+
+fn unfinished(cycle: Int) -> Text { curve_file(cycle).replace("samples,2\n", "") }
+
 // Every file in the export folder is first made an hour old.
 fn expect_report(options: Str, exit_code: Int, text: Str) {
   on_disk(() => {
@@ -25,6 +41,32 @@ fn expect_report(options: Str, exit_code: Int, text: Str) {
   })
 
   expect run_report("{places} {options} in") == CommandResult { exit_code, stdout: "{text}\n" }
+}
+
+test "ignored files stay as they are, unmentioned, and a shift comes out clean" {
+  is_there_at_start = each(true, false)
+  with_empty_log(() => {
+    options = "--ignore Thumbs.db --ignore '*.log' --ignore '*.lock'"
+    others = [("Thumbs.db", "junk"), ("st1/status.log", "ready"), ("st1/run.lock", "")]
+    watcher = start_watching(options)
+    if not is_there_at_start { wait(1s) }
+    for (name, contents) in others { write_file("in/{name}", contents) }
+    write_file("in/1.csv", curve_file(1))
+    wait(1m)
+    expect verdicts() == ["A 1 pass"] and files_in("archive") == [curve_file(1)]
+    for (name, contents) in others {
+      expect read_file("in/{name}") == contents and not watcher.stderr().contains(name)
+    }
+
+    expect_report(options, 0, "tool A: 1 pass, 0 fail\nverdicts: 1, findings: 0")
+    expect_report("", 1, """
+      tool A: 1 pass, 0 fail
+      waiting: in/Thumbs.db
+      waiting: in/st1/run.lock
+      waiting: in/st1/status.log
+      verdicts: 1, findings: 3
+      """)
+  })
 }
 
 test "a pattern has to match the whole name, with its case, and ? is no wildcard" {
@@ -37,6 +79,103 @@ test "a pattern has to match the whole name, with its case, and ? is no wildcard
     options = "--ignore '*.log' --ignore 's?' --ignore 'ab*ba'"
     waiting = listed.map(name => "waiting: in/{name}\n").join("")
     expect_report(options, 1, "{waiting}verdicts: 0, findings: 5")
+    watcher = start_watching(options)
+    wait(1m)
+    expect complaints_of(watcher) == listed.map(name => "warn: incomplete file file=in/{name}")
+  })
+}
+
+test "no pattern matches a folder, or anything in the archive" {
+  is_there_at_start = each(true, false)
+  with_empty_log(() => {
+    options = "--ignore '*.log' --ignore '*.curve'"
+    watcher = start_watching(options)
+    if not is_there_at_start { wait(1s) }
+    write_file("in/old.log/2.csv", curve_file(2, torque: 2399))
+    write_file("in/old.log/3.csv", unfinished(3))
+    write_file("in/old.log/x.log", "junk")
+    wait(1s)
+    expect verdicts() == ["A 2 failed"]
+    wait(1m)
+    expect complaints_of(watcher) == ["warn: incomplete file file=in/old.log/3.csv"]
+    expect_report(options, 1, """
+      tool A: 0 pass, 1 fail
+        2 fail: torque 2399 below 2400
+      waiting: in/old.log/3.csv
+      verdicts: 1, findings: 2
+      """)
+
+    path = entries()[0].archived_as
+    write_file("archive/{path}", "")
+    expect_report(options, 1, """
+      tool A: 0 pass, 1 fail
+        2 fail: torque 2399 below 2400
+        2 doesn't match: {path}
+      waiting: in/old.log/3.csv
+      verdicts: 1, findings: 3
+      """)
+  })
+}
+
+test "a file that's renamed out of a pattern is no longer ignored" {
+  with_empty_log(() => {
+    write_file("in/trace.log", "x".repeat(2000))
+    write_file("in/4.log", unfinished(4))
+    watcher = start_watching("--ignore '*.log' --max-bytes 1000")
+    wait(1m)
+    expect complaints_of(watcher).is_empty()
+    on_disk(() => io.rename("in/4.log", "in/4.csv"))
+    wait(1s)
+    expect complaints_of(watcher) == ["warn: incomplete file file=in/4.csv"]
+    on_disk(() => {
+      writer = io.open_to_write("in/4.csv")
+      writer.add("samples,2\n")
+      writer.close()
+    })
+
+    wait(1s)
+    expect verdicts() == ["A 4 pass"] and files_in("archive") == [curve_file(4)]
+    on_disk(() => io.rename("in/trace.log", "in/trace.txt"))
+    wait(1s)
+    expect complaints_of(watcher)
+      == ["warn: file too large file=in/trace.txt", "warn: incomplete file file=in/4.csv"]
+  })
+}
+
+test "a curve that's renamed into a pattern before it settles is left" {
+  with_empty_log(() => {
+    watcher = start_watching("--ignore '*.log'")
+    wait(1s)
+    write_file("in/a.csv", curve_file(1))
+    wait(400ms)
+    on_disk(() => io.rename("in/a.csv", "in/a.log"))
+    wait(1m)
+    expect verdicts().is_empty() and complaints_of(watcher).is_empty()
+    expect read_file("in/a.log") == curve_file(1)
+  })
+}
+
+test "another user's file that was begun under an ignored name still waits for its close" {
+  with_empty_log(() => {
+    main_host().edit_disk(disk => { disk.user = 1000 })
+    watcher = start_watching("--ignore '*.tmp'")
+    wait(1s)
+    main_host().edit_disk(disk => { disk.user = 2000 })
+    var writer: io.File? = on_disk(() => {
+      file = io.Folder.open_to_edit("in").open_to_write("a.tmp", durable: false)
+      file.add(curve_file(1))
+      file
+    })
+
+    main_host().edit_disk(disk => { disk.user = 1000 })
+    wait(15s)
+    expect complaints_of(watcher).is_empty()  // Not even that it can't tell if the file is open.
+    on_disk(() => io.rename("in/a.tmp", "in/a.csv"))
+    wait(30s)
+    expect verdicts().is_empty()
+    on_disk(() => if writer.take() is some(file) { file.close() })
+    wait(1s)
+    expect verdicts() == ["A 1 pass"]
   })
 }
 
@@ -50,11 +189,18 @@ test "a pattern may begin with a dash" {
 test "a pattern that's empty or has a slash is refused, and no file changes" {
   bad = each("--ignore ''", "--ignore 'st1/*.log'", "--ignore a --ignore / --ignore b")
   with_empty_log(() => {
+    write_file("in/1.csv", curve_file(1))
     files = main_host().edit_disk(disk => copy disk.files)
-    result = run_report("{places} {bad} in")
-    expect result.exit_code == 2 and result.stdout.is_empty()
-    expect result.stderr.contains("--ignore: a pattern can't be empty, or have a /")
+    for result in [
+      run_report("{places} {bad} in"),
+      run_command("--tools tools.json --results new-log --archive new-archive {bad} in"),
+    ] {
+      expect result.exit_code == 2 and result.stdout.is_empty()
+      expect result.stderr.contains("--ignore: a pattern can't be empty, or have a /")
+    }
+
     expect main_host().edit_disk(disk => copy disk.files) == files
+    expect not on_disk(() => io.exists("new-archive"))
   })
 }
 

@@ -1,5 +1,5 @@
 // curvewatch --tools FILE --results FILE --archive FOLDER [--settle DURATION]
-//   [--max-bytes N] FOLDER...
+//   [--max-bytes N] [--ignore PATTERN]... FOLDER...
 //
 // Judges each curve file that appears in the export folders, once, and moves it to the archive.
 import cli
@@ -9,6 +9,7 @@ import settings
 import sockets
 import ./intake { Intake, default_max_bytes }
 import ./ledger { Ledger, Shelf }
+import ./patterns { Ignored, Patterns }
 import ./places
 import ./results { Results }
 import ./verdicts { Tools }
@@ -32,6 +33,7 @@ data Options {
   archive: cli.File,                        // where judged curves are moved to
   settle: Settle = 500ms,                   // how long a file has to be left alone before it's read
   max_bytes: MaxBytes = default_max_bytes,  // how large a file may be, and still be read
+  ignore: Patterns,                         // a file name to skip, in which * stands for anything
   folders: Folders,                         // the export folders to watch
 }
 
@@ -41,6 +43,7 @@ Options is cli.Cli {
   archive as "--archive FOLDER"
   settle as "--settle DURATION"
   max_bytes as "--max-bytes N"
+  ignore as "--ignore PATTERN"
   folders as "FOLDER"
 }
 
@@ -62,9 +65,9 @@ fn prepare(options: Options) -> (Intake, Results) {
 
 fn run(options: Options) -> u8 {
   (intake, results) = prepare(options) catch e { return io.report(2, "curvewatch: {e}") }
-  folders = options.folders
+  (folders, ignored) = (options.folders, Ignored.of(options.ignore))
   logging.info("watching", [("folders", "{folders.size}"), ("tools", "{intake.tools.size}")])
-  with Ledger = Shelf.new(results) { workers.follow(folders, options.settle, intake) }
+  with Ledger = Shelf.new(results) { workers.follow(folders, options.settle, ignored, intake) }
   0
 }
 

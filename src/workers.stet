@@ -10,6 +10,7 @@ import tasks
 import ./curves { Flaw }
 import ./exports { Answer, Complaint, Export, Exports, Job, check_interval, news_of, scan_interval }
 import ./intake { Busy, InArchive, Intake, Progress, TooLarge }
+import ./patterns { Ignored }
 import ./results { Untrusted }
 import ./stalls
 import ./verdicts { UnknownTool }
@@ -25,8 +26,8 @@ const max_watch_threads = 128
 const gather_time = 10ms
 
 // Returns once the task is canceled, and the jobs in hand have ended.
-pub fn follow(folders: [cli.File], settle: Duration, intake: Intake) {
-  with Exports = folders.map(folder => Export.new(folder.path(), settle)),
+pub fn follow(folders: [cli.File], settle: Duration, ignored: Ignored, intake: Intake) {
+  with Exports = folders.map(folder => Export.new(folder.path(), settle, ignored)),
       Threads = cores.Crew<Duty>.new() {
     cores.with_threads(
       Threads,

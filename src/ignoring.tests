@@ -1,6 +1,7 @@
 // Both real programs, with `--ignore`.
 import file_details
 import io
+import sim
 import system { FileTime }
 import server/scenarios {
   CommandResult, HostProcess, main_host, read_file, run_command, set_disk_fault, start_command,
@@ -213,5 +214,41 @@ test "no pattern hides a dead share" {
     report = start_report("{places} --ignore '*' two in")
     expect report.wait_for_exit(15s) == 1
     expect report.stdout() == "can't list: two\nverdicts: 0, findings: 1\n"
+  })
+}
+
+const last_operation = 130
+
+test "wherever the watcher is killed, a pattern for hidden files hides no curve" {
+  set_time_limit(120s)
+  operation = each(1..=last_operation)
+  with_empty_log(() => {
+    watcher = start_watching("--ignore '.*'")
+    wait(1s)
+    write_file("in/a.csv", curve_file(1))
+    wait(100ms)
+    (_, killed) =
+      sim.pause_at_file_operation(operation, 1m, () => wait(2s), _ => watcher.signal(:kill))
+
+    if operation == last_operation { expect killed is none }  // So no call was left out.
+    watcher.signal(:kill)
+    _ = start_watching("--ignore '.*'")
+    wait(2s)
+    expect verdicts() == ["A 1 pass"] and files_in("in").is_empty()
+  })
+}
+
+test "a curve that the watcher set aside is reported and judged, whatever the patterns" {
+  with_empty_log(() => {
+    aside = ".curvewatch-0123456789abcdef"
+    write_file("in/st1/{aside}", curve_file(1))
+    for name in [".curvewatch-notes", "{aside}0", ".curvewatch-0123456789ABCDEF", "x{aside}"] {
+      write_file("in/{name}", curve_file(2))
+    }
+
+    expect_report("--ignore '*'", 1, "waiting: in/st1/{aside}\nverdicts: 0, findings: 1")
+    _ = start_watching("--ignore '*'")
+    wait(1m)
+    expect verdicts() == ["A 1 pass"] and files_in("in").size == 4
   })
 }

@@ -1,5 +1,6 @@
 // Which files in the export folders `--ignore` tells the watcher and the report to skip.
 import cli
+import ./intake
 
 // The option's values.
 pub type Patterns = List<cli.AnyText>
@@ -17,13 +18,21 @@ pub fn Ignored.has(self, path: Str) -> Bool {
   claim every at in 0..=path.size {
     name = path.bytes[at..]
     if (at == 0 or path[at - 1] == '/') and not name.has('/') {
-      result == any pattern in @patterns { fits(pattern, name) }
+      result == (not is_watchers_own(name) and any pattern in @patterns { fits(pattern, name) })
     }
   }
 
   (before_slash, after_slash) = path.cut_last('/')
   name = after_slash else before_slash
-  @patterns.any(pattern => matches(pattern, name))
+
+  // The watcher may have moved a curve there from a name that no pattern matches.
+  not intake.is_aside_name(name) and @patterns.any(pattern => matches(pattern, name))
+}
+
+spec fn is_watchers_own(name: [u8]) -> Bool {
+  name.size == 28
+    and name.starts_with(".curvewatch-")
+    and every byte in name[12..] { '0' <= byte <= '9' or 'a' <= byte <= 'f' }
 }
 
 // What a pattern means: a star stands for any run of bytes, and any other byte for itself.

@@ -86,10 +86,10 @@ class Line:
         time.sleep(1)
 
     # Stops the watcher, and returns what a report prints.
-    def report(self, *folders, seconds=15):
+    def report(self, *arguments, seconds=15):
         self.watcher.kill()
         self.watcher.wait()
-        self.launch(Path(os.environ["BIN"], "curvewatch-report"), *folders)
+        self.launch(Path(os.environ["BIN"], "curvewatch-report"), *arguments)
         printed = self.watcher.communicate(timeout=seconds)[0]
         assert self.watcher.returncode == 1
         return printed.splitlines()
@@ -224,6 +224,12 @@ def report_on_dead_share(line):
         "verdicts: 0, findings: 4"]
 
 
+def ignoring_on_dead_share(line):
+    leave_file("one/Thumbs.db")
+    line.stall("two")
+    assert line.report("--ignore", "*", "two", "one") == ["can't list: two", "verdicts: 0, findings: 1"]
+
+
 def report_as_share_stops(line):
     names = ["one/station/a", "one/station2/a", "one/z"]
     os.mkdir("one/station2")
@@ -280,7 +286,8 @@ def run(case):
 
 TOP = Path.cwd()
 CASES = [stuck_removal, stuck_unlink, stuck_watch, dead_file, dead_share, dead_subfolder, slow_share,
-         slow_subfolder, report_on_dead_share, report_as_share_stops, report_on_slow_share]
+         slow_subfolder, report_on_dead_share, ignoring_on_dead_share, report_as_share_stops,
+         report_on_slow_share]
 chosen = [case for case in CASES if case.__name__ in sys.argv[1:]] or CASES
 with ProcessPoolExecutor(len(chosen)) as pool:
     list(pool.map(run, chosen))

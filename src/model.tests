@@ -1,8 +1,8 @@
 // The real main against a plain model of SPEC.md, on generated shifts at the line.
 import io
-import server/scenarios { HostProcess, read_file, wait, write_file }
+import server/scenarios { HostProcess, read_file, start_command, wait, write_file }
 import ./examples { curve_file }
-import ./line { entries, files_in, on_disk, on_line, start_watcher, verdicts }
+import ./line { arguments, entries, files_in, on_disk, on_line, verdicts }
 
 with scenarios
 
@@ -39,7 +39,11 @@ fn Written.text(self) -> Text {
   }
 }
 
+// Of all the places, these only match the hidden one's own name.
+const patterns = "--ignore '*.tmp' --ignore 'station*' --ignore in1 --ignore a --ignore '*.CSV'"
+
 type Model {
+  ignored: Place?,
   waiting: List<(Place, Written)> = [],  // oldest first
   verdicts: Map<Joint, Text> = Map(),
   judged: List<Text> = [],
@@ -51,7 +55,7 @@ fn Model.delete(edit self, place: Place) { @waiting.retain(file => file.0 != pla
 fn Model.take_all(edit self) {
   for (place, written) in copy @waiting {
     joint = written.joint
-    if written.state != :whole or joint == :unknown_tool { continue }
+    if written.state != :whole or joint == :unknown_tool or place == @ignored { continue }
     if not @verdicts.has(joint) {
       passes = (joint.tool == "A" and written.reading == :lowest_for_a)
         or (joint.tool == "B" and written.reading == :exact_for_b)
@@ -67,9 +71,11 @@ fn Model.take_all(edit self) {
 
 test "the log, the archive and the exports agree with a plain model" (steps: Steps) {
   set_time_limit(120s)
+  ignored = each<Place?>(none, :hidden)
+  command = if ignored is none { arguments } else { "{patterns} {arguments}" }
   on_line(() => {
     on_disk(() => io.make_folders("in1/station"))
-    var model = Model {}, watcher: HostProcess? = start_watcher()
+    var model = Model { ignored }, watcher: HostProcess? = start_command(command)
     wait(1s)
     for step in steps {
       match step {
@@ -92,7 +98,7 @@ test "the log, the archive and the exports agree with a plain model" (steps: Ste
         :kill_or_start => if watcher.take() is some(running) {
           running.signal(:kill)
         } else {
-          watcher = start_watcher()
+          watcher = start_command(command)
         }
       }
 

@@ -42,6 +42,7 @@ The trailer needs its line ending. The verdict is a line in results.jsonl, folde
 - Incomplete and invalid files, and those of unknown tools, stay where they are. So do files over
   `--max-bytes`, which by default is 64000000, or about five million samples. A repeated cycle is
   archived beside the first. Standard error reports all of these, and each verdict.
+- `--ignore PATTERN` skips the files that aren't exports. See "Ignoring other files", below.
 - A file or share that stops answering is reported once, as "not answering", and its curves are
   taken when it's back. Other export folders aren't held up, and the curves beside a stuck file wait
   for about a second.
@@ -82,7 +83,7 @@ folders are shown as they are now, whatever the period.
 | `doesn't match` | The file isn't the curve that its name says, or doesn't give its verdict's line. |
 | `came again` | A judged cycle came with another final torque or angle, as after a counter's reset. |
 | `archived with no verdict` | The log has no line for this curve's cycle. |
-| `waiting` | A file in an export folder whose time isn't within a minute of now. |
+| `waiting` | A file in an export folder whose time isn't within a minute of now, unless it's ignored. |
 | `can't list` | An export folder can't be listed in full, or didn't answer for 10 seconds. |
 
 It exits with 0 if there are no findings, and with 1 if there are. It exits with 2, and prints only
@@ -95,12 +96,34 @@ shift among a million verdicts took under 2 seconds and 275 MB, with the files i
   lost, show in the shift of the tool's next verdict, and a tool that exports nothing never shows.
 - A joint that reuses a cycle number, if its file is lost, or it ends on exactly the same torque and
   angle as the first. Nor can it tell such a joint from a rewritten file.
+- Ignored files, even if they hold curves.
 - Files in export folders that you don't name, or that changed in the last minute, as one does
   that's rewritten for every cycle. A tool with no windows only shows by its waiting files.
 - When a joint was made. One that's judged late belongs to the later shift, and fills its gap in
   the earlier one. Copying the archive without its times moves the curves that no verdict names.
 - Whether the windows were the right ones, or whether a line and its curve were forged together.
 - Anything wrong with the curve of a verdict outside the period.
+
+## Ignoring other files
+If the export folders also hold files that aren't exports, give both programs the same patterns:
+
+```sh
+out/curvewatch --tools tools.json --results results.jsonl --archive archive \
+  --ignore Thumbs.db --ignore desktop.ini --ignore '*.log' exports
+out/curvewatch-report --results results.jsonl --archive archive \
+  --ignore Thumbs.db --ignore desktop.ini --ignore '*.log' exports
+```
+
+The watcher leaves a matching file where it is, with no warning, and the report doesn't list it as
+waiting. That's so even if it holds a curve, so keep the patterns narrow.
+
+- A pattern has to match the whole of a file's own name, in or below an export folder. It never
+  matches a folder, or anything in the archive. A file that's renamed goes by its new name.
+- `*` stands for any run of characters, even none or a leading dot, so quote it from the shell.
+  Every other character stands for itself, and case counts.
+- A pattern that's empty or has a `/` is refused, with exit code 2.
+- No pattern hides a file that the watcher has set aside as `.curvewatch-` and 16 hex digits, since
+  a crash can leave a curve there.
 
 ## What's proved
 - A file's bytes are accepted as a curve exactly when they have the header, one or more samples, and
@@ -132,6 +155,9 @@ shift among a million verdicts took under 2 seconds and 275 MB, with the files i
 - A file that a folder's listing shows as new or changed gets a time to be read, which is no sooner
   than the settling time, and is due from then on. Making the listing, passing `--settle` on and
   taking the files that are due are only tested.
+- A path counts as ignored exactly when a pattern matches the whole of its last name, and that isn't
+  one of the watcher's set-aside names. That both programs then skip those files, and treat every
+  other file and folder as before, is only tested.
 - A report only reads files. It changes none, and takes no lock that could hold up a verdict.
 - If a report's rules find nothing, each verdict in the period is a pass, with no number skipped
   just below it, and the curve found for it is of that joint and ends on its torque and angle,
@@ -142,12 +168,14 @@ shift among a million verdicts took under 2 seconds and 275 MB, with the files i
   whole period's is only tested.
 
 ## What's only tested
-- That every complete curve is found and judged, and that a bad file, a missing folder or another
-  folder's backlog doesn't hold it up.
+- That every complete curve that isn't ignored is found and judged, and that a bad file, a missing
+  folder or another folder's backlog doesn't hold it up.
 - All that's said here about stalls. A share, a subfolder and a file are stopped at each step in the
   simulator. test/leases.py uses real leases, and slow/shares.py holds up the program's real system
   calls. No real network share has been tried.
-- The whole program, against a plain model, on generated writes, renames, removals and kills.
+- The whole watcher, against a plain model, on generated writes, renames, removals and kills, with
+  and without `--ignore`. test/ignore.py has real files with odd names, among 50,000 ignored ones.
+- That links can't lead the watcher out of the folders that it's given, by test/confined.sh.
 - Two copies that share a log, and the refusal of overlapping folders or a log that lost lines.
 - Kills, power cuts, failing disks, and a controller that renames or rewrites a file between any two
   of the program's file calls. These are simulated. The scripts in test/ use real files and kills.

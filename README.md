@@ -126,46 +126,61 @@ waiting. That's so even if it holds a curve, so keep the patterns narrow.
   a crash can leave a curve there.
 
 ## What's proved
+These rules are about each step by itself. That the watcher gets to a curve, and does so before a
+controller overwrites it, isn't proved.
+
+Judging a curve:
 - A file's bytes are accepted as a curve exactly when they have the header, one or more samples, and
   a whole trailer line that counts them. The curve's serial, cycle and final sample are the ones
   written there, to the last digit.
-- No export over `--max-bytes` is read whole. The quick tests of a file's first and last bytes pass
-  every complete curve. Passing the option on and fetching those bytes are only tested.
 - A verdict is a pass exactly when the last sample's torque and angle are both inside the inclusive
   windows of that curve's tool. Reading the windows from the tools file is only tested.
-- A file is only parsed if it looked unchanged, and wasn't known to be open for writing, both before
-  and after it was read. That those looks notice a writer is only tested.
-- No byte is read from a file that Linux won't say is closed until that has been reported. That the
-  report is logged, once for each export folder and run, is only tested.
+
+Reading the export folders:
+- When a folder's listing shows a new or changed file, the file is given a time to be read, no
+  sooner than `--settle` from then. Making the listing, and reading the file when that time comes,
+  are only tested.
+- A file counts as ignored exactly when a pattern matches the whole of its own name, unless the
+  watcher set it aside as `.curvewatch-` and 16 hex digits. That both programs then skip those
+  files, and no others, is only tested.
+- No export over `--max-bytes` is read whole. The quick tests of a file's first and last bytes pass
+  every complete curve. Fetching those bytes is only tested.
+- An export is only judged if it looked unchanged, and wasn't known to be open for writing, both
+  before and after it was read. That those looks notice a writer is only tested.
+- If Linux won't say whether a file is open, the watcher notes that before it reads a byte. That it
+  then warns, once for each export folder and run, is only tested.
+
+That `--settle`, `--ignore` and `--max-bytes` reach these rules as you typed them is only tested.
+
+The results log:
 - Each verdict is appended as one line, which reads back as that same verdict.
-- A start reads the whole log, and each later curve first reads what's new in it. No verdict is
-  appended for a cycle that the program has recorded or read one for, and no other cycle is passed
-  over as a repeat. This trusts Stet's library to return the file's lines, to lock it, and to say
-  which part is new. That the threads take turns at the log is only tested.
+- No verdict is appended for a cycle that already has one, and no other cycle is passed over as a
+  repeat. A start reads the whole log for this, and each later curve first reads what's new in it.
+  This trusts Stet's library to return the file's lines, to lock it, and to say which part is new.
+  That the threads take turns at the log is only tested.
 - Reading the log only ever cuts off a last line that isn't a verdict, and that begins like one or
   with zeros. A failed append only takes back its own line. That the log then ends in a whole line
   is only tested.
-- Only the bytes of an accepted curve are archived, and only after its verdict has been appended or
-  found. What was appended or read has been synced by then.
+
+The archive:
+- Only the bytes of an accepted curve are archived, and only after its cycle's verdict is in the log
+  and synced.
 - The archived copy is synced, and named by its cycle and 64 bits of its SHA-256. A new verdict's
   line gives that name. Two versions of a cycle are trusted to differ in those bits.
 - An exported file is only removed after the archive has saved its curve. It's first moved aside,
   and then both it and the archived copy are read, and found to hold the same bytes. Its
   modification time has to be the one that it was judged with.
-- A file that a folder's listing shows as new or changed gets a time to be read, which is no sooner
-  than the settling time, and is due from then on. Making the listing, passing `--settle` on and
-  taking the files that are due are only tested.
-- A path counts as ignored exactly when a pattern matches the whole of its last name, and that isn't
-  one of the watcher's set-aside names. That both programs then skip those files, and treat every
-  other file and folder as before, is only tested.
+
+Reports:
 - A report only reads files. It changes none, and takes no lock that could hold up a verdict.
-- If a report's rules find nothing, each verdict in the period is a pass, with no number skipped
-  just below it, and the curve found for it is of that joint and ends on its torque and angle,
-  inside its windows. A file only counts as that curve if it's complete and has its name's serial,
-  cycle and digest. Reading the log, fetching the file that each line names and printing are only
-  tested.
-- Each moment of a period is in exactly one of its two halves. That their findings add up to the
-  whole period's is only tested.
+- If a report finds nothing, each verdict in its period is a pass, with no number skipped just below
+  it. That verdict's archived curve is of the same joint, and ends on the same torque and angle,
+  inside the windows. Reading the log, fetching each verdict's curve, printing the findings and the
+  exit code are only tested. "What a report can't see", above, lists what it may still miss.
+- An archived file only counts as a curve if it's complete, and has the serial, cycle and digest
+  that its path gives.
+- If a period is split in two, each of its moments is in exactly one part. That the parts' findings
+  add up to the whole period's is only tested.
 
 ## What's only tested
 - That every complete curve that isn't ignored is found and judged, and that a bad file, a missing
@@ -175,7 +190,7 @@ waiting. That's so even if it holds a curve, so keep the patterns narrow.
   calls. No real network share has been tried.
 - The whole watcher, against a plain model, on generated writes, renames, removals and kills, with
   and without `--ignore`. test/ignore.py has real files with odd names, among 50,000 ignored ones.
-- That links can't lead the watcher out of the folders that it's given, by test/confined.sh.
+- That a link inside a given folder can't lead the watcher out of it, by test/confined.sh.
 - Two copies that share a log, and the refusal of overlapping folders or a log that lost lines.
 - Kills, power cuts, failing disks, and a controller that renames or rewrites a file between any two
   of the program's file calls. These are simulated. The scripts in test/ use real files and kills.
@@ -207,10 +222,10 @@ waiting. That's so even if it holds a curve, so keep the patterns narrow.
 - A report waits for a log or an archive that doesn't answer. Opening a folder takes up to three
   calls, which share one limit of 10 seconds.
 - Stet's runtime confines the watcher to the paths on its command line. If one of those is a link,
-  it's followed wherever it's pointed, unless it's inside another of them. The report can't be built
-  with a call that changes a file, but nothing confines what it reads, since looking its paths up at
-  the start would hang it on a dead share. Its code uses no others. Neither check is a sandbox
-  against code that has taken a program over.
+  or is swapped for one while it runs, it's followed wherever it's pointed, unless it's inside
+  another of them. The report can't be built with a call that changes a file, but nothing confines
+  what it reads, since looking its paths up at the start would hang it on a dead share. Its code
+  uses no others. Neither check is a sandbox against code that has taken a program over.
 - Each export folder can have a file in memory at once, and one more for each that's stuck.
 - If the program is killed between writing a verdict and syncing or removing it, and the disk also
   fails to save that line, a later run can still read it from the system's cache and trust it. After

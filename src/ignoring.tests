@@ -44,6 +44,40 @@ fn expect_report(options: Str, exit_code: Int, text: Str) {
   expect run_report("{places} {options} in") == CommandResult { exit_code, stdout: "{text}\n" }
 }
 
+test "a complete curve under an ignored name is reported as waiting, and then judged" {
+  with_empty_log(() => {
+    options = "--ignore '*.tmp' --ignore Thumbs.db"
+    others = [("3.tmp", unfinished(3)), ("z.tmp", curve_file(1, "Z")), ("Thumbs.db", "junk")]
+    write_file("in/1.csv", curve_file(1))
+    write_file("in/2.tmp", curve_file(2, torque: 900))
+    for (name, contents) in others { write_file("in/{name}", contents) }
+    expect_report(options, 1, """
+      waiting: in/1.csv
+      waiting: in/2.tmp
+      waiting: in/z.tmp
+      verdicts: 0, findings: 3
+      """)
+
+    watcher = start_watching(options)
+    wait(1m)
+    expect verdicts() == ["A 1 pass", "A 2 failed"]
+    expect files_in("archive") == [curve_file(1), curve_file(2, torque: 900)]
+    expect complaints_of(watcher) == ["warn: unknown tool file=in/z.tmp"]
+    for (name, contents) in others { expect read_file("in/{name}") == contents }
+    expect_report(options, 1, """
+      tool A: 1 pass, 1 fail
+        2 fail: torque 900 below 2400
+      waiting: in/z.tmp
+      verdicts: 2, findings: 2
+      """)
+
+    on_disk(() => io.open_to_write("in/3.tmp").add("samples,2\n"))
+    wait(1s)
+    expect verdicts().last() == "A 3 pass" and read_file("in/3.tmp") is none
+    expect files_in("archive").has(curve_file(3))
+  })
+}
+
 test "ignored files stay as they are, unmentioned, and a shift comes out clean" {
   is_there_at_start = each(true, false)
   with_empty_log(() => {

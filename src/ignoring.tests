@@ -286,3 +286,53 @@ test "a curve that the watcher set aside is reported and judged, whatever the pa
     expect verdicts() == ["A 1 pass"] and files_in("in").size == 4
   })
 }
+
+type Holding =
+  | curve
+  | long_curve
+  | unknown_tool
+  | no_trailer
+  | miscounted
+  | no_samples
+  | junk
+  | empty
+
+data Left { holding: Holding, is_ignored: Bool, is_readable: Bool }
+type Leftovers = List<Left> where it.size <= 6
+
+fn Holding.contents(self, cycle: Int) -> Text {
+  header = "tool,A\ncycle,{cycle}\ntorque,angle\n"
+  match self {
+    :curve => curve_file(cycle)
+    :long_curve => "{header}{"2500,9000\n".repeat(500)}samples,500\n"
+    :unknown_tool => curve_file(cycle, "Z")
+    :no_trailer => unfinished(cycle)
+    :miscounted => "{header}{"2500,9000\n".repeat(500)}samples,501\n"
+    :no_samples => "{header}samples,0\n"
+    :junk => "a shopping list\n"
+    :empty => ""
+  }
+}
+
+test "a report only leaves out an ignored file that it knows isn't a curve" (files: Leftovers) {
+  with_empty_log(() => {
+    var expected = List<Text>()
+    for cycle, file in files {
+      name = "{cycle}.{if file.is_ignored { "tmp" } else { "csv" }}"
+      write_file("in/{name}", file.holding.contents(cycle))
+      on_disk(() => {
+        path: Path = "in/{name}"
+        modified = FileTime.of(Clock.now() - 1h)
+        file_details.set_times(path, modified, modified)
+        if not file.is_readable { file_details.chmod(path, 0) }
+      })
+
+      is_curve = file.holding is :curve | :long_curve | :unknown_tool
+      can_tell = file.is_readable or file.holding is :empty
+      if is_curve or not file.is_ignored or not can_tell { expected.push("waiting: in/{name}") }
+    }
+
+    expected.push("verdicts: 0, findings: {expected.size}\n")
+    expect run_report("{places} --ignore '*.tmp' in").stdout == expected.join("\n")
+  })
+}

@@ -39,11 +39,10 @@ fn Written.text(self) -> Text {
   }
 }
 
-// Of all the places, these only match the hidden one's own name.
+// Of all the places, these only match the hidden one's own name. The model takes no notice of them.
 const patterns = "--ignore '*.tmp' --ignore 'station*' --ignore in1 --ignore a --ignore '*.CSV'"
 
 type Model {
-  ignored: Place?,
   waiting: List<(Place, Written)> = [],  // oldest first
   verdicts: Map<Joint, Text> = Map(),
   judged: List<Text> = [],
@@ -55,7 +54,7 @@ fn Model.delete(edit self, place: Place) { @waiting.retain(file => file.0 != pla
 fn Model.take_all(edit self) {
   for (place, written) in copy @waiting {
     joint = written.joint
-    if written.state != :whole or joint == :unknown_tool or place == @ignored { continue }
+    if written.state != :whole or joint == :unknown_tool { continue }
     if not @verdicts.has(joint) {
       passes = (joint.tool == "A" and written.reading == :lowest_for_a)
         or (joint.tool == "B" and written.reading == :exact_for_b)
@@ -71,11 +70,10 @@ fn Model.take_all(edit self) {
 
 test "the log, the archive and the exports agree with a plain model" (steps: Steps) {
   set_time_limit(120s)
-  ignored = each<Place?>(none, :hidden)
-  command = if ignored is none { arguments } else { "{patterns} {arguments}" }
+  command = each("", "{patterns} ", "--ignore '*' ") + arguments
   on_line(() => {
     on_disk(() => io.make_folders("in1/station"))
-    var model = Model { ignored }, watcher: HostProcess? = start_command(command)
+    var model = Model {}, watcher: HostProcess? = start_command(command)
     wait(1s)
     for step in steps {
       match step {

@@ -1,10 +1,5 @@
 # Notes
 
-## Open questions
-- May a pattern such as `.*` hide the watcher's own .curvewatch-… files? It's taken that it may not.
-  A crash or a reused name can leave an unjudged curve under such a name, which the watcher gave it,
-  so ignoring it would break rules 7 and 13. Both programs treat these files as if nothing matched.
-
 ## Rules that must always hold
 1. A half-written curve is never judged: its trailer's count has to equal the samples that it holds.
 2. No joint gets two verdicts, however often its file is renamed or rewritten, and across restarts.
@@ -13,9 +8,9 @@
 4. A curve is known by the tool serial and cycle number inside it, and never by its file's name.
 5. No curve is archived until its verdict is safely in the results log.
 6. No curve is lost: a file leaves an export folder only once the archive holds those very bytes.
-7. Every complete curve of a configured tool, up to `--max-bytes`, gets its verdict unless its name
-   is ignored, even if it arrived while the program was down, and one bad file doesn't hold up the
-   others.
+7. Every complete curve of a configured tool, up to `--max-bytes`, gets its verdict, whatever its
+   file is named, even if it arrived while the program was down, and one bad file doesn't hold up
+   the others.
 8. One file or export folder that doesn't answer never keeps the curves elsewhere from their
    verdicts.
 9. However a stall begins or ends, rules 2 and 6 hold.
@@ -38,11 +33,10 @@
 - A curve is UTF-8. It may have a byte-order mark, CR LF, spaces around any field, and blank lines
   after the trailer. Any other line that isn't a sample makes it invalid.
 - A file is only read whole if it begins like a curve and, from 4 KB up, ends like one.
-- Every regular file that no pattern matches is looked at, hidden or not. Links, pipes and devices
-  are skipped.
-- An ignored file is never opened, even if it holds a curve, and doesn't cause "can't tell if files
-  are open". Both programs still ask whether it's a folder, so it can be "not answering", or make
-  its folder one that a report can't list.
+- Every regular file is looked at, hidden or not. Links, pipes and devices are skipped.
+- An ignored file is read like any other. So it can be "not answering", be of an "unknown tool", be
+  one that the watcher "can't take", or cause "can't tell if files are open". The warning that a
+  file is still open for writing is an "incomplete file", so an ignored one doesn't get it.
 - The argument after `--ignore` is its pattern, even if it begins with a dash.
 - Of several complete versions of a cycle that are due together in one export folder, the oldest is
   judged.
@@ -97,8 +91,11 @@
   and any other curve's go under those in its path.
 - A folder or a curve in the archive that has to be read, and can't be, makes the archive
   unreadable. An unreadable lost+found doesn't, nor does a stray link that leads out of the archive.
-- A file in an export folder is waiting if its time is over a minute ahead, too. It's never opened.
+- A file in an export folder is waiting if its time is over a minute ahead, too.
   Links below an export folder aren't followed, and what vanishes during the listing is left out.
+- A file in an export folder is only opened if it's ignored, isn't empty and would be waiting. Up to
+  64 are read at once, and once none has answered for 10 seconds, the rest are waiting. So is one
+  that can't be read, or that's over 64,000,000 bytes and begins and ends like a curve.
 - An export folder may take any time to list, as long as it never goes 10 seconds without an answer.
   The folders are listed side by side.
 - Control characters, and bytes that aren't UTF-8, are printed as U+FFFD, so a finding is one line.

@@ -42,7 +42,7 @@ The trailer needs its line ending. The verdict is a line in results.jsonl, folde
 - Incomplete and invalid files, and those of unknown tools, stay where they are. So do files over
   `--max-bytes`, which by default is 64000000, or about five million samples. A repeated cycle is
   archived beside the first. Standard error reports all of these, and each verdict.
-- `--ignore PATTERN` skips the files that aren't exports. See "Ignoring other files", below.
+- `--ignore PATTERN` quiets the files that aren't exports. See "Ignoring other files", below.
 - A file or share that stops answering is reported once, as "not answering", and its curves are
   taken when it's back. Other export folders aren't held up, and the curves beside a stuck file wait
   for about a second.
@@ -83,7 +83,7 @@ folders are shown as they are now, whatever the period.
 | `doesn't match` | The file isn't the curve that its name says, or doesn't give its verdict's line. |
 | `came again` | A judged cycle came with another final torque or angle, as after a counter's reset. |
 | `archived with no verdict` | The log has no line for this curve's cycle. |
-| `waiting` | A file in an export folder whose time isn't within a minute of now, unless it's ignored. |
+| `waiting` | A file in an export folder whose time isn't within a minute of now. See "Ignoring other files". |
 | `can't list` | An export folder can't be listed in full, or didn't answer for 10 seconds. |
 
 It exits with 0 if there are no findings, and with 1 if there are. It exits with 2, and prints only
@@ -96,7 +96,7 @@ shift among a million verdicts took under 2 seconds and 275 MB, with the files i
   lost, show in the shift of the tool's next verdict, and a tool that exports nothing never shows.
 - A joint that reuses a cycle number, if its file is lost, or it ends on exactly the same torque and
   angle as the first. Nor can it tell such a joint from a rewritten file.
-- Ignored files, even if they hold curves.
+- An ignored file that isn't a complete curve, even if it's one that a controller left half written.
 - Files in export folders that you don't name, or that changed in the last minute, as one does
   that's rewritten for every cycle. A tool with no windows only shows by its waiting files.
 - When a joint was made. One that's judged late belongs to the later shift, and fills its gap in
@@ -114,8 +114,10 @@ out/curvewatch-report --results results.jsonl --archive archive \
   --ignore Thumbs.db --ignore desktop.ini --ignore '*.log' exports
 ```
 
-The watcher leaves a matching file where it is, with no warning, and the report doesn't list it as
-waiting. That's so even if it holds a curve, so keep the patterns narrow.
+The watcher treats a matching file like any other, so a complete curve is judged whatever its name.
+It just never warns that the file is invalid, incomplete or too large. The report lists a matching
+file as waiting unless it can tell that it isn't a complete curve, which it can't if the file is
+unreadable or doesn't answer.
 
 - A pattern has to match the whole of a file's own name, in or below an export folder. It never
   matches a folder, or anything in the archive. A file that's renamed goes by its new name.
@@ -141,8 +143,8 @@ Reading the export folders:
   sooner than `--settle` from then. Making the listing, and reading the file when that time comes,
   are only tested.
 - A file counts as ignored exactly when a pattern matches the whole of its own name, unless the
-  watcher set it aside as `.curvewatch-` and 16 hex digits. That both programs then skip those
-  files, and no others, is only tested.
+  watcher set it aside as `.curvewatch-` and 16 hex digits. What both programs then leave unsaid
+  about those files is only tested.
 - No export over `--max-bytes` is read whole. The quick tests of a file's first and last bytes pass
   every complete curve. Fetching those bytes is only tested.
 - An export is only judged if it looked unchanged, and wasn't known to be open for writing, both
@@ -183,7 +185,7 @@ Reports:
   add up to the whole period's is only tested.
 
 ## What's only tested
-- That every complete curve that isn't ignored is found and judged, and that a bad file, a missing
+- That every complete curve is found and judged, whatever its name, and that a bad file, a missing
   folder or another folder's backlog doesn't hold it up.
 - All that's said here about stalls. A share, a subfolder and a file are stopped at each step in the
   simulator. test/leases.py uses real leases, and slow/shares.py holds up the program's real system

@@ -44,7 +44,13 @@ pub type Answer =
   | turned_down(Complaint)
   | put_off(Complaint)
 
-pub data Complaint { level: logging.Level, message: LogLine, reason: LogLine }
+// `can_be_ignored` is for what's to be expected of a file that isn't an export.
+pub data Complaint {
+  level: logging.Level,
+  message: LogLine,
+  reason: LogLine,
+  can_be_ignored: Bool = false,
+}
 
 // A turn looks at what has changed, scans if it's time to, and takes the files that are due.
 type Step = look(Text) | survey(Text) | end_scan | pick_due | judge(Text, io.Stat)
@@ -152,12 +158,11 @@ fn Export.plan_turn(edit self, now: MonotonicTime) {
     if change.kind is :watch_ended | :events_lost | :unreadable {
       @needs_scan = true
     } else {
-      // This follows ignored files too, since one may be renamed while it's still being written.
       @schedule.notice(change)
       if change.is_folder { continue }
       name = system.decode_file_name(change.name)
       if change.kind is :created | :moved_here { @stalls.replace_file(name) }
-      if not @ignored.has(name) { @changed.add(name) }
+      @changed.add(name)
     }
   }
 
@@ -225,7 +230,7 @@ fn Export.apply(edit self, name: Str, take answer: Answer, now: MonotonicTime) {
   match answer {
     :looked(seen, is_closed) => @schedule.restart(name, seen, now, is_closed)
     :gone => @schedule.forget(name)
-    :found_file(seen) => if not @ignored.has(name) { @listing[name] = seen }
+    :found_file(seen) => @listing[name] = seen
     :found_folder(entries) => for entry in reverse entries {
       @steps.push(:survey(if name.is_empty() { entry } else { "{name}/{entry}" }))
     }
@@ -247,6 +252,7 @@ fn Export.apply(edit self, name: Str, take answer: Answer, now: MonotonicTime) {
 
 fn Export.complain(edit self, name: Str, complaint: Complaint) {
   if not @schedule.complain(name, complaint.reason.text()) { return }
+  if complaint.can_be_ignored and @ignored.has(name) { return }
   file = "{@shown_path}/{name}"
   logging.log(complaint.level, complaint.message, [
     ("file", "{file}"),

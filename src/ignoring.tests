@@ -34,13 +34,16 @@ fn complaints_of(watcher: HostProcess) -> List<Text> {
 
 fn unfinished(cycle: Int) -> Text { curve_file(cycle).replace("samples,2\n", "") }
 
-// Every file in the export folder is first made an hour old.
-fn expect_report(options: Str, exit_code: Int, text: Str) {
+// Makes every file in the export folder an hour old.
+fn age_files() {
   on_disk(() => {
     modified = FileTime.of(Clock.now() - 1h)
     for entry in io.walk("in", _ => true) { file_details.set_times(entry.path, modified, modified) }
   })
+}
 
+fn expect_report(options: Str, exit_code: Int, text: Str) {
+  age_files()
   expect run_report("{places} {options} in") == CommandResult { exit_code, stdout: "{text}\n" }
 }
 
@@ -177,16 +180,34 @@ test "a file that's renamed out of a pattern is no longer ignored" {
   })
 }
 
-test "a curve that's renamed into a pattern before it settles is left" {
+test "a curve that's renamed into a pattern before it settles is judged" {
   with_empty_log(() => {
     watcher = start_watching("--ignore '*.log'")
     wait(1s)
     write_file("in/a.csv", curve_file(1))
     wait(400ms)
     on_disk(() => io.rename("in/a.csv", "in/a.log"))
-    wait(1m)
-    expect verdicts().is_empty() and complaints_of(watcher).is_empty()
-    expect read_file("in/a.log") == curve_file(1)
+    wait(1s)
+    expect verdicts() == ["A 1 pass"] and complaints_of(watcher).is_empty()
+    expect files_in("in").is_empty()
+  })
+}
+
+test "an ignored file that doesn't answer is reported by both programs, and hides no other" {
+  with_empty_log(() => {
+    for name in ["a", "b", "c"] { write_file("in/{name}.log", "a shopping list\n") }
+    age_files()
+    set_disk_fault(:stalled("in/b.log"))
+    report = start_report("{places} --ignore '*.log' in")
+    expect report.wait_for_exit(11s) == 1
+    expect report.stdout() == "waiting: in/b.log\nverdicts: 0, findings: 1\n"
+
+    set_disk_fault(:ok)
+    watcher = start_watching("--ignore '*.log'")
+    wait(100ms)
+    set_disk_fault(:stalled("in/b.log"))
+    wait(15s)
+    expect complaints_of(watcher) == ["warn: not answering path=in/b.log"]
   })
 }
 
@@ -204,7 +225,8 @@ test "another user's file that was begun under an ignored name still waits for i
 
     main_host().edit_disk(disk => { disk.user = 1000 })
     wait(15s)
-    expect complaints_of(watcher).is_empty()  // Not even that it can't tell if the file is open.
+    expect complaints_of(watcher).size == 1
+    expect watcher.stderr().contains("can't tell if files are open")
     on_disk(() => io.rename("in/a.tmp", "in/a.csv"))
     wait(30s)
     expect verdicts().is_empty()
@@ -272,18 +294,25 @@ test "wherever the watcher is killed, a pattern for hidden files hides no curve"
   })
 }
 
-test "a curve that the watcher set aside is reported and judged, whatever the patterns" {
+test "a file that the watcher set aside is reported, and judged or warned of, whatever the patterns" {
   with_empty_log(() => {
     aside = ".curvewatch-0123456789abcdef"
     write_file("in/st1/{aside}", curve_file(1))
     for name in [".curvewatch-notes", "{aside}0", ".curvewatch-0123456789ABCDEF", "x{aside}"] {
-      write_file("in/{name}", curve_file(2))
+      write_file("in/{name}", unfinished(2))
     }
 
-    expect_report("--ignore '*'", 1, "waiting: in/st1/{aside}\nverdicts: 0, findings: 1")
-    _ = start_watching("--ignore '*'")
+    write_file("in/{aside}", unfinished(2))
+    expect_report("--ignore '*'", 1, """
+      waiting: in/{aside}
+      waiting: in/st1/{aside}
+      verdicts: 0, findings: 2
+      """)
+
+    watcher = start_watching("--ignore '*'")
     wait(1m)
-    expect verdicts() == ["A 1 pass"] and files_in("in").size == 4
+    expect verdicts() == ["A 1 pass"] and files_in("in").size == 5
+    expect complaints_of(watcher) == ["warn: incomplete file file=in/{aside}"]
   })
 }
 

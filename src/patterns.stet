@@ -1,4 +1,5 @@
-// Which files in the export folders `--ignore` tells the watcher and the report to skip.
+// Which files in the export folders `--ignore` covers. Neither program mentions such a file if it
+// isn't a complete curve.
 import cli
 import ./intake
 

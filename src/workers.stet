@@ -171,6 +171,10 @@ fn warning(message: LogLine, reason: LogLine) -> Complaint {
   Complaint { level: :warn, message, reason }
 }
 
+fn unfit(message: LogLine, reason: LogLine) -> Complaint {
+  Complaint { ..warning(message, reason), can_be_ignored: true }
+}
+
 fn error(message: LogLine, reason: LogLine) -> Complaint {
   Complaint { level: :error, message, reason }
 }
@@ -183,13 +187,13 @@ fn take_file(intake: Intake, path: Path, name: Str, seen: io.Stat) -> Answer {
       Untrusted(problem) => tasks.quit(io.report(1, "curvewatch: {problem}"))
       Flaw(flaw) => {
         is_partial = flaw is :unfinished | :miscounted(_, _)
-        :turned_down(warning(if is_partial { "incomplete file" } else { "invalid file" }, "{flaw}"))
+        :turned_down(unfit(if is_partial { "incomplete file" } else { "invalid file" }, "{flaw}"))
       }
       UnknownTool(unknown) => :turned_down(warning("unknown tool", "{unknown.tool} has no windows"))
-      TooLarge(_) => :turned_down(warning("file too large", "it's over --max-bytes"))
+      TooLarge(_) => :turned_down(unfit("file too large", "it's over --max-bytes"))
       InArchive(_) =>
         :turned_down(error("the archive overlaps a folder", "this is the archive's own copy"))
-      Busy(:open) => :put_off(warning("incomplete file", "it's still open for writing"))
+      Busy(:open) => :put_off(unfit("incomplete file", "it's still open for writing"))
       Busy(:changed) => :changed
       // A call also fails if a controller renames the file just then, and that's no fault.
       io.Error(_) if stat(path, name) != seen => :changed

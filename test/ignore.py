@@ -33,14 +33,26 @@ def wait_for_log(words):
         time.sleep(0.05)
 
 
+def report():
+    done = subprocess.run([Path(os.environ["BIN"], "curvewatch-report"), *OPTIONS],
+                          stdout=subprocess.PIPE, text=True, timeout=60)
+    return done.returncode, done.stdout.splitlines()
+
+
 signal.signal(signal.SIGIO, signal.SIG_IGN)  # This is how Linux asks for a lease back.
 Path("tools").write_text(json.dumps({"A": WINDOWS}))
 os.makedirs("in/crowd")
 for count in range(CROWD):
-    leave_file(b"crowd/%d.log" % count, "")
-IGNORED = [b"\xff.csv", "\u00e9.csv".encode(), b"\xc3.csv", b"a\n.log", b"0" * 251 + b".log", b"held.log"]
+    leave_file(b"crowd/%d.log" % count, "ready")
+IGNORED = [b"\xff.csv", "\u00e9.csv".encode(), b"\xc3.csv", b"a\n.log", b"0" * 251 + b".log"]
 for name in IGNORED:
-    leave_file(name, curve(9))
+    leave_file(name, "junk")
+leave_file(b"held.log", curve(3))
+leave_file(b"miscounted.log", curve(9).replace("10,20\n", "10,20\n" * 500_000))
+leave_file(b"huge.log", "")
+os.truncate("in/huge.log", 64 << 30)  # It's sparse, so it takes no room.
+os.utime("in/huge.log", (0, 0))
+IGNORED += [b"miscounted.log", b"huge.log"]
 leave_file(b"\xfe.csv", "junk")
 leave_file("\u00e8.csv".encode(), curve(1))  # It begins with the byte C3, but not as a character.
 leave_file(b"2.log", curve(2).replace("samples,2\n", ""))
@@ -55,15 +67,16 @@ with open("in/held.log", "r+") as held, open("err", "w") as err:
         with open("in/2.csv", "a") as file:
             file.write("samples,2\n")
         wait_for_log("cycle=2 ")
+        wait_for_log('not answering path="in/held.log"')
+        assert (printed := report()) == (1, [
+            "tool A: 2 pass, 0 fail", "waiting: in/held.log", "waiting: in/\ufffd.csv",
+            "verdicts: 2, findings: 2"]), printed
+        held.close()
+        wait_for_log("cycle=3 ")
     finally:
         watcher.terminate()
         watcher.wait()
-    assert fcntl.fcntl(held, fcntl.F_GETLEASE) == fcntl.F_WRLCK  # So it was never opened.
 
 complaints = [line for line in Path("err").read_text().splitlines() if not line.startswith("info: ")]
-assert len(complaints) == 2 and all("incomplete file" in line for line in complaints), complaints
+assert len(complaints) == 3 and sum("incomplete file" in line for line in complaints) == 2, complaints
 assert set(os.listdir(b"in")) == {*IGNORED, b"\xfe.csv", b"crowd"}
-report = subprocess.run([Path(os.environ["BIN"], "curvewatch-report"), *OPTIONS],
-                        stdout=subprocess.PIPE, text=True, timeout=60)
-assert (report.returncode, report.stdout.splitlines()) == (
-    1, ["tool A: 2 pass, 0 fail", "waiting: in/\ufffd.csv", "verdicts: 2, findings: 1"]), report

@@ -19,7 +19,7 @@ data Options {
   archive: cli.File,        // the watcher's archive
   from: Moment?,            // when the shift began, as in 2027-01-07T06:00:00Z
   to: Moment?,              // when the next one began
-  ignore: Patterns,         // a file name to leave out, in which * stands for anything
+  ignore: Patterns,         // a name to leave out unless it may be a curve; * stands for anything
   folders: List<cli.File>,  // the export folders to look for waiting files in
 } where is_in_order(from, to), "--from isn't before --to"
 

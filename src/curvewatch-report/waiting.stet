@@ -1,11 +1,14 @@
-// Finds the files that have been left in the export folders, for a report. It opens no file, since
-// one may be leased, and other threads make its calls, since any of them may hang.
+// Finds the files that have been left in the export folders, for a report. Other threads make its
+// calls, since any of them may hang. It only opens ignored files, and only once they're all listed.
 import cli
 import cores
 import io
+import semaphore { Semaphore }
 import system
 import tasks
 import unix { FileInfo }
+import ../curves { Flaw }
+import ../intake { default_max_bytes }
 import ../patterns { Ignored }
 
 // A file whose time is this close to now may simply not have been taken yet.
@@ -14,56 +17,111 @@ const recent = 1m
 // How long a folder may go without an answer.
 const patience = 10s
 
+// Ignored files are read side by side, so that one that doesn't answer hides no other.
+const max_reads = 64
+
+// Larger files are read whole in turns, to save memory.
+const small_size = 1_000_000
+
 locked port Pulse = LastAnswer { note_answer, time_left }
+locked port LargeReads = Semaphore
 
 type LastAnswer { at: MonotonicTime }
 
 fn LastAnswer.note_answer(edit self) { @at = Clock.monotonic() }
 fn LastAnswer.time_left(self) -> Duration { @at + patience - Clock.monotonic() }
 
+// `name` is its path below the export folder.
+data Leftover { name: Text, shown_path: Text, size: Int }
+
 // Returns each folder's findings in turn.
 pub fn find(folders: [cli.File], ignored: Ignored) -> List<Text> {
-  tasks.map(folders, folder => find_in(folder, ignored)).flatten()
+  with LargeReads = Semaphore.new(1) {
+    tasks.map(folders, folder => find_in(folder, ignored)).flatten()
+  }
 }
 
 fn find_in(folder: cli.File, ignored: Ignored) -> List<Text> {
-  paths = list_if_it_answers(folder.path(), ignored) else return ["can't list: {folder.text()}"]
-  paths.sorted_by(path => system.raw_name_bytes(path)).map(path => "waiting: {path}")
+  with Pulse = LastAnswer { at: Clock.monotonic() } {
+    files = list_if_it_answers(folder.path()) else return ["can't list: {folder.text()}"]
+    are_left_out = tasks.cancel_when(
+      () => tasks.map(files, max_reads, file => {
+        ignored.has(file.name) and is_surely_no_curve(folder.path(), file)
+      }),
+      wait_for_silence,
+    )
+
+    var paths = List<Text>()
+    for at, file in files {
+      if not are_left_out[at] { paths.push(file.shown_path) }
+    }
+
+    paths.sorted_by(path => system.raw_name_bytes(path)).map(path => "waiting: {path}")
+  }
 }
 
-fn list_if_it_answers(path: Path, ignored: Ignored) -> List<Text>? {
-  with Pulse = LastAnswer { at: Clock.monotonic() } {
-    tasks.cancel_when(
-      () => cores.without_blocking(() => waiting_in(io.Folder.open_to_read(path), ignored)),
-      () => while Pulse.time_left() > 0s and tasks.sleep(Pulse.time_left()) is :woke {},
-    ) catch _ {
-      none
-    }
+fn wait_for_silence() {
+  while Pulse.time_left() > 0s and tasks.sleep(Pulse.time_left()) is :woke {}
+}
+
+fn list_if_it_answers(path: Path) -> List<Leftover>? {
+  tasks.cancel_when(
+    () => cores.without_blocking(() => left_in(io.Folder.open_to_read(path), "")),
+    wait_for_silence,
+  ) catch _ {
+    none
   }
 }
 
 // A watcher or a controller may remove any name meanwhile, and that's no fault.
-fn waiting_in(folder: io.Folder, ignored: Ignored) -> List<Text> {
-  var paths = List<Text>()
+fn left_in(folder: io.Folder, prefix: Str) -> List<Leftover> {
+  var files = List<Leftover>()
   for name in names_in(folder) {
     found = folder.stat(name)
     Pulse.note_answer()
     if found is some(file) and file.kind is :file {
-      if ignored.has(name) { continue }
       now = Clock.now()
-      if not (now - recent <= file.modified.moment() <= now + recent) {
-        paths.push(folder.name_of(name))
-      }
+      if now - recent <= file.modified.moment() <= now + recent { continue }
+      files.push(Leftover {
+        name: "{prefix}{name}",
+        shown_path: folder.name_of(name),
+        size: file.size,
+      })
     } else if found?.kind == :folder {
-      paths += waiting_in(folder.subfolder(name), ignored) catch io.Error { reason: :missing, .. } {
-        []
-      }
-
+      below = "{prefix}{name}/"
+      files += left_in(folder.subfolder(name), below) catch io.Error { reason: :missing, .. } { [] }
       Pulse.note_answer()
     }
   }
 
-  paths
+  files
+}
+
+// This is false for a file that can't be read, or doesn't answer.
+fn is_surely_no_curve(path: Path, file: Leftover) -> Bool {
+  if file.size == 0 { return true }
+  cores.without_blocking(() => {
+    folder = io.Folder.open_to_read(path)
+    Pulse.note_answer()
+    check_contents(folder.open(file.name))
+  }) catch e {
+    return e is Flaw(_) | io.Error { reason: :missing, .. }
+  }
+
+  false
+}
+
+// Fails with a Flaw if it finds one. It looks no further than the ends of a huge file.
+fn check_contents(file: io.File) {
+  Pulse.note_answer()
+  size = file.size()
+  intake.check_ends(file, size)
+  Pulse.note_answer()
+  if size <= small_size {
+    _ = curves.parse(file.read_all(size))
+  } else if size <= default_max_bytes {
+    _ = semaphore.with_permit(LargeReads, () => curves.parse(file.read_all(size)))
+  }
 }
 
 // `list_names` would make all of these calls in one go, so a slow share would look like a dead one.

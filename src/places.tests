@@ -124,6 +124,29 @@ test "a restart doesn't get past a log that was trimmed" {
   })
 }
 
+test "a start that's refused keeps a damaged last verdict, and one that goes ahead removes it" {
+  on_line(() => {
+    first = start_watcher()
+    for file in [curve_file(1), curve_file(2, torque: 900)] {
+      write_file("in1/a", file)
+      wait(1s)
+    }
+
+    first.signal(:term)
+    expect first.wait_for_exit(1s) == 143
+    (log, failed) = (read_file("log") else "", entries()[1])
+    damaged = "{log[..log.size - 9]}\0{log[log.size - 8..]}"
+    write_file("log", damaged)
+    expect_refusal(arguments, "has lost its verdict")
+    expect read_file("log") == damaged
+
+    on_disk(() => io.rename(archived(failed.archived_as), "in1/again"))
+    _ = start_watcher()
+    wait(1s)
+    expect verdicts() == ["A 1 pass", "A 2 failed"]
+  })
+}
+
 fn log_lines() -> List<Text> { (read_file("log") else "").lines().map(line => copy line) }
 
 type Fate = kept | removed

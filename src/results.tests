@@ -126,6 +126,14 @@ test "a log that's rotated away is refused until it's put back" {
   expect results.judge(curve_file(1)) is none
 }
 
+test "a running watcher that refuses a damaged last verdict leaves it in the log" {
+  var results = log_with([1, 2])
+  damaged = io.read_text("log").replace(`"cycle":2`, "\"cycle\":\0")
+  io.save("log", damaged)
+  expect results.judge(curve_file(3)) fails Untrusted.lost_verdicts
+  expect io.read_text("log") == damaged
+}
+
 test "a verdict whose sync failed is never trusted, even if it can't be removed at first" {
   var results = log_with([1])
   Fs.failing_syncs = 1

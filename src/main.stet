@@ -55,6 +55,11 @@ type Folders = List<cli.File> where it.size > 0
 const grace = 10s
 
 fn prepare(options: Options) -> (Intake, Results) {
+  // A start that's refused changes no byte of the results log.
+  claim if fails {
+    io.Appender.cut_to never called and io.Appender.add never called
+  }
+
   tools = settings.json_file<Tools>(options.tools.path())
   (log, archive) = (options.results.path(), options.archive.path())
   for folder in options.folders { places.check_export(folder.path(), log, archive) }

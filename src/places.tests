@@ -150,12 +150,13 @@ test "a start that's refused keeps a damaged last verdict, and one that goes ahe
 fn log_lines() -> List<Text> { (read_file("log") else "").lines().map(line => copy line) }
 
 type Fate = kept | removed
+type Ending = whole | zeros | torn | unended
 
 test "whichever lines the log loses, it only starts if every archived cycle has its verdict" {
   set_time_limit(120s)
   files = [curve_file(1), curve_file(10), curve_file(1, "B"), curve_file(2, "B")]
   fates = List.filled_by(files.size, _ => each(Fate.all))
-  has_zeroed_end = each(false, true)
+  ending = each(Ending.all)
   on_line(() => {
     first = start_watcher()
     for file in files {
@@ -170,10 +171,18 @@ test "whichever lines the log loses, it only starts if every archived cycle has 
       if fates[index] is :kept { log.add("{line}\n") } else { lost.push(index) }
     }
 
-    write_file("log", if has_zeroed_end { log + "\0".repeat(500) } else { log })
+    log = match ending {
+      :whole => log
+      :zeros => log + "\0".repeat(500)
+      :torn => log + `{"time":"20`
+      :unended => log.trim_end()
+    }
+
+    write_file("log", log)
     second = start_watcher()
     wait(1s)
     expect second.exit_code() == if lost.is_empty() { none } else { 2 }
+    if not lost.is_empty() { expect read_file("log") == log }
     second.signal(:kill)
 
     // With no backup of the log, an operator can have those curves judged again.

@@ -170,6 +170,11 @@ pub fn Results.record(
     }
   }
 
+  // A log that's refused is left as it was.
+  claim if fails Untrusted(_) {
+    io.Appender.cut_to never called and io.Appender.add never called
+  }
+
   // A verdict is in the log before it's reported.
   claim if succeeds and result is some(new) {
     new == verdicts.judge(curve, tools) and append(judgment: new) returned _

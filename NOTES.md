@@ -21,6 +21,7 @@
 13. An `--ignore` pattern changes nothing for a file whose name it doesn't match.
 14. The watcher has no access outside the paths that it's given, and the report has none to change a
     file.
+15. A start that's refused changes no byte of the results log.
 
 ## Other rules
 - A curve file has README.md's format, in whole hundredths so that nothing is rounded.
@@ -75,7 +76,10 @@
 - The results log is synced at each start, and isn't copied.
 - Export folders are worked on side by side. So if they overlap, a file can be taken by both, and is
   then also logged as a repeated cycle.
-- A last line of the results log that a crash tore is removed. Any other damage stops the program.
+- A last line of the results log that a crash tore is removed, unless the log is refused. If the
+  disk fails just then, the start goes ahead with an error, and the next curve tries again. Any
+  other damage stops the program.
+- A start that's refused may leave a new, empty log where there was none.
 - It won't start if the archive has a curve of a configured tool whose cycle has no verdict in the
   log. It goes by the curves' names, so a lost line isn't noticed if its curve has gone too.
 - The windows are read at the start. Changing them takes a restart, and changes no earlier verdict.

@@ -163,6 +163,8 @@ The results log:
 - Reading the log only ever cuts off a last line that isn't a verdict, and that begins like one or
   with zeros. A failed append only takes back its own line. That the log then ends in a whole line
   is only tested.
+- A start that's refused neither cuts the log nor adds to it. Nor does a running watcher, once it
+  reads that the log is damaged or has lost verdicts.
 
 The archive:
 - Only the bytes of an accepted curve are archived, and only after its cycle's verdict is in the log

@@ -28,13 +28,13 @@ claim never uses files except [
 // Judges each tightening curve that appears in the export folders, exactly once.
 // To report on a shift, see `curvewatch-report --help`.
 data Options {
-  tools: cli.File,  // each tool's torque and angle windows, as JSON
-  results: cli.File,  // the log that verdicts are appended to
-  archive: cli.File,  // where judged curves are moved to
-  settle: Settle = 500ms,  // how long a file has to be left alone before it's read
+  tools: cli.File,                          // each tool's torque and angle windows, as JSON
+  results: cli.File,                        // the log that verdicts are appended to
+  archive: cli.File,                        // where judged curves are moved to
+  settle: Settle = 500ms,                   // how long a file has to be left alone before it's read
   max_bytes: MaxBytes = default_max_bytes,  // how large a file may be, and still be read
-  ignore: Patterns,  // a name that needn't be a curve's; * stands for anything
-  folders: Folders,  // the export folders to watch
+  ignore: Patterns,                         // a name not to warn of; * stands for anything
+  folders: Folders,                         // the export folders to watch
 }
 
 Options is cli.Cli {

@@ -26,7 +26,10 @@ pub fn open_results(log: Path, archive: Path, tools: Tools) -> Results {
     if io.exists("{archive}/{tool}") { archived[tool] = io.list_names("{archive}/{tool}") }
   }
 
-  opened = Results.open(log)
+  Results.open(log, opened => check_verdicts(opened, archived))
+}
+
+fn check_verdicts(opened: Results, archived: Map<Serial, List<Text>>) {
   for tool, names in archived {
     if not opened.has_tool(tool) and not names.is_empty() {
       fail error.other(
@@ -42,8 +45,6 @@ pub fn open_results(log: Path, archive: Path, tools: Tools) -> Results {
       }
     }
   }
-
-  opened
 }
 
 // The cycle of an archived curve, whose name is CYCLE-DIGEST.curve.

@@ -56,12 +56,25 @@ spec fn has_read_verdict(id: CurveId) -> Bool {
   }
 }
 
-// Whether this call has read the log from `start` to its end, apart from a last line that it cut
-// off, and has synced it.
+// Whether this call has read the log from `start` to its end, or to a torn last line, and has
+// synced it.
 spec fn has_read_from(start: Size) -> Bool {
   io.File.reader(at: start, max_bytes: system.no_limit) returned _
-    and (last io.Reader.read_until returned none or io.Appender.cut_to returned _)
+    and (last io.Reader.read_until returned none or is_torn returned true)
     and io.Appender.sync returned _
+}
+
+// Whether all that lies beyond `size` is the last line that was read, which began as a verdict does
+// and isn't one.
+spec fn is_only_torn_beyond(size: Int, log_size: Int) -> Bool {
+  last io.Reader.read_until returned some(line)
+    and read_entry(line) is none
+    and began_as_entry(line)
+    and log_size - size <= line.size + 1
+}
+
+spec fn cuts_only_a_torn_line(size: Int) -> Bool {
+  any io.open_appender(_, _, _, _) returned log { is_only_torn_beyond(size, log.size) }
 }
 
 // Whether this call has read all of the log that's new since its bookmark, or else the whole log.
@@ -112,8 +125,8 @@ fn Judged.has_all(self, other: Judged) -> Bool {
 
 pub type Results { path: Path, judged: Judged = Judged {}, bookmark: io.Bookmark? = none }
 
-// Reads the log, or creates it.
-pub fn Results.open(path: Path) -> Results {
+// Reads the log, or creates it. `check` may refuse it, and sees it before any of it is changed.
+pub fn Results.open<E>(path: Path, check: fn(Results) fails E = accept) -> Results {
   claim before io.open_appender(opened, _, _, _) { opened == path }
   claim if succeeds { result.path == path }
 
@@ -122,10 +135,26 @@ pub fn Results.open(path: Path) -> Results {
     has_read_from(0) and every id: CurveId { result.judged.has(id) == has_read_verdict(id) }
   }
 
-  var log = io.open_appender(path), judged = Judged {}
-  read_verdicts(edit log, 0, edit judged)
-  Results { path, judged, bookmark: log.into_bookmark() }
+  claim before io.Appender.cut_to(_, size) { cuts_only_a_torn_line(size) }
+  claim if fails {
+    io.Appender.cut_to never called and io.Appender.add never called
+  }
+
+  var log = io.open_appender(path), results = Results { path }
+  ending = read_verdicts(edit log, 0, edit results.judged)
+  check(results)
+
+  // The log may have changed by the time this fails, so it's too late to refuse the start.
+  mend(edit log, ending) catch e {
+    logging.error("can't mend the results log, and will try again", [("reason", "{e}")])
+    return results
+  }
+
+  results.bookmark = log.into_bookmark()
+  results
 }
+
+pub fn accept(_results: Results) {}
 
 pub fn Results.has_tool(self, tool: Serial) -> Bool { @judged.cycles.has(tool) }
 pub fn Results.has_cycle(self, id: CurveId) -> Bool { @judged.has(id) }
@@ -262,48 +291,46 @@ fn Results.begin_turn(edit self) -> io.Appender {
 
   claim if succeeds { has_caught_up() }
   claim before io.open_appender(path, _, _, _) { path == old @path }
+  claim before io.Appender.cut_to(_, size) { cuts_only_a_torn_line(size) }
 
   var log = io.open_appender(@path, @bookmark.take())
-  match log.change {
-    :same => {}
+  ending = match log.change {
+    :same => Ending.whole
     :grown(from) => read_verdicts(edit log, from, edit @judged)
     :other => {
       var found = Judged {}
-      read_verdicts(edit log, 0, edit found)
+      found_ending = read_verdicts(edit log, 0, edit found)
       if not found.has_all(@judged) { fail Untrusted.lost_verdicts }
       @judged = found
+      found_ending
     }
   }
 
+  mend(edit log, ending)
   log
 }
 
-// Adds the verdicts after `from` to `judged`, and leaves the log ending in a whole line.
-fn read_verdicts(edit log: io.Appender, from: Size, edit judged: Judged) {
+// An `unended` log's last verdict is whole, apart from its line ending.
+type Ending = whole | unended | torn(at: Size)
+
+// Adds the verdicts after `from` to `judged`. It changes no byte, since the log may yet be refused.
+fn read_verdicts(edit log: io.Appender, from: Size, edit judged: Judged) -> Ending {
   claim every id: CurveId {
     judged.has(id) == ((old judged).has(id) or has_read_verdict(id))
   }
 
   claim if succeeds { has_read_from(from) }
-  claim before io.Appender.add(_, added) { added == "\n" }
+  claim if succeeds and result is :torn(at) { is_only_torn_beyond(at, (old log).size) }
+  claim if is_torn returned true { fails or result is :torn(_) }
   claim before io.Reader.read_until(_, delimiter, _) { delimiter == '\n' }
 
-  // All that it ever cuts off is a last line that began as a verdict does, and isn't one.
-  claim before io.Appender.cut_to(_, size) {
-    last io.Reader.read_until returned some(line)
-      and read_entry(line) is none
-      and began_as_entry(line)
-      and (old log).size - size <= line.size + 1
-  }
-
-  var reader = log.file.reader(at: from), at: Int = from
+  var reader = log.file.reader(at: from), at: Int = from, ending = Ending.whole
   while reader.read_until('\n') is some(line) {
     end = at + line.size + 1
     if read_entry(line) is some(entry) {
       judged.add(CurveId { tool: entry.tool, cycle: entry.cycle })
     } else if end >= log.size and is_torn(line, has_ending: end == log.size) {
-      logging.warn("removing an unfinished line from the results log", [("at", "{at}")])
-      log.cut_to(at)
+      ending = :torn(at)
       break
     } else {
       fail Untrusted.damaged(at)
@@ -312,9 +339,24 @@ fn read_verdicts(edit log: io.Appender, from: Size, edit judged: Judged) {
     at = end
   }
 
-  if at > log.size { log.add("\n") }  // The last verdict is whole, apart from its line ending.
-
   // Whoever wrote these lines may have been killed before syncing them.
+  log.sync()
+  if ending is :whole and at > log.size { :unended } else { ending }
+}
+
+// Leaves the log ending in a whole line.
+fn mend(edit log: io.Appender, ending: Ending) {
+  claim before io.Appender.add(_, added) { added == "\n" }
+
+  match ending {
+    :whole => return
+    :unended => log.add("\n")
+    :torn(at) => {
+      logging.warn("removing an unfinished line from the results log", [("at", "{at}")])
+      log.cut_to(at)
+    }
+  }
+
   log.sync()
 }
 

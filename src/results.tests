@@ -164,6 +164,21 @@ test "a verdict that the disk didn't take is recorded at the next try" {
   expect logged_cycles() == [1, 2]
 }
 
+test "whichever call fails, a start changes nothing or goes ahead, and the log is mended" {
+  _ = log_with([1])
+  line = io.read_text("log")
+  left = each(line.trim_end(), line + `{"time":"20`)
+  io.save("log", left)
+  Fs.failing_calls = [each(0..40)]
+  var results = Results.open("log") catch _ {
+    expect Fs.files["log"] == left.bytes
+    return
+  }
+
+  Fs.failing_calls = []
+  expect results.judge(curve_file(2)) == :pass and logged_cycles() == [1, 2]
+}
+
 test "a file that's named as the log by mistake isn't emptied" {
   other = each(`{"A": {"torque": {"min": 2400, "max": 2600}}}`, "PK\u{3}\u{4}\0\0report")
   io.save("log", other)

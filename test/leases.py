@@ -97,12 +97,28 @@ def reused_name_elsewhere(line):
         assert line.files_in("archive/A") == sorted(map(curve, range(20)))
 
 
+def expect_plain_stop(line):
+    earlier = line.log()
+    line.watcher.terminate()
+    assert line.watcher.wait(11) == -signal.SIGTERM
+    assert line.log() == earlier + "curvewatch: stopped with work unfinished\n", line.log()
+
+
 def signal_during_a_stall(line):
     with line.lease("one/held", curve(1)):
         line.start()
+        assert becomes_true(15, line.stalls), line.log()
+        expect_plain_stop(line)
+    line.start()
+    assert becomes_true(15, lambda: not os.listdir(line.top / "one")), line.log()
+    assert line.verdicts() == [(1, "pass")] and "repeated" not in line.log()
+
+
+def signal_during_a_stalled_start(line):
+    with line.lease("results", ""):
+        line.start()
         time.sleep(2)
-        line.watcher.terminate()
-        assert line.watcher.wait(15) == -signal.SIGTERM
+        expect_plain_stop(line)
 
 
 def run(case):
@@ -116,7 +132,8 @@ def run(case):
 
 
 signal.signal(signal.SIGIO, signal.SIG_IGN)  # This is how Linux asks for a lease back.
-CASES = [curve_elsewhere, curve_beside, reused_name_elsewhere, signal_during_a_stall]
+CASES = [curve_elsewhere, curve_beside, reused_name_elsewhere, signal_during_a_stall,
+         signal_during_a_stalled_start]
 # With threads, one case's fork would have another's file open, and Linux would refuse its lease.
 with ProcessPoolExecutor(len(CASES)) as pool:
     list(pool.map(run, CASES))

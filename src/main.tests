@@ -164,6 +164,7 @@ test "a signal lets the file in hand finish, and leaves the rest of a backlog" {
     watcher.signal(signal)
     expect watcher.wait_for_exit(1s) == exit_code
     judged = verdicts().size
+    expect not watcher.stderr().contains("unfinished")
     expect 0 < judged <= earlier + 1 < backlog
     expect files_in("archive").size == judged and files_in("in1").size == backlog - judged
   })

@@ -1,6 +1,7 @@
 // The real main, while a file or a share doesn't answer.
 import io
 import sim
+import unix
 import server/scenarios {
   HostProcess, becomes_true, main_host, read_file, set_disk_fault, start_command, wait, write_file,
 }
@@ -70,6 +71,26 @@ test "a share that stops between a verdict and its file's removal doesn't stop a
     wait(1s)
     expect verdicts() == ["A 6 pass", "A 7 pass"] and files_in("in1").is_empty()
     expect files_in("archive") == [curve_file(6), curve_file(7)]
+  })
+}
+
+test "whatever is stuck, each signal ends the program in 10 seconds, with one plain line" {
+  (signal, exit_code) = each((unix.SignalKind.term, 143), (:int, 130), (:hup, 129))
+  place = each("in1", "in1/station", "in1/station/a", "log", "archive")
+  is_stuck_at_start = each(false, true)
+  on_line(() => {
+    write_file("in1/station/a", curve_file(1))
+    write_file("log", "")
+    on_disk(() => io.make_folders("archive"))
+    if is_stuck_at_start { set_disk_fault(:stalled(place)) }
+    watcher = start_watcher()
+    wait(100ms)
+    if not is_stuck_at_start { set_disk_fault(:stalled(place)) }
+    wait(20s)
+    earlier = watcher.stderr()
+    watcher.signal(signal)
+    expect watcher.wait_for_exit(10100ms) == exit_code
+    expect watcher.stderr() == "{earlier}curvewatch: stopped with work unfinished\n"
   })
 }
 

@@ -82,6 +82,8 @@
 - A start that's refused may leave a new, empty log where there was none.
 - It won't start if the archive has a curve of a configured tool whose cycle has no verdict in the
   log. It goes by the curves' names, so a lost line isn't noticed if its curve has gone too.
+- A signal that comes while the start is still reading its files ends the program at once, with the
+  same "stopped with work unfinished" as in a stall. A second Ctrl-C ends it at once, in silence.
 - The windows are read at the start. Changing them takes a restart, and changes no earlier verdict.
 
 ### Reports

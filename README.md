@@ -51,7 +51,8 @@ The trailer needs its line ending. The verdict is a line in results.jsonl, folde
   verdict, the program won't start. Put the log back, or move that cycle's curves to an export
   folder to have them judged again.
 - It runs until SIGINT, SIGTERM or SIGHUP. It exits with 2 if it can't start, and with 1 if the
-  results log is damaged or loses verdicts while it runs. During a stall, a signal takes 10 seconds.
+  results log is damaged or loses verdicts while it runs. During a stall, a signal takes up to 10
+  seconds, and the program says that it "stopped with work unfinished". The next start finishes it.
 
 ## Reporting on a shift
 ```sh

@@ -85,6 +85,11 @@ class Line:
         assert becomes_true(5, lambda: "watching" in self.log())
         time.sleep(1)
 
+    def stop_during_stall(self):
+        self.watcher.terminate()
+        assert self.watcher.wait(11) == -signal.SIGTERM
+        assert self.log().endswith("\ncurvewatch: stopped with work unfinished\n")
+
     # Stops the watcher, and returns what a report prints.
     def report(self, *arguments, seconds=15):
         self.watcher.kill()
@@ -175,8 +180,7 @@ def stuck_removal(line, call="rename"):
     time.sleep(0.5)
     line.stall("one")
     assert line.judges("two/a", 7, seconds=2)
-    line.watcher.terminate()
-    assert line.watcher.wait(15) == -signal.SIGTERM
+    line.stop_during_stall()
     line.stall("nothing")
     line.start()
     assert becomes_true(2, lambda: not files_in("one"))
@@ -193,6 +197,7 @@ def stuck_watch(line):
     os.mkdir("one/new")
     time.sleep(1)
     assert line.judges("two/a", 1, seconds=2) and line.judges("one/a", 2, seconds=15)
+    line.stop_during_stall()
 
 
 def slow_share(line, place="one", delay=6):

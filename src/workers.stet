@@ -73,7 +73,7 @@ fn watch(folder: Int, path: Path) {
 
 // Returns whether the folder was moved or removed, in which case another may have its name by now.
 fn watch_until_lost(folder: Int, path: Path) -> Bool {
-  var tree = file_watch.watch_tree(path, []) catch e {
+  var tree = tasks.uncanceled(forever, () => file_watch.watch_tree(path, [])) catch e {
     if not tasks.is_canceled() { Exports.note_watch(folder, e.unquoted()) }
     return false
   }

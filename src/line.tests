@@ -2,10 +2,10 @@
 import io
 import json
 import server/scenarios {
-  CommandResult, HostProcess, main_host, read_file, run_command, start_command,
+  CommandResult, HostProcess, main_host, read_file, run_command, start_command, wait, write_file,
 }
 import ./curvewatch-report/main as report
-import ./examples { tools_json }
+import ./examples { curve_file, tools_json }
 import ./main
 import ./results { Entry }
 
@@ -38,6 +38,19 @@ pub fn run_report(options: Str) -> CommandResult {
 // Acts on the machine's files, as a controller or an operator would.
 pub fn on_disk<R>(f: fn() -> R fails io.Error) -> R {
   main_host().run_function(() => f() catch e { panic("the test's own file call failed: {e}") })
+}
+
+// A controller closes each cycle in turn under one name, 2 seconds apart. Only cycle 2 fails.
+pub fn send(name: Str, last_cycle: Int) {
+  for cycle in 1..=last_cycle {
+    write_file(name, curve_file(cycle, torque: if cycle == 2 { 900 } else { 2500 }))
+    wait(2s)
+  }
+}
+
+// The verdicts that `send` should lead to.
+pub fn sent(last_cycle: Int) -> List<Text> {
+  List.filled_by(last_cycle, at => "A {at + 1} {if at == 1 { "failed" } else { "pass" }}")
 }
 
 pub fn entries() -> List<Entry> {

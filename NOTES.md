@@ -70,7 +70,8 @@
 - A verdict that couldn't be synced is removed from the log, and its curve is judged again. Until
   the removal works, which is tried every 2 seconds, nothing else is judged.
 - An export folder has to exist at the start. If it goes away later, the others carry on, and it's
-  watched again when it comes back.
+  watched again within a second of coming back. Its path is looked up four times a second, and if it
+  names another folder, that one is watched instead, and the old one's files are left.
 - The archive can't overlap an export folder, and the results log can't be inside one. If a mount or
   a later link hides the overlap from the start's check, archived curves are left where they are.
 - The results log is synced at each start, and isn't copied.

@@ -35,7 +35,8 @@ The trailer needs its line ending. The verdict is a line in results.jsonl, folde
  "file":"exports/any-name.csv","archived_as":"NR-1042/18231-DIGEST.curve"}
 ```
 
-- Name as many export folders as you like. Their subfolders are watched too.
+- Name as many export folders as you like. Their subfolders are watched too. If a path comes to name
+  another folder, that one is watched within a second.
 - A file is read once it has been closed and left alone for `--settle`, which is 500ms by default.
   Lower that if a controller reuses one name faster, or it will overwrite curves before they're
   read. Raise it above a controller's pauses if it overwrites files without emptying them first.
@@ -195,6 +196,8 @@ Reports:
   calls. No real network share has been tried.
 - The whole watcher, against a plain model, on generated writes, renames, removals and kills, with
   and without `--ignore`. test/ignore.py has real files with odd names, among 50,000 ignored ones.
+- That a replaced export folder is watched, whether it or a folder above it was moved or removed, or
+  a link was repointed. No mount has been tried.
 - That a link inside a given folder can't lead the watcher out of it, by test/confined.sh.
 - Two copies that share a log, and the refusal of overlapping folders or a log that lost lines.
 - Kills, power cuts, failing disks, and a controller that renames or rewrites a file between any two
@@ -219,6 +222,7 @@ Reports:
     slow to list. With 50 stuck at once in one export folder, the rest of that folder waits.
   - A subfolder that's already stuck when it appears can block its export folder's watch. The curves
     beside it then wait for a scan: up to 10 seconds at first, and 3 after that.
+  - An export folder that's replaced while it doesn't answer isn't noticed until it does.
   - There are 255 threads. Each export folder's watch takes one, up to 128, beyond which they share.
     Each stuck file takes one, and a dead share usually one or two. If they run out, all work waits,
     with an error.

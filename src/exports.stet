@@ -59,6 +59,7 @@ type Step = look(Text) | survey(Text) | end_scan | pick_due | judge(Text, io.Sta
 pub locked port Exports = Export {
   notice,
   note_watch,
+  start_over,
   next_job,
   check,
   time_job,
@@ -110,6 +111,16 @@ fn Export.note_watch(edit self, folder: Int, take fault: Text?) {
   if fault is none or fault != @watch_fault { @needs_scan = true }
   @watch_fault = fault
   news_of(folder).wake_all()
+}
+
+// The path names another folder now, so what was known of the old one's files no longer counts.
+fn Export.start_over(edit self, _folder: Int) {
+  @stalls.abandon_all()
+  @schedule.clear()
+  @changes = []
+  @changed = Set()
+  @steps = []
+  @listing = Map()
 }
 
 // Logs any new stall, and returns when to check again.

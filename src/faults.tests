@@ -57,7 +57,7 @@ fn files_in_archive() -> List<Text> {
 
 type Meddling = rename | rewrite_same_cycle | overwrite_with_next | replace_with_next | begin_next
 
-const last_operation = 130
+const last_operation = 150
 
 test "a controller can rename or rewrite a file between any two of the program's file calls" {
   set_time_limit(120s)

@@ -57,23 +57,24 @@ table Absence | time: Duration {
 type Replacements = List<(Way, Absence)> where it.size <= 4
 
 // The export folder is line/exports, where line is a link. A process stays in each old folder.
-fn replace_folder(way: Way, absence: Duration, old_name: Str) {
+fn replace_folder(way: Way, absence: Duration, number: Int) {
+  old_path: Path = "old{number}"
   on_disk(() => match way {
-    :move_it | :move_and_return => io.rename("line/exports", "./{old_name}")
+    :move_it | :move_and_return => io.rename("line/exports", old_path)
     :remove_it => io.remove("line/exports")
-    :move_above => io.rename("lines", "./{old_name}")
+    :move_above => io.rename("lines", old_path)
     :remove_above => io.remove_tree("lines")
     :repoint_link => io.remove("line")
   })
 
   wait(absence)
   on_disk(() => match way {
-    :move_and_return => io.rename("./{old_name}", "line/exports")
+    :move_and_return => io.rename(old_path, "line/exports")
     :move_it | :remove_it => io.make_folders("line/exports")
     :move_above | :remove_above | :repoint_link => {
-      io.make_folders("lines/{old_name}/exports")
-      io.remove("line")
-      file_details.make_symlink("lines/{old_name}", "line")
+      io.make_folders("lines/{number}/exports")
+      if way is not :repoint_link { io.remove("line") }
+      file_details.make_symlink_below(io.Folder.open_to_edit("."), "line", "lines/{number}")
     }
   })
 }
@@ -90,7 +91,7 @@ test "however a path comes to name a folder, it's watched in a second" (changes:
     _ = start_on("line/exports")
     for cycle, (way, absence) in changes {
       _held = on_disk(() => io.Folder.open_to_read("line/exports"))
-      replace_folder(way, absence.time, "old{cycle}")
+      replace_folder(way, absence.time, cycle)
       wait(1s)
       on_disk(() => io.save("line/exports/curve.csv", curve_file(cycle)))
       wait(800ms)

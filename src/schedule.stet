@@ -90,6 +90,8 @@ pub fn Schedule.restart(
   @files[name] = Tracked { seen, changed_at: now, due: now + wait, complaint }
 }
 
+pub fn Schedule.clear(edit self) { self = Schedule.new(@settle) }
+
 pub fn Schedule.forget(edit self, name: Str) { _ = @files.swap_remove(name) }
 
 // The file has been removed, so a close that no event reported doesn't hold up its successor.

@@ -257,10 +257,11 @@ test "a stall that lasts for days opens no more files, and is reported no more" 
   })
 }
 
-// Lets the calls that are waiting for in1 through, and stalls it again at the next pause point.
-fn answer_briefly() {
+// Lets in1 answer until the program's nth file call. A stalled call takes most of a second to see
+// that it may go on, and meanwhile the program looks up its folders' paths, so n has to vary.
+fn answer_briefly(operation: Int) {
   _ = sim.pause_at_file_operation(
-    1,
+    operation,
     1m,
     () => {
       set_disk_fault(:ok)
@@ -286,7 +287,7 @@ test "a share that only answers every 6 seconds has its curves judged, oldest fi
     set_disk_fault(:stalled("in1"))
     for round in 0..300 {
       wait(6s)
-      answer_briefly()
+      answer_briefly(1 + round % 9)
       if round == 4 { expect verdicts().is_empty() }  // So it really is slow.
     }
 

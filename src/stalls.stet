@@ -65,9 +65,16 @@ pub fn Stalls.begin(edit self, name: Str, is_probe: Bool) -> Int {
   @last_id
 }
 
-pub fn Stalls.time_from(edit self, id: Int, since: MonotonicTime?) { @jobs[id].since = since }
+// The jobs that are under way go on, but they hold nothing up, and their answers no longer count.
+pub fn Stalls.abandon_all(edit self) { self = Stalls { last_id: @last_id } }
 
-pub fn Stalls.set_aside(edit self, id: Int, name: Str) { @jobs[id].aside = name }
+pub fn Stalls.time_from(edit self, id: Int, since: MonotonicTime?) {
+  if edit @jobs.get(id) is some(job) { job.since = since }
+}
+
+pub fn Stalls.set_aside(edit self, id: Int, name: Str) {
+  if edit @jobs.get(id) is some(job) { job.aside = name }
+}
 
 // A controller that reuses a name mustn't lose its next curves to a file that's no longer there.
 pub fn Stalls.replace_file(edit self, name: Str) {
@@ -76,10 +83,11 @@ pub fn Stalls.replace_file(edit self, name: Str) {
   }
 }
 
-pub fn Stalls.is_replaced(self, id: Int) -> Bool { @jobs[id].is_replaced }
+// Whether another file has the job's name now, or the job was abandoned.
+pub fn Stalls.is_replaced(self, id: Int) -> Bool { @jobs.get(id)?.is_replaced else true }
 
 pub fn Stalls.end(edit self, id: Int, now: MonotonicTime) {
-  ended = @jobs.swap_remove(id) else panic("a job only ends once")
+  ended = @jobs.swap_remove(id) else return
   if not ended.is_probe { return }
   took = ended.waited(now)
   is_back = took < stall_time and @reported.swap_remove(ended.name)

@@ -3,17 +3,17 @@
 // won't do, since it doesn't cover adding a watch, or a rename under this program's file limits.
 import cli
 import cores
-import file_watch
 import io
 import logging
 import tasks
 import ./curves { Flaw }
-import ./exports { Answer, Complaint, Export, Exports, Job, check_interval, news_of, scan_interval }
+import ./exports { Answer, Complaint, Export, Exports, Job, check_interval, news_of }
 import ./intake { Busy, InArchive, Intake, Progress, TooLarge }
 import ./patterns { Ignored }
 import ./results { Untrusted }
 import ./stalls
 import ./verdicts { UnknownTool }
+import ./watches
 
 type Duty = watch(thread: Int) | work(Job)
 
@@ -21,9 +21,6 @@ locked port Threads = cores.Crew<Duty>
 
 // Any more folders share these threads for their watches, which leaves the rest for jobs.
 const max_watch_threads = 128
-
-// A watch waits this long between reports, or a busy writer would cause a turn for each write.
-const gather_time = 10ms
 
 // Returns once the task is canceled, and the jobs in hand have ended.
 pub fn follow(folders: [cli.File], settle: Duration, ignored: Ignored, intake: Intake) {
@@ -37,7 +34,7 @@ pub fn follow(folders: [cli.File], settle: Duration, ignored: Ignored, intake: I
       },
       duty => match duty {
         :watch(thread) => tasks.each_index(folders.size, folder => {
-          if folder % max_watch_threads == thread { watch(folder, folders[folder].path()) }
+          if folder % max_watch_threads == thread { watches.watch(folder, folders[folder].path()) }
         })
         :work(job) => work(job, folders[job.folder].path(), intake)
       },
@@ -62,33 +59,6 @@ fn supervise(folder: Int) {
       while Exports.next_job(folder) is some(job) { start(:work(job)) }
       _ = news.wait(Exports.check(folder) - Clock.monotonic())
     })
-  }
-}
-
-fn watch(folder: Int, path: Path) {
-  while not tasks.is_canceled() {
-    if not watch_until_lost(folder, path) { _ = tasks.sleep(scan_interval) }
-  }
-}
-
-// Returns whether the folder was moved or removed, in which case another may have its name by now.
-fn watch_until_lost(folder: Int, path: Path) -> Bool {
-  var tree = tasks.uncanceled(forever, () => file_watch.watch_tree(path, [])) catch e {
-    if not tasks.is_canceled() { Exports.note_watch(folder, e.unquoted()) }
-    return false
-  }
-
-  Exports.note_watch(folder, none)
-  loop {
-    changes = tree.next() catch e {
-      logging.error("lost the watch on a folder", [("reason", "{e}")])
-      return false
-    } else return false
-
-    has_ended = changes.any(change => change.kind is :watch_ended)
-    Exports.notice(folder, changes)
-    if has_ended { return true }
-    _ = tasks.sleep(gather_time)
   }
 }
 

@@ -1,0 +1,106 @@
+#!/usr/bin/env python3
+# A controller reuses one name every 2 seconds, whatever goes on around it, and $PROGRAM has to judge
+# each curve. The cases run side by side, each in a folder of its own.
+import json
+import os
+import subprocess
+import time
+from concurrent.futures import ProcessPoolExecutor
+from contextlib import contextmanager
+from pathlib import Path
+
+WINDOWS = {"torque": {"min": 2400, "max": 2600}, "angle": {"min": 8000, "max": 10000}}
+PLACES = ["--results", "results", "--archive", "archive"]
+
+
+def curve(cycle, tool="A"):
+    torque = 900 if (tool, cycle) == ("A", 2) else 2500
+    return f"tool,{tool}\ncycle,{cycle}\ntorque,angle\n10,20\n{torque},9000\nsamples,2\n"
+
+
+def wait_for(is_done, seconds):
+    deadline = time.monotonic() + seconds
+    while not is_done():
+        assert time.monotonic() < deadline, Path("err").read_text()[-2000:]
+        time.sleep(0.02)
+
+
+@contextmanager
+def watching(folder):
+    os.makedirs(folder, exist_ok=True)
+    with open("err", "w") as err:
+        watcher = subprocess.Popen([os.environ["PROGRAM"], "--tools", "tools", *PLACES, folder],
+                                   stderr=err)
+    try:
+        wait_for(lambda: "watching" in Path("err").read_text(), 30)
+        yield
+    finally:
+        watcher.kill()
+        watcher.wait()
+
+
+def send(name, last_cycle):
+    for cycle in range(1, last_cycle + 1):
+        Path(name).write_text(curve(cycle))
+        time.sleep(2)
+    entries = map(json.loads, Path("results").read_text().split("\n")[:-1])
+    judged = [(entry["cycle"], entry["verdict"]) for entry in entries if entry["tool"] == "A"]
+    assert judged == [(n, "fail" if n == 2 else "pass") for n in range(1, last_cycle + 1)], judged
+
+
+def folder_above_replaced():
+    with watching("line/exports"):
+        time.sleep(1)
+        os.rename("line", "line.old")
+        os.makedirs("line/exports")
+        time.sleep(1)
+        Path("line.old/exports/curve.csv").write_text(curve(21))
+        send("line/exports/curve.csv", 20)
+        assert Path("line.old/exports/curve.csv").read_text() == curve(21)
+
+
+def away_for_a_second(absence=1):
+    with watching("in"):
+        time.sleep(1)
+        os.rename("in", "in.old")
+        time.sleep(absence)
+        os.mkdir("in")
+        send("in/curve.csv", 10)
+
+
+def away_for_an_instant():
+    away_for_a_second(absence=0)
+
+
+def made_again_while_held():
+    with watching("in"):
+        time.sleep(1)
+        os.open("in", os.O_RDONLY)
+        os.rmdir("in")
+        os.mkdir("in")
+        send("in/curve.csv", 10)
+
+
+def link_repointed():
+    os.mkdir("first")
+    os.symlink("first", "in")
+    with watching("in"):
+        time.sleep(1)
+        os.mkdir("second")
+        os.symlink("second", "link")
+        os.rename("link", "in")
+        send("in/curve.csv", 10)
+
+
+def run(case):
+    os.mkdir(TOP / case.__name__)
+    os.chdir(TOP / case.__name__)
+    Path("tools").write_text(json.dumps({"A": WINDOWS, "B": WINDOWS}))
+    case()
+
+
+TOP = Path.cwd()
+CASES = [folder_above_replaced, away_for_a_second, away_for_an_instant, made_again_while_held,
+         link_repointed]
+with ProcessPoolExecutor(len(CASES)) as pool:
+    list(pool.map(run, CASES))

@@ -28,8 +28,8 @@ CALLS = ON_FILE | ON_NAME
 RECEIVE, SEND = 0xC0502100, 0xC0182101
 
 
-def curve(cycle, torque=2500):
-    return f"tool,A\ncycle,{cycle}\ntorque,angle\n10,20\n{torque},9000\nsamples,2\n"
+def curve(cycle, torque=2500, tool="A"):
+    return f"tool,{tool}\ncycle,{cycle}\ntorque,angle\n10,20\n{torque},9000\nsamples,2\n"
 
 
 def becomes_true(seconds, is_done):
@@ -69,7 +69,7 @@ class Line:
         self.hangs, self.delay, self.watcher = lambda call, path: False, None, None
         for folder in ["one/station", "two"]:
             os.makedirs(folder)
-        Path("tools").write_text(json.dumps({"A": WINDOWS}))
+        Path("tools").write_text(json.dumps({"A": WINDOWS, "B": WINDOWS}))
 
     def launch(self, *command):
         ours, theirs = socket.socketpair()
@@ -80,8 +80,8 @@ class Line:
                 stdout=subprocess.PIPE, stderr=err, text=True,
                 preexec_fn=lambda: install_filter(theirs))
 
-    def start(self):
-        self.launch(os.environ["PROGRAM"], "--tools", "tools", "one", "two")
+    def start(self, *options):
+        self.launch(os.environ["PROGRAM"], "--tools", "tools", *options, "one", "two")
         assert becomes_true(5, lambda: "watching" in self.log())
         time.sleep(1)
 
@@ -90,10 +90,21 @@ class Line:
         assert self.watcher.wait(11) == -signal.SIGTERM
         assert self.log().endswith("\ncurvewatch: stopped with work unfinished\n")
 
-    # Stops the watcher, and returns what a report prints.
-    def report(self, *arguments, seconds=15):
+    def kill(self):
         self.watcher.kill()
         self.watcher.wait()
+
+    # A controller closes each cycle in turn under one name, and each has to be judged.
+    def send(self, name, last_cycle):
+        for cycle in range(1, last_cycle + 1):
+            Path(name).write_text(curve(cycle, 900 if cycle == 2 else 2500))
+            time.sleep(2)
+        expected = [(n, "fail" if n == 2 else "pass") for n in range(1, last_cycle + 1)]
+        assert self.verdicts() == expected, self.verdicts()
+
+    # Stops the watcher, and returns what a report prints.
+    def report(self, *arguments, seconds=15):
+        self.kill()
         self.launch(Path(os.environ["BIN"], "curvewatch-report"), *arguments)
         printed = self.watcher.communicate(timeout=seconds)[0]
         assert self.watcher.returncode == 1
@@ -125,9 +136,9 @@ class Line:
     def stall(self, place, calls=CALLS.values()):
         self.hangs = lambda call, path: call in calls and f"{path}/".startswith(f"{place}/")
 
-    def verdicts(self):
-        lines = Path("results").read_text().split("\n")[:-1]
-        return [(entry["cycle"], entry["verdict"]) for entry in map(json.loads, lines)]
+    def verdicts(self, tool="A"):
+        entries = map(json.loads, Path("results").read_text().split("\n")[:-1])
+        return [(entry["cycle"], entry["verdict"]) for entry in entries if entry["tool"] == tool]
 
     def log(self):
         return Path("err").read_text()
@@ -215,6 +226,20 @@ def slow_subfolder(line):
     slow_share(line, "one/station", delay=5)
 
 
+def beside_status_files(line):
+    line.kill()
+    for count in range(200):
+        Path(f"one/station/{count}.log").write_text("ready")
+    Path("one/station/old.csv").write_text(curve(1, tool="B"))
+    os.utime("one/station/old.csv", (time.time() - 3600,) * 2)
+    line.delay = 0.02
+    line.stall("one/station")
+    line.start("--ignore", "*.log")
+    time.sleep(4)
+    line.send("one/curve.csv", 30)
+    assert line.verdicts("B") == [(1, "pass")] and ".log" not in line.log()
+
+
 def leave_file(name):
     Path(name).write_text("notes")
     os.utime(name, (0, 0))
@@ -240,8 +265,7 @@ def report_as_share_stops(line):
     os.mkdir("one/station2")
     for name in names + ["two/a"]:
         leave_file(name)
-    line.watcher.kill()
-    line.watcher.wait()
+    line.kill()
     for answers in itertools.count():
         asked = set()
 
@@ -284,15 +308,14 @@ def run(case):
     except AssertionError as failure:
         raise AssertionError(f"{case.__name__}:\n{line.log()}") from failure
     finally:
-        line.watcher.kill()
-        line.watcher.wait()
+        line.kill()
     print(f"{case.__name__} passed in {time.monotonic() - began:.0f} s", flush=True)
 
 
 TOP = Path.cwd()
 CASES = [stuck_removal, stuck_unlink, stuck_watch, dead_file, dead_share, dead_subfolder, slow_share,
-         slow_subfolder, report_on_dead_share, ignoring_on_dead_share, report_as_share_stops,
-         report_on_slow_share]
+         slow_subfolder, beside_status_files, report_on_dead_share, ignoring_on_dead_share,
+         report_as_share_stops, report_on_slow_share]
 chosen = [case for case in CASES if case.__name__ in sys.argv[1:]] or CASES
 with ProcessPoolExecutor(len(chosen)) as pool:
     list(pool.map(run, chosen))

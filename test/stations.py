@@ -48,6 +48,21 @@ def send(name, last_cycle):
     assert judged == [(n, "fail" if n == 2 else "pass") for n in range(1, last_cycle + 1)], judged
 
 
+def backlog_beside():
+    os.makedirs("in/a")
+    os.makedirs("in/b")
+    for cycle in range(1, 30_001):
+        Path(f"in/b/{cycle}.csv").write_text(curve(cycle, "B"))
+    with watching("in"):
+        send("in/a/curve.csv", 10)
+        wait_for(lambda: not any(os.scandir("in/b")), 300)
+    report = subprocess.run([Path(os.environ["BIN"], "curvewatch-report"), *PLACES, "in"],
+                            stdout=subprocess.PIPE, text=True, timeout=120)
+    assert (report.returncode, report.stdout.splitlines()) == (1, [
+        "tool A: 9 pass, 1 fail", "  2 fail: torque 900 below 2400", "tool B: 30000 pass, 0 fail",
+        "verdicts: 30010, findings: 1"]), report
+
+
 def folder_above_replaced():
     with watching("line/exports"):
         time.sleep(1)
@@ -100,7 +115,7 @@ def run(case):
 
 
 TOP = Path.cwd()
-CASES = [folder_above_replaced, away_for_a_second, away_for_an_instant, made_again_while_held,
-         link_repointed]
+CASES = [backlog_beside, folder_above_replaced, away_for_a_second, away_for_an_instant,
+         made_again_while_held, link_repointed]
 with ProcessPoolExecutor(len(CASES)) as pool:
     list(pool.map(run, CASES))

@@ -240,6 +240,31 @@ def beside_status_files(line):
     assert line.verdicts("B") == [(1, "pass")] and ".log" not in line.log()
 
 
+# The share has a backlog in many subfolders, so the watch takes a long time to walk it too.
+def beside_slow_tree(line, delay=0.02, share="one/station", station="one", is_moved_in=False):
+    for count in range(400):
+        os.makedirs(f"tree/{count % 100}", exist_ok=True)
+        Path(f"tree/{count % 100}/{count}.csv").write_text(curve(count, tool="B"))
+    os.makedirs(station, exist_ok=True)
+    if not is_moved_in:
+        line.kill()
+    line.delay = delay
+    line.stall(share)
+    os.rename("tree", share)
+    if not is_moved_in:
+        line.start()
+    line.send(f"{station}/curve.csv", 40)
+    assert line.verdicts("B") and "error" not in line.log()
+
+
+def beside_slower_tree(line):
+    beside_slow_tree(line, 0.2, "one/station/share", "one/station/other")
+
+
+def beside_new_slow_tree(line):
+    beside_slow_tree(line, station="one/other", is_moved_in=True)
+
+
 def leave_file(name):
     Path(name).write_text("notes")
     os.utime(name, (0, 0))
@@ -314,8 +339,9 @@ def run(case):
 
 TOP = Path.cwd()
 CASES = [stuck_removal, stuck_unlink, stuck_watch, dead_file, dead_share, dead_subfolder, slow_share,
-         slow_subfolder, beside_status_files, report_on_dead_share, ignoring_on_dead_share,
-         report_as_share_stops, report_on_slow_share]
+         slow_subfolder, beside_status_files, beside_slow_tree, beside_slower_tree,
+         beside_new_slow_tree, report_on_dead_share, ignoring_on_dead_share, report_as_share_stops,
+         report_on_slow_share]
 chosen = [case for case in CASES if case.__name__ in sys.argv[1:]] or CASES
 with ProcessPoolExecutor(len(chosen)) as pool:
     list(pool.map(run, chosen))

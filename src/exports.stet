@@ -8,6 +8,7 @@ import unix
 import ./patterns { Ignored }
 import ./schedule { Schedule }
 import ./stalls { Stalls }
+import ./writers { Writers }
 
 // Listing the folder finds what no event reports, such as another machine's writes to a share.
 pub const scan_interval = 10s
@@ -79,6 +80,7 @@ pub type Export {
   schedule: Schedule,
   next_scan: MonotonicTime,
   stalls: Stalls = Stalls.new(),
+  writers: Writers = Writers.new(),
   changes: List<unix.Change> = [],
   needs_scan: Bool = false,
   // The names that have changed, and haven't been looked at since.
@@ -117,6 +119,7 @@ fn Export.note_watch(edit self, folder: Int, take fault: Text?) {
 fn Export.start_over(edit self, _folder: Int) {
   @stalls.abandon_all()
   @schedule.clear()
+  @writers = Writers.new()
   @changes = []
   @changed = Set()
   @steps = []
@@ -169,7 +172,7 @@ fn Export.plan_turn(edit self, now: MonotonicTime) {
     if change.kind is :watch_ended | :events_lost | :unreadable {
       @needs_scan = true
     } else {
-      @schedule.notice(change)
+      @writers.notice(change)
       if change.is_folder { continue }
       name = system.decode_file_name(change.name)
       if change.kind is :created | :moved_here { @stalls.replace_file(name) }
@@ -188,7 +191,7 @@ fn Export.continue_turn(edit self, now: MonotonicTime) -> (Text, Action)? {
     match step {
       :look(name) => if not @stalls.holds(name) {
         _ = @changed.swap_remove(name)
-        return (name, :look(@schedule.awaits_close(name)))
+        return (name, :look(@writers.awaits_close(name)))
       }
       :survey(name) => if not @stalls.holds(name) { return (name, :survey) }
       :end_scan => @end_scan(now)
@@ -223,7 +226,7 @@ fn Export.end_scan(edit self, now: MonotonicTime) {
   }
 
   @faults = faults
-  @schedule.match_listing(listing, now)
+  @schedule.match_listing(listing, @writers, now)
   @next_scan = now + if @stalls.is_idle() { scan_interval } else { stalled_scan_interval }
 }
 
@@ -239,7 +242,8 @@ fn Export.finish(edit self, folder: Int, job: Job, take answer: Answer) -> Job? 
 
 fn Export.apply(edit self, name: Str, take answer: Answer, now: MonotonicTime) {
   match answer {
-    :looked(seen, is_closed) => @schedule.restart(name, seen, now, is_closed)
+    :looked(seen, is_closed) =>
+      @schedule.restart(name, seen, now, @writers.awaits_close(name) and not is_closed)
     :gone => @schedule.forget(name)
     :found_file(seen) => @listing[name] = seen
     :found_folder(entries) => for entry in reverse entries {
@@ -248,7 +252,10 @@ fn Export.apply(edit self, name: Str, take answer: Answer, now: MonotonicTime) {
     :found_fault(fault) => _ = @new_faults.add(fault)
     :nothing => {}
     // If the job was passed over, a controller may have begun the name's next file by now.
-    :taken => if not @changed.has(name) { @schedule.finish(name) }
+    :taken => if not @changed.has(name) {
+      @schedule.forget(name)
+      @writers.forget(name)  // A close that no event reported mustn't hold up that next file.
+    }
     :changed => _ = @changed.add(name)
     :turned_down(complaint) => {
       @complain(name, complaint)

@@ -1,8 +1,7 @@
 // Decides when each file in one export folder is worth reading. Names only matter here: they say
 // where to look, and nothing about which curve a file holds.
 import io
-import system
-import unix
+import ./writers { Writers }
 
 // How long to wait for a close after a write. Some writes have none, such as truncating by name or
 // setting the modification time.
@@ -20,72 +19,25 @@ type Tracked {
   complaint: Text? = none,
 }
 
-pub type Schedule {
-  settle: Duration,
-  files: Map<Text, Tracked> = Map(),
-  // The files that were written to and not closed since. Linux only tells a file's owner whether
-  // it's open, so for another user's files this is all there is to go on. A listing leaves it
-  // alone, since it can miss a file that's being renamed.
-  unclosed: Set<Text> = Set(),
-  unclosed_move: Move? = none,
-}
-
-// A rename that's carrying unclosed files. Each tail is what follows the renamed name in a file's
-// path, so it's empty if the file itself was renamed.
-data Move { id: Int, tails: List<Text> }
+pub type Schedule { settle: Duration, files: Map<Text, Tracked> = Map() }
 
 pub fn Schedule.new(settle: Duration) -> Schedule { Schedule { settle } }
 
-// Follows which files are being written. Call `restart` for the name afterward.
-pub fn Schedule.notice(edit self, change: unix.Change) {
-  // When a folder arrives, the watch makes up a write and a close for each of its files.
-  if change.was_listed { return }
-  name = system.decode_file_name(change.name)
-  match change.kind {
-    :written => @unclosed.add(name)
-    :created | :closed_after_write | :removed => @unclosed.swap_remove(name)
-    :moved_away => @move_away(name, change)
-    :moved_here => {
-      @unclosed.swap_remove(name)
-      if @unclosed_move is some(move) and move.id == change.move_id {
-        for tail in move.tails { @unclosed.add("{name}{tail}") }
-      }
-    }
-    :metadata_changed | :watch_ended | :events_lost | :unreadable => {}
-  }
-}
-
-fn Schedule.move_away(edit self, name: Str, change: unix.Change) {
-  var tails = List<Text>()
-  if @unclosed.has(name) { tails.push("") }
-  if change.is_folder {
-    for file in @unclosed {
-      if file.strip_prefix("{name}/") is some(below) { tails.push("/{below}") }
-    }
-  }
-
-  for tail in tails { _ = @unclosed.swap_remove("{name}{tail}") }
-  if not tails.is_empty() { @unclosed_move = Move { id: change.move_id, tails } }
-}
-
-pub fn Schedule.awaits_close(self, name: Str) -> Bool { @unclosed.has(name) }
-
-// Starts the file's wait over, because something has happened to it. `is_closed` means that Linux
-// says so, whatever the events were.
+// Starts the file's wait over, because something has happened to it.
 pub fn Schedule.restart(
   edit self,
   name: Str,
   seen: io.Stat,
   now: MonotonicTime,
-  is_closed: Bool = false,
+  awaits_close: Bool,
 ) {
   claim @files.get(name) is some(file)
     and file.seen == seen
     and now + @settle <= file.due <= now + max(close_wait, @settle)
 
-  claim if is_closed { @files.get(name) is some(file) and file.due == now + @settle }
+  claim if not awaits_close { @files.get(name) is some(file) and file.due == now + @settle }
 
-  wait = if @awaits_close(name) and not is_closed { max(close_wait, @settle) } else { @settle }
+  wait = if awaits_close { max(close_wait, @settle) } else { @settle }
   complaint = @files.get(name)?.complaint
   @files[name] = Tracked { seen, changed_at: now, due: now + wait, complaint }
 }
@@ -93,12 +45,6 @@ pub fn Schedule.restart(
 pub fn Schedule.clear(edit self) { self = Schedule.new(@settle) }
 
 pub fn Schedule.forget(edit self, name: Str) { _ = @files.swap_remove(name) }
-
-// The file has been removed, so a close that no event reported doesn't hold up its successor.
-pub fn Schedule.finish(edit self, name: Str) {
-  @forget(name)
-  _ = @unclosed.swap_remove(name)
-}
 
 // Whether a listed file has kept its time to be read, or has a new one if it's new or changed.
 spec fn Schedule.follows_listing(
@@ -118,7 +64,12 @@ spec fn Schedule.follows_listing(
 }
 
 // Takes in a listing of all the folder's files, which shows the changes that no event reported.
-pub fn Schedule.match_listing(edit self, listing: Map<Text, io.Stat>, now: MonotonicTime) {
+pub fn Schedule.match_listing(
+  edit self,
+  listing: Map<Text, io.Stat>,
+  writers: Writers,
+  now: MonotonicTime,
+) {
   claim every name, stat in listing { @follows_listing(old self, name, stat, now) }
 
   @files.retain((name, _) => listing.has(name))
@@ -131,7 +82,7 @@ pub fn Schedule.match_listing(edit self, listing: Map<Text, io.Stat>, now: Monot
       }
     }
 
-    if @files.get(name)?.seen != stat { @restart(name, stat, now) }
+    if @files.get(name)?.seen != stat { @restart(name, stat, now, writers.awaits_close(name)) }
   }
 }
 

@@ -1,3 +1,6 @@
+import system
+import unix
+
 fn at(time: Duration) -> MonotonicTime { MonotonicTime.distant_past() + time }
 
 fn stat(modified: Int) -> io.Stat {
@@ -14,59 +17,72 @@ fn Schedule.names_due(self, time: Duration) -> List<Text> {
   @due_files(at(time)).map(file => file.0)
 }
 
-fn Schedule.event(edit self, kind: unix.ChangeKind, name: Str, time: Duration, move_id: Int = 0) {
-  @notice(unix.Change { id: 1, kind, name: copy name.bytes, move_id })
-  if kind is :moved_away { @forget(name) } else { @restart(name, stat(0), at(time)) }
+fn Schedule.event(
+  edit self,
+  edit writers: Writers,
+  kind: unix.ChangeKind,
+  name: Str,
+  time: Duration,
+  move_id: Int = 0,
+) {
+  writers.notice(unix.Change { id: 1, kind, name: copy name.bytes, move_id })
+  if kind is :moved_away { return @forget(name) }
+  @restart(name, stat(0), at(time), writers.awaits_close(name))
 }
 
 test "a file is due once it has been closed and left alone" {
-  var schedule = Schedule.new(1s)
-  schedule.event(:written, "a", 0s)
+  var schedule = Schedule.new(1s), writers = Writers.new()
+  schedule.event(edit writers, :written, "a", 0s)
   expect schedule.next_due() == at(close_wait)
-  schedule.event(:closed_after_write, "a", 5s)
+  schedule.event(edit writers, :closed_after_write, "a", 5s)
   expect schedule.names_due(5999ms).is_empty() and schedule.names_due(6s) == ["a"]
 }
 
 test "a rename carries an open file's wait to its new name, and only that file's" {
-  var schedule = Schedule.new(1s)
-  schedule.event(:written, "a", 0s)
-  schedule.event(:moved_away, "a", 0s, move_id: 5)
-  schedule.event(:moved_here, "b", 0s, move_id: 5)
+  var schedule = Schedule.new(1s), writers = Writers.new()
+  schedule.event(edit writers, :written, "a", 0s)
+  schedule.event(edit writers, :moved_away, "a", 0s, move_id: 5)
+  schedule.event(edit writers, :moved_here, "b", 0s, move_id: 5)
   expect schedule.next_due() == at(close_wait)
-  schedule.event(:moved_here, "b", 0s, move_id: 6)
+  schedule.event(edit writers, :moved_here, "b", 0s, move_id: 6)
   expect schedule.next_due() == at(1s)
 }
 
 test "a write with no close holds a file for a minute, through a listing, but not its successor" {
-  var schedule = Schedule.new(1s)
-  schedule.event(:written, "a", 0s)
-  schedule.match_listing(Map.of_pairs([("a", stat(1))]), at(10s))
+  var schedule = Schedule.new(1s), writers = Writers.new()
+  schedule.event(edit writers, :written, "a", 0s)
+  schedule.match_listing(Map.of_pairs([("a", stat(1))]), writers, at(10s))
   expect schedule.next_due() == at(70s)
-  schedule.event(each(:created, :removed), "a", 20s)
+  schedule.event(edit writers, each(:created, :removed), "a", 20s)
   expect schedule.next_due() == at(21s)
 }
 
 test "a close that was never reported doesn't hold the next file of that name" {
-  var schedule = Schedule.new(1s)
-  schedule.event(:written, "a", 0s)
-  schedule.finish("a")
-  schedule.match_listing(Map.of_pairs([("a", stat(1))]), at(70s))
+  var schedule = Schedule.new(1s), writers = Writers.new()
+  schedule.event(edit writers, :written, "a", 0s)
+  schedule.forget("a")
+  writers.forget("a")
+  schedule.match_listing(Map.of_pairs([("a", stat(1))]), writers, at(70s))
   expect schedule.next_due() == at(71s)
 }
 
 test "a listing adds what's new or changed, oldest first, and drops what's gone" {
-  var schedule = Schedule.new(1s)
-  schedule.match_listing(Map.of_pairs([("a", stat(3)), ("b", stat(2)), ("c", stat(1))]), at(0s))
+  var schedule = Schedule.new(1s), writers = Writers.new()
+  schedule.match_listing(
+    Map.of_pairs([("a", stat(3)), ("b", stat(2)), ("c", stat(1))]),
+    writers,
+    at(0s),
+  )
   expect schedule.names_due(1s) == ["c", "b", "a"]
   for name in ["a", "b"] { schedule.turn_down(name, at(5s)) }
-  schedule.match_listing(Map.of_pairs([("a", stat(3)), ("b", stat(4))]), at(10s))
+  schedule.match_listing(Map.of_pairs([("a", stat(3)), ("b", stat(4))]), writers, at(10s))
   expect schedule.next_due() == at(11s) and schedule.names_due(14s) == ["b"]
   expect schedule.names_due(1h) == ["b", "a"]  // It's older, but it was turned down.
 }
 
 test "a file that's turned down is read again, ever more seldom" {
-  var schedule = Schedule.new(1s), now = at(1s), reads = 0
-  schedule.event(:moved_here, "a", 0s)
+  var schedule = Schedule.new(1s), writers = Writers.new(), now = at(1s), reads = 0
+  schedule.event(edit writers, :moved_here, "a", 0s)
   while now < at(24h * 365) {
     schedule.turn_down("a", now)
     now = schedule.next_due() else panic("it's still due")
@@ -77,8 +93,8 @@ test "a file that's turned down is read again, ever more seldom" {
 }
 
 test "retries get further apart, but never stop" {
-  var schedule = Schedule.new(1s), now = at(1s), waits = List<Duration>()
-  schedule.event(:moved_here, "a", 0s)
+  var schedule = Schedule.new(1s), writers = Writers.new(), now = at(1s), waits = List<Duration>()
+  schedule.event(edit writers, :moved_here, "a", 0s)
   for _ in 0..10 {
     schedule.retry_later("a", now)
     due = schedule.next_due() else panic("it's still due")
@@ -90,9 +106,9 @@ test "retries get further apart, but never stop" {
 }
 
 test "a complaint is news once, however often the file grows" {
-  var schedule = Schedule.new(1s)
-  schedule.event(:written, "a", 0s)
+  var schedule = Schedule.new(1s), writers = Writers.new()
+  schedule.event(edit writers, :written, "a", 0s)
   expect schedule.complain("a", "short")
-  schedule.event(:written, "a", 1s)
+  schedule.event(edit writers, :written, "a", 1s)
   expect not schedule.complain("a", "short") and schedule.complain("a", "malformed")
 }

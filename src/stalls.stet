@@ -4,8 +4,7 @@
 // The next job normally waits for it, which keeps the oldest version of a cycle first. But if it's
 // late, the folder around it is probed. An answer shows that it isn't the whole share that's slow
 // or dead, and the job is then passed over.
-//
-// A name here is a path below the export folder, whose own name is "".
+import ./names { is_below, parent }
 
 // How long a job may go without an answer before it's late.
 pub const patience = 1s
@@ -46,16 +45,6 @@ fn Pending.is_in_the_way(self) -> Bool { not @is_probe and not @is_passed_over }
 
 fn Pending.holds(self, name: Str) -> Bool {
   (name == @name and not @is_replaced) or @aside == name or (@is_probe and is_below(name, @name))
-}
-
-fn is_below(name: Str, folder: Str) -> Bool {
-  if folder.is_empty() { not name.is_empty() } else { name.starts_with("{folder}/") }
-}
-
-fn parent(name: Str) -> Str? {
-  if name.is_empty() { return none }
-  (folder, last) = name.cut_last('/')
-  if last is none { "" } else { folder }
 }
 
 // Returns the job's id.

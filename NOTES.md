@@ -22,6 +22,7 @@
 14. The watcher has no access outside the paths that it's given, and the report has none to change a
     file.
 15. A start that's refused changes no byte of the results log.
+16. A backlog or a slow share in one subfolder doesn't hold up the curves outside it.
 
 ## Other rules
 - A curve file has README.md's format, in whole hundredths so that nothing is rounded.
@@ -39,8 +40,11 @@
   one that the watcher "can't take", or cause "can't tell if files are open". The warning that a
   file is still open for writing is an "incomplete file", so an ignored one doesn't get it.
 - The argument after `--ignore` is its pattern, even if it begins with a dash.
-- Of several complete versions of a cycle that are due together in one export folder, the oldest is
-  judged.
+- Of several complete versions of a cycle that are due together directly in one folder, the oldest
+  is judged. Between folders, it's whichever is reached first.
+- The folders of an export folder are worked on side by side, a file at a time in each. Up to 8 are
+  at work at once, or as few as 2 if there are over 12 export folders, and the rest take turns. One
+  with no more than 3 new files doesn't queue behind those with a backlog.
 - A file or subfolder that hasn't answered for a second is passed over, if the folder around it can
   be listed within 4 seconds, or in a tenth of the time that it has waited. Like an open file, it
   then isn't among the versions that are due. Its call is never given up, so it's taken when it
@@ -54,9 +58,11 @@
 - A file that Linux won't say is open or closed is taken all the same. By the time the first one in
   an export folder is read, or is seen being written, "can't tell if files are open" is logged, once
   for each export folder and run.
-- Folders are also listed every 10 seconds, or every 3 while something in them is stuck. That finds
-  other machines' writes to a network share. For those, only `--settle` and the trailer show that
-  the writer has finished.
+- Folders are also listed every 10 seconds, each once the folder above it has been. That finds other
+  machines' writes to a network share. For those, only `--settle` and the trailer show that the
+  writer has finished.
+- While a slow or stuck subfolder holds up the watch, the other folders are listed twice a second
+  instead, or less often if that would take over a fifth of a folder's time.
 - An archived curve is named SERIAL/CYCLE-DIGEST.curve, by the first 16 digits of its SHA-256. It's
   a new file, which may be on another disk, and doesn't keep the export's owner or times.
 - A file is renamed to .curvewatch-… just before it's removed. If a crash leaves one, it's taken

@@ -40,13 +40,16 @@ The trailer needs its line ending. The verdict is a line in results.jsonl, folde
 - A file is read once it has been closed and left alone for `--settle`, which is 500ms by default.
   Lower that if a controller reuses one name faster, or it will overwrite curves before they're
   read. Raise it above a controller's pauses if it overwrites files without emptying them first.
+- A backlog or a slow share in one subfolder doesn't hold up the curves outside it. But a folder's
+  own files are taken oldest first, so **a backlog in a station's own folder can still cost it
+  curves, if it reuses a name.** Unread ignored files count toward that backlog.
 - Incomplete and invalid files, and those of unknown tools, stay where they are. So do files over
   `--max-bytes`, which by default is 64000000, or about five million samples. A repeated cycle is
   archived beside the first. Standard error reports all of these, and each verdict.
 - `--ignore PATTERN` quiets the files that aren't exports. See "Ignoring other files", below.
 - A file or share that stops answering is reported once, as "not answering", and its curves are
-  taken when it's back. Other export folders aren't held up, and the curves beside a stuck file wait
-  for about a second.
+  taken when it's back. Other folders aren't held up, and the curves beside a stuck file wait for
+  about a second.
 - **Don't rotate or trim the results log.** It's the record of which cycles have been judged. To
   start afresh, name a new log and a new archive together. If it has lost an archived curve's
   verdict, the program won't start. Put the log back, or move that cycle's curves to an export
@@ -190,7 +193,8 @@ Reports:
 
 ## What's only tested
 - That every complete curve is found and judged, whatever its name, and that a bad file, a missing
-  folder or another folder's backlog doesn't hold it up.
+  folder, or a backlog or a slow share in another folder or subfolder doesn't hold it up.
+  test/stations.py has a real backlog, and slow/shares.py has slow subfolders.
 - All that's said here about stalls. A share, a subfolder and a file are stopped at each step in the
   simulator. test/leases.py uses real leases, and slow/shares.py holds up the program's real system
   calls. No real network share has been tried.
@@ -218,14 +222,17 @@ Reports:
 - Some waits remain:
   - A results log, an archive or a standard error that doesn't answer holds up everything, and an
     export folder that doesn't answer at the start holds up the start.
-  - Stuck files are passed over one at a time, at about a second each, or longer on a share that's
-    slow to list. With 50 stuck at once in one export folder, the rest of that folder waits.
-  - A subfolder that's already stuck when it appears can block its export folder's watch. The curves
-    beside it then wait for a scan: up to 10 seconds at first, and 3 after that.
+  - A folder's stuck files are passed over one at a time, at about a second each, or longer on a
+    share that's slow to list. With about 50 stuck at once in one folder, the rest of it waits, and
+    so does the rest of its export folder if they lie directly in that.
+  - With 8 of an export folder's subfolders slow at once, a curve elsewhere in it waits for one of
+    them to finish a file.
+  - A subfolder that's slow or stuck when it's first seen can hold up its export folder's watch. The
+    curves outside it are then found by scans, which adds about half a second to `--settle`.
   - An export folder that's replaced while it doesn't answer isn't noticed until it does.
   - There are 255 threads. Each export folder's watch takes one, up to 128, beyond which they share.
-    Each stuck file takes one, and a dead share usually one or two. If they run out, all work waits,
-    with an error.
+    Each stuck file takes one, a slow share up to 8, and a dead share usually one or two. If they
+    run out, all work waits, with an error.
   - If Linux won't interrupt a call, as on some FUSE shares, the program can't fully exit until
     that call ends.
 - A report waits for a log or an archive that doesn't answer. Opening a folder takes up to three
@@ -235,7 +242,7 @@ Reports:
   another of them. The report can't be built with a call that changes a file, but nothing confines
   what it reads, since looking its paths up at the start would hang it on a dead share. Its code
   uses no others. Neither check is a sandbox against code that has taken a program over.
-- Each export folder can have a file in memory at once, and one more for each that's stuck.
+- Each export folder can have up to 8 files in memory at once, and one more for each that's stuck.
 - If the program is killed between writing a verdict and syncing or removing it, and the disk also
   fails to save that line, a later run can still read it from the system's cache and trust it. After
   a disk error on the results log, restart the machine and not just the program. If the line is

@@ -1,65 +1,38 @@
 // Decides what to do next in each export folder. It makes no calls on files, since any of those may
 // hang: it hands them out as jobs, and takes in their answers whenever they come.
-import io
+//
+// Each folder in it has a lane of its own. A few lanes are at work at once, and the rest take
+// turns.
 import logging
 import system
 import tasks
 import unix
+import ./jobs { Action, Answer, Complaint, Job }
+import ./lanes { Lane, blind_scan_interval }
+import ./names { parent }
 import ./patterns { Ignored }
-import ./schedule { Schedule }
 import ./stalls { Stalls }
+import ./turns { Turns }
 import ./writers { Writers }
-
-// Listing the folder finds what no event reports, such as another machine's writes to a share.
-pub const scan_interval = 10s
-
-// While something is stuck, the watch may be stuck on it too, and then only scans find new curves.
-const stalled_scan_interval = 3s
-
-// How long a backlog may keep the folder's changes waiting.
-const turn_length = 1s
 
 // How often to ask whether the jobs that are under way are late.
 pub const check_interval = 250ms
 
-// As in Linux's own queue, further changes are dropped, and a scan makes up for them.
-const max_changes = 16_384
+// A watch that hasn't been heard from for this long is held up, as by walking a slow subfolder.
+const watch_patience = check_interval * 2
 
-pub data Job { folder: Int, id: Int, name: Text, action: Action }
+// How long a lane may keep its thread while others wait.
+const visit_length = 50ms
 
-pub type Action =
-  | look(awaits_close: Bool)  // at a name that has changed
-  | survey                    // one name of a scan
-  | judge(seen: io.Stat)
-  | probe
-
-pub type Answer =
-  | looked(file: io.Stat, is_closed: Bool)
-  | gone
-  | found_file(io.Stat)
-  | found_folder(entries: List<Text>)
-  | found_fault(Text)
-  | nothing
-  | taken
-  | changed
-  | turned_down(Complaint)
-  | put_off(Complaint)
-
-// `can_be_ignored` is for what's to be expected of a file that isn't an export.
-pub data Complaint {
-  level: logging.Level,
-  message: LogLine,
-  reason: LogLine,
-  can_be_ignored: Bool = false,
-}
-
-// A turn looks at what has changed, scans if it's time to, and takes the files that are due.
-type Step = look(Text) | survey(Text) | end_scan | pick_due | judge(Text, io.Stat)
+// With this many jobs waiting for the log, one more would only make a new curve's wait longer.
+const max_heavy_queue = 2
+const max_light_queue = 3
 
 // Each operation's first argument is the folder's place on the command line.
 pub locked port Exports = Export {
   notice,
   note_watch,
+  hear_from_watch,
   start_over,
   next_job,
   check,
@@ -74,56 +47,145 @@ const news = tasks.Notify.new()
 // This is woken when the folder may have a job, or a new time for its next check.
 pub fn news_of(folder: Int) -> tasks.Notify { news.derive(folder) }
 
+type Standing =
+  | resting(since: MonotonicTime, due: MonotonicTime?)
+  | queued
+  | working(until: MonotonicTime)
+
+type Seat { lane: Lane, standing: Standing }
+
 pub type Export {
   shown_path: Text,
+  settle: Duration,
   ignored: Ignored,
-  schedule: Schedule,
-  next_scan: MonotonicTime,
+  max_busy: Int,
+  seats: Map<Text, Seat>,
+  watch_heard_at: MonotonicTime,
   stalls: Stalls = Stalls.new(),
   writers: Writers = Writers.new(),
-  changes: List<unix.Change> = [],
-  needs_scan: Bool = false,
-  // The names that have changed, and haven't been looked at since.
-  changed: Set<Text> = Set(),
-  // The rest of this turn, last step first.
-  steps: List<Step> = [],
-  turn_end: MonotonicTime = MonotonicTime.distant_past(),
-  // What the next scan to end has found so far.
-  listing: Map<Text, io.Stat> = Map(),
-  new_faults: Set<Text> = Set(),
-  // What went wrong in the last scan, so that a lasting fault is only logged once.
-  faults: Set<Text> = Set(),
-  watch_fault: Text? = none,
+  // A heavy lane is one with a backlog. The light ones get every other visit, however many there
+  // are of each.
+  light: Turns = Turns.new(),
+  heavy: Turns = Turns.new(),
+  favors_light: Bool = true,
+  // When to see whether any resting lane has work.
+  alarm: MonotonicTime = MonotonicTime.distant_past(),
   has_doubted: Bool = false,
 }
 
+// At most `max_busy` lanes are at work at once.
+pub fn Export.new(path: Path, settle: Duration, ignored: Ignored, max_busy: Int) -> Export {
+  (seats, watch_heard_at) = (top_seat(settle), Clock.monotonic())
+  Export { shown_path: path.display(), settle, ignored, max_busy, seats, watch_heard_at }
+}
+
 // The first scan follows the start of the watch, unless that's stuck.
-pub fn Export.new(path: Path, settle: Duration, ignored: Ignored) -> Export {
-  next_scan = Clock.monotonic() + stalls.patience
-  Export { shown_path: path.display(), ignored, schedule: Schedule.new(settle), next_scan }
+fn top_seat(settle: Duration) -> Map<Text, Seat> {
+  now = Clock.monotonic()
+  lane = Lane.new("", settle, next_scan: now + blind_scan_interval)
+  Map.of_pairs([("", Seat { lane, standing: :resting(now, none) })])
 }
 
 fn Export.notice(edit self, folder: Int, take changes: List<unix.Change>) {
-  if @changes.size < max_changes { @changes.append(changes) } else { @needs_scan = true }
+  for change in changes {
+    if change.kind is :watch_ended | :events_lost | :unreadable {
+      @scan_all()
+      continue
+    }
+
+    @writers.notice(change)
+    if change.is_folder { continue }
+    name = system.decode_file_name(change.name)
+    lane = parent(name) else continue
+    if not @seats.has(lane) { @scan(lane) }
+    @seats[lane].lane.notice(name, is_another_file: change.kind is :created | :moved_here)
+    @wake(lane)
+  }
+
   news_of(folder).wake_all()
 }
 
 // A scan follows each new watch, so that no file can arrive unseen between the two.
 fn Export.note_watch(edit self, folder: Int, take fault: Text?) {
-  if fault is none or fault != @watch_fault { @needs_scan = true }
-  @watch_fault = fault
+  if fault is none or fault != @seats[""].lane.watch_fault { @scan_all() }
+  @seats[""].lane.watch_fault = fault
   news_of(folder).wake_all()
 }
+
+fn Export.hear_from_watch(edit self, _folder: Int) { @watch_heard_at = Clock.monotonic() }
 
 // The path names another folder now, so what was known of the old one's files no longer counts.
 fn Export.start_over(edit self, _folder: Int) {
   @stalls.abandon_all()
-  @schedule.clear()
+  @seats = top_seat(@settle)
   @writers = Writers.new()
-  @changes = []
-  @changed = Set()
-  @steps = []
-  @listing = Map()
+  @light = Turns.new()
+  @heavy = Turns.new()
+  @alarm = MonotonicTime.distant_past()
+}
+
+// Has the folder scanned, and gives it a lane if it's new.
+fn Export.scan(edit self, name: Str) {
+  now = Clock.monotonic()
+  edit seat = @seats.get_or_insert_by(name, () => {
+    Seat { lane: Lane.new(name, @settle, now), standing: :resting(now, none) }
+  })
+
+  seat.lane.needs_scan = true
+  @wake(name)
+}
+
+fn Export.scan_all(edit self) {
+  for name in @seats.keys() { @scan(name) }
+}
+
+fn Export.wake(edit self, name: Str) {
+  if @seats[name].standing is :resting(_, _) { @enqueue(name) }
+}
+
+fn Export.end_visit(edit self, name: Str) {
+  if @seats[name].standing is :working(_) { @enqueue(name) }
+}
+
+fn Export.enqueue(edit self, name: Str) {
+  @seats[name].standing = :queued
+  if @seats[name].lane.has_backlog(Clock.monotonic()) { @heavy.add(name) } else { @light.add(name) }
+}
+
+// A subfolder's scan waits for the folder above to be listed, or a dead share would take a thread
+// for each of its subfolders. But with no events to go by, it can't wait out that folder's rest.
+fn Export.scan_time(self, name: Str, now: MonotonicTime) -> MonotonicTime? {
+  lane = @seats[name].lane
+  if lane.needs_scan { return MonotonicTime.distant_past() }
+  is_blind = now - @watch_heard_at >= watch_patience
+  if parent(name) is some(folder) and @seats.get(folder) is some(seat) {
+    above = seat.lane
+    is_awaited = not is_blind or above.listed_at < above.next_blind_scan <= now
+    if is_awaited and above.listed_at <= lane.listed_at { return none }
+  }
+
+  if is_blind { lane.next_blind_scan } else { lane.next_scan }
+}
+
+// Work that was already due when the lane began to rest is held by a stuck job.
+fn Export.wake_time(self, name: Str, now: MonotonicTime) -> MonotonicTime? {
+  :resting(since, due) = @seats[name].standing else return none
+  scan = @scan_time(name, now)
+  time = min(try (due else scan), try (scan else due))
+  if time <= since { since + check_interval } else { time }
+}
+
+fn Export.wake_due(edit self, now: MonotonicTime) {
+  if now < @alarm { return }
+  blind_at = @watch_heard_at + watch_patience
+  var ready = List<Text>(), alarm = if now < blind_at { blind_at } else { now + watch_patience }
+  for name, _ in @seats {
+    time = @wake_time(name, now) else continue
+    if time <= now { ready.push(name) } else { alarm = min(alarm, time) }
+  }
+
+  @alarm = alarm
+  for name in ready { @wake(name) }
 }
 
 // Logs any new stall, and returns when to check again.
@@ -134,8 +196,8 @@ fn Export.check(edit self, _folder: Int) -> MonotonicTime {
     logging.warn("not answering", [("path", "{path}")])
   }
 
-  if not @stalls.is_idle() { return now + check_interval }
-  min(@next_scan, @schedule.next_due() else @next_scan)
+  if @stalls.is_idle() { return @alarm }
+  min(@alarm, now + if @is_any_waiting() { visit_length } else { check_interval })
 }
 
 fn Export.time_job(edit self, _folder: Int, id: Int, since: MonotonicTime?) {
@@ -155,121 +217,102 @@ fn Export.doubt(edit self, _folder: Int) {
 
 // Whoever gets a job has to do it, and pass its answer to `finish`.
 fn Export.next_job(edit self, folder: Int) -> Job? {
-  (name, action) = try @next_action(Clock.monotonic())
-  Job { folder, id: @stalls.begin(name, is_probe: action is :probe), name, action }
+  now = Clock.monotonic()
+  @wake_due(now)
+  @next_probe(folder, now) else @next_visit(folder, now)
 }
 
-fn Export.next_action(edit self, now: MonotonicTime) -> (Text, Action)? {
-  if @stalls.wanted_probe(now) is some(name) { return (name, :probe) }
-  if not @stalls.has_room() { return none }
-  if @continue_turn(now) is some(next) { return next }
-  @plan_turn(now)
-  @continue_turn(now)
+fn Export.next_probe(edit self, folder: Int, now: MonotonicTime) -> Job? {
+  name = try @stalls.wanted_probe(now)
+  Job { folder, id: @stalls.begin(name, lane: none), name, action: :probe }
 }
 
-fn Export.plan_turn(edit self, now: MonotonicTime) {
-  for change in replace(edit @changes, []) {
-    if change.kind is :watch_ended | :events_lost | :unreadable {
-      @needs_scan = true
-    } else {
-      @writers.notice(change)
-      if change.is_folder { continue }
-      name = system.decode_file_name(change.name)
-      if change.kind is :created | :moved_here { @stalls.replace_file(name) }
-      @changed.add(name)
+fn Export.first_of(self, queue: Turns) -> Text? {
+  queue.first(name => @stalls.has_room(name, @max_busy))
+}
+
+fn Export.is_any_waiting(self) -> Bool { (@first_of(@light) else @first_of(@heavy)) is not none }
+
+fn Export.next_visit(edit self, folder: Int, now: MonotonicTime) -> Job? {
+  queueing = @stalls.count_queueing()
+  if queueing >= max_light_queue { return none }
+  loop {
+    light = @first_of(@light)
+    may_be_heavy = queueing < max_heavy_queue or (light is not none and not @favors_light)
+    heavy = if may_be_heavy { @first_of(@heavy) } else { none }
+    is_light = light is not none and (@favors_light or heavy is none)
+    name = try if is_light { light } else { heavy }
+    if is_light { @light.remove(name) } else { @heavy.remove(name) }
+    @seats[name].standing = :working(until: now + visit_length)
+    if @next_in_lane(folder, name, now) is some(job) {
+      @favors_light = not is_light
+      return job
     }
   }
-
-  @steps = [:pick_due]
-  if replace(edit @needs_scan, false) or now >= @next_scan { @steps += [:end_scan, :survey("")] }
-  for name in reverse @changed.keys() { @steps.push(:look(name)) }
 }
 
-// A name that's held is left for a later turn.
-fn Export.continue_turn(edit self, now: MonotonicTime) -> (Text, Action)? {
-  while @steps.pop() is some(step) {
-    match step {
-      :look(name) => if not @stalls.holds(name) {
-        _ = @changed.swap_remove(name)
-        return (name, :look(@writers.awaits_close(name)))
-      }
-      :survey(name) => if not @stalls.holds(name) { return (name, :survey) }
-      :end_scan => @end_scan(now)
-      :pick_due => @pick_due(now)
-      :judge(name, seen) => if now < @turn_end and not @stalls.holds(name) {
-        return (name, :judge(seen))
-      }
-    }
+// If the lane has nothing to do, it rests.
+fn Export.next_in_lane(edit self, folder: Int, lane: Str, now: MonotonicTime) -> Job? {
+  if @stalls.is_busy_in(lane) { return none }
+  is_scan_due = @scan_time(lane, now) is some(time) and time <= now
+  edit seat = @seats[lane]
+  if seat.lane.next_action(edit @stalls, @writers, is_scan_due, now) is some((name, action)) {
+    return Job { folder, id: @stalls.begin(name, lane), name, action }
+  }
+
+  due = seat.lane.next_due(now)
+  seat.standing = :resting(now, due)
+  if seat.lane.is_gone and due is none and not lane.is_empty() and not @stalls.has_jobs_in(lane) {
+    _ = @seats.swap_remove(lane)
+  } else if @wake_time(lane, now) is some(time) {
+    @alarm = min(@alarm, time)
   }
 
   none
 }
 
-// A file that's held is left out now, since its job may be done with it by the time its step comes.
-fn Export.pick_due(edit self, now: MonotonicTime) {
-  @turn_end = now + turn_length
-  for (name, seen) in reverse @schedule.due_files(now) {
-    if not @stalls.holds(name) and not @changed.has(name) { @steps.push(:judge(name, seen)) }
-  }
-}
-
-fn Export.end_scan(edit self, now: MonotonicTime) {
-  var listing = replace(edit @listing, Map()), faults = replace(edit @new_faults, Set())
-  if @watch_fault is some(fault) { faults.add(fault) }
-  for fault in faults.difference(@faults) {
-    logging.error("can't watch a folder", [("reason", "{fault}")])
-  }
-
-  // A file that hasn't answered isn't gone.
-  for (name, seen) in @schedule.files_where(name => @stalls.hides(name)) {
-    if not listing.has(name) { listing[name] = seen }
-  }
-
-  @faults = faults
-  @schedule.match_listing(listing, @writers, now)
-  @next_scan = now + if @stalls.is_idle() { scan_interval } else { stalled_scan_interval }
-}
-
 // Returns the next job, so that the same thread can go on with it.
 fn Export.finish(edit self, folder: Int, job: Job, take answer: Answer) -> Job? {
-  now = Clock.monotonic()
-  if not @stalls.is_replaced(job.id) { @apply(job.name, answer, now) }
+  (now, alarm) = (Clock.monotonic(), @alarm)
+  (lane, was_taken) = (@stalls.lane_of(job.id), answer is :taken)
+  if lane is some(name) and not @stalls.is_replaced(job.id) { @apply(name, job.name, answer, now) }
   @stalls.end(job.id, now)
-  next = @next_job(folder)
-  if next is none { news_of(folder).wake_all() }
+  var next = @next_probe(folder, now)
+  if lane is some(name) {
+    @wake(name)
+    may_stay = @seats[name].standing is :working(until) and now < until and not was_taken
+    if next is none and may_stay and @stalls.has_room(name, @max_busy) {
+      next = @next_in_lane(folder, name, now)
+    } else {
+      @end_visit(name)
+    }
+  } else {
+    for name in @stalls.lanes_passed_over() { @end_visit(name) }
+  }
+
+  if next is none { next = @next_visit(folder, now) }
+  has_room = @stalls.count_queueing() < max_heavy_queue
+  if next is none or @alarm < alarm or (has_room and @is_any_waiting()) {
+    news_of(folder).wake_all()
+  }
+
   next
 }
 
-fn Export.apply(edit self, name: Str, take answer: Answer, now: MonotonicTime) {
-  match answer {
-    :looked(seen, is_closed) =>
-      @schedule.restart(name, seen, now, @writers.awaits_close(name) and not is_closed)
-    :gone => @schedule.forget(name)
-    :found_file(seen) => @listing[name] = seen
-    :found_folder(entries) => for entry in reverse entries {
-      @steps.push(:survey(if name.is_empty() { entry } else { "{name}/{entry}" }))
-    }
-    :found_fault(fault) => _ = @new_faults.add(fault)
-    :nothing => {}
-    // If the job was passed over, a controller may have begun the name's next file by now.
-    :taken => if not @changed.has(name) {
-      @schedule.forget(name)
-      @writers.forget(name)  // A close that no event reported mustn't hold up that next file.
-    }
-    :changed => _ = @changed.add(name)
-    :turned_down(complaint) => {
-      @complain(name, complaint)
-      @schedule.turn_down(name, now)
-    }
-    :put_off(complaint) => {
-      @complain(name, complaint)
-      @schedule.retry_later(name, now)
-    }
+fn Export.apply(edit self, lane: Str, name: Str, take answer: Answer, now: MonotonicTime) {
+  if answer is :found_folder { @scan(name) }
+  if answer is :listed(_) | :no_folder | :cant_list(_) { @alarm = min(@alarm, now + visit_length) }
+
+  // A subfolder may be slow, so only its own lane asks about it.
+  if edit answer is :listed(names) {
+    names.retain(entry => not (@seats.get(entry) is some(seat) and not seat.lane.is_gone))
   }
+
+  complaint = @seats[lane].lane.apply(name, answer, edit @writers, now) else return
+  @complain(name, complaint)
 }
 
-fn Export.complain(edit self, name: Str, complaint: Complaint) {
-  if not @schedule.complain(name, complaint.reason.text()) { return }
+fn Export.complain(self, name: Str, complaint: Complaint) {
   if complaint.can_be_ignored and @ignored.has(name) { return }
   file = "{@shown_path}/{name}"
   logging.log(complaint.level, complaint.message, [

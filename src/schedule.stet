@@ -1,4 +1,4 @@
-// Decides when each file in one export folder is worth reading. Names only matter here: they say
+// Decides when each file in one folder is worth reading. Names only matter here: they say
 // where to look, and nothing about which curve a file holds.
 import io
 import ./writers { Writers }
@@ -41,8 +41,6 @@ pub fn Schedule.restart(
   complaint = @files.get(name)?.complaint
   @files[name] = Tracked { seen, changed_at: now, due: now + wait, complaint }
 }
-
-pub fn Schedule.clear(edit self) { self = Schedule.new(@settle) }
 
 pub fn Schedule.forget(edit self, name: Str) { _ = @files.swap_remove(name) }
 
@@ -105,6 +103,11 @@ pub fn Schedule.due_files(self, now: MonotonicTime) -> List<(Text, io.Stat)> {
 
   ready.sort_by(((name, seen)) => (@files[name].was_turned_down, seen.modified))
   ready
+}
+
+// How many of the due files haven't been turned down.
+pub fn Schedule.count_new(self, now: MonotonicTime) -> Int {
+  @files.count((_, file) => file.due <= now and not file.was_turned_down)
 }
 
 pub fn Schedule.files_where(self, is_wanted: fn(Str) -> Bool) -> List<(Text, io.Stat)> {

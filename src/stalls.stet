@@ -1,10 +1,9 @@
 // Times the jobs that are under way in one export folder, and decides when to go on without one.
 //
 // A call on a file can't be taken back, so a stuck job keeps its thread and its name until it ends.
-// The next job normally waits for it, which keeps the oldest version of a cycle first. But if it's
-// late, the folder around it is probed. An answer shows that it isn't the whole share that's slow
-// or dead, and the job is then passed over.
-import ./names { is_below, parent }
+// Its lane's next job normally waits for it. But if it's late, the folder around it is probed. An
+// answer shows that it isn't the whole share that's slow or dead, and the job is then passed over.
+import ./names { is_below, is_within, parent, shared_depth }
 
 // How long a job may go without an answer before it's late.
 pub const patience = 1s
@@ -13,13 +12,14 @@ pub const patience = 1s
 // and the warning is due within 15.
 pub const stall_time = 4s
 
-// So that one folder can't use up the threads. Leases can't reach this, since Linux breaks each one
-// after 45 seconds, and only one job is passed over in each second.
+// So that one export folder can't use up the threads. Probes don't count.
 pub const max_jobs = 50
 
 type Pending {
   name: Text,
   is_probe: Bool,
+  // The folder that it's working in, or probing.
+  lane: Text,
   // The name that it has moved its file to.
   aside: Text? = none,
   // When it last had an answer. It's none while it waits for a thread, the log or the archive.
@@ -47,11 +47,17 @@ fn Pending.holds(self, name: Str) -> Bool {
   (name == @name and not @is_replaced) or @aside == name or (@is_probe and is_below(name, @name))
 }
 
-// Returns the job's id.
-pub fn Stalls.begin(edit self, name: Str, is_probe: Bool) -> Int {
+// Returns the job's id. A probe has no lane.
+pub fn Stalls.begin(edit self, name: Str, lane: Str?) -> Int {
   @last_id += 1
-  @jobs[@last_id] = Pending { name, is_probe }
+  @jobs[@last_id] = Pending { name, is_probe: lane is none, lane: lane else name }
   @last_id
+}
+
+// This is none for a probe, and for a job that was abandoned.
+pub fn Stalls.lane_of(self, id: Int) -> Text? {
+  job = try @jobs.get(id)
+  if job.is_probe { none } else { job.lane }
 }
 
 // The jobs that are under way go on, but they hold nothing up, and their answers no longer count.
@@ -72,8 +78,7 @@ pub fn Stalls.replace_file(edit self, name: Str) {
   }
 }
 
-// Whether another file has the job's name now, or the job was abandoned.
-pub fn Stalls.is_replaced(self, id: Int) -> Bool { @jobs.get(id)?.is_replaced else true }
+pub fn Stalls.is_replaced(self, id: Int) -> Bool { @jobs[id].is_replaced }
 
 pub fn Stalls.end(edit self, id: Int, now: MonotonicTime) {
   ended = @jobs.swap_remove(id) else return
@@ -98,9 +103,51 @@ pub fn Stalls.end(edit self, id: Int, now: MonotonicTime) {
 
 pub fn Stalls.is_idle(self) -> Bool { @jobs.is_empty() }
 
-// Whether a job other than a probe may begin.
-pub fn Stalls.has_room(self) -> Bool {
-  @jobs.size < max_jobs and not @jobs.any((_, job) => job.is_in_the_way())
+pub fn Stalls.is_busy_in(self, lane: Str) -> Bool {
+  @jobs.any((_, job) => job.is_in_the_way() and job.lane == lane)
+}
+
+// How many jobs are waiting for a thread, the log or the archive.
+pub fn Stalls.count_queueing(self) -> Int {
+  @jobs.count((_, job) => job.is_in_the_way() and job.since is none)
+}
+
+pub fn Stalls.has_jobs_in(self, lane: Str) -> Bool {
+  @jobs.any((_, job) => not job.is_probe and job.lane == lane)
+}
+
+pub fn Stalls.lanes_passed_over(self) -> List<Text> {
+  @jobs.filter_map((_, job) => if job.is_passed_over and not job.is_probe {
+    job.lane
+  } else {
+    none
+  })
+}
+
+// Whether a job other than a probe may begin in this folder. If not, none may below it either.
+pub fn Stalls.has_room(self, folder: Str, max_busy: Int) -> Bool {
+  not @jobs.any((_, job) => job.is_probe and is_within(folder, job.name) and @is_shut_by(job))
+    and @is_under(max_jobs, folder, job => not job.is_probe)
+    and @is_under(max_busy, folder, job => job.is_in_the_way())
+}
+
+// A folder that may be dead only has one job at a time, and none once it's known to be at fault.
+fn Stalls.is_shut_by(self, probe: Pending) -> Bool {
+  probe.is_passed_over
+    or @jobs.any((_, job) => job.is_in_the_way() and is_within(job.lane, probe.name))
+}
+
+// The limit is one lower for each subfolder that the new job would share with another. So however
+// many folders a slow share has, it leaves room for one that's outside it.
+fn Stalls.is_under(self, limit: Int, folder: Str, counts: fn(Pending) -> Bool) -> Bool {
+  var count = 0, depth = 0
+  for _, job in @jobs {
+    if not counts(job) { continue }
+    count += 1
+    depth = max(depth, shared_depth(folder, job.lane))
+  }
+
+  count < max(limit - depth, 2)
 }
 
 // Whether a job on this name would only get stuck behind one that was passed over.

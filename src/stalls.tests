@@ -1,9 +1,14 @@
 fn at(time: Duration) -> MonotonicTime { MonotonicTime.distant_past() + time }
 
 fn Stalls.start(edit self, name: Str, time: Duration, is_probe: Bool = false) -> Int {
-  id = @begin(name, is_probe)
+  id = @begin(name, if is_probe { none } else { parent(name) else "" })
   @time_from(id, at(time))
   id
+}
+
+// Whether every lane that isn't held may go on.
+fn Stalls.is_clear(self) -> Bool {
+  @has_room("", max_busy: 8) and not @jobs.any((_, job) => job.is_in_the_way())
 }
 
 fn Stalls.probe(edit self, expected: Str, time: Duration) -> Int {
@@ -16,9 +21,9 @@ test "a late job is passed over once its folder has answered, and keeps its name
   job = stalls.start("sub/a", 0s)
   expect stalls.wanted_probe(at(999ms)) is none
   probe = stalls.probe("sub", 1s)
-  expect not stalls.has_room() and stalls.wanted_probe(at(1s)) is none
+  expect not stalls.is_clear() and stalls.wanted_probe(at(1s)) is none
   stalls.end(probe, at(1s))
-  expect stalls.has_room() and stalls.wanted_probe(at(1h)) is none
+  expect stalls.is_clear() and stalls.wanted_probe(at(1h)) is none
   expect stalls.holds("sub/a") and not stalls.holds("sub/ab") and not stalls.holds("sub")
   stalls.end(job, at(1h))
   expect stalls.is_idle() and not stalls.holds("sub/a")
@@ -29,7 +34,7 @@ test "a dead share gets one probe for each level, and nothing else begins" {
   _ = stalls.start("sub/a", 0s)
   _ = stalls.probe("sub", 1s)
   _ = stalls.probe("", 2s)
-  expect stalls.wanted_probe(at(24h * 7)) is none and not stalls.has_room()
+  expect stalls.wanted_probe(at(24h * 7)) is none and not stalls.is_clear()
 }
 
 test "a dead subfolder holds all that's below it, and nothing beside it" {
@@ -37,27 +42,27 @@ test "a dead subfolder holds all that's below it, and nothing beside it" {
   _ = stalls.start("sub/a", 0s)
   _ = stalls.probe("sub", 1s)
   stalls.end(stalls.probe("", 2s), at(2s))
-  expect stalls.has_room() and stalls.holds("sub/b") and not stalls.holds("sub2/b")
+  expect stalls.is_clear() and stalls.holds("sub/b") and not stalls.holds("sub2/b")
 }
 
 test "on a slow share, a job is only passed over if it's far slower than the rest" {
   var stalls = Stalls.new()
   _ = stalls.start("a", 0s)
   stalls.end(stalls.probe("", 1s), at(7s))
-  expect not stalls.has_room()
+  expect not stalls.is_clear()
   stalls.end(stalls.probe("", 1m), at(66s))
-  expect stalls.has_room()
+  expect stalls.is_clear()
 }
 
 test "a job that waits for the log is never late" {
   var stalls = Stalls.new()
   stalls.time_from(stalls.start("a", 0s), none)
-  expect stalls.wanted_probe(at(1h)) is none and not stalls.has_room()
+  expect stalls.wanted_probe(at(1h)) is none and not stalls.is_clear()
 }
 
 test "only so many stuck files are passed over" {
   var stalls = Stalls.new(), now = 0s
-  while stalls.has_room() {
+  while stalls.is_clear() {
     _ = stalls.start("{now}", now)
     now += patience
     stalls.end(stalls.probe("", now), at(now))
@@ -98,7 +103,7 @@ test "however stalls come and go, only a dead export folder stops the rest" (ste
     match step {
       :stop(place) => _ = share.dead.add(place)
       :resume(place) => _ = share.dead.swap_remove(place)
-      :use(place) => if share.stalls.has_room() and not share.stalls.holds(place.path) {
+      :use(place) => if share.stalls.is_clear() and not share.stalls.holds(place.path) {
         _ = share.stalls.start(place.path, share.now)
       }
       :tick => share.run(250ms)
@@ -107,7 +112,7 @@ test "however stalls come and go, only a dead export folder stops the rest" (ste
   }
 
   share.run(5s)
-  expect share.stalls.has_room() or share.dead.has(:top)
+  expect share.stalls.is_clear() or share.dead.has(:top)
   share.run(1m)
   expect share.stalls.jobs.size <= Place.all.size + 3  // There are three folders to probe.
   share.dead.clear()
@@ -122,7 +127,7 @@ test "a job that began below a late probe is passed over too" {
   _ = stalls.start("sub/a", 1s)
   stalls.end(probe, at(1s))
   stalls.end(stalls.probe("", 2s), at(2s))
-  expect stalls.has_room()
+  expect stalls.is_clear()
 }
 
 test "a slow share is reported once, until it answers promptly" {
@@ -148,4 +153,20 @@ test "a folder that's back isn't reported again for a job of its own that's abou
   expect stalls.report(at(4s)) == "sub"
   stalls.end(stalls.start("sub", 10s, is_probe: true), at(10s))
   expect stalls.report(at(10s)) is none
+}
+
+type Depth = Int where 1 <= it <= 5
+
+test "however many jobs a slow subfolder is given, one outside it may begin" (depth: Depth) {
+  are_passed_over = each(false, true)
+  above = "a/".repeat(depth - 1)
+  var stalls = Stalls.new(), now = 0s
+  while stalls.has_room("{above}slow/{now}", max_busy: 8) {
+    _ = stalls.start("{above}slow/{now}/file", now)
+    now += patience
+    if are_passed_over { stalls.end(stalls.start("", now, is_probe: true), at(now)) }
+  }
+
+  expect stalls.jobs.size == (if are_passed_over { max_jobs } else { 8 }) - depth
+  expect stalls.has_room("{above}station", max_busy: 8) and stalls.has_room("", max_busy: 8)
 }

@@ -1,9 +1,9 @@
 // The real main, while one subfolder has more to do than the rest of its export folder.
 import io
 import sim
-import server/scenarios { set_disk_fault, wait, write_file }
+import server/scenarios { main_host, set_disk_fault, wait, write_file }
 import ./examples { curve_file }
-import ./line { on_disk, on_line, send, sent, start_watcher, verdicts }
+import ./line { files_in, on_disk, on_line, send, sent, start_watcher, verdicts }
 
 with scenarios
 
@@ -67,5 +67,58 @@ test "a station loses no curve while the watch is held up by a subfolder" {
     wait(3s)
     send("{station.path}/curve.csv", 8)
     expect verdicts() == sent(8)
+  })
+}
+
+test "of a cycle's versions in one subfolder, the oldest is judged, while other folders are busy" {
+  on_line(() => {
+    for version in 0..4 {
+      for cycle in 1..=12 {
+        torque = if version == 0 { 2500 } else { version }
+        write_file("in1/{cycle}/{9 - version}", curve_file(cycle, torque: torque))
+      }
+
+      wait(1s)
+    }
+
+    watcher = start_watcher()
+    wait(20s)
+    expect verdicts().size == 12 and verdicts().all(verdict => verdict.ends_with("pass"))
+    expect files_in("archive").size == 48 and not watcher.stderr().contains("error")
+  })
+}
+
+test "a dead share with many subfolders is one stall, and they're all scanned when it's back" {
+  share = each("in1", "in1/share")
+  on_line(() => {
+    for count in 0..60 { write_file("{share}/{count}/notes", "notes") }
+    watcher = start_watcher()
+    wait(5s)
+    set_disk_fault(:stalled(share))
+    wait(30s)
+    send(if share == "in1" { "in2/curve.csv" } else { "in1/curve.csv" }, 3)
+    expect verdicts() == sent(3) and watcher.stderr().count("not answering") == 1
+    main_host().edit_disk(
+      disk => for count in 0..60 {
+        disk.files["{share}/{count}/unseen"] = curve_file(count, "B").bytes
+      }
+    )
+
+    set_disk_fault(:ok)
+    wait(20s)
+    expect verdicts().size == 63 and watcher.stderr().count("not answering") == 1
+  })
+}
+
+test "a subfolder that's removed, made a file and made again is followed with no events" {
+  on_line(() => {
+    main_host().edit_disk(disk => { disk.max_watches = 0 })
+    _ = start_watcher()
+    for cycle, name in ["in1/a/b/curve.csv", "in1/a/b", "in1/a", "in1/a/b/curve.csv"] {
+      on_disk(() => io.remove_tree("in1/a"))
+      write_file(name, curve_file(cycle))
+      wait(22s)
+      expect verdicts().size == cycle + 1
+    }
   })
 }

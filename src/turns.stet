@@ -21,12 +21,14 @@ pub fn Turns.add(edit self, name: Str) {
 }
 
 // The folder whose turn it is. If a folder isn't open, all that's below it is passed over too.
-pub fn Turns.first(self, is_open: fn(Str) -> Bool, within: Str = "") -> Text? {
-  queue = try @queues.get(within)
-  if not is_open(within) { return none }
-  for entry in queue {
-    if entry == within { return entry }
-    if @first(is_open, entry) is some(found) { return found }
+pub fn Turns.first(self, is_open: fn(Str) -> Bool) -> Text? {
+  if not @queues.has("") or not is_open("") { return none }
+  var trail: List<(Str, Int)> = [("", 0)]  // Each folder on the way down, and its next entry.
+  while trail.pop() is some((folder, at)) {
+    entry = @queues[folder].get(at) else continue
+    if entry == folder { return entry }
+    trail.push((folder, at + 1))
+    if is_open(entry) { trail.push((entry, 0)) }
   }
 
   none

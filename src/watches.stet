@@ -4,7 +4,8 @@ import file_watch
 import io
 import logging
 import tasks
-import ./exports { Exports, check_interval, scan_interval }
+import ./exports { Exports, check_interval }
+import ./lanes { scan_interval }
 
 // A watch waits this long between reports, or a busy writer would cause a turn for each write.
 const gather_time = 10ms
@@ -21,8 +22,15 @@ pub fn watch(folder: Int, path: Path) {
 
     tasks.cancel_when(
       () => { _ = tasks.sleep(watch_until_lost(folder, path)) },
-      () => while tasks.sleep(check_interval) is :woke and is_same(named_by(path), named) {},
+      () => wait_for_another(folder, path, named),
     )
+  }
+}
+
+// This shares the watch's thread, so it falls silent while any of the watch's calls is slow.
+fn wait_for_another(folder: Int, path: Path, named: io.Stat?) {
+  while tasks.sleep(check_interval) is :woke and is_same(named_by(path), named) {
+    Exports.hear_from_watch(folder)
   }
 }
 

@@ -7,8 +7,9 @@ import io
 import logging
 import tasks
 import ./curves { Flaw }
-import ./exports { Answer, Complaint, Export, Exports, Job, check_interval, news_of }
+import ./exports { Export, Exports, check_interval, news_of }
 import ./intake { Busy, InArchive, Intake, Progress, TooLarge }
+import ./jobs { Answer, Complaint, Job }
 import ./patterns { Ignored }
 import ./results { Untrusted }
 import ./stalls
@@ -22,9 +23,14 @@ locked port Threads = cores.Crew<Duty>
 // Any more folders share these threads for their watches, which leaves the rest for jobs.
 const max_watch_threads = 128
 
+// How many of an export folder's lanes may be at work at once. If there are many export folders,
+// it's fewer, so that slow ones can't use up the threads.
+fn max_busy(folders: Int) -> Int { (100 / folders).clamp(2, 8) }
+
 // Returns once the task is canceled, and the jobs in hand have ended.
 pub fn follow(folders: [cli.File], settle: Duration, ignored: Ignored, intake: Intake) {
-  with Exports = folders.map(folder => Export.new(folder.path(), settle, ignored)),
+  with Exports =
+        folders.map(folder => Export.new(folder.path(), settle, ignored, max_busy(folders.size))),
       Threads = cores.Crew<Duty>.new() {
     cores.with_threads(
       Threads,
@@ -77,9 +83,10 @@ fn work(first: Job, path: Path, intake: Intake) {
   while next.take() is some(job) and not tasks.is_canceled() {
     with Progress = JobProgress { folder: job.folder, id: job.id } {
       Progress.wait_for_folder()
-      if job.action is not :survey or job.name.is_empty() { scanned = none }
+      if job.action is not :survey { scanned = none }
       answer = tasks.uncanceled(forever, () => match job.action {
         :look(awaits_close) => look(path, job.name, awaits_close)
+        :list => list(path, job.name)
         :survey => survey(path, job.name, edit scanned)
         :judge(seen) => take_file(intake, path, job.name, seen)
         :probe => probe(path, job.name)
@@ -110,6 +117,20 @@ fn look(path: Path, name: Str, awaits_close: Bool) -> Answer {
   :looked(seen, is_closed: is_open == false)
 }
 
+// Only the export folder's own lane says why that can't be opened.
+fn list(path: Path, name: Str) -> Answer {
+  top = io.Folder.open_to_read(path) catch e {
+    return if name.is_empty() { :cant_list(e.unquoted()) } else { :no_folder }
+  }
+
+  entries = top.list_names(name) catch e {
+    is_gone = e.reason is :missing | :not_folder | :link
+    return if is_gone { :no_folder } else { :cant_list(e.unquoted()) }
+  }
+
+  :listed(if name.is_empty() { entries } else { entries.map(entry => "{name}/{entry}") })
+}
+
 // A scan is a job for each name, so that one that fails or hangs hides no other. `scanned` keeps
 // the export folder open from one to the next.
 fn survey(path: Path, name: Str, edit scanned: io.Folder?) -> Answer {
@@ -118,16 +139,14 @@ fn survey(path: Path, name: Str, edit scanned: io.Folder?) -> Answer {
   }
 
   top = scanned else panic("it was just opened")
-  {
-    if not name.is_empty() {
-      found = top.stat(name) else return :nothing
-      if found.kind is :file { return :found_file(found) }
-      if found.kind is not :folder { return :nothing }
-    }
+  found = top.stat(name) catch e {
+    return if e.reason is :missing { :nothing } else { :found_fault(e.unquoted()) }
+  } else return :nothing
 
-    :found_folder(top.list_names(name))
-  } catch e {
-    if e.reason is :missing { :nothing } else { :found_fault(e.unquoted()) }
+  match found.kind {
+    :file => :found_file(found)
+    :folder => :found_folder
+    else => :nothing
   }
 }
 

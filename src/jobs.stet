@@ -1,0 +1,36 @@
+// The calls that a worker is asked to make in an export folder, and what it can answer.
+import io
+import logging
+
+// `folder` is the export folder's place on the command line.
+pub data Job { folder: Int, id: Int, name: Text, action: Action }
+
+pub type Action =
+  | look(awaits_close: Bool)  // at a name that has changed
+  | list                      // a folder, to begin its scan
+  | survey                    // one name of a scan
+  | judge(seen: io.Stat)
+  | probe
+
+pub type Answer =
+  | looked(file: io.Stat, is_closed: Bool)
+  | gone
+  | listed(names: List<Text>)
+  | no_folder
+  | cant_list(Text)
+  | found_file(io.Stat)
+  | found_folder
+  | found_fault(Text)
+  | nothing
+  | taken
+  | changed
+  | turned_down(Complaint)
+  | put_off(Complaint)
+
+// `can_be_ignored` is for what's to be expected of a file that isn't an export.
+pub data Complaint {
+  level: logging.Level,
+  message: LogLine,
+  reason: LogLine,
+  can_be_ignored: Bool = false,
+}

@@ -265,6 +265,29 @@ def beside_new_slow_tree(line):
     beside_slow_tree(line, station="one/other", is_moved_in=True)
 
 
+def never_closed(line):
+    with open("one/curve.csv", "wb", buffering=0) as file:
+        for cycle in range(1, 16):
+            file.truncate(0)
+            os.pwrite(file.fileno(), curve(cycle).encode(), 0)
+            time.sleep(4.9)
+            assert line.log().count("still open for writing") == (cycle > 12) and not line.verdicts()
+            time.sleep(0.1)
+    assert becomes_true(2, lambda: not files_in("one"))
+    assert line.verdicts() == [(15, "pass")] and files_in("archive") == [curve(15)]
+
+
+# Linux reports a new modification time as a write, and no close follows it.
+def only_touched(line):
+    line.kill()
+    line.start("--settle", "5m")
+    Path("one/a").write_text(curve(1))
+    for _ in range(14):
+        subprocess.run(["touch", "-c", "-m", "one/a"], check=True)
+        time.sleep(5)
+    assert "still open" not in line.log()
+
+
 def leave_file(name):
     Path(name).write_text("notes")
     os.utime(name, (0, 0))
@@ -340,8 +363,8 @@ def run(case):
 TOP = Path.cwd()
 CASES = [stuck_removal, stuck_unlink, stuck_watch, dead_file, dead_share, dead_subfolder, slow_share,
          slow_subfolder, beside_status_files, beside_slow_tree, beside_slower_tree,
-         beside_new_slow_tree, report_on_dead_share, ignoring_on_dead_share, report_as_share_stops,
-         report_on_slow_share]
+         beside_new_slow_tree, never_closed, only_touched, report_on_dead_share,
+         ignoring_on_dead_share, report_as_share_stops, report_on_slow_share]
 chosen = [case for case in CASES if case.__name__ in sys.argv[1:]] or CASES
 with ProcessPoolExecutor(len(chosen)) as pool:
     list(pool.map(run, chosen))

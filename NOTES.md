@@ -55,6 +55,8 @@
 - A file that's open for writing waits until it's closed. Linux only tells a file's owner or root
   whether it's open, so for another user's file, a write holds it until its close or for a minute.
   Setting only its modification time counts as a write.
+- A file is "still open for writing" about 61 seconds after its first write with no close, or when
+  it's due and Linux says so, as at a start. A rename doesn't begin that minute again.
 - A file that Linux won't say is open or closed is taken all the same. By the time the first one in
   an export folder is read, or is seen being written, "can't tell if files are open" is logged, once
   for each export folder and run.

@@ -40,6 +40,9 @@ The trailer needs its line ending. The verdict is a line in results.jsonl, folde
 - A file is read once it has been closed and left alone for `--settle`, which is 500ms by default.
   Lower that if a controller reuses one name faster, or it will overwrite curves before they're
   read. Raise it above a controller's pauses if it overwrites files without emptying them first.
+- **A controller must close each curve.** An open file waits, so one that's rewritten without a
+  close loses all but its last curve. After a minute, that's warned of once, as an "incomplete file"
+  that's "still open for writing".
 - A backlog or a slow share in one subfolder doesn't hold up the curves outside it. But a folder's
   own files are taken oldest first, so **a backlog in a station's own folder can still cost it
   curves, if it reuses a name.** Unread ignored files count toward that backlog.
@@ -200,6 +203,7 @@ Reports:
   calls. No real network share has been tried.
 - The whole watcher, against a plain model, on generated writes, renames, removals and kills, with
   and without `--ignore`. test/ignore.py has real files with odd names, among 50,000 ignored ones.
+- The warning of a file that's never closed, and the plain stop during a stall.
 - That a replaced export folder is watched, whether it or a folder above it was moved or removed, or
   a link was repointed. No mount has been tried.
 - That a link inside a given folder can't lead the watcher out of it, by test/confined.sh.

@@ -11,6 +11,7 @@ import ./jobs { Action, Answer, Complaint, Job }
 import ./lanes { Lane, blind_scan_interval }
 import ./names { parent }
 import ./patterns { Ignored }
+import ./schedule { close_wait }
 import ./stalls { Stalls }
 import ./turns { Turns }
 import ./writers { Writers }
@@ -20,6 +21,9 @@ pub const check_interval = 250ms
 
 // A watch that hasn't been heard from for this long is held up, as by walking a slow subfolder.
 const watch_patience = check_interval * 2
+
+// A file that was only written once is due after `close_wait`, and gets a moment to be taken.
+const open_patience = close_wait + 1s
 
 // How long a lane may keep its thread while others wait.
 const visit_length = 50ms
@@ -70,6 +74,7 @@ pub type Export {
   favors_light: Bool = true,
   // When to see whether any resting lane has work.
   alarm: MonotonicTime = MonotonicTime.distant_past(),
+  next_open_check: MonotonicTime = MonotonicTime.distant_past(),
   has_doubted: Bool = false,
 }
 
@@ -87,13 +92,14 @@ fn top_seat(settle: Duration) -> Map<Text, Seat> {
 }
 
 fn Export.notice(edit self, folder: Int, take changes: List<unix.Change>) {
+  now = Clock.monotonic()
   for change in changes {
     if change.kind is :watch_ended | :events_lost | :unreadable {
       @scan_all()
       continue
     }
 
-    @writers.notice(change)
+    @writers.notice(change, now)
     if change.is_folder { continue }
     name = system.decode_file_name(change.name)
     lane = parent(name) else continue
@@ -188,9 +194,22 @@ fn Export.wake_due(edit self, now: MonotonicTime) {
   for name in ready { @wake(name) }
 }
 
-// Logs any new stall, and returns when to check again.
+// A file whose writes go on is never due, so no job would find that it's open.
+fn Export.warn_of_open_files(edit self, now: MonotonicTime) {
+  if now < @next_open_check { return }
+  @next_open_check = now + check_interval
+  for name in @writers.unclosed_since(now - open_patience) {
+    edit seat = @seats.get(parent(name) else "") else continue
+    if not seat.lane.has_file(name) { continue }
+    @writers.mark_reported(name)
+    if seat.lane.if_news(name, jobs.still_open()) is some(complaint) { @complain(name, complaint) }
+  }
+}
+
+// Logs any new stall or file that stays open, and returns when to check again.
 fn Export.check(edit self, _folder: Int) -> MonotonicTime {
   now = Clock.monotonic()
+  @warn_of_open_files(now)
   while @stalls.report(now) is some(name) {
     path = if name.is_empty() { @shown_path } else { "{@shown_path}/{name}" }
     logging.warn("not answering", [("path", "{path}")])

@@ -34,3 +34,8 @@ pub data Complaint {
   reason: LogLine,
   can_be_ignored: Bool = false,
 }
+
+pub fn still_open() -> Complaint {
+  reason: LogLine = "it's still open for writing"
+  Complaint { level: :warn, message: "incomplete file", reason, can_be_ignored: true }
+}

@@ -164,8 +164,10 @@ pub fn Lane.apply(
   now: MonotonicTime,
 ) -> Complaint? {
   match take answer {
-    :looked(seen, is_closed) =>
+    :looked(seen, is_closed) => {
+      if is_closed and not @changed.has(name) { writers.forget(name) }
       @schedule.restart(name, seen, now, writers.awaits_close(name) and not is_closed)
+    }
     :gone => @schedule.forget(name)
     :listed(names) => @begin_scan(names, is_gone: false, now)
     :no_folder => @begin_scan([], is_gone: true, now)
@@ -195,6 +197,8 @@ pub fn Lane.apply(
   none
 }
 
-fn Lane.if_news(edit self, name: Str, take complaint: Complaint) -> Complaint? {
+pub fn Lane.has_file(self, name: Str) -> Bool { @schedule.has(name) }
+
+pub fn Lane.if_news(edit self, name: Str, take complaint: Complaint) -> Complaint? {
   if @schedule.complain(name, complaint.reason.text()) { complaint } else { none }
 }

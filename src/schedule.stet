@@ -42,6 +42,8 @@ pub fn Schedule.restart(
   @files[name] = Tracked { seen, changed_at: now, due: now + wait, complaint }
 }
 
+pub fn Schedule.has(self, name: Str) -> Bool { @files.has(name) }
+
 pub fn Schedule.forget(edit self, name: Str) { _ = @files.swap_remove(name) }
 
 // Whether a listed file has kept its time to be read, or has a new one if it's new or changed.

@@ -25,7 +25,7 @@ fn Schedule.event(
   time: Duration,
   move_id: Int = 0,
 ) {
-  writers.notice(unix.Change { id: 1, kind, name: copy name.bytes, move_id })
+  writers.notice(unix.Change { id: 1, kind, name: copy name.bytes, move_id }, at(time))
   if kind is :moved_away { return @forget(name) }
   @restart(name, stat(0), at(time), writers.awaits_close(name))
 }

@@ -182,7 +182,7 @@ fn take_file(intake: Intake, path: Path, name: Str, seen: io.Stat) -> Answer {
       TooLarge(_) => :turned_down(unfit("file too large", "it's over --max-bytes"))
       InArchive(_) =>
         :turned_down(error("the archive overlaps a folder", "this is the archive's own copy"))
-      Busy(:open) => :put_off(unfit("incomplete file", "it's still open for writing"))
+      Busy(:open) => :put_off(jobs.still_open())
       Busy(:changed) => :changed
       // A call also fails if a controller renames the file just then, and that's no fault.
       io.Error(_) if stat(path, name) != seen => :changed

@@ -17,8 +17,9 @@ const recent = 1m
 // How long a folder may go without an answer.
 const patience = 10s
 
-// Ignored files are read side by side, so that one that doesn't answer hides no other.
-const max_reads = 64
+// Ignored files are read side by side, so that one that doesn't answer hides no other. The
+// folders share a limit, since each read takes two descriptors.
+fn max_reads(folders: Int) -> Int { (256 / folders).clamp(1, 64) }
 
 // Larger files are read whole in turns, to save memory.
 const small_size = 1_000_000
@@ -37,15 +38,15 @@ data Leftover { name: Text, shown_path: Text, size: Int }
 // Returns each folder's findings in turn.
 pub fn find(folders: [cli.File], ignored: Ignored) -> List<Text> {
   with LargeReads = Semaphore.new(1) {
-    tasks.map(folders, folder => find_in(folder, ignored)).flatten()
+    tasks.map(folders, folder => find_in(folder, ignored, max_reads(folders.size))).flatten()
   }
 }
 
-fn find_in(folder: cli.File, ignored: Ignored) -> List<Text> {
+fn find_in(folder: cli.File, ignored: Ignored, reads: Int) -> List<Text> {
   with Pulse = LastAnswer { at: Clock.monotonic() } {
     files = list_if_it_answers(folder.path()) else return ["can't list: {folder.text()}"]
     are_left_out = tasks.cancel_when(
-      () => tasks.map(files, max_reads, file => {
+      () => tasks.map(files, reads, file => {
         ignored.has(file.name) and is_surely_no_curve(folder.path(), file)
       }),
       wait_for_silence,

@@ -42,9 +42,9 @@
 - The argument after `--ignore` is its pattern, even if it begins with a dash.
 - Of several complete versions of a cycle that are due together directly in one folder, the oldest
   is judged. Between folders, it's whichever is reached first.
-- The folders of an export folder are worked on side by side, a file at a time in each. Up to 8 are
-  at work at once, or as few as 2 if there are over 12 export folders, and the rest take turns. One
-  with no more than 3 new files doesn't queue behind those with a backlog.
+- The folders of an export folder are worked on side by side, a file at a time in each. Up to 16 are
+  at work at once, or as few as 2 if there are over 6 export folders, and the rest take turns. Those
+  with over 3 new files only get half of those places, and the others don't queue behind them.
 - A file or subfolder that hasn't answered for a second is passed over, if the folder around it can
   be listed within 4 seconds, or in a tenth of the time that it has waited. Like an open file, it
   then isn't among the versions that are due. Its call is never given up, so it's taken when it
@@ -109,8 +109,8 @@
 - A file in an export folder is waiting if its time is over a minute ahead, too.
   Links below an export folder aren't followed, and what vanishes during the listing is left out.
 - A file in an export folder is only opened if it's ignored, isn't empty and would be waiting. Up to
-  64 are read at once, and once none has answered for 10 seconds, the rest are waiting. So is one
-  that can't be read, or that's over 64,000,000 bytes and begins and ends like a curve.
+  64 are read at once in each, and once none has answered for 10 seconds, the rest are waiting. So
+  is one that can't be read, or that's over 64,000,000 bytes and begins and ends like a curve.
 - An export folder may take any time to list, as long as it never goes 10 seconds without an answer.
   The folders are listed side by side.
 - Control characters, and bytes that aren't UTF-8, are printed as U+FFFD, so a finding is one line.

@@ -45,7 +45,7 @@ The trailer needs its line ending. The verdict is a line in results.jsonl, folde
   that's "still open for writing".
 - A backlog or a slow share in one subfolder doesn't hold up the curves outside it. But a folder's
   own files are taken oldest first, so **a backlog in a station's own folder can still cost it
-  curves, if it reuses a name.** Unread ignored files count toward that backlog.
+  curves, if it reuses a name.** Ignored files are read too, so they count toward a backlog.
 - Incomplete and invalid files, and those of unknown tools, stay where they are. So do files over
   `--max-bytes`, which by default is 64000000, or about five million samples. A repeated cycle is
   archived beside the first. Standard error reports all of these, and each verdict.
@@ -229,13 +229,13 @@ Reports:
   - A folder's stuck files are passed over one at a time, at about a second each, or longer on a
     share that's slow to list. With about 50 stuck at once in one folder, the rest of it waits, and
     so does the rest of its export folder if they lie directly in that.
-  - With 8 of an export folder's subfolders slow at once, a curve elsewhere in it waits for one of
-    them to finish a file.
+  - With 16 slow subfolders at work at once, or fewer if there are over 6 export folders, another
+    curve in their export folder waits for one of them to finish a file.
   - A subfolder that's slow or stuck when it's first seen can hold up its export folder's watch. The
     curves outside it are then found by scans, which adds about half a second to `--settle`.
   - An export folder that's replaced while it doesn't answer isn't noticed until it does.
   - There are 255 threads. Each export folder's watch takes one, up to 128, beyond which they share.
-    Each stuck file takes one, a slow share up to 8, and a dead share usually one or two. If they
+    Each stuck file takes one, a slow share up to 16, and a dead share usually one or two. If they
     run out, all work waits, with an error.
   - If Linux won't interrupt a call, as on some FUSE shares, the program can't fully exit until
     that call ends.
@@ -246,7 +246,7 @@ Reports:
   another of them. The report can't be built with a call that changes a file, but nothing confines
   what it reads, since looking its paths up at the start would hang it on a dead share. Its code
   uses no others. Neither check is a sandbox against code that has taken a program over.
-- Each export folder can have up to 8 files in memory at once, and one more for each that's stuck.
+- Each export folder can have up to 16 files in memory, and one more for each that's stuck.
 - If the program is killed between writing a verdict and syncing or removing it, and the disk also
   fails to save that line, a later run can still read it from the system's cache and trust it. After
   a disk error on the results log, restart the machine and not just the program. If the line is

@@ -265,6 +265,28 @@ def beside_new_slow_tree(line):
     beside_slow_tree(line, station="one/other", is_moved_in=True)
 
 
+def beside_crawling_tree(line):
+    line.kill()
+    os.mkdir("one/station/inner")
+    line.delay = 2
+    line.stall("one/station")
+    line.start()
+    line.send("one/curve.csv", 20)
+
+
+def beside_slow_stations(line):
+    line.kill()
+    for count in range(2000):
+        os.makedirs(f"one/slow{count % 20}", exist_ok=True)
+        Path(f"one/slow{count % 20}/{count}.csv").write_text(curve(count, tool="B"))
+    line.delay = 0.02
+    line.hangs = lambda call, path: path.startswith("one/slow")
+    line.start()
+    time.sleep(4)
+    line.send("one/station/curve.csv", 60)
+    assert line.verdicts("B")
+
+
 def never_closed(line):
     with open("one/curve.csv", "wb", buffering=0) as file:
         for cycle in range(1, 16):
@@ -363,8 +385,9 @@ def run(case):
 TOP = Path.cwd()
 CASES = [stuck_removal, stuck_unlink, stuck_watch, dead_file, dead_share, dead_subfolder, slow_share,
          slow_subfolder, beside_status_files, beside_slow_tree, beside_slower_tree,
-         beside_new_slow_tree, never_closed, only_touched, report_on_dead_share,
-         ignoring_on_dead_share, report_as_share_stops, report_on_slow_share]
+         beside_new_slow_tree, beside_crawling_tree, beside_slow_stations, never_closed,
+         only_touched, report_on_dead_share, ignoring_on_dead_share, report_as_share_stops,
+         report_on_slow_share]
 chosen = [case for case in CASES if case.__name__ in sys.argv[1:]] or CASES
 with ProcessPoolExecutor(len(chosen)) as pool:
     list(pool.map(run, chosen))

@@ -54,7 +54,7 @@ pub fn news_of(folder: Int) -> tasks.Notify { news.derive(folder) }
 type Standing =
   | resting(since: MonotonicTime, due: MonotonicTime?)
   | queued
-  | working(until: MonotonicTime)
+  | working(until: MonotonicTime, is_heavy: Bool)
 
 type Seat { lane: Lane, standing: Standing }
 
@@ -150,7 +150,7 @@ fn Export.wake(edit self, name: Str) {
 }
 
 fn Export.end_visit(edit self, name: Str) {
-  if @seats[name].standing is :working(_) { @enqueue(name) }
+  if @seats[name].standing is :working(_, _) { @enqueue(name) }
 }
 
 fn Export.enqueue(edit self, name: Str) {
@@ -246,23 +246,25 @@ fn Export.next_probe(edit self, folder: Int, now: MonotonicTime) -> Job? {
   Job { folder, id: @stalls.begin(name, lane: none), name, action: :probe }
 }
 
-fn Export.first_of(self, queue: Turns) -> Text? {
-  queue.first(name => @stalls.has_room(name, @max_busy))
+fn Export.first_light(self) -> Text? { @light.first(name => @stalls.has_room(name, @max_busy)) }
+
+fn Export.first_heavy(self) -> Text? {
+  @heavy.first(name => @stalls.has_room(name, @max_busy, is_heavy: true))
 }
 
-fn Export.is_any_waiting(self) -> Bool { (@first_of(@light) else @first_of(@heavy)) is not none }
+fn Export.is_any_waiting(self) -> Bool { (@first_light() else @first_heavy()) is not none }
 
 fn Export.next_visit(edit self, folder: Int, now: MonotonicTime) -> Job? {
   queueing = @stalls.count_queueing()
   if queueing >= max_light_queue { return none }
   loop {
-    light = @first_of(@light)
+    light = @first_light()
     may_be_heavy = queueing < max_heavy_queue or (light is not none and not @favors_light)
-    heavy = if may_be_heavy { @first_of(@heavy) } else { none }
+    heavy = if may_be_heavy { @first_heavy() } else { none }
     is_light = light is not none and (@favors_light or heavy is none)
     name = try if is_light { light } else { heavy }
     if is_light { @light.remove(name) } else { @heavy.remove(name) }
-    @seats[name].standing = :working(until: now + visit_length)
+    @seats[name].standing = :working(until: now + visit_length, is_heavy: not is_light)
     if @next_in_lane(folder, name, now) is some(job) {
       @favors_light = not is_light
       return job
@@ -276,7 +278,8 @@ fn Export.next_in_lane(edit self, folder: Int, lane: Str, now: MonotonicTime) ->
   is_scan_due = @scan_time(lane, now) is some(time) and time <= now
   edit seat = @seats[lane]
   if seat.lane.next_action(edit @stalls, @writers, is_scan_due, now) is some((name, action)) {
-    return Job { folder, id: @stalls.begin(name, lane), name, action }
+    id = @stalls.begin(name, lane, is_heavy: seat.standing is :working(_, true))
+    return Job { folder, id, name, action }
   }
 
   due = seat.lane.next_due(now)
@@ -299,7 +302,7 @@ fn Export.finish(edit self, folder: Int, job: Job, take answer: Answer) -> Job? 
   var next = @next_probe(folder, now)
   if lane is some(name) {
     @wake(name)
-    may_stay = @seats[name].standing is :working(until) and now < until and not was_taken
+    may_stay = @seats[name].standing is :working(until, _) and now < until and not was_taken
     if next is none and may_stay and @stalls.has_room(name, @max_busy) {
       next = @next_in_lane(folder, name, now)
     } else {

@@ -39,6 +39,7 @@ pub type Lane {
   pub readonly next_scan: MonotonicTime,
   pub readonly next_blind_scan: MonotonicTime,
   scan_began: MonotonicTime = MonotonicTime.distant_past(),
+  last_scan_took: Duration = 0s,
   pub readonly listed_at: MonotonicTime = MonotonicTime.distant_past(),
   pub readonly is_gone: Bool = false,
   // What the next scan to end has found so far.
@@ -151,8 +152,11 @@ fn Lane.end_scan(edit self, stalls: Stalls, writers: Writers, now: MonotonicTime
   @schedule.match_listing(listing, writers, now)
   @next_scan = now + scan_interval
 
-  // A slow or crowded folder still has most of its time for curves.
-  @next_blind_scan = now + min(max((now - @scan_began) * 4, blind_scan_interval), scan_interval)
+  // A slow or crowded folder keeps most of its time for curves. One slow scan doesn't count, since
+  // it may only have met a slow subfolder for the first time.
+  took = now - @scan_began
+  usual = min(took, replace(edit @last_scan_took, took))
+  @next_blind_scan = now + min(max(usual * 4, blind_scan_interval), scan_interval)
 }
 
 // Takes in a job's answer, and returns its complaint if that's news.

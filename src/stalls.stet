@@ -20,6 +20,7 @@ type Pending {
   is_probe: Bool,
   // The folder that it's working in, or probing.
   lane: Text,
+  is_heavy: Bool,
   // The name that it has moved its file to.
   aside: Text? = none,
   // When it last had an answer. It's none while it waits for a thread, the log or the archive.
@@ -48,9 +49,9 @@ fn Pending.holds(self, name: Str) -> Bool {
 }
 
 // Returns the job's id. A probe has no lane.
-pub fn Stalls.begin(edit self, name: Str, lane: Str?) -> Int {
+pub fn Stalls.begin(edit self, name: Str, lane: Str?, is_heavy: Bool = false) -> Int {
   @last_id += 1
-  @jobs[@last_id] = Pending { name, is_probe: lane is none, lane: lane else name }
+  @jobs[@last_id] = Pending { name, is_probe: lane is none, lane: lane else name, is_heavy }
   @last_id
 }
 
@@ -125,10 +126,13 @@ pub fn Stalls.lanes_passed_over(self) -> List<Text> {
 }
 
 // Whether a job other than a probe may begin in this folder. If not, none may below it either.
-pub fn Stalls.has_room(self, folder: Str, max_busy: Int) -> Bool {
+// Backlogs only get half of the places.
+pub fn Stalls.has_room(self, folder: Str, max_busy: Int, is_heavy: Bool = false) -> Bool {
   not @jobs.any((_, job) => job.is_probe and is_within(folder, job.name) and @is_shut_by(job))
     and @is_under(max_jobs, folder, job => not job.is_probe)
     and @is_under(max_busy, folder, job => job.is_in_the_way())
+    and (not is_heavy
+      or @is_under(max_busy / 2, folder, job => job.is_heavy and job.is_in_the_way()))
 }
 
 // A folder that may be dead only has one job at a time, and none once it's known to be at fault.

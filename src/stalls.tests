@@ -168,5 +168,16 @@ test "however many jobs a slow subfolder is given, one outside it may begin" (de
   }
 
   expect stalls.jobs.size == (if are_passed_over { max_jobs } else { 8 }) - depth
-  expect stalls.has_room("{above}station", max_busy: 8) and stalls.has_room("", max_busy: 8)
+  for folder in ["{above}station", ""] {
+    expect stalls.has_room(folder, max_busy: 8, is_heavy: each(false, true))
+  }
+}
+
+test "however many folders have a backlog, one that has none may begin" {
+  var stalls = Stalls.new()
+  while stalls.has_room("{stalls.jobs.size}", max_busy: 8, is_heavy: true) {
+    _ = stalls.begin("{stalls.jobs.size}/a", "{stalls.jobs.size}", is_heavy: true)
+  }
+
+  expect stalls.jobs.size == 4 and stalls.has_room("station", max_busy: 8)
 }

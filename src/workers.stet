@@ -25,7 +25,7 @@ const max_watch_threads = 128
 
 // How many of an export folder's lanes may be at work at once. If there are many export folders,
 // it's fewer, so that slow ones can't use up the threads.
-fn max_busy(folders: Int) -> Int { (100 / folders).clamp(2, 8) }
+fn max_busy(folders: Int) -> Int { (100 / folders).clamp(2, 16) }
 
 // Returns once the task is canceled, and the jobs in hand have ended.
 pub fn follow(folders: [cli.File], settle: Duration, ignored: Ignored, intake: Intake) {

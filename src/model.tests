@@ -2,7 +2,8 @@
 import io
 import server/scenarios { HostProcess, read_file, start_command, wait, write_file }
 import ./examples { curve_file }
-import ./line { arguments, entries, files_in, on_disk, on_line, verdicts }
+import ./line { arguments, entries, files_in, on_disk, on_line }
+import ./results { Entry }
 
 with scenarios
 
@@ -42,25 +43,33 @@ fn Written.text(self) -> Text {
 // Of all the places, these only match the hidden one's own name. The model takes no notice of them.
 const patterns = "--ignore '*.tmp' --ignore 'station*' --ignore in1 --ignore a --ignore '*.CSV'"
 
+data Judged { is_nested: Bool, verdict: Text, curve: Text }
+
+fn is_nested(entry: Entry) -> Bool { entry.file.starts_with("in1/station/") }
+
 type Model {
+  joints: Set<Joint> = Set(),
   waiting: List<(Place, Written)> = [],  // oldest first
-  verdicts: Map<Joint, Text> = Map(),
-  judged: List<Text> = [],
+  judged: List<Judged> = [],
   archive: Set<Text> = Set(),
 }
 
 fn Model.delete(edit self, place: Place) { @waiting.retain(file => file.0 != place) }
 
-fn Model.take_all(edit self) {
+// The oldest version in a folder wins there. Either folder may be first, so the log says which was.
+fn Model.take_all(edit self, logged: [Entry]) {
   for (place, written) in copy @waiting {
     joint = written.joint
     if written.state != :whole or joint == :unknown_tool { continue }
-    if not @verdicts.has(joint) {
+    entry = logged.first_where(line => line.tool == joint.tool and line.cycle == u64(joint.cycle))
+      else panic("a complete curve has no verdict")
+
+    if is_nested(entry) == (place is :nested) and @joints.add(joint) {
       passes = (joint.tool == "A" and written.reading == :lowest_for_a)
         or (joint.tool == "B" and written.reading == :exact_for_b)
 
-      @verdicts[joint] = "{joint.tool} {joint.cycle} {if passes { "pass" } else { "failed" }}"
-      @judged.push(written.text())
+      verdict = "{joint.tool} {joint.cycle} {if passes { "pass" } else { "failed" }}"
+      @judged.push(Judged { is_nested: place is :nested, verdict, curve: written.text() })
     }
 
     @archive.add(written.text())
@@ -101,10 +110,14 @@ test "the log, the archive and the exports agree with a plain model" (steps: Ste
       }
 
       wait(1s)
-      if watcher is not none { model.take_all() }
-      expect verdicts() == model.verdicts.values()
-      expect entries().map(entry => read_file("archive/{entry.archived_as}") else "")
-        == model.judged
+      if watcher is not none { model.take_all(entries()) }
+      judged = entries().map(entry => Judged {
+        is_nested: is_nested(entry),
+        verdict: "{entry.tool} {entry.cycle} {entry.verdict}",
+        curve: read_file("archive/{entry.archived_as}") else "",
+      })
+
+      expect judged.sorted_by(one => one.is_nested) == model.judged.sorted_by(one => one.is_nested)
       expect files_in("archive") == model.archive.keys().sorted()
       expect files_in("in1") == model.waiting.map(file => file.1.text()).sorted()
     }

@@ -121,7 +121,10 @@ fn check_contents(file: io.File) {
   if size <= small_size {
     _ = curves.parse(file.read_all(size))
   } else if size <= default_max_bytes {
-    _ = semaphore.with_permit(LargeReads, () => curves.parse(file.read_all(size)))
+    semaphore.with_permit(LargeReads, () => {
+      Pulse.note_answer()
+      _ = curves.parse(file.read_all(size))
+    })
   }
 }
 

@@ -1,5 +1,10 @@
 # Notes
 
+## Open questions
+- Should a file that's never closed be warned of if its name is ignored? It's taken that it
+  shouldn't, since that warning is an "incomplete file", and a controller's own log is often kept
+  open. So a controller that never closes an ignored name still loses curves in silence.
+
 ## Rules that must always hold
 1. A half-written curve is never judged: its trailer's count has to equal the samples that it holds.
 2. No joint gets two verdicts, however often its file is renamed or rewritten, and across restarts.

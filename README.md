@@ -42,7 +42,7 @@ The trailer needs its line ending. The verdict is a line in results.jsonl, folde
   read. Raise it above a controller's pauses if it overwrites files without emptying them first.
 - **A controller must close each curve.** An open file waits, so one that's rewritten without a
   close loses all but its last curve. After a minute, that's warned of once, as an "incomplete file"
-  that's "still open for writing".
+  that's "still open for writing", unless its name is ignored.
 - A backlog or a slow share in one subfolder doesn't hold up the curves outside it. But a folder's
   own files are taken oldest first, so **a backlog in a station's own folder can still cost it
   curves, if it reuses a name.** Ignored files are read too, so they count toward a backlog.
@@ -91,7 +91,7 @@ folders are shown as they are now, whatever the period.
 | `doesn't match` | The file isn't the curve that its name says, or doesn't give its verdict's line. |
 | `came again` | A judged cycle came with another final torque or angle, as after a counter's reset. |
 | `archived with no verdict` | The log has no line for this curve's cycle. |
-| `waiting` | A file in an export folder whose time isn't within a minute of now. See "Ignoring other files". |
+| `waiting` | A file in an export folder whose time isn't within a minute of now. See below for `--ignore`. |
 | `can't list` | An export folder can't be listed in full, or didn't answer for 10 seconds. |
 
 It exits with 0 if there are no findings, and with 1 if there are. It exits with 2, and prints only
@@ -172,7 +172,8 @@ The results log:
   with zeros. A failed append only takes back its own line. That the log then ends in a whole line
   is only tested.
 - A start that's refused neither cuts the log nor adds to it. Nor does a running watcher, once it
-  reads that the log is damaged or has lost verdicts.
+  reads that the log is damaged or has lost verdicts. That Stet's library changes no byte when it
+  only opens and syncs the log is only tested.
 
 The archive:
 - Only the bytes of an accepted curve are archived, and only after its cycle's verdict is in the log

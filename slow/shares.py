@@ -287,6 +287,16 @@ def beside_slow_stations(line):
     assert line.verdicts("B")
 
 
+def among_invalid_files(line):
+    for count in range(200):
+        Path(f"one/{count}").write_text("a shopping list\n")
+    assert becomes_true(10, lambda: line.log().count("invalid file") == 200)
+    line.delay = 0.02
+    line.stall("one")
+    time.sleep(16)  # By now they're being read again.
+    assert line.judges("one/new.csv", 1, seconds=10)
+
+
 def never_closed(line):
     with open("one/curve.csv", "wb", buffering=0) as file:
         for cycle in range(1, 16):
@@ -385,9 +395,9 @@ def run(case):
 TOP = Path.cwd()
 CASES = [stuck_removal, stuck_unlink, stuck_watch, dead_file, dead_share, dead_subfolder, slow_share,
          slow_subfolder, beside_status_files, beside_slow_tree, beside_slower_tree,
-         beside_new_slow_tree, beside_crawling_tree, beside_slow_stations, never_closed,
-         only_touched, report_on_dead_share, ignoring_on_dead_share, report_as_share_stops,
-         report_on_slow_share]
+         beside_new_slow_tree, beside_crawling_tree, beside_slow_stations, among_invalid_files,
+         never_closed, only_touched, report_on_dead_share, ignoring_on_dead_share,
+         report_as_share_stops, report_on_slow_share]
 chosen = [case for case in CASES if case.__name__ in sys.argv[1:]] or CASES
 with ProcessPoolExecutor(len(chosen)) as pool:
     list(pool.map(run, chosen))

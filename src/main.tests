@@ -1,7 +1,9 @@
 // These tests run the real main on a simulated machine.
+import io
+import json
 import unix
 import server/scenarios { HostProcess, set_disk_fault, start_command, wait, write_file }
-import ./examples { curve_file }
+import ./examples { curve_file, tools }
 import ./line { arguments, files_in, on_disk, on_line, start_watcher, verdicts }
 
 with scenarios
@@ -129,6 +131,40 @@ test "each of many tools is judged by its own windows in the tools file" {
     _ = start_watcher()
     wait(2s)
     expect verdicts().sorted() == expected
+  })
+}
+
+test "a tool that's added to the tools file is unknown until a restart" {
+  on_line(() => {
+    first = start_watcher()
+    wait(1s)
+    var configured = tools()
+    configured["Z"] = configured["A"]
+    write_file("tools.json", json.encode(configured))
+    write_file("in1/z.csv", curve_file(1, "Z"))
+    wait(1m)
+    expect verdicts().is_empty() and files_in("in1") == [curve_file(1, "Z")]
+    expect first.stderr().count("unknown tool") == 1
+    first.signal(:kill)
+    _ = start_watcher()
+    wait(1s)
+    expect verdicts() == ["Z 1 pass"] and files_in("archive") == [curve_file(1, "Z")]
+    expect files_in("in1").is_empty()
+  })
+}
+
+test "cycles 007 and 7 are the same, in the log and in the archive" {
+  on_line(() => {
+    watcher = start_watcher()
+    files = [curve_file(7, torque: 900).replace("cycle,7", "cycle,007"), curve_file(7)]
+    for file in files {
+      write_file("in1/a", file)
+      wait(1s)
+    }
+
+    expect verdicts() == ["A 7 failed"] and watcher.stderr().count("repeated cycle") == 1
+    expect files_in("archive/A") == files
+    expect on_disk(() => io.list_names("archive/A")).all(name => name.starts_with("7-"))
   })
 }
 

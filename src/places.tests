@@ -1,8 +1,10 @@
 import file_details
 import io
-import server/scenarios { read_file, run_command, wait, write_file }
+import server/scenarios { CommandResult, read_file, run_command, wait, write_file }
 import ./examples { curve_file }
-import ./line { arguments, entries, files_in, on_disk, on_line, start_watcher, verdicts }
+import ./line {
+  arguments, entries, files_in, on_disk, on_line, run_report, start_watcher, verdicts,
+}
 
 with scenarios
 
@@ -86,6 +88,23 @@ test "other files in a tool's archive folder don't need verdicts" {
     second = start_watcher()
     wait(1s)
     expect second.exit_code() is none
+  })
+}
+
+test "a name that's only nearly a curve's stops a start, though a report passes over it" {
+  on_line(() => {
+    watcher = start_watcher()
+    write_file("in1/a", curve_file(1))
+    wait(1s)
+    watcher.signal(:kill)
+    write_file("archive/A/007-x.curve", "")
+    expect run_report("--results log --archive archive")
+      == CommandResult { stdout: "tool A: 1 pass, 0 fail\nverdicts: 1, findings: 0\n" }
+
+    expect_refusal(
+      arguments,
+      "curvewatch: the archive has 007-x.curve of A, but the results log has lost its verdict\n",
+    )
   })
 }
 

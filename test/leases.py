@@ -44,10 +44,10 @@ class Line:
         fcntl.fcntl(file, fcntl.F_SETLEASE, fcntl.F_WRLCK)
         return file
 
-    def start(self):
+    def start(self, *wrapper):
         with open(self.top / "err", "w") as err:
             self.watcher = subprocess.Popen(
-                [os.environ["PROGRAM"], "--tools", "tools", "--results", "results",
+                [*wrapper, os.environ["PROGRAM"], "--tools", "tools", "--results", "results",
                  "--archive", "archive", "one", "two"], cwd=self.top, stderr=err)
 
     def verdicts(self):
@@ -121,6 +121,31 @@ def signal_during_a_stalled_start(line):
         expect_plain_stop(line)
 
 
+def second_interrupt(line):
+    with line.lease("one/held.csv", curve(1)):
+        line.start("env", "--default-signal=INT")
+        assert becomes_true(15, line.stalls), line.log()
+        earlier = line.log()
+        line.watcher.send_signal(signal.SIGINT)
+        time.sleep(1)
+        assert line.watcher.poll() is None
+        line.watcher.send_signal(signal.SIGINT)
+        assert line.watcher.wait(1) == -signal.SIGINT and line.log() == earlier, line.log()
+
+
+def ignored_hangup(line):
+    line.start("env", "--ignore-signal=HUP")
+    assert becomes_true(5, lambda: "watching" in line.log())
+    line.watcher.send_signal(signal.SIGHUP)
+    time.sleep(12)  # That outlasts a signal's grace.
+    line.write("one/a", curve(1))
+    assert becomes_true(8, lambda: not os.listdir(line.top / "one")), line.log()
+    assert line.verdicts() == [(1, "pass")]
+    line.watcher.terminate()
+    assert line.watcher.wait(1) == -signal.SIGTERM
+    assert all(entry.startswith("info: ") for entry in line.log().splitlines()), line.log()
+
+
 def run(case):
     line = Line(case.__name__)
     try:
@@ -133,7 +158,7 @@ def run(case):
 
 signal.signal(signal.SIGIO, signal.SIG_IGN)  # This is how Linux asks for a lease back.
 CASES = [curve_elsewhere, curve_beside, reused_name_elsewhere, signal_during_a_stall,
-         signal_during_a_stalled_start]
+         signal_during_a_stalled_start, second_interrupt, ignored_hangup]
 # With threads, one case's fork would have another's file open, and Linux would refuse its lease.
 with ProcessPoolExecutor(len(CASES)) as pool:
     list(pool.map(run, CASES))

@@ -89,6 +89,20 @@ def odd_files():
     os.remove(f"archive/{paths[1]}")
 
 
+# Both files begin and end like a curve, and only the smaller is read whole.
+def ignored_at_the_size_limit():
+    Path("results").write_text("")
+    ending = b"\nsamples,2\n"
+    for name, size in [("one/a.log", 64_000_000), ("one/b.log", 64_000_001)]:
+        with open(name, "wb") as file:
+            file.write(b"tool,A\ncycle,1\ntorque,angle\n")
+            file.seek(size - len(ending))
+            file.write(ending)
+        os.utime(name, (time.time() - 3600,) * 2)
+    assert report("--ignore", "*.log", "one", seconds=30) == (
+        1, ["waiting: one/b.log", "verdicts: 0, findings: 1"])
+
+
 # Only the shift's curves are archived, unless FULL_ARCHIVE is set, since the rest take minutes to make.
 def long_history():
     with open("results", "w") as log:
@@ -105,7 +119,7 @@ def long_history():
 
 signal.signal(signal.SIGIO, signal.SIG_IGN)  # This is how Linux asks for a lease back.
 TOP = Path.cwd()
-for case in [beside_a_watcher, odd_files, long_history]:
+for case in [beside_a_watcher, odd_files, ignored_at_the_size_limit, long_history]:
     for folder in ["one", "archive/A"]:
         os.makedirs(TOP / case.__name__ / folder)
     os.chdir(TOP / case.__name__)

@@ -26,10 +26,10 @@ def wait_for(is_done, seconds):
 
 
 @contextmanager
-def watching(folder):
+def watching(folder, *others):
     os.makedirs(folder, exist_ok=True)
     with open("err", "w") as err:
-        watcher = subprocess.Popen([os.environ["PROGRAM"], "--tools", "tools", *PLACES, folder],
+        watcher = subprocess.Popen([os.environ["PROGRAM"], "--tools", "tools", *PLACES, folder, *others],
                                    stderr=err)
     try:
         wait_for(lambda: "watching" in Path("err").read_text(), 30)
@@ -107,6 +107,25 @@ def link_repointed():
         send("in/curve.csv", 10)
 
 
+# The simulator refuses a start that names this link, so only the built program can show it.
+def linked_subfolder():
+    for folder in ["in", "st2"]:
+        os.mkdir(folder)
+    os.symlink("../st2", "in/st2")
+    Path("st2/a").write_text(curve(1))
+    os.utime("st2/a", (time.time() - 3600,) * 2)
+    with watching("in"):
+        time.sleep(12)  # That includes a second scan.
+    assert not Path("results").read_text()
+    assert all(line.startswith("info: ") for line in Path("err").read_text().splitlines())
+    report = subprocess.run([Path(os.environ["BIN"], "curvewatch-report"), *PLACES, "in"],
+                            stdout=subprocess.PIPE, text=True, timeout=15)
+    assert (report.returncode, report.stdout) == (0, "verdicts: 0, findings: 0\n"), report
+    with watching("in", "in/st2"):
+        wait_for(lambda: not os.listdir("st2"), 8)
+    assert '"cycle":1,"verdict":"pass"' in Path("results").read_text()
+
+
 def run(case):
     os.mkdir(TOP / case.__name__)
     os.chdir(TOP / case.__name__)
@@ -116,6 +135,6 @@ def run(case):
 
 TOP = Path.cwd()
 CASES = [backlog_beside, folder_above_replaced, away_for_a_second, away_for_an_instant,
-         made_again_while_held, link_repointed]
+         made_again_while_held, link_repointed, linked_subfolder]
 with ProcessPoolExecutor(len(CASES)) as pool:
     list(pool.map(run, CASES))

@@ -1,19 +1,18 @@
 // Decides what to do next in each export folder. It makes no calls on files, since any of those may
 // hang: it hands them out as jobs, and takes in their answers whenever they come.
 //
-// Each folder in it has a lane of its own. A few lanes are at work at once, and the rest take
-// turns.
+// Each folder in it has a lane of its own. A few lanes are at work at once, and the rest queue.
 import logging
 import system
 import tasks
 import unix
+import ./fair_queue { FairQueue }
 import ./jobs { Action, Answer, Complaint, Job }
 import ./lanes { Lane, blind_scan_interval }
 import ./names { parent }
 import ./patterns { Ignored }
 import ./schedule { close_wait }
 import ./stalls { Stalls }
-import ./turns { Turns }
 import ./writers { Writers }
 
 // How often to ask whether the jobs that are under way are late.
@@ -32,7 +31,7 @@ const visit_length = 50ms
 const max_heavy_queue = 2
 const max_light_queue = 3
 
-// Each operation's first argument is the folder's place on the command line.
+// Each operation's first argument is the export folder's place on the command line.
 pub locked port Exports = Export {
   notice,
   note_watch,
@@ -48,8 +47,8 @@ pub locked port Exports = Export {
 
 const news = tasks.Notify.new()
 
-// This is woken when the folder may have a job, or a new time for its next check.
-pub fn news_of(folder: Int) -> tasks.Notify { news.derive(folder) }
+// This is woken when the export folder may have a job, or a new time for its next check.
+pub fn news_of(export_index: Int) -> tasks.Notify { news.derive(export_index) }
 
 type Standing =
   | resting(since: MonotonicTime, due: MonotonicTime?)
@@ -69,8 +68,8 @@ pub type Export {
   writers: Writers = Writers.new(),
   // A heavy lane is one with a backlog. The light ones get every other visit, however many there
   // are of each.
-  light: Turns = Turns.new(),
-  heavy: Turns = Turns.new(),
+  light: FairQueue = FairQueue.new(),
+  heavy: FairQueue = FairQueue.new(),
   favors_light: Bool = true,
   // When to see whether any resting lane has work.
   alarm: MonotonicTime = MonotonicTime.distant_past(),
@@ -91,7 +90,7 @@ fn top_seat(settle: Duration) -> Map<Text, Seat> {
   Map.of_pairs([("", Seat { lane, standing: :resting(now, none) })])
 }
 
-fn Export.notice(edit self, folder: Int, take changes: List<unix.Change>) {
+fn Export.notice(edit self, export_index: Int, take changes: List<unix.Change>) {
   now = Clock.monotonic()
   for change in changes {
     if change.kind is :watch_ended | :events_lost | :unreadable {
@@ -108,25 +107,25 @@ fn Export.notice(edit self, folder: Int, take changes: List<unix.Change>) {
     @wake(lane)
   }
 
-  news_of(folder).wake_all()
+  news_of(export_index).wake_all()
 }
 
 // A scan follows each new watch, so that no file can arrive unseen between the two.
-fn Export.note_watch(edit self, folder: Int, take fault: Text?) {
+fn Export.note_watch(edit self, export_index: Int, take fault: Text?) {
   if fault is none or fault != @seats[""].lane.watch_fault { @scan_all() }
   @seats[""].lane.watch_fault = fault
-  news_of(folder).wake_all()
+  news_of(export_index).wake_all()
 }
 
-fn Export.hear_from_watch(edit self, _folder: Int) { @watch_heard_at = Clock.monotonic() }
+fn Export.hear_from_watch(edit self, _export_index: Int) { @watch_heard_at = Clock.monotonic() }
 
 // The path names another folder now, so what was known of the old one's files no longer counts.
-fn Export.start_over(edit self, _folder: Int) {
+fn Export.start_over(edit self, _export_index: Int) {
   @stalls.abandon_all()
   @seats = top_seat(@settle)
   @writers = Writers.new()
-  @light = Turns.new()
-  @heavy = Turns.new()
+  @light = FairQueue.new()
+  @heavy = FairQueue.new()
   @alarm = MonotonicTime.distant_past()
 }
 
@@ -164,7 +163,7 @@ fn Export.scan_time(self, name: Str, now: MonotonicTime) -> MonotonicTime? {
   lane = @seats[name].lane
   if lane.needs_scan { return MonotonicTime.distant_past() }
   is_blind = now - @watch_heard_at >= watch_patience
-  if parent(name) is some(folder) and @seats.get(folder) is some(seat) {
+  if parent(name) is some(outer) and @seats.get(outer) is some(seat) {
     above = seat.lane
     is_awaited = not is_blind or above.listed_at < above.next_blind_scan <= now
     if is_awaited and above.listed_at <= lane.listed_at { return none }
@@ -207,7 +206,7 @@ fn Export.warn_of_open_files(edit self, now: MonotonicTime) {
 }
 
 // Logs any new stall or file that stays open, and returns when to check again.
-fn Export.check(edit self, _folder: Int) -> MonotonicTime {
+fn Export.check(edit self, _export_index: Int) -> MonotonicTime {
   now = Clock.monotonic()
   @warn_of_open_files(now)
   while @stalls.report(now) is some(name) {
@@ -219,14 +218,16 @@ fn Export.check(edit self, _folder: Int) -> MonotonicTime {
   min(@alarm, now + if @is_any_waiting() { visit_length } else { check_interval })
 }
 
-fn Export.time_job(edit self, _folder: Int, id: Int, since: MonotonicTime?) {
+fn Export.time_job(edit self, _export_index: Int, id: Int, since: MonotonicTime?) {
   @stalls.time_from(id, since)
 }
 
-fn Export.set_aside(edit self, _folder: Int, id: Int, name: Str) { @stalls.set_aside(id, name) }
+fn Export.set_aside(edit self, _export_index: Int, id: Int, name: Str) {
+  @stalls.set_aside(id, name)
+}
 
 // Linux won't say whether one of the folder's files is open.
-fn Export.doubt(edit self, _folder: Int) {
+fn Export.doubt(edit self, _export_index: Int) {
   if replace(edit @has_doubted, true) { return }
   logging.warn("can't tell if files are open", [
     ("folder", "{@shown_path}"),
@@ -235,15 +236,15 @@ fn Export.doubt(edit self, _folder: Int) {
 }
 
 // Whoever gets a job has to do it, and pass its answer to `finish`.
-fn Export.next_job(edit self, folder: Int) -> Job? {
+fn Export.next_job(edit self, export_index: Int) -> Job? {
   now = Clock.monotonic()
   @wake_due(now)
-  @next_probe(folder, now) else @next_visit(folder, now)
+  @next_probe(export_index, now) else @next_visit(export_index, now)
 }
 
-fn Export.next_probe(edit self, folder: Int, now: MonotonicTime) -> Job? {
+fn Export.next_probe(edit self, export_index: Int, now: MonotonicTime) -> Job? {
   name = try @stalls.wanted_probe(now)
-  Job { folder, id: @stalls.begin(name, lane: none), name, action: :probe }
+  Job { export_index, id: @stalls.begin(name, lane: none), name, action: :probe }
 }
 
 fn Export.first_light(self) -> Text? { @light.first(name => @stalls.has_room(name, @max_busy)) }
@@ -254,7 +255,7 @@ fn Export.first_heavy(self) -> Text? {
 
 fn Export.is_any_waiting(self) -> Bool { (@first_light() else @first_heavy()) is not none }
 
-fn Export.next_visit(edit self, folder: Int, now: MonotonicTime) -> Job? {
+fn Export.next_visit(edit self, export_index: Int, now: MonotonicTime) -> Job? {
   queueing = @stalls.count_queueing()
   if queueing >= max_light_queue { return none }
   loop {
@@ -265,7 +266,7 @@ fn Export.next_visit(edit self, folder: Int, now: MonotonicTime) -> Job? {
     name = try if is_light { light } else { heavy }
     if is_light { @light.remove(name) } else { @heavy.remove(name) }
     @seats[name].standing = :working(until: now + visit_length, is_heavy: not is_light)
-    if @next_in_lane(folder, name, now) is some(job) {
+    if @next_in_lane(export_index, name, now) is some(job) {
       @favors_light = not is_light
       return job
     }
@@ -273,13 +274,13 @@ fn Export.next_visit(edit self, folder: Int, now: MonotonicTime) -> Job? {
 }
 
 // If the lane has nothing to do, it rests.
-fn Export.next_in_lane(edit self, folder: Int, lane: Str, now: MonotonicTime) -> Job? {
+fn Export.next_in_lane(edit self, export_index: Int, lane: Str, now: MonotonicTime) -> Job? {
   if @stalls.is_busy_in(lane) { return none }
   is_scan_due = @scan_time(lane, now) is some(time) and time <= now
   edit seat = @seats[lane]
   if seat.lane.next_action(edit @stalls, @writers, is_scan_due, now) is some((name, action)) {
     id = @stalls.begin(name, lane, is_heavy: seat.standing is :working(_, true))
-    return Job { folder, id, name, action }
+    return Job { export_index, id, name, action }
   }
 
   due = seat.lane.next_due(now)
@@ -294,17 +295,17 @@ fn Export.next_in_lane(edit self, folder: Int, lane: Str, now: MonotonicTime) ->
 }
 
 // Returns the next job, so that the same thread can go on with it.
-fn Export.finish(edit self, folder: Int, job: Job, take answer: Answer) -> Job? {
+fn Export.finish(edit self, export_index: Int, job: Job, take answer: Answer) -> Job? {
   (now, alarm) = (Clock.monotonic(), @alarm)
   (lane, was_taken) = (@stalls.lane_of(job.id), answer is :taken)
   if lane is some(name) and not @stalls.is_replaced(job.id) { @apply(name, job.name, answer, now) }
   @stalls.end(job.id, now)
-  var next = @next_probe(folder, now)
+  var next = @next_probe(export_index, now)
   if lane is some(name) {
     @wake(name)
     may_stay = @seats[name].standing is :working(until, _) and now < until and not was_taken
     if next is none and may_stay and @stalls.has_room(name, @max_busy) {
-      next = @next_in_lane(folder, name, now)
+      next = @next_in_lane(export_index, name, now)
     } else {
       @end_visit(name)
     }
@@ -312,10 +313,10 @@ fn Export.finish(edit self, folder: Int, job: Job, take answer: Answer) -> Job? 
     for name in @stalls.lanes_passed_over() { @end_visit(name) }
   }
 
-  if next is none { next = @next_visit(folder, now) }
+  if next is none { next = @next_visit(export_index, now) }
   has_room = @stalls.count_queueing() < max_heavy_queue
   if next is none or @alarm < alarm or (has_room and @is_any_waiting()) {
-    news_of(folder).wake_all()
+    news_of(export_index).wake_all()
   }
 
   next

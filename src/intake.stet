@@ -36,8 +36,8 @@ pub data InArchive {}
 // Reading it could use up the memory, which would end the program at every start.
 pub data TooLarge {}
 
-// `seen` is how the file looked when it was last known to be at rest.
-pub fn Intake.take_file(self, folder: io.Folder, name: Str, seen: io.Stat) {
+// `top` is the export folder, and `seen` is how the file looked when it was last at rest.
+pub fn Intake.take_file(self, top: io.Folder, name: Str, seen: io.Stat) {
   // What's parsed is all of this file, read while it was at rest.
   claim before curves.parse(parsed) {
     any read_at_rest(_, read_name, read_seen) returned held {
@@ -101,17 +101,17 @@ pub fn Intake.take_file(self, folder: io.Folder, name: Str, seen: io.Stat) {
   ]
 
   if seen.size > @max_bytes { fail TooLarge {} }
-  contents = read_at_rest(folder, name, seen)
+  contents = read_at_rest(top, name, seen)
   Progress.wait_for_ledger()
   kept = ledger.with_results((edit results) => {
-    @judge_and_archive(edit results, contents, folder.name_of(name), seen)
+    @judge_and_archive(edit results, contents, top.name_of(name), seen)
   })
 
   Progress.wait_for_folder()
-  remove_if_unchanged(folder, name, seen, contents, kept)
+  remove_if_unchanged(top, name, seen, contents, kept)
 }
 
-// Returns the archived copy's path. Parsing takes the most memory, so it too is done in turns.
+// Returns the archived copy's path. Parsing takes the most memory, so it too waits for the ledger.
 fn Intake.judge_and_archive(
   self,
   edit results: Results,
@@ -158,7 +158,7 @@ spec fn was_closed_or_reported() -> Bool {
 
 // A file that's being overwritten in place can have one cycle's header and another's samples and
 // trailer, and look complete. So this only returns what nobody was writing.
-fn read_at_rest(folder: io.Folder, name: Str, seen: io.Stat) -> List<u8> {
+fn read_at_rest(top: io.Folder, name: Str, seen: io.Stat) -> List<u8> {
   claim before io.File.read_all(_, most) {
     was_at_rest(name, seen) and check_ends returned _ and most == seen.size
   }
@@ -169,13 +169,13 @@ fn read_at_rest(folder: io.Folder, name: Str, seen: io.Stat) -> List<u8> {
       and after io.File.read_all(_, _) returned _ { was_at_rest(name, seen) }
   }
 
-  is_known_closed = check_at_rest(folder, name, seen)
-  file = folder.open(name)
+  is_known_closed = check_at_rest(top, name, seen)
+  file = top.open(name)
   if not is_known_closed { Progress.cant_tell_if_open() }
   check_ends(file, seen.size)
   Progress.wait_for_folder()
   contents = file.read_all(seen.size)
-  _ = check_at_rest(folder, name, seen)
+  _ = check_at_rest(top, name, seen)
   contents
 }
 
@@ -193,11 +193,11 @@ pub fn check_ends(file: io.File, size: Int) {
 }
 
 // Returns whether Linux says that the file is closed. It can't always tell.
-fn check_at_rest(folder: io.Folder, name: Str, seen: io.Stat) -> Bool {
+fn check_at_rest(top: io.Folder, name: Str, seen: io.Stat) -> Bool {
   Progress.wait_for_folder()
-  is_open = folder.is_open_for_writing(name)
+  is_open = top.is_open_for_writing(name)
   if is_open == true { fail Busy.open }
-  if folder.stat(name) != seen { fail Busy.changed }
+  if top.stat(name) != seen { fail Busy.changed }
   Progress.wait_for_folder()
   is_open == false
 }
@@ -213,7 +213,7 @@ pub fn is_aside_name(name: Str) -> Bool {
 // Linux can't remove a name only if it still has certain contents, and a controller may reuse the
 // name at any moment. So this first moves the file out of the controller's reach, and compares it
 // there. If a crash leaves it under that name, it's taken like any other file.
-fn remove_if_unchanged(folder: io.Folder, name: Str, seen: io.Stat, archived: [u8], kept: Path) {
+fn remove_if_unchanged(top: io.Folder, name: Str, seen: io.Stat, archived: [u8], kept: Path) {
   claim before io.Folder.remove(_, removed, _) {
     last read_at_rest(name: removed) returned held
       and held == archived
@@ -233,20 +233,20 @@ fn remove_if_unchanged(folder: io.Folder, name: Str, seen: io.Stat, archived: [u
   subfolder = if after_slash is none { "" } else { "{before_slash}/" }
   aside = "{subfolder}{aside_prefix}{codec.hex(Random.bytes(8))}"
   Progress.set_aside(aside)
-  folder.rename_new(name, aside, durable: false)
+  top.rename_new(name, aside, durable: false)
   {
     // The next curve begins with the same bytes, so only the time may show that it has been begun.
     // The whole Stat won't do, since some disks give a renamed file a new inode number.
-    moved = folder.stat(aside) else fail Busy.changed
+    moved = top.stat(aside) else fail Busy.changed
     if moved.modified != seen.modified or moved.size != seen.size { fail Busy.changed }
-    if read_at_rest(folder, aside, moved) != archived { fail Busy.changed }
+    if read_at_rest(top, aside, moved) != archived { fail Busy.changed }
 
     // Through a share, the archive's own copy looks like another file, until it's moved.
     if io.read(kept) != archived { fail Busy.changed }
-    folder.remove(aside, durable: false)  // If a power cut brings it back, it's just a repeat.
+    top.remove(aside, durable: false)  // If a power cut brings it back, it's just a repeat.
   } catch e {
     // If the controller has made yet another file of that name, both stay.
-    folder.rename_new(aside, name) catch io.Error { reason: :exists, .. } {}
+    top.rename_new(aside, name) catch io.Error { reason: :exists, .. } {}
     fail e
   }
 }

@@ -2,8 +2,8 @@
 import io
 import logging
 
-// `folder` is the export folder's place on the command line.
-pub data Job { folder: Int, id: Int, name: Text, action: Action }
+// `export_index` is the export folder's place on the command line.
+pub data Job { export_index: Int, id: Int, name: Text, action: Action }
 
 pub type Action =
   | look(awaits_close: Bool)  // at a name that has changed

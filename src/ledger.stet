@@ -6,12 +6,12 @@ import ./results { Results }
 pub locked port Ledger = Shelf { queue, lend, put_back }
 
 // `results` is none while it's lent.
-pub type Shelf { results: Results?, turns: Semaphore }
+pub type Shelf { results: Results?, permits: Semaphore }
 
-pub fn Shelf.new(take results: Results) -> Shelf { Shelf { results, turns: Semaphore.new(1) } }
+pub fn Shelf.new(take results: Results) -> Shelf { Shelf { results, permits: Semaphore.new(1) } }
 
 fn Shelf.queue(edit self, request: semaphore.Request) -> semaphore.Response {
-  @turns.handle(request)
+  @permits.handle(request)
 }
 
 fn Shelf.lend(edit self) -> Results { @results.take() else panic("there's only one permit") }

@@ -67,7 +67,7 @@ fn prepare(options: Options) -> (Intake, Results) {
 
   tools = settings.json_file<Tools>(options.tools.path())
   (log, archive) = (options.results.path(), options.archive.path())
-  for folder in options.folders { places.check_export(folder.path(), log, archive) }
+  for export_folder in options.folders { places.check_export(export_folder.path(), log, archive) }
   io.make_folders(archive)
   results = places.open_results(log, archive, tools)
   (Intake { tools, archive, max_bytes: options.max_bytes }, results)

@@ -6,14 +6,14 @@ import ./results { Results }
 import ./verdicts { Tools }
 
 // If the archive and an export folder overlapped, removing an export could remove its only copy.
-pub fn check_export(folder: Path, log: Path, archive: Path) {
-  if io.stat(folder)?.kind != :folder { fail error.other("{folder.display()} isn't a folder") }
-  if io.is_within(archive, folder) or io.is_within(folder, archive) {
-    fail error.other("the archive overlaps the export folder {folder.display()}")
+pub fn check_export(path: Path, log: Path, archive: Path) {
+  if io.stat(path)?.kind != :folder { fail error.other("{path.display()} isn't a folder") }
+  if io.is_within(archive, path) or io.is_within(path, archive) {
+    fail error.other("the archive overlaps the export folder {path.display()}")
   }
 
-  if io.is_within(log, folder) {
-    fail error.other("the results log is inside the export folder {folder.display()}")
+  if io.is_within(log, path) {
+    fail error.other("the results log is inside the export folder {path.display()}")
   }
 }
 

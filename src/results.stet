@@ -176,7 +176,7 @@ pub fn Results.record(
   // A cycle that has a verdict doesn't get another.
   claim if (old self).judged.has(curve.id) { append never called }
   claim append.calls.size <= 1
-  claim never uses io.Appender.add except [append, Results.begin_turn]
+  claim never uses io.Appender.add except [append, Results.lock_and_catch_up]
   claim before append(_, appended, _, named) {
     last Judged.has(id: curve.id) returned false
       and appended == verdicts.judge(curve, tools)
@@ -209,7 +209,7 @@ pub fn Results.record(
     new == verdicts.judge(curve, tools) and append(judgment: new) returned _
   }
 
-  var log = @begin_turn()
+  var log = @lock_and_catch_up()
   if @judged.has(curve.id) {
     @bookmark = log.into_bookmark()
     return none
@@ -256,13 +256,13 @@ fn append(edit log: io.Appender, judgment: Judgment, file: Str, archived_as: Str
 const take_back_interval = 2s
 
 // A line whose sync failed still reads back, though it may never reach the disk. The Appender tries
-// once to remove it. If it stayed, the next turn would trust it and let its curve be archived, so
+// once to remove it. If it stayed, the next read would trust it and let its curve be archived, so
 // this keeps the log locked until it's gone.
 fn take_back(edit log: io.Appender, start: Size) {
   var has_complained = false
   loop {
     log.cut_to(start) catch e {
-      if e.reason is :changed { return }  // It's no longer the file that this turn began with.
+      if e.reason is :changed { return }  // It's no longer the file that was locked.
       if not has_complained {
         logging.error("can't take back an unsaved verdict, and will try again", [("reason", "{e}")])
       }
@@ -276,9 +276,9 @@ fn take_back(edit log: io.Appender, start: Size) {
   }
 }
 
-// Locks the log, and reads what has been added since the last turn, as by another copy of this
-// program. A turn that fails leaves no bookmark, so the next one reads it all.
-fn Results.begin_turn(edit self) -> io.Appender {
+// Reads what has been added since the bookmark, as by another copy of this program. That uses the
+// bookmark up, so if the caller fails before it leaves another, the next call reads the whole log.
+fn Results.lock_and_catch_up(edit self) -> io.Appender {
   claim every id: CurveId {
     if (old self).judged.has(id) { @judged.has(id) }
   }

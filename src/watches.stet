@@ -11,26 +11,29 @@ import ./lanes { scan_interval }
 const gather_time = 10ms
 
 // Returns once the task is canceled.
-pub fn watch(folder: Int, path: Path) {
+pub fn watch(export_index: Int, path: Path) {
   var last_named: io.Stat? = none
   while not tasks.is_canceled() {
     named = named_by(path)
     if named is not none {
-      if last_named is not none and not is_same(named, last_named) { Exports.start_over(folder) }
+      if last_named is not none and not is_same(named, last_named) {
+        Exports.start_over(export_index)
+      }
+
       last_named = named
     }
 
     tasks.cancel_when(
-      () => { _ = tasks.sleep(watch_until_lost(folder, path)) },
-      () => wait_for_another(folder, path, named),
+      () => { _ = tasks.sleep(watch_until_lost(export_index, path)) },
+      () => wait_for_another(export_index, path, named),
     )
   }
 }
 
 // This shares the watch's thread, so it falls silent while any of the watch's calls is slow.
-fn wait_for_another(folder: Int, path: Path, named: io.Stat?) {
+fn wait_for_another(export_index: Int, path: Path, named: io.Stat?) {
   while tasks.sleep(check_interval) is :woke and is_same(named_by(path), named) {
-    Exports.hear_from_watch(folder)
+    Exports.hear_from_watch(export_index)
   }
 }
 
@@ -43,15 +46,15 @@ fn is_same(one: io.Stat?, other: io.Stat?) -> Bool {
 }
 
 // Returns how long to wait before trying the same folder again.
-fn watch_until_lost(folder: Int, path: Path) -> Duration {
+fn watch_until_lost(export_index: Int, path: Path) -> Duration {
   var tree = tasks.uncanceled(forever, () => file_watch.watch_tree(path, [])) catch e {
-    Exports.note_watch(folder, e.unquoted())
+    Exports.note_watch(export_index, e.unquoted())
 
     // Any other fault may take a walk of the whole tree to find.
     return if e.reason is :missing | :not_folder | :denied { check_interval } else { scan_interval }
   }
 
-  Exports.note_watch(folder, none)
+  Exports.note_watch(export_index, none)
   loop {
     changes = tree.next() catch e {
       logging.error("lost the watch on a folder", [("reason", "{e}")])
@@ -59,7 +62,7 @@ fn watch_until_lost(folder: Int, path: Path) -> Duration {
     } else return 0s
 
     has_ended = changes.any(change => change.kind is :watch_ended)
-    Exports.notice(folder, changes)
+    Exports.notice(export_index, changes)
     if has_ended { return 0s }
     _ = tasks.sleep(gather_time)
   }

@@ -25,24 +25,27 @@ const max_watch_threads = 128
 
 // How many of an export folder's lanes may be at work at once. If there are many export folders,
 // it's fewer, so that slow ones can't use up the threads.
-fn max_busy(folders: Int) -> Int { (100 / folders).clamp(2, 16) }
+fn max_busy(export_count: Int) -> Int { (100 / export_count).clamp(2, 16) }
 
 // Returns once the task is canceled, and the jobs in hand have ended.
-pub fn follow(folders: [cli.File], settle: Duration, ignored: Ignored, intake: Intake) {
+pub fn follow(export_folders: [cli.File], settle: Duration, ignored: Ignored, intake: Intake) {
+  count = export_folders.size
   with Exports =
-        folders.map(folder => Export.new(folder.path(), settle, ignored, max_busy(folders.size))),
+        export_folders.map(one => Export.new(one.path(), settle, ignored, max_busy(count))),
       Threads = cores.Crew<Duty>.new() {
     cores.with_threads(
       Threads,
       () => {
-        for thread in 0..min(folders.size, max_watch_threads) { start(:watch(thread)) }
-        tasks.each_index(folders.size, folder => supervise(folder))
+        for thread in 0..min(count, max_watch_threads) { start(:watch(thread)) }
+        tasks.each_index(count, export_index => supervise(export_index))
       },
       duty => match duty {
-        :watch(thread) => tasks.each_index(folders.size, folder => {
-          if folder % max_watch_threads == thread { watches.watch(folder, folders[folder].path()) }
+        :watch(thread) => tasks.each_index(count, export_index => {
+          if export_index % max_watch_threads == thread {
+            watches.watch(export_index, export_folders[export_index].path())
+          }
         })
-        :work(job) => work(job, folders[job.folder].path(), intake)
+        :work(job) => work(job, export_folders[job.export_index].path(), intake)
       },
     )
   }
@@ -59,29 +62,29 @@ fn start(duty: Duty) {
   }
 }
 
-fn supervise(folder: Int) {
+fn supervise(export_index: Int) {
   while not tasks.is_canceled() {
-    news_of(folder).watch(news => {
-      while Exports.next_job(folder) is some(job) { start(:work(job)) }
-      _ = news.wait(Exports.check(folder) - Clock.monotonic())
+    news_of(export_index).watch(news => {
+      while Exports.next_job(export_index) is some(job) { start(:work(job)) }
+      _ = news.wait(Exports.check(export_index) - Clock.monotonic())
     })
   }
 }
 
-type JobProgress { folder: Int, id: Int }
+type JobProgress { export_index: Int, id: Int }
 
 JobProgress is Progress {
-  fn wait_for_folder(self) { Exports.time_job(@folder, @id, Clock.monotonic()) }
-  fn wait_for_ledger(self) { Exports.time_job(@folder, @id, none) }
-  fn set_aside(self, name: Str) { Exports.set_aside(@folder, @id, name) }
-  fn cant_tell_if_open(self) { Exports.doubt(@folder) }
+  fn wait_for_folder(self) { Exports.time_job(@export_index, @id, Clock.monotonic()) }
+  fn wait_for_ledger(self) { Exports.time_job(@export_index, @id, none) }
+  fn set_aside(self, name: Str) { Exports.set_aside(@export_index, @id, name) }
+  fn cant_tell_if_open(self) { Exports.doubt(@export_index) }
 }
 
-// Does jobs for as long as the folder has another. A signal lets the one in hand finish.
+// Does jobs for as long as the export folder has another. A signal lets the one in hand finish.
 fn work(first: Job, path: Path, intake: Intake) {
   var next: Job? = first, scanned: io.Folder? = none
   while next.take() is some(job) and not tasks.is_canceled() {
-    with Progress = JobProgress { folder: job.folder, id: job.id } {
+    with Progress = JobProgress { export_index: job.export_index, id: job.id } {
       Progress.wait_for_folder()
       if job.action is not :survey { scanned = none }
       answer = tasks.uncanceled(forever, () => match job.action {
@@ -92,7 +95,7 @@ fn work(first: Job, path: Path, intake: Intake) {
         :probe => probe(path, job.name)
       })
 
-      next = Exports.finish(job.folder, job, answer)
+      next = Exports.finish(job.export_index, job, answer)
     }
   }
 }

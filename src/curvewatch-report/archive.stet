@@ -32,13 +32,13 @@ pub fn list(archive: Path) -> Set<Text> {
   var paths = Set<Text>()
   for tool in io.list_names(archive) {
     if Serial.of(tool) is none { continue }
-    folder: Path = "{archive}/{tool}"
-    names = io.list_names(folder) catch e {
+    tool_path: Path = "{archive}/{tool}"
+    names = io.list_names(tool_path) catch e {
       if e.reason is :missing | :not_folder { continue }
 
       // Only root can read a disk's lost+found, and the watcher can't follow a link that leads out.
       if e.reason is not :denied { fail e }
-      if tool == "lost+found" or io.stat_no_follow(folder)?.kind == :link { continue }
+      if tool == "lost+found" or io.stat_no_follow(tool_path)?.kind == :link { continue }
       fail e
     }
 

@@ -61,15 +61,15 @@ fn main() -> u8 {
 // How long after its verdict a curve may be archived.
 const archive_delay = 5s
 
-fn gather(log: Path, folder: Path, period: Period) -> (History, Holdings) {
+fn gather(log: Path, archive_path: Path, period: Period) -> (History, Holdings) {
   // The listing comes first, so a working watcher has logged the verdict of every curve in it.
-  var unnamed = archive.list(folder)
+  var unnamed = archive.list(archive_path)
   snapshot = Snapshot.of(log)
   deadline = Clock.monotonic() + archive_delay
   var named = Map<Text, Contents>(), others = List<(Name, Contents)>()
   for entry in snapshot.entries {
     if period.has(entry.time) and Name.parse(entry.archived_as) is some(name) {
-      named[entry.archived_as] = archive.examine_by(folder, name, deadline)
+      named[entry.archived_as] = archive.examine_by(archive_path, name, deadline)
     }
   }
 
@@ -77,16 +77,16 @@ fn gather(log: Path, folder: Path, period: Period) -> (History, Holdings) {
   for entry in judged.entries { _ = unnamed.swap_remove(entry.archived_as) }
   for path in unnamed {
     name = Name.parse(path) else continue
-    if archive.stat(folder, name) is some(found) and period.has(found.modified.moment()) {
-      others.push((name, archive.examine(folder, name)))
+    if archive.stat(archive_path, name) is some(found) and period.has(found.modified.moment()) {
+      others.push((name, archive.examine(archive_path, name)))
     }
   }
 
   (judged, Holdings { named, others })
 }
 
-fn review(log: Path, folder: Path, period: Period) -> Map<Serial, Section> {
-  (judged, holdings) = gather(log, folder, period)
+fn review(log: Path, archive_path: Path, period: Period) -> Map<Serial, Section> {
+  (judged, holdings) = gather(log, archive_path, period)
   var sections = Map<Serial, Section>()
   for entry in judged.entries {
     if not period.has(entry.time) { continue }

@@ -19,9 +19,9 @@ const patience = 10s
 
 // Ignored files are read side by side, so that one that doesn't answer hides no other. The
 // folders share a limit, since each read takes two descriptors.
-fn max_reads(folders: Int) -> Int { (256 / folders).clamp(1, 64) }
+fn max_reads(export_count: Int) -> Int { (256 / export_count).clamp(1, 64) }
 
-// Larger files are read whole in turns, to save memory.
+// Larger files are read one at a time, to save memory.
 const small_size = 1_000_000
 
 locked port Pulse = LastAnswer { note_answer, time_left }
@@ -36,18 +36,20 @@ fn LastAnswer.time_left(self) -> Duration { @at + patience - Clock.monotonic() }
 data Leftover { name: Text, shown_path: Text, size: Int }
 
 // Returns each folder's findings in turn.
-pub fn find(folders: [cli.File], ignored: Ignored) -> List<Text> {
+pub fn find(export_folders: [cli.File], ignored: Ignored) -> List<Text> {
   with LargeReads = Semaphore.new(1) {
-    tasks.map(folders, folder => find_in(folder, ignored, max_reads(folders.size))).flatten()
+    count = export_folders.size
+    tasks.map(export_folders, one => find_in(one, ignored, max_reads(count))).flatten()
   }
 }
 
-fn find_in(folder: cli.File, ignored: Ignored, reads: Int) -> List<Text> {
+fn find_in(export_folder: cli.File, ignored: Ignored, reads: Int) -> List<Text> {
   with Pulse = LastAnswer { at: Clock.monotonic() } {
-    files = list_if_it_answers(folder.path()) else return ["can't list: {folder.text()}"]
+    files =
+      list_if_it_answers(export_folder.path()) else return ["can't list: {export_folder.text()}"]
     are_left_out = tasks.cancel_when(
       () => tasks.map(files, reads, file => {
-        ignored.has(file.name) and is_surely_no_curve(folder.path(), file)
+        ignored.has(file.name) and is_surely_no_curve(export_folder.path(), file)
       }),
       wait_for_silence,
     )
@@ -75,22 +77,22 @@ fn list_if_it_answers(path: Path) -> List<Leftover>? {
 }
 
 // A watcher or a controller may remove any name meanwhile, and that's no fault.
-fn left_in(folder: io.Folder, prefix: Str) -> List<Leftover> {
+fn left_in(opened: io.Folder, prefix: Str) -> List<Leftover> {
   var files = List<Leftover>()
-  for name in names_in(folder) {
-    found = folder.stat(name)
+  for name in names_in(opened) {
+    found = opened.stat(name)
     Pulse.note_answer()
     if found is some(file) and file.kind is :file {
       now = Clock.now()
       if now - recent <= file.modified.moment() <= now + recent { continue }
       files.push(Leftover {
         name: "{prefix}{name}",
-        shown_path: folder.name_of(name),
+        shown_path: opened.name_of(name),
         size: file.size,
       })
     } else if found?.kind == :folder {
       below = "{prefix}{name}/"
-      files += left_in(folder.subfolder(name), below) catch io.Error { reason: :missing, .. } { [] }
+      files += left_in(opened.subfolder(name), below) catch io.Error { reason: :missing, .. } { [] }
       Pulse.note_answer()
     }
   }
@@ -102,9 +104,9 @@ fn left_in(folder: io.Folder, prefix: Str) -> List<Leftover> {
 fn is_surely_no_curve(path: Path, file: Leftover) -> Bool {
   if file.size == 0 { return true }
   cores.without_blocking(() => {
-    folder = io.Folder.open_to_read(path)
+    top = io.Folder.open_to_read(path)
     Pulse.note_answer()
-    check_contents(folder.open(file.name))
+    check_contents(top.open(file.name))
   }) catch e {
     return e is Flaw(_) | io.Error { reason: :missing, .. }
   }
@@ -129,13 +131,13 @@ fn check_contents(file: io.File) {
 }
 
 // `list_names` would make all of these calls in one go, so a slow share would look like a dead one.
-fn names_in(folder: io.Folder) -> List<Text> {
+fn names_in(opened: io.Folder) -> List<Text> {
   var names = Set<Text>()
   loop {
     Pulse.note_answer()
-    batch = match FileInfo.read_names(folder.handle, names.is_empty()) {
+    batch = match FileInfo.read_names(opened.handle, names.is_empty()) {
       :ok(entries) => entries
-      :failed(reason) => fail folder.error("", reason)
+      :failed(reason) => fail opened.error("", reason)
     }
 
     if batch.is_empty() { break }

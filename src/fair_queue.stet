@@ -1,15 +1,15 @@
-// A queue of one export folder's folders. Each folder shares its turns evenly among its subfolders
-// and itself, so a subfolder gets no more by having many folders below it.
+// A queue of one export folder's folders. Each folder serves its subfolders and itself in rotation,
+// so a subfolder isn't served more often for having many folders below it.
 import ./names { parent }
 
 // For each folder with any waiting at or below it, its own name if it's waiting, and those
 // subfolders that have any.
-pub type Turns { queues: Map<Text, Deque<Text>> = Map() }
+pub type FairQueue { queues: Map<Text, Deque<Text>> = Map() }
 
-pub fn Turns.new() -> Turns { Turns {} }
+pub fn FairQueue.new() -> FairQueue { FairQueue {} }
 
 // The folder mustn't be waiting already.
-pub fn Turns.add(edit self, name: Str) {
+pub fn FairQueue.add(edit self, name: Str) {
   var entry = name, folder = name
   loop {
     was_waiting = @queues.has(folder)
@@ -20,22 +20,22 @@ pub fn Turns.add(edit self, name: Str) {
   }
 }
 
-// The folder whose turn it is. If a folder isn't open, all that's below it is passed over too.
-pub fn Turns.first(self, is_open: fn(Str) -> Bool) -> Text? {
-  if not @queues.has("") or not is_open("") { return none }
+// The folder to serve next. If a folder can't be served, all that's below it is skipped too.
+pub fn FairQueue.first(self, can_serve: fn(Str) -> Bool) -> Text? {
+  if not @queues.has("") or not can_serve("") { return none }
   var trail: List<(Str, Int)> = [("", 0)]  // Each folder on the way down, and its next entry.
   while trail.pop() is some((folder, at)) {
     entry = @queues[folder].get(at) else continue
     if entry == folder { return entry }
     trail.push((folder, at + 1))
-    if is_open(entry) { trail.push((entry, 0)) }
+    if can_serve(entry) { trail.push((entry, 0)) }
   }
 
   none
 }
 
-// The folder has had its turn, and so has each one above it.
-pub fn Turns.remove(edit self, name: Str) {
+// The folder has been served, and so has each one above it.
+pub fn FairQueue.remove(edit self, name: Str) {
   var entry = name, folder = name, has_more = false
   loop {
     edit queue = @queues[folder]

@@ -2,17 +2,17 @@
 // hang: it hands them out as jobs, and takes in their answers whenever they come.
 //
 // Each folder in it has a lane of its own. A few lanes are at work at once, and the rest queue.
-import logging
 import system
 import tasks
 import unix
 import ./fair_queue { FairQueue }
-import ./jobs { Action, Answer, Complaint, Job }
+import ./jobs { Answer, Job }
 import ./lanes { Lane, blind_scan_interval }
 import ./names { parent }
 import ./patterns { Ignored }
 import ./schedule { close_wait }
 import ./stalls { Stalls }
+import ./warnings { Warnings, still_open }
 import ./writers { Writers }
 
 // How often to ask whether the jobs that are under way are late.
@@ -41,7 +41,7 @@ pub locked port Exports = Export {
   check,
   time_job,
   set_aside,
-  doubt,
+  cant_tell_if_open,
   finish,
 }
 
@@ -58,9 +58,8 @@ type Standing =
 type Seat { lane: Lane, standing: Standing }
 
 pub type Export {
-  shown_path: Text,
   settle: Duration,
-  ignored: Ignored,
+  warnings: Warnings,
   max_busy: Int,
   seats: Map<Text, Seat>,
   watch_heard_at: MonotonicTime,
@@ -74,13 +73,12 @@ pub type Export {
   // When to see whether any resting lane has work.
   alarm: MonotonicTime = MonotonicTime.distant_past(),
   next_open_check: MonotonicTime = MonotonicTime.distant_past(),
-  has_doubted: Bool = false,
 }
 
 // At most `max_busy` lanes are at work at once.
 pub fn Export.new(path: Path, settle: Duration, ignored: Ignored, max_busy: Int) -> Export {
   (seats, watch_heard_at) = (top_seat(settle), Clock.monotonic())
-  Export { shown_path: path.display(), settle, ignored, max_busy, seats, watch_heard_at }
+  Export { settle, warnings: Warnings.new(path, ignored), max_busy, seats, watch_heard_at }
 }
 
 // The first scan follows the start of the watch, unless that's stuck.
@@ -201,7 +199,9 @@ fn Export.warn_of_open_files(edit self, now: MonotonicTime) {
     edit seat = @seats.get(parent(name) else "") else continue
     if not seat.lane.has_file(name) { continue }
     @writers.mark_reported(name)
-    if seat.lane.if_news(name, jobs.still_open()) is some(complaint) { @complain(name, complaint) }
+    if seat.lane.if_news(name, still_open()) is some(complaint) {
+      @warnings.complain(name, complaint)
+    }
   }
 }
 
@@ -209,11 +209,7 @@ fn Export.warn_of_open_files(edit self, now: MonotonicTime) {
 fn Export.check(edit self, _export_index: Int) -> MonotonicTime {
   now = Clock.monotonic()
   @warn_of_open_files(now)
-  while @stalls.report(now) is some(name) {
-    path = if name.is_empty() { @shown_path } else { "{@shown_path}/{name}" }
-    logging.warn("not answering", [("path", "{path}")])
-  }
-
+  while @stalls.report(now) is some(name) { @warnings.not_answering(name) }
   if @stalls.is_idle() { return @alarm }
   min(@alarm, now + if @is_any_waiting() { visit_length } else { check_interval })
 }
@@ -226,14 +222,7 @@ fn Export.set_aside(edit self, _export_index: Int, id: Int, name: Str) {
   @stalls.set_aside(id, name)
 }
 
-// Linux won't say whether one of the folder's files is open.
-fn Export.doubt(edit self, _export_index: Int) {
-  if replace(edit @has_doubted, true) { return }
-  logging.warn("can't tell if files are open", [
-    ("folder", "{@shown_path}"),
-    ("advice", "controllers must give each curve a new name"),
-  ])
-}
+fn Export.cant_tell_if_open(edit self, _export_index: Int) { @warnings.cant_tell_if_open() }
 
 // Whoever gets a job has to do it, and pass its answer to `finish`.
 fn Export.next_job(edit self, export_index: Int) -> Job? {
@@ -332,14 +321,5 @@ fn Export.apply(edit self, lane: Str, name: Str, take answer: Answer, now: Monot
   }
 
   complaint = @seats[lane].lane.apply(name, answer, edit @writers, now) else return
-  @complain(name, complaint)
-}
-
-fn Export.complain(self, name: Str, complaint: Complaint) {
-  if complaint.can_be_ignored and @ignored.has(name) { return }
-  file = "{@shown_path}/{name}"
-  logging.log(complaint.level, complaint.message, [
-    ("file", "{file}"),
-    ("reason", complaint.reason),
-  ])
+  @warnings.complain(name, complaint)
 }

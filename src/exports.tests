@@ -36,7 +36,7 @@ fn FakeWorker.answer(edit self, job: Job) -> Answer {
       @files.retain(name => name != job.name)
       :taken
     }
-    :judge(_) => :turned_down(Complaint { level: :warn, message: "invalid file", reason: "junk" })
+    :judge(_) => :turned_down(warnings.unfit("invalid file", "it isn't a curve file"))
     :probe => :nothing
   }
 }

@@ -1,6 +1,6 @@
 // The calls that a worker is asked to make in an export folder, and what it can answer.
 import io
-import logging
+import ./warnings { Complaint }
 
 // `export_index` is the export folder's place on the command line.
 pub data Job { export_index: Int, id: Int, name: Text, action: Action }
@@ -26,16 +26,3 @@ pub type Answer =
   | changed
   | turned_down(Complaint)
   | put_off(Complaint)
-
-// `can_be_ignored` is for what's to be expected of a file that isn't an export.
-pub data Complaint {
-  level: logging.Level,
-  message: LogLine,
-  reason: LogLine,
-  can_be_ignored: Bool = false,
-}
-
-pub fn still_open() -> Complaint {
-  reason: LogLine = "it's still open for writing"
-  Complaint { level: :warn, message: "incomplete file", reason, can_be_ignored: true }
-}

@@ -2,9 +2,10 @@
 // time, which keeps the oldest version of a cycle first, and knows nothing of other lanes.
 import io
 import logging
-import ./jobs { Action, Answer, Complaint }
+import ./jobs { Action, Answer }
 import ./schedule { Schedule }
 import ./stalls { Stalls }
+import ./warnings { Complaint }
 import ./writers { Writers }
 
 // Listing a folder finds what no event reports, such as another machine's writes to a share.

@@ -9,11 +9,12 @@ import tasks
 import ./curves { Flaw }
 import ./exports { Export, Exports, check_interval, news_of }
 import ./intake { Busy, InArchive, Intake, Progress, TooLarge }
-import ./jobs { Answer, Complaint, Job }
+import ./jobs { Answer, Job }
 import ./patterns { Ignored }
 import ./results { Untrusted }
 import ./stalls
 import ./verdicts { UnknownTool }
+import ./warnings { error, still_open, unfit, warning }
 import ./watches
 
 type Duty = watch(thread: Int) | work(Job)
@@ -77,7 +78,7 @@ JobProgress is Progress {
   fn wait_for_folder(self) { Exports.time_job(@export_index, @id, Clock.monotonic()) }
   fn wait_for_ledger(self) { Exports.time_job(@export_index, @id, none) }
   fn set_aside(self, name: Str) { Exports.set_aside(@export_index, @id, name) }
-  fn cant_tell_if_open(self) { Exports.doubt(@export_index) }
+  fn cant_tell_if_open(self) { Exports.cant_tell_if_open(@export_index) }
 }
 
 // Does jobs for as long as the export folder has another. A signal lets the one in hand finish.
@@ -159,18 +160,6 @@ fn probe(path: Path, name: Str) -> Answer {
   :nothing
 }
 
-fn warning(message: LogLine, reason: LogLine) -> Complaint {
-  Complaint { level: :warn, message, reason }
-}
-
-fn unfit(message: LogLine, reason: LogLine) -> Complaint {
-  Complaint { ..warning(message, reason), can_be_ignored: true }
-}
-
-fn error(message: LogLine, reason: LogLine) -> Complaint {
-  Complaint { level: :error, message, reason }
-}
-
 fn take_file(intake: Intake, path: Path, name: Str, seen: io.Stat) -> Answer {
   intake.take_file(io.Folder.open_to_edit(path), name, seen) catch e {
     Progress.wait_for_folder()
@@ -185,7 +174,7 @@ fn take_file(intake: Intake, path: Path, name: Str, seen: io.Stat) -> Answer {
       TooLarge(_) => :turned_down(unfit("file too large", "it's over --max-bytes"))
       InArchive(_) =>
         :turned_down(error("the archive overlaps a folder", "this is the archive's own copy"))
-      Busy(:open) => :put_off(jobs.still_open())
+      Busy(:open) => :put_off(still_open())
       Busy(:changed) => :changed
       // A call also fails if a controller renames the file just then, and that's no fault.
       io.Error(_) if stat(path, name) != seen => :changed

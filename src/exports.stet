@@ -6,7 +6,7 @@ import system
 import tasks
 import unix
 import ./fair_queue { FairQueue }
-import ./jobs { Answer, Job }
+import ./jobs { Answer, Job, Load, Purpose }
 import ./lanes { Lane, blind_scan_interval }
 import ./names { parent }
 import ./patterns { Ignored }
@@ -53,7 +53,7 @@ pub fn news_of(export_index: Int) -> tasks.Notify { news.derive(export_index) }
 type Standing =
   | resting(since: MonotonicTime, due: MonotonicTime?)
   | queued
-  | working(until: MonotonicTime, is_heavy: Bool)
+  | working(until: MonotonicTime, load: Load)
 
 type Seat { lane: Lane, standing: Standing }
 
@@ -233,13 +233,13 @@ fn Export.next_job(edit self, export_index: Int) -> Job? {
 
 fn Export.next_probe(edit self, export_index: Int, now: MonotonicTime) -> Job? {
   name = try @stalls.wanted_probe(now)
-  Job { export_index, id: @stalls.begin(name, lane: none), name, action: :probe }
+  Job { export_index, id: @stalls.begin(name, :probe), name, purpose: :probe }
 }
 
 fn Export.first_light(self) -> Text? { @light.first(name => @stalls.has_room(name, @max_busy)) }
 
 fn Export.first_heavy(self) -> Text? {
-  @heavy.first(name => @stalls.has_room(name, @max_busy, is_heavy: true))
+  @heavy.first(name => @stalls.has_room(name, @max_busy, :heavy))
 }
 
 fn Export.is_any_waiting(self) -> Bool { (@first_light() else @first_heavy()) is not none }
@@ -254,7 +254,8 @@ fn Export.next_visit(edit self, export_index: Int, now: MonotonicTime) -> Job? {
     is_light = light is not none and (@favors_light or heavy is none)
     name = try if is_light { light } else { heavy }
     if is_light { @light.remove(name) } else { @heavy.remove(name) }
-    @seats[name].standing = :working(until: now + visit_length, is_heavy: not is_light)
+    @seats[name].standing =
+      :working(until: now + visit_length, load: if is_light { :light } else { :heavy })
     if @next_in_lane(export_index, name, now) is some(job) {
       @favors_light = not is_light
       return job
@@ -268,8 +269,9 @@ fn Export.next_in_lane(edit self, export_index: Int, lane: Str, now: MonotonicTi
   is_scan_due = @scan_time(lane, now) is some(time) and time <= now
   edit seat = @seats[lane]
   if seat.lane.next_action(edit @stalls, @writers, is_scan_due, now) is some((name, action)) {
-    id = @stalls.begin(name, lane, is_heavy: seat.standing is :working(_, true))
-    return Job { export_index, id, name, action }
+    :working(_, load) = seat.standing else panic("the lane is on a visit")
+    purpose = Purpose.for_lane(lane, load, action)
+    return Job { export_index, id: @stalls.begin(name, purpose), name, purpose }
   }
 
   due = seat.lane.next_due(now)
@@ -286,7 +288,12 @@ fn Export.next_in_lane(edit self, export_index: Int, lane: Str, now: MonotonicTi
 // Returns the next job, so that the same thread can go on with it.
 fn Export.finish(edit self, export_index: Int, job: Job, take answer: Answer) -> Job? {
   (now, alarm) = (Clock.monotonic(), @alarm)
-  (lane, was_taken) = (@stalls.lane_of(job.id), answer is :taken)
+  was_taken = answer is :taken
+  lane: Str? = match job.purpose {
+    :for_lane(folder, _, _) if not @stalls.was_abandoned(job.id) => folder
+    else => none
+  }
+
   if lane is some(name) and not @stalls.is_replaced(job.id) { @apply(name, job.name, answer, now) }
   @stalls.end(job.id, now)
   var next = @next_probe(export_index, now)

@@ -14,12 +14,12 @@ test "changes don't pile up behind a stuck job, and a scan makes up for those th
   for name in 0..16_384 * 2 { export.notice(0, [write_to("{name}")]) }
 
   var job = export.finish(0, scan, :listed([])), looks = 0
-  while job is some(look) and look.action is :look(_) {
+  while job is some(look) and look.purpose is :for_lane(_, _, :look(_)) {
     looks += 1
     job = export.finish(0, look, :gone)
   }
 
-  expect looks == 16_384 and job?.action == :list
+  expect looks == 16_384 and job?.purpose is some(:for_lane(_, _, :list))
 }
 
 // Stands in for a worker, in a folder whose files are all invalid apart from new.csv. The simulated
@@ -28,7 +28,8 @@ type FakeWorker { export: Export, files: List<Text>, call_time: Duration = 0s, j
 
 fn FakeWorker.answer(edit self, job: Job) -> Answer {
   seen = io.Stat { kind: :file, size: 1, modified: FileTime.from_seconds(0), device: 1, inode: 1 }
-  match job.action {
+  :for_lane(_, _, action) = job.purpose else return :nothing
+  match action {
     :look(_) => :looked(seen, is_closed: true)
     :list => :listed(@files)
     :survey => :found_file(seen)
@@ -37,7 +38,6 @@ fn FakeWorker.answer(edit self, job: Job) -> Answer {
       :taken
     }
     :judge(_) => :turned_down(warnings.unfit("invalid file", "it isn't a curve file"))
-    :probe => :nothing
   }
 }
 
@@ -46,7 +46,7 @@ fn FakeWorker.work_for(edit self, time: Duration) {
   while Clock.monotonic() < until {
     @export.hear_from_watch(0)
     if (@job.take() else @export.next_job(0)) is some(job) {
-      calls = if job.action is :judge(_) { 15 } else { 1 }
+      calls = if job.purpose is :for_lane(_, _, :judge(_)) { 15 } else { 1 }
       _ = tasks.sleep(@call_time * calls)
       answer = @answer(job)
       @job = @export.finish(0, job, answer)
@@ -67,7 +67,7 @@ test "a new curve doesn't wait for 200 invalid files that are being read again o
   expect Log.lines.count(line => line.contains("invalid file")) == 200
   worker.call_time = 20ms
   worker.work_for(16s)
-  expect worker.job?.action is some(:judge(_))
+  expect worker.job?.purpose is some(:for_lane(_, _, :judge(_)))
 
   worker.files.push("new.csv")
   worker.export.notice(0, [write_to("new.csv")])

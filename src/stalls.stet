@@ -3,6 +3,7 @@
 // A call on a file can't be taken back, so a stuck job keeps its thread and its name until it ends.
 // Its lane's next job normally waits for it. But if it's late, the folder around it is probed. An
 // answer shows that it isn't the whole share that's slow or dead, and the job is then passed over.
+import ./jobs { Load, Purpose }
 import ./names { is_below, is_within, parent, shared_depth }
 
 // How long a job may go without an answer before it's late.
@@ -17,10 +18,7 @@ pub const max_jobs = 50
 
 type Pending {
   name: Text,
-  is_probe: Bool,
-  // The folder that it's working in, or probing.
-  lane: Text,
-  is_heavy: Bool,
+  purpose: Purpose,
   // The name that it has moved its file to.
   aside: Text? = none,
   // When it last had an answer. It's none while it waits for a thread, the log or the archive.
@@ -41,28 +39,29 @@ pub fn Stalls.new() -> Stalls { Stalls {} }
 
 fn Pending.waited(self, now: MonotonicTime) -> Duration { now - (@since else now) }
 fn Pending.is_late(self, now: MonotonicTime) -> Bool { @waited(now) >= patience }
-fn Pending.probes(self, folder: Str) -> Bool { @is_probe and @name == folder }
-fn Pending.is_in_the_way(self) -> Bool { not @is_probe and not @is_passed_over }
+fn Pending.is_probe(self) -> Bool { @purpose is :probe }
+fn Pending.probes(self, folder: Str) -> Bool { @is_probe() and @name == folder }
+fn Pending.is_in_the_way(self) -> Bool { not @is_probe() and not @is_passed_over }
+
+fn Pending.works_in(self, folder: Str) -> Bool {
+  @purpose is :for_lane(own, _, _) and own == folder
+}
 
 fn Pending.holds(self, name: Str) -> Bool {
-  (name == @name and not @is_replaced) or @aside == name or (@is_probe and is_below(name, @name))
+  (name == @name and not @is_replaced) or @aside == name or (@is_probe() and is_below(name, @name))
 }
 
-// Returns the job's id. A probe has no lane.
-pub fn Stalls.begin(edit self, name: Str, lane: Str?, is_heavy: Bool = false) -> Int {
+// Returns the job's id.
+pub fn Stalls.begin(edit self, name: Str, take purpose: Purpose) -> Int {
   @last_id += 1
-  @jobs[@last_id] = Pending { name, is_probe: lane is none, lane: lane else name, is_heavy }
+  @jobs[@last_id] = Pending { name, purpose }
   @last_id
-}
-
-// This is none for a probe, and for a job that was abandoned.
-pub fn Stalls.lane_of(self, id: Int) -> Text? {
-  job = try @jobs.get(id)
-  if job.is_probe { none } else { job.lane }
 }
 
 // The jobs that are under way go on, but they hold nothing up, and their answers no longer count.
 pub fn Stalls.abandon_all(edit self) { self = Stalls { last_id: @last_id } }
+
+pub fn Stalls.was_abandoned(self, id: Int) -> Bool { not @jobs.has(id) }
 
 pub fn Stalls.time_from(edit self, id: Int, since: MonotonicTime?) {
   if edit @jobs.get(id) is some(job) { job.since = since }
@@ -75,7 +74,7 @@ pub fn Stalls.set_aside(edit self, id: Int, name: Str) {
 // A controller that reuses a name mustn't lose its next curves to a file that's no longer there.
 pub fn Stalls.replace_file(edit self, name: Str) {
   for _, edit job in @jobs {
-    if job.name == name and not job.is_probe { job.is_replaced = true }
+    if job.name == name and not job.is_probe() { job.is_replaced = true }
   }
 }
 
@@ -83,7 +82,7 @@ pub fn Stalls.is_replaced(self, id: Int) -> Bool { @jobs[id].is_replaced }
 
 pub fn Stalls.end(edit self, id: Int, now: MonotonicTime) {
   ended = @jobs.swap_remove(id) else return
-  if not ended.is_probe { return }
+  if not ended.is_probe() { return }
   took = ended.waited(now)
   is_back = took < stall_time and @reported.swap_remove(ended.name)
   for _, edit job in @jobs {
@@ -104,8 +103,8 @@ pub fn Stalls.end(edit self, id: Int, now: MonotonicTime) {
 
 pub fn Stalls.is_idle(self) -> Bool { @jobs.is_empty() }
 
-pub fn Stalls.is_busy_in(self, lane: Str) -> Bool {
-  @jobs.any((_, job) => job.is_in_the_way() and job.lane == lane)
+pub fn Stalls.is_busy_in(self, folder: Str) -> Bool {
+  @jobs.any((_, job) => job.is_in_the_way() and job.works_in(folder))
 }
 
 // How many jobs are waiting for a thread, the log or the archive.
@@ -113,32 +112,37 @@ pub fn Stalls.count_queueing(self) -> Int {
   @jobs.count((_, job) => job.is_in_the_way() and job.since is none)
 }
 
-pub fn Stalls.has_jobs_in(self, lane: Str) -> Bool {
-  @jobs.any((_, job) => not job.is_probe and job.lane == lane)
-}
+pub fn Stalls.has_jobs_in(self, folder: Str) -> Bool { @jobs.any((_, job) => job.works_in(folder)) }
 
+// The folders whose lanes have a job that was passed over.
 pub fn Stalls.lanes_passed_over(self) -> List<Text> {
-  @jobs.filter_map((_, job) => if job.is_passed_over and not job.is_probe {
-    job.lane
-  } else {
-    none
+  @jobs.filter_map((_, job) => {
+    if job.is_passed_over and job.purpose is :for_lane(folder, _, _) { folder } else { none }
   })
 }
 
 // Whether a job other than a probe may begin in this folder. If not, none may below it either.
 // Backlogs only get half of the places.
-pub fn Stalls.has_room(self, folder: Str, max_busy: Int, is_heavy: Bool = false) -> Bool {
-  not @jobs.any((_, job) => job.is_probe and is_within(folder, job.name) and @is_shut_by(job))
-    and @is_under(max_jobs, folder, job => not job.is_probe)
+pub fn Stalls.has_room(self, folder: Str, max_busy: Int, load: Load = :light) -> Bool {
+  not @jobs.any((_, job) => job.is_probe() and is_within(folder, job.name) and @is_shut_by(job))
+    and @is_under(max_jobs, folder, _ => true)
     and @is_under(max_busy, folder, job => job.is_in_the_way())
-    and (not is_heavy
-      or @is_under(max_busy / 2, folder, job => job.is_heavy and job.is_in_the_way()))
+    and (load is :light
+      or @is_under(
+        max_busy / 2,
+        folder,
+        job => job.purpose is :for_lane(_, :heavy, _) and job.is_in_the_way(),
+      ))
 }
 
 // A folder that may be dead only has one job at a time, and none once it's known to be at fault.
 fn Stalls.is_shut_by(self, probe: Pending) -> Bool {
   probe.is_passed_over
-    or @jobs.any((_, job) => job.is_in_the_way() and is_within(job.lane, probe.name))
+    or @jobs.any(
+      (_, job) => job.is_in_the_way()
+        and job.purpose is :for_lane(own, _, _)
+        and is_within(own, probe.name)
+    )
 }
 
 // The limit is one lower for each subfolder that the new job would share with another. So however
@@ -146,9 +150,10 @@ fn Stalls.is_shut_by(self, probe: Pending) -> Bool {
 fn Stalls.is_under(self, limit: Int, folder: Str, counts: fn(Pending) -> Bool) -> Bool {
   var count = 0, depth = 0
   for _, job in @jobs {
+    :for_lane(own, _, _) = job.purpose else continue
     if not counts(job) { continue }
     count += 1
-    depth = max(depth, shared_depth(folder, job.lane))
+    depth = max(depth, shared_depth(folder, own))
   }
 
   count < max(limit - depth, 2)

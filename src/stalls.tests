@@ -1,7 +1,9 @@
 fn at(time: Duration) -> MonotonicTime { MonotonicTime.distant_past() + time }
 
-fn Stalls.start(edit self, name: Str, time: Duration, is_probe: Bool = false) -> Int {
-  id = @begin(name, if is_probe { none } else { parent(name) else "" })
+fn job_in(folder: Str, load: Load = :light) -> Purpose { :for_lane(folder, load, :survey) }
+
+fn Stalls.start(edit self, name: Str, time: Duration, purpose: Purpose? = none) -> Int {
+  id = @begin(name, purpose else job_in(parent(name) else ""))
   @time_from(id, at(time))
   id
 }
@@ -13,7 +15,7 @@ fn Stalls.is_clear(self) -> Bool {
 
 fn Stalls.probe(edit self, expected: Str, time: Duration) -> Int {
   expect @wanted_probe(at(time)) == expected
-  @start(expected, time, is_probe: true)
+  @start(expected, time, :probe)
 }
 
 test "a late job is passed over once its folder has answered, and keeps its name until it ends" {
@@ -89,7 +91,7 @@ fn Share.run(edit self, time: Duration) {
   until = @now + time
   while @now < until {
     @now += 250ms
-    while @stalls.wanted_probe(at(@now)) is some(folder) { _ = @stalls.start(folder, @now, true) }
+    while @stalls.wanted_probe(at(@now)) is some(folder) { _ = @stalls.start(folder, @now, :probe) }
     for id, job in copy @stalls.jobs {
       is_stuck = @dead.any(place => job.name == place.path or is_below(job.name, place.path))
       if not is_stuck { @stalls.end(id, at(@now)) }
@@ -122,7 +124,7 @@ test "however stalls come and go, only a dead export folder stops the rest" (ste
 
 test "a job that began below a late probe is passed over too" {
   var stalls = Stalls.new()
-  _ = stalls.start("sub", 0s, is_probe: true)
+  _ = stalls.start("sub", 0s, :probe)
   probe = stalls.probe("", 1s)
   _ = stalls.start("sub/a", 1s)
   stalls.end(probe, at(1s))
@@ -151,7 +153,7 @@ test "a folder that's back isn't reported again for a job of its own that's abou
   _ = stalls.start("sub", 0s)
   stalls.end(stalls.probe("", 1s), at(1s))
   expect stalls.report(at(4s)) == "sub"
-  stalls.end(stalls.start("sub", 10s, is_probe: true), at(10s))
+  stalls.end(stalls.start("sub", 10s, :probe), at(10s))
   expect stalls.report(at(10s)) is none
 }
 
@@ -164,19 +166,19 @@ test "however many jobs a slow subfolder is given, one outside it may begin" (de
   while stalls.has_room("{above}slow/{now}", max_busy: 8) {
     _ = stalls.start("{above}slow/{now}/file", now)
     now += patience
-    if are_passed_over { stalls.end(stalls.start("", now, is_probe: true), at(now)) }
+    if are_passed_over { stalls.end(stalls.start("", now, :probe), at(now)) }
   }
 
   expect stalls.jobs.size == (if are_passed_over { max_jobs } else { 8 }) - depth
   for folder in ["{above}station", ""] {
-    expect stalls.has_room(folder, max_busy: 8, is_heavy: each(false, true))
+    expect stalls.has_room(folder, max_busy: 8, load: each(Load.all))
   }
 }
 
 test "however many folders have a backlog, one that has none may begin" {
   var stalls = Stalls.new()
-  while stalls.has_room("{stalls.jobs.size}", max_busy: 8, is_heavy: true) {
-    _ = stalls.begin("{stalls.jobs.size}/a", "{stalls.jobs.size}", is_heavy: true)
+  while stalls.has_room("{stalls.jobs.size}", max_busy: 8, load: :heavy) {
+    _ = stalls.begin("{stalls.jobs.size}/a", job_in("{stalls.jobs.size}", :heavy))
   }
 
   expect stalls.jobs.size == 4 and stalls.has_room("station", max_busy: 8)

@@ -87,17 +87,20 @@ fn work(first: Job, path: Path, intake: Intake) {
   while next.take() is some(job) and not tasks.is_canceled() {
     with Progress = JobProgress { export_index: job.export_index, id: job.id } {
       Progress.wait_for_folder()
-      if job.action is not :survey { scanned = none }
-      answer = tasks.uncanceled(forever, () => match job.action {
-        :look(awaits_close) => look(path, job.name, awaits_close)
-        :list => list(path, job.name)
-        :survey => survey(path, job.name, edit scanned)
-        :judge(seen) => take_file(intake, path, job.name, seen)
-        :probe => probe(path, job.name)
-      })
-
+      if job.purpose is not :for_lane(_, _, :survey) { scanned = none }
+      answer = tasks.uncanceled(forever, () => perform(job, path, intake, edit scanned))
       next = Exports.finish(job.export_index, job, answer)
     }
+  }
+}
+
+fn perform(job: Job, path: Path, intake: Intake, edit scanned: io.Folder?) -> Answer {
+  :for_lane(_, _, action) = job.purpose else return probe(path, job.name)
+  match action {
+    :look(awaits_close) => look(path, job.name, awaits_close)
+    :list => list(path, job.name)
+    :survey => survey(path, job.name, edit scanned)
+    :judge(seen) => take_file(intake, path, job.name, seen)
   }
 }
 

@@ -5,6 +5,7 @@
 import system
 import tasks
 import unix
+import ./capacity { Capacity, is_log_queue_short }
 import ./fair_queue { FairQueue }
 import ./jobs { Answer, Job, Load, Purpose }
 import ./lanes { Lane, blind_scan_interval }
@@ -26,10 +27,6 @@ const open_patience = close_wait + 1s
 
 // How long a lane may keep its thread while others wait.
 const visit_length = 50ms
-
-// With this many jobs waiting for the log, one more would only make a new curve's wait longer.
-const max_heavy_queue = 2
-const max_light_queue = 3
 
 // Each operation's first argument is the export folder's place on the command line.
 pub locked port Exports = Export {
@@ -60,7 +57,7 @@ type Seat { lane: Lane, standing: Standing }
 pub type Export {
   settle: Duration,
   warnings: Warnings,
-  max_busy: Int,
+  capacity: Capacity,
   seats: Map<Text, Seat>,
   watch_heard_at: MonotonicTime,
   stalls: Stalls = Stalls.new(),
@@ -75,10 +72,9 @@ pub type Export {
   next_open_check: MonotonicTime = MonotonicTime.distant_past(),
 }
 
-// At most `max_busy` lanes are at work at once.
-pub fn Export.new(path: Path, settle: Duration, ignored: Ignored, max_busy: Int) -> Export {
+pub fn Export.new(path: Path, settle: Duration, ignored: Ignored, capacity: Capacity) -> Export {
   (seats, watch_heard_at) = (top_seat(settle), Clock.monotonic())
-  Export { settle, warnings: Warnings.new(path, ignored), max_busy, seats, watch_heard_at }
+  Export { settle, warnings: Warnings.new(path, ignored), capacity, seats, watch_heard_at }
 }
 
 // The first scan follows the start of the watch, unless that's stuck.
@@ -236,20 +232,21 @@ fn Export.next_probe(edit self, export_index: Int, now: MonotonicTime) -> Job? {
   Job { export_index, id: @stalls.begin(name, :probe), name, purpose: :probe }
 }
 
-fn Export.first_light(self) -> Text? { @light.first(name => @stalls.has_room(name, @max_busy)) }
+fn Export.first_light(self) -> Text? {
+  @light.first(name => @capacity.has_room(@stalls, name, :light))
+}
 
 fn Export.first_heavy(self) -> Text? {
-  @heavy.first(name => @stalls.has_room(name, @max_busy, :heavy))
+  @heavy.first(name => @capacity.has_room(@stalls, name, :heavy))
 }
 
 fn Export.is_any_waiting(self) -> Bool { (@first_light() else @first_heavy()) is not none }
 
 fn Export.next_visit(edit self, export_index: Int, now: MonotonicTime) -> Job? {
-  queueing = @stalls.count_queueing()
-  if queueing >= max_light_queue { return none }
+  if not is_log_queue_short(@stalls, :light) { return none }
   loop {
     light = @first_light()
-    may_be_heavy = queueing < max_heavy_queue or (light is not none and not @favors_light)
+    may_be_heavy = is_log_queue_short(@stalls, :heavy) or (light is not none and not @favors_light)
     heavy = if may_be_heavy { @first_heavy() } else { none }
     is_light = light is not none and (@favors_light or heavy is none)
     name = try if is_light { light } else { heavy }
@@ -300,7 +297,7 @@ fn Export.finish(edit self, export_index: Int, job: Job, take answer: Answer) ->
   if lane is some(name) {
     @wake(name)
     may_stay = @seats[name].standing is :working(until, _) and now < until and not was_taken
-    if next is none and may_stay and @stalls.has_room(name, @max_busy) {
+    if next is none and may_stay and @capacity.has_room(@stalls, name, :light) {
       next = @next_in_lane(export_index, name, now)
     } else {
       @end_visit(name)
@@ -310,7 +307,7 @@ fn Export.finish(edit self, export_index: Int, job: Job, take answer: Answer) ->
   }
 
   if next is none { next = @next_visit(export_index, now) }
-  has_room = @stalls.count_queueing() < max_heavy_queue
+  has_room = is_log_queue_short(@stalls, :heavy)
   if next is none or @alarm < alarm or (has_room and @is_any_waiting()) {
     news_of(export_index).wake_all()
   }

@@ -8,7 +8,7 @@ fn write_to(name: Str) -> unix.Change {
 }
 
 test "changes don't pile up behind a stuck job, and a scan makes up for those that were dropped" {
-  var export = Export.new("in", 1s, Ignored.of([]), max_busy: 8)
+  var export = Export.new("in", 1s, Ignored.of([]), Capacity.among(12))
   export.note_watch(0, none)
   scan = export.next_job(0) else panic("a scan follows the watch")
   for name in 0..16_384 * 2 { export.notice(0, [write_to("{name}")]) }
@@ -58,7 +58,7 @@ fn FakeWorker.work_for(edit self, time: Duration) {
 
 test "a new curve doesn't wait for 200 invalid files that are being read again on a slow share" {
   var worker = FakeWorker {
-    export: Export.new("in", 500ms, Ignored.of([]), max_busy: 8),
+    export: Export.new("in", 500ms, Ignored.of([]), Capacity.among(12)),
     files: List.filled_by(200, at => "{at}"),
   }
 

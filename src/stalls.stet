@@ -3,8 +3,8 @@
 // A call on a file can't be taken back, so a stuck job keeps its thread and its name until it ends.
 // Its lane's next job normally waits for it. But if it's late, the folder around it is probed. An
 // answer shows that it isn't the whole share that's slow or dead, and the job is then passed over.
-import ./jobs { Load, Purpose }
-import ./names { is_below, is_within, parent, shared_depth }
+import ./jobs { Purpose }
+import ./names { is_below, parent }
 
 // How long a job may go without an answer before it's late.
 pub const patience = 1s
@@ -13,10 +13,8 @@ pub const patience = 1s
 // and the warning is due within 15.
 pub const stall_time = 4s
 
-// So that one export folder can't use up the threads. Probes don't count.
-pub const max_jobs = 50
-
-type Pending {
+// A job that's under way.
+pub data Pending {
   name: Text,
   purpose: Purpose,
   // The name that it has moved its file to.
@@ -29,7 +27,7 @@ type Pending {
 }
 
 pub type Stalls {
-  jobs: Map<Int, Pending> = Map(),
+  pub readonly jobs: Map<Int, Pending> = Map(),
   last_id: Int = 0,
   // A stall lasts until its place answers a probe promptly, so a slow share is only reported once.
   reported: Set<Text> = Set(),
@@ -39,9 +37,11 @@ pub fn Stalls.new() -> Stalls { Stalls {} }
 
 fn Pending.waited(self, now: MonotonicTime) -> Duration { now - (@since else now) }
 fn Pending.is_late(self, now: MonotonicTime) -> Bool { @waited(now) >= patience }
-fn Pending.is_probe(self) -> Bool { @purpose is :probe }
+pub fn Pending.is_probe(self) -> Bool { @purpose is :probe }
 fn Pending.probes(self, folder: Str) -> Bool { @is_probe() and @name == folder }
-fn Pending.is_in_the_way(self) -> Bool { not @is_probe() and not @is_passed_over }
+
+// Whether its lane is waiting for it.
+pub fn Pending.is_in_the_way(self) -> Bool { not @is_probe() and not @is_passed_over }
 
 fn Pending.works_in(self, folder: Str) -> Bool {
   @purpose is :for_lane(own, _, _) and own == folder
@@ -107,11 +107,6 @@ pub fn Stalls.is_busy_in(self, folder: Str) -> Bool {
   @jobs.any((_, job) => job.is_in_the_way() and job.works_in(folder))
 }
 
-// How many jobs are waiting for a thread, the log or the archive.
-pub fn Stalls.count_queueing(self) -> Int {
-  @jobs.count((_, job) => job.is_in_the_way() and job.since is none)
-}
-
 pub fn Stalls.has_jobs_in(self, folder: Str) -> Bool { @jobs.any((_, job) => job.works_in(folder)) }
 
 // The folders whose lanes have a job that was passed over.
@@ -119,44 +114,6 @@ pub fn Stalls.lanes_passed_over(self) -> List<Text> {
   @jobs.filter_map((_, job) => {
     if job.is_passed_over and job.purpose is :for_lane(folder, _, _) { folder } else { none }
   })
-}
-
-// Whether a job other than a probe may begin in this folder. If not, none may below it either.
-// Backlogs only get half of the places.
-pub fn Stalls.has_room(self, folder: Str, max_busy: Int, load: Load = :light) -> Bool {
-  not @jobs.any((_, job) => job.is_probe() and is_within(folder, job.name) and @is_shut_by(job))
-    and @is_under(max_jobs, folder, _ => true)
-    and @is_under(max_busy, folder, job => job.is_in_the_way())
-    and (load is :light
-      or @is_under(
-        max_busy / 2,
-        folder,
-        job => job.purpose is :for_lane(_, :heavy, _) and job.is_in_the_way(),
-      ))
-}
-
-// A folder that may be dead only has one job at a time, and none once it's known to be at fault.
-fn Stalls.is_shut_by(self, probe: Pending) -> Bool {
-  probe.is_passed_over
-    or @jobs.any(
-      (_, job) => job.is_in_the_way()
-        and job.purpose is :for_lane(own, _, _)
-        and is_within(own, probe.name)
-    )
-}
-
-// The limit is one lower for each subfolder that the new job would share with another. So however
-// many folders a slow share has, it leaves room for one that's outside it.
-fn Stalls.is_under(self, limit: Int, folder: Str, counts: fn(Pending) -> Bool) -> Bool {
-  var count = 0, depth = 0
-  for _, job in @jobs {
-    :for_lane(own, _, _) = job.purpose else continue
-    if not counts(job) { continue }
-    count += 1
-    depth = max(depth, shared_depth(folder, own))
-  }
-
-  count < max(limit - depth, 2)
 }
 
 // Whether a job on this name would only get stuck behind one that was passed over.

@@ -1,16 +1,16 @@
+import ./capacity { Capacity }
+
 fn at(time: Duration) -> MonotonicTime { MonotonicTime.distant_past() + time }
 
-fn job_in(folder: Str, load: Load = :light) -> Purpose { :for_lane(folder, load, :survey) }
-
 fn Stalls.start(edit self, name: Str, time: Duration, purpose: Purpose? = none) -> Int {
-  id = @begin(name, purpose else job_in(parent(name) else ""))
+  id = @begin(name, purpose else :for_lane(parent(name) else "", :light, :survey))
   @time_from(id, at(time))
   id
 }
 
 // Whether every lane that isn't held may go on.
 fn Stalls.is_clear(self) -> Bool {
-  @has_room("", max_busy: 8) and not @jobs.any((_, job) => job.is_in_the_way())
+  Capacity.among(12).has_room(self, "", :light) and not @jobs.any((_, job) => job.is_in_the_way())
 }
 
 fn Stalls.probe(edit self, expected: Str, time: Duration) -> Int {
@@ -70,7 +70,7 @@ test "only so many stuck files are passed over" {
     stalls.end(stalls.probe("", now), at(now))
   }
 
-  expect stalls.jobs.size == max_jobs
+  expect stalls.jobs.size == 50
 }
 
 table Place | path: Str {
@@ -155,31 +155,4 @@ test "a folder that's back isn't reported again for a job of its own that's abou
   expect stalls.report(at(4s)) == "sub"
   stalls.end(stalls.start("sub", 10s, :probe), at(10s))
   expect stalls.report(at(10s)) is none
-}
-
-type Depth = Int where 1 <= it <= 5
-
-test "however many jobs a slow subfolder is given, one outside it may begin" (depth: Depth) {
-  are_passed_over = each(false, true)
-  above = "a/".repeat(depth - 1)
-  var stalls = Stalls.new(), now = 0s
-  while stalls.has_room("{above}slow/{now}", max_busy: 8) {
-    _ = stalls.start("{above}slow/{now}/file", now)
-    now += patience
-    if are_passed_over { stalls.end(stalls.start("", now, :probe), at(now)) }
-  }
-
-  expect stalls.jobs.size == (if are_passed_over { max_jobs } else { 8 }) - depth
-  for folder in ["{above}station", ""] {
-    expect stalls.has_room(folder, max_busy: 8, load: each(Load.all))
-  }
-}
-
-test "however many folders have a backlog, one that has none may begin" {
-  var stalls = Stalls.new()
-  while stalls.has_room("{stalls.jobs.size}", max_busy: 8, load: :heavy) {
-    _ = stalls.begin("{stalls.jobs.size}/a", job_in("{stalls.jobs.size}", :heavy))
-  }
-
-  expect stalls.jobs.size == 4 and stalls.has_room("station", max_busy: 8)
 }

@@ -6,6 +6,7 @@ import cores
 import io
 import logging
 import tasks
+import ./capacity { Capacity, max_watch_threads }
 import ./curves { Flaw }
 import ./exports { Export, Exports, check_interval, news_of }
 import ./intake { Busy, InArchive, Intake, Progress, TooLarge }
@@ -21,18 +22,11 @@ type Duty = watch(thread: Int) | work(Job)
 
 locked port Threads = cores.Crew<Duty>
 
-// Any more folders share these threads for their watches, which leaves the rest for jobs.
-const max_watch_threads = 128
-
-// How many of an export folder's lanes may be at work at once. If there are many export folders,
-// it's fewer, so that slow ones can't use up the threads.
-fn max_busy(export_count: Int) -> Int { (100 / export_count).clamp(2, 16) }
-
 // Returns once the task is canceled, and the jobs in hand have ended.
 pub fn follow(export_folders: [cli.File], settle: Duration, ignored: Ignored, intake: Intake) {
   count = export_folders.size
-  with Exports =
-        export_folders.map(one => Export.new(one.path(), settle, ignored, max_busy(count))),
+  room = Capacity.among(count)
+  with Exports = export_folders.map(one => Export.new(one.path(), settle, ignored, room)),
       Threads = cores.Crew<Duty>.new() {
     cores.with_threads(
       Threads,

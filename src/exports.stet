@@ -8,19 +8,14 @@ import unix
 import ./capacity { Capacity, is_log_queue_short }
 import ./fair_queue { FairQueue }
 import ./jobs { Answer, Job, Load, Purpose }
-import ./lanes { Lane, blind_scan_interval }
+import ./lanes { Lane, Lanes, blind_scan_interval }
 import ./names { parent }
 import ./patterns { Ignored }
 import ./schedule { close_wait }
-import ./stalls { Stalls }
+import ./stalls { Stalls, check_interval }
+import ./timetable { Timetable }
 import ./warnings { Warnings, still_open }
 import ./writers { Writers }
-
-// How often to ask whether the jobs that are under way are late.
-pub const check_interval = 250ms
-
-// A watch that hasn't been heard from for this long is held up, as by walking a slow subfolder.
-const watch_patience = check_interval * 2
 
 // A file that was only written once is due after `close_wait`, and gets a moment to be taken.
 const open_patience = close_wait + 1s
@@ -47,19 +42,15 @@ const news = tasks.Notify.new()
 // This is woken when the export folder may have a job, or a new time for its next check.
 pub fn news_of(export_index: Int) -> tasks.Notify { news.derive(export_index) }
 
-type Standing =
-  | resting(since: MonotonicTime, due: MonotonicTime?)
-  | queued
-  | working(until: MonotonicTime, load: Load)
-
-type Seat { lane: Lane, standing: Standing }
+data Visit { until: MonotonicTime, load: Load }
 
 pub type Export {
   settle: Duration,
   warnings: Warnings,
   capacity: Capacity,
-  seats: Map<Text, Seat>,
-  watch_heard_at: MonotonicTime,
+  timetable: Timetable,
+  lanes: Lanes = Map(),
+  visits: Map<Text, Visit> = Map(),
   stalls: Stalls = Stalls.new(),
   writers: Writers = Writers.new(),
   // A heavy lane is one with a backlog. The light ones get every other visit, however many there
@@ -67,21 +58,26 @@ pub type Export {
   light: FairQueue = FairQueue.new(),
   heavy: FairQueue = FairQueue.new(),
   favors_light: Bool = true,
-  // When to see whether any resting lane has work.
-  alarm: MonotonicTime = MonotonicTime.distant_past(),
   next_open_check: MonotonicTime = MonotonicTime.distant_past(),
 }
 
 pub fn Export.new(path: Path, settle: Duration, ignored: Ignored, capacity: Capacity) -> Export {
-  (seats, watch_heard_at) = (top_seat(settle), Clock.monotonic())
-  Export { settle, warnings: Warnings.new(path, ignored), capacity, seats, watch_heard_at }
+  var export = Export {
+    settle,
+    warnings: Warnings.new(path, ignored),
+    capacity,
+    timetable: Timetable.new(Clock.monotonic()),
+  }
+
+  export.add_top_lane()
+  export
 }
 
-// The first scan follows the start of the watch, unless that's stuck.
-fn top_seat(settle: Duration) -> Map<Text, Seat> {
+// It rests at first, since its scan follows the start of the watch, unless that's stuck.
+fn Export.add_top_lane(edit self) {
   now = Clock.monotonic()
-  lane = Lane.new("", settle, next_scan: now + blind_scan_interval)
-  Map.of_pairs([("", Seat { lane, standing: :resting(now, none) })])
+  @lanes[""] = Lane.new("", @settle, next_scan: now + blind_scan_interval)
+  @timetable.begin_rest(@lanes[""], @lanes, now)
 }
 
 fn Export.notice(edit self, export_index: Int, take changes: List<unix.Change>) {
@@ -95,10 +91,10 @@ fn Export.notice(edit self, export_index: Int, take changes: List<unix.Change>) 
     @writers.notice(change, now)
     if change.is_folder { continue }
     name = system.decode_file_name(change.name)
-    lane = parent(name) else continue
-    if not @seats.has(lane) { @scan(lane) }
-    @seats[lane].lane.notice(name, is_another_file: change.kind is :created | :moved_here)
-    @wake(lane)
+    folder = parent(name) else continue
+    if not @lanes.has(folder) { @scan(folder) }
+    @lanes[folder].notice(name, is_another_file: change.kind is :created | :moved_here)
+    @wake(folder)
   }
 
   news_of(export_index).wake_all()
@@ -106,85 +102,56 @@ fn Export.notice(edit self, export_index: Int, take changes: List<unix.Change>) 
 
 // A scan follows each new watch, so that no file can arrive unseen between the two.
 fn Export.note_watch(edit self, export_index: Int, take fault: Text?) {
-  if fault is none or fault != @seats[""].lane.watch_fault { @scan_all() }
-  @seats[""].lane.watch_fault = fault
+  if fault is none or fault != @lanes[""].watch_fault { @scan_all() }
+  @lanes[""].watch_fault = fault
   news_of(export_index).wake_all()
 }
 
-fn Export.hear_from_watch(edit self, _export_index: Int) { @watch_heard_at = Clock.monotonic() }
+fn Export.hear_from_watch(edit self, _export_index: Int) {
+  @timetable.hear_from_watch(Clock.monotonic())
+}
 
 // The path names another folder now, so what was known of the old one's files no longer counts.
 fn Export.start_over(edit self, _export_index: Int) {
   @stalls.abandon_all()
-  @seats = top_seat(@settle)
-  @writers = Writers.new()
+  @timetable.forget_lanes()
+  @visits.clear()
   @light = FairQueue.new()
   @heavy = FairQueue.new()
-  @alarm = MonotonicTime.distant_past()
+  @writers = Writers.new()
+  @lanes = Map()
+  @add_top_lane()
 }
 
 // Has the folder scanned, and gives it a lane if it's new.
-fn Export.scan(edit self, name: Str) {
-  now = Clock.monotonic()
-  edit seat = @seats.get_or_insert_by(name, () => {
-    Seat { lane: Lane.new(name, @settle, now), standing: :resting(now, none) }
-  })
+fn Export.scan(edit self, folder: Str) {
+  is_new = not @lanes.has(folder)
+  if is_new {
+    @lanes[folder] = Lane.new(folder, @settle, Clock.monotonic())
+  }
 
-  seat.lane.needs_scan = true
-  @wake(name)
+  @lanes[folder].needs_scan = true
+  if is_new { @enqueue(folder) } else { @wake(folder) }
 }
 
 fn Export.scan_all(edit self) {
-  for name in @seats.keys() { @scan(name) }
+  for folder in @lanes.keys() { @scan(folder) }
 }
 
-fn Export.wake(edit self, name: Str) {
-  if @seats[name].standing is :resting(_, _) { @enqueue(name) }
+fn Export.wake(edit self, folder: Str) {
+  if @timetable.end_rest(folder) { @enqueue(folder) }
 }
 
-fn Export.end_visit(edit self, name: Str) {
-  if @seats[name].standing is :working(_, _) { @enqueue(name) }
+fn Export.end_visit(edit self, folder: Str) {
+  if @visits.swap_remove(folder) is not none { @enqueue(folder) }
 }
 
-fn Export.enqueue(edit self, name: Str) {
-  @seats[name].standing = :queued
-  if @seats[name].lane.has_backlog(Clock.monotonic()) { @heavy.add(name) } else { @light.add(name) }
-}
-
-// A subfolder's scan waits for the folder above to be listed, or a dead share would take a thread
-// for each of its subfolders. But with no events to go by, it can't wait out that folder's rest.
-fn Export.scan_time(self, name: Str, now: MonotonicTime) -> MonotonicTime? {
-  lane = @seats[name].lane
-  if lane.needs_scan { return MonotonicTime.distant_past() }
-  is_blind = now - @watch_heard_at >= watch_patience
-  if parent(name) is some(outer) and @seats.get(outer) is some(seat) {
-    above = seat.lane
-    is_awaited = not is_blind or above.listed_at < above.next_blind_scan <= now
-    if is_awaited and above.listed_at <= lane.listed_at { return none }
+fn Export.enqueue(edit self, folder: Str) {
+  if @lanes[folder].has_backlog(Clock.monotonic()) {
+    @heavy.add(folder)
+  } else {
+    @light.add(folder)
   }
-
-  if is_blind { lane.next_blind_scan } else { lane.next_scan }
-}
-
-// Work that was already due when the lane began to rest is held by a stuck job.
-fn Export.wake_time(self, name: Str, now: MonotonicTime) -> MonotonicTime? {
-  :resting(since, due) = @seats[name].standing else return none
-  scan = @scan_time(name, now)
-  time = min(try (due else scan), try (scan else due))
-  if time <= since { since + check_interval } else { time }
-}
-
-fn Export.wake_due(edit self, now: MonotonicTime) {
-  if now < @alarm { return }
-  blind_at = @watch_heard_at + watch_patience
-  var ready = List<Text>(), alarm = if now < blind_at { blind_at } else { now + watch_patience }
-  for name, _ in @seats {
-    time = @wake_time(name, now) else continue
-    if time <= now { ready.push(name) } else { alarm = min(alarm, time) }
-  }
-
-  @alarm = alarm
-  for name in ready { @wake(name) }
 }
 
 // A file whose writes go on is never due, so no job would find that it's open.
@@ -192,12 +159,10 @@ fn Export.warn_of_open_files(edit self, now: MonotonicTime) {
   if now < @next_open_check { return }
   @next_open_check = now + check_interval
   for name in @writers.unclosed_since(now - open_patience) {
-    edit seat = @seats.get(parent(name) else "") else continue
-    if not seat.lane.has_file(name) { continue }
+    edit lane = @lanes.get(parent(name) else "") else continue
+    if not lane.has_file(name) { continue }
     @writers.mark_reported(name)
-    if seat.lane.if_news(name, still_open()) is some(complaint) {
-      @warnings.complain(name, complaint)
-    }
+    if lane.if_news(name, still_open()) is some(complaint) { @warnings.complain(name, complaint) }
   }
 }
 
@@ -206,8 +171,8 @@ fn Export.check(edit self, _export_index: Int) -> MonotonicTime {
   now = Clock.monotonic()
   @warn_of_open_files(now)
   while @stalls.report(now) is some(name) { @warnings.not_answering(name) }
-  if @stalls.is_idle() { return @alarm }
-  min(@alarm, now + if @is_any_waiting() { visit_length } else { check_interval })
+  if @stalls.is_idle() { return @timetable.alarm }
+  min(@timetable.alarm, now + if @is_any_waiting() { visit_length } else { check_interval })
 }
 
 fn Export.time_job(edit self, _export_index: Int, id: Int, since: MonotonicTime?) {
@@ -223,7 +188,7 @@ fn Export.cant_tell_if_open(edit self, _export_index: Int) { @warnings.cant_tell
 // Whoever gets a job has to do it, and pass its answer to `finish`.
 fn Export.next_job(edit self, export_index: Int) -> Job? {
   now = Clock.monotonic()
-  @wake_due(now)
+  for folder in @timetable.ring(@lanes, now) { @wake(folder) }
   @next_probe(export_index, now) else @next_visit(export_index, now)
 }
 
@@ -251,8 +216,11 @@ fn Export.next_visit(edit self, export_index: Int, now: MonotonicTime) -> Job? {
     is_light = light is not none and (@favors_light or heavy is none)
     name = try if is_light { light } else { heavy }
     if is_light { @light.remove(name) } else { @heavy.remove(name) }
-    @seats[name].standing =
-      :working(until: now + visit_length, load: if is_light { :light } else { :heavy })
+    @visits[name] = Visit {
+      until: now + visit_length,
+      load: if is_light { :light } else { :heavy },
+    }
+
     if @next_in_lane(export_index, name, now) is some(job) {
       @favors_light = not is_light
       return job
@@ -261,30 +229,33 @@ fn Export.next_visit(edit self, export_index: Int, now: MonotonicTime) -> Job? {
 }
 
 // If the lane has nothing to do, it rests.
-fn Export.next_in_lane(edit self, export_index: Int, lane: Str, now: MonotonicTime) -> Job? {
-  if @stalls.is_busy_in(lane) { return none }
-  is_scan_due = @scan_time(lane, now) is some(time) and time <= now
-  edit seat = @seats[lane]
-  if seat.lane.next_action(edit @stalls, @writers, is_scan_due, now) is some((name, action)) {
-    :working(_, load) = seat.standing else panic("the lane is on a visit")
-    purpose = Purpose.for_lane(lane, load, action)
-    return Job { export_index, id: @stalls.begin(name, purpose), name, purpose }
+fn Export.next_in_lane(edit self, export_index: Int, folder: Str, now: MonotonicTime) -> Job? {
+  if @stalls.is_busy_in(folder) { return none }
+  is_scan_due = @timetable.is_scan_due(@lanes[folder], @lanes, now)
+  (name, action) = @lanes[folder].next_action(edit @stalls, @writers, is_scan_due, now) else {
+    @rest(folder, now)
+    return none
   }
 
-  due = seat.lane.next_due(now)
-  seat.standing = :resting(now, due)
-  if seat.lane.is_gone and due is none and not lane.is_empty() and not @stalls.has_jobs_in(lane) {
-    _ = @seats.swap_remove(lane)
-  } else if @wake_time(lane, now) is some(time) {
-    @alarm = min(@alarm, time)
-  }
+  purpose = Purpose.for_lane(folder, @visits[folder].load, action)
+  Job { export_index, id: @stalls.begin(name, purpose), name, purpose }
+}
 
-  none
+// A subfolder that's gone loses its lane instead, once that has no files or jobs left.
+fn Export.rest(edit self, folder: Str, now: MonotonicTime) {
+  _ = @visits.swap_remove(folder)
+  lane = @lanes[folder]
+  is_finished = lane.is_gone and lane.next_due(now) is none and not @stalls.has_jobs_in(folder)
+  if is_finished and not folder.is_empty() {
+    _ = @lanes.swap_remove(folder)
+  } else {
+    @timetable.begin_rest(lane, @lanes, now)
+  }
 }
 
 // Returns the next job, so that the same thread can go on with it.
 fn Export.finish(edit self, export_index: Int, job: Job, take answer: Answer) -> Job? {
-  (now, alarm) = (Clock.monotonic(), @alarm)
+  (now, alarm) = (Clock.monotonic(), @timetable.alarm)
   was_taken = answer is :taken
   lane: Str? = match job.purpose {
     :for_lane(folder, _, _) if not @stalls.was_abandoned(job.id) => folder
@@ -296,7 +267,7 @@ fn Export.finish(edit self, export_index: Int, job: Job, take answer: Answer) ->
   var next = @next_probe(export_index, now)
   if lane is some(name) {
     @wake(name)
-    may_stay = @seats[name].standing is :working(until, _) and now < until and not was_taken
+    may_stay = @visits.get(name) is some(visit) and now < visit.until and not was_taken
     if next is none and may_stay and @capacity.has_room(@stalls, name, :light) {
       next = @next_in_lane(export_index, name, now)
     } else {
@@ -308,22 +279,22 @@ fn Export.finish(edit self, export_index: Int, job: Job, take answer: Answer) ->
 
   if next is none { next = @next_visit(export_index, now) }
   has_room = is_log_queue_short(@stalls, :heavy)
-  if next is none or @alarm < alarm or (has_room and @is_any_waiting()) {
+  if next is none or @timetable.alarm < alarm or (has_room and @is_any_waiting()) {
     news_of(export_index).wake_all()
   }
 
   next
 }
 
-fn Export.apply(edit self, lane: Str, name: Str, take answer: Answer, now: MonotonicTime) {
+fn Export.apply(edit self, folder: Str, name: Str, take answer: Answer, now: MonotonicTime) {
   if answer is :found_folder { @scan(name) }
-  if answer is :listed(_) | :no_folder | :cant_list(_) { @alarm = min(@alarm, now + visit_length) }
+  if answer is :listed(_) | :no_folder | :cant_list(_) { @timetable.note_listing(now) }
 
   // A subfolder may be slow, so only its own lane asks about it.
   if edit answer is :listed(names) {
-    names.retain(entry => not (@seats.get(entry) is some(seat) and not seat.lane.is_gone))
+    names.retain(entry => not (@lanes.get(entry) is some(lane) and not lane.is_gone))
   }
 
-  complaint = @seats[lane].lane.apply(name, answer, edit @writers, now) else return
+  complaint = @lanes[folder].apply(name, answer, edit @writers, now) else return
   @warnings.complain(name, complaint)
 }

@@ -27,7 +27,7 @@ const few_files = 3
 type Step = look(Text) | list | survey(Text) | end_scan | pick_due | judge(Text, io.Stat)
 
 pub type Lane {
-  folder: Text,
+  pub readonly folder: Text,
   schedule: Schedule,
   // The names that have changed, and haven't been looked at since.
   changed: Set<Text> = Set(),
@@ -50,6 +50,9 @@ pub type Lane {
   faults: Set<Text> = Set(),
   pub watch_fault: Text? = none,
 }
+
+// All of an export folder's lanes, by their folders.
+pub type Lanes = Map<Text, Lane>
 
 pub fn Lane.new(folder: Str, settle: Duration, next_scan: MonotonicTime) -> Lane {
   Lane { folder, schedule: Schedule.new(settle), next_scan, next_blind_scan: next_scan }

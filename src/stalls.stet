@@ -6,6 +6,9 @@
 import ./jobs { Purpose }
 import ./names { is_below, parent }
 
+// How often to ask whether the jobs that are under way are late.
+pub const check_interval = 250ms
+
 // How long a job may go without an answer before it's late.
 pub const patience = 1s
 

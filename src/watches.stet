@@ -4,8 +4,9 @@ import file_watch
 import io
 import logging
 import tasks
-import ./exports { Exports, check_interval }
+import ./exports { Exports }
 import ./lanes { scan_interval }
+import ./stalls { check_interval }
 
 // A watch waits this long between reports, or a busy writer would cause a turn for each write.
 const gather_time = 10ms

@@ -8,12 +8,12 @@ import logging
 import tasks
 import ./capacity { Capacity, max_watch_threads }
 import ./curves { Flaw }
-import ./exports { Export, Exports, check_interval, news_of }
+import ./exports { Export, Exports, news_of }
 import ./intake { Busy, InArchive, Intake, Progress, TooLarge }
 import ./jobs { Answer, Job }
 import ./patterns { Ignored }
 import ./results { Untrusted }
-import ./stalls
+import ./stalls { check_interval, stall_time }
 import ./verdicts { UnknownTool }
 import ./warnings { error, still_open, unfit, warning }
 import ./watches
@@ -51,7 +51,7 @@ fn start(duty: Duty) {
   began = Clock.monotonic()
   var has_complained = false
   while not Threads.start(duty) and tasks.sleep(check_interval) is :woke {
-    if has_complained or Clock.monotonic() - began < stalls.stall_time { continue }
+    if has_complained or Clock.monotonic() - began < stall_time { continue }
     logging.error("no thread is free, and will try again")
     has_complained = true
   }

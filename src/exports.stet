@@ -1,27 +1,25 @@
 // Decides what to do next in each export folder. It makes no calls on files, since any of those may
 // hang: it hands them out as jobs, and takes in their answers whenever they come.
 //
-// Each folder in it has a lane of its own. A few lanes are at work at once, and the rest queue.
+// Each folder in it has a lane of its own, which goes through that folder's work in turns. At any
+// moment, a lane is either resting in the Timetable, or else queued or on a visit in Visits.
 import system
 import tasks
 import unix
-import ./capacity { Capacity, is_log_queue_short }
-import ./fair_queue { FairQueue }
-import ./jobs { Answer, Job, Load, Purpose }
+import ./capacity { Capacity }
+import ./jobs { Answer, Job, Purpose }
 import ./lanes { Lane, Lanes, blind_scan_interval }
 import ./names { parent }
 import ./patterns { Ignored }
 import ./schedule { close_wait }
 import ./stalls { Stalls, check_interval }
 import ./timetable { Timetable }
+import ./visits { Visits, visit_length }
 import ./warnings { Warnings, still_open }
 import ./writers { Writers }
 
 // A file that was only written once is due after `close_wait`, and gets a moment to be taken.
 const open_patience = close_wait + 1s
-
-// How long a lane may keep its thread while others wait.
-const visit_length = 50ms
 
 // Each operation's first argument is the export folder's place on the command line.
 pub locked port Exports = Export {
@@ -42,31 +40,23 @@ const news = tasks.Notify.new()
 // This is woken when the export folder may have a job, or a new time for its next check.
 pub fn news_of(export_index: Int) -> tasks.Notify { news.derive(export_index) }
 
-data Visit { until: MonotonicTime, load: Load }
-
 pub type Export {
   settle: Duration,
-  warnings: Warnings,
-  capacity: Capacity,
   timetable: Timetable,
+  visits: Visits,
+  warnings: Warnings,
   lanes: Lanes = Map(),
-  visits: Map<Text, Visit> = Map(),
   stalls: Stalls = Stalls.new(),
   writers: Writers = Writers.new(),
-  // A heavy lane is one with a backlog. The light ones get every other visit, however many there
-  // are of each.
-  light: FairQueue = FairQueue.new(),
-  heavy: FairQueue = FairQueue.new(),
-  favors_light: Bool = true,
   next_open_check: MonotonicTime = MonotonicTime.distant_past(),
 }
 
 pub fn Export.new(path: Path, settle: Duration, ignored: Ignored, capacity: Capacity) -> Export {
   var export = Export {
     settle,
-    warnings: Warnings.new(path, ignored),
-    capacity,
     timetable: Timetable.new(Clock.monotonic()),
+    visits: Visits.new(capacity),
+    warnings: Warnings.new(path, ignored),
   }
 
   export.add_top_lane()
@@ -115,9 +105,7 @@ fn Export.hear_from_watch(edit self, _export_index: Int) {
 fn Export.start_over(edit self, _export_index: Int) {
   @stalls.abandon_all()
   @timetable.forget_lanes()
-  @visits.clear()
-  @light = FairQueue.new()
-  @heavy = FairQueue.new()
+  @visits.forget_lanes()
   @writers = Writers.new()
   @lanes = Map()
   @add_top_lane()
@@ -143,15 +131,11 @@ fn Export.wake(edit self, folder: Str) {
 }
 
 fn Export.end_visit(edit self, folder: Str) {
-  if @visits.swap_remove(folder) is not none { @enqueue(folder) }
+  if @visits.end(folder) { @enqueue(folder) }
 }
 
 fn Export.enqueue(edit self, folder: Str) {
-  if @lanes[folder].has_backlog(Clock.monotonic()) {
-    @heavy.add(folder)
-  } else {
-    @light.add(folder)
-  }
+  @visits.enqueue(folder, @lanes[folder].load(Clock.monotonic()))
 }
 
 // A file whose writes go on is never due, so no job would find that it's open.
@@ -172,7 +156,10 @@ fn Export.check(edit self, _export_index: Int) -> MonotonicTime {
   @warn_of_open_files(now)
   while @stalls.report(now) is some(name) { @warnings.not_answering(name) }
   if @stalls.is_idle() { return @timetable.alarm }
-  min(@timetable.alarm, now + if @is_any_waiting() { visit_length } else { check_interval })
+  min(
+    @timetable.alarm,
+    now + if @visits.is_any_ready(@stalls) { visit_length } else { check_interval },
+  )
 }
 
 fn Export.time_job(edit self, _export_index: Int, id: Int, since: MonotonicTime?) {
@@ -197,34 +184,12 @@ fn Export.next_probe(edit self, export_index: Int, now: MonotonicTime) -> Job? {
   Job { export_index, id: @stalls.begin(name, :probe), name, purpose: :probe }
 }
 
-fn Export.first_light(self) -> Text? {
-  @light.first(name => @capacity.has_room(@stalls, name, :light))
-}
-
-fn Export.first_heavy(self) -> Text? {
-  @heavy.first(name => @capacity.has_room(@stalls, name, :heavy))
-}
-
-fn Export.is_any_waiting(self) -> Bool { (@first_light() else @first_heavy()) is not none }
-
 fn Export.next_visit(edit self, export_index: Int, now: MonotonicTime) -> Job? {
-  if not is_log_queue_short(@stalls, :light) { return none }
   loop {
-    light = @first_light()
-    may_be_heavy = is_log_queue_short(@stalls, :heavy) or (light is not none and not @favors_light)
-    heavy = if may_be_heavy { @first_heavy() } else { none }
-    is_light = light is not none and (@favors_light or heavy is none)
-    name = try if is_light { light } else { heavy }
-    if is_light { @light.remove(name) } else { @heavy.remove(name) }
-    @visits[name] = Visit {
-      until: now + visit_length,
-      load: if is_light { :light } else { :heavy },
-    }
-
-    if @next_in_lane(export_index, name, now) is some(job) {
-      @favors_light = not is_light
-      return job
-    }
+    folder = try @visits.begin_next(@stalls, now)
+    job = @next_in_lane(export_index, folder, now) else continue
+    @visits.note_used(folder)
+    return job
   }
 }
 
@@ -237,13 +202,13 @@ fn Export.next_in_lane(edit self, export_index: Int, folder: Str, now: Monotonic
     return none
   }
 
-  purpose = Purpose.for_lane(folder, @visits[folder].load, action)
+  purpose = Purpose.for_lane(folder, @visits.load_of(folder), action)
   Job { export_index, id: @stalls.begin(name, purpose), name, purpose }
 }
 
 // A subfolder that's gone loses its lane instead, once that has no files or jobs left.
 fn Export.rest(edit self, folder: Str, now: MonotonicTime) {
-  _ = @visits.swap_remove(folder)
+  _ = @visits.end(folder)
   lane = @lanes[folder]
   is_finished = lane.is_gone and lane.next_due(now) is none and not @stalls.has_jobs_in(folder)
   if is_finished and not folder.is_empty() {
@@ -255,35 +220,55 @@ fn Export.rest(edit self, folder: Str, now: MonotonicTime) {
 
 // Returns the next job, so that the same thread can go on with it.
 fn Export.finish(edit self, export_index: Int, job: Job, take answer: Answer) -> Job? {
-  (now, alarm) = (Clock.monotonic(), @timetable.alarm)
-  was_taken = answer is :taken
-  lane: Str? = match job.purpose {
-    :for_lane(folder, _, _) if not @stalls.was_abandoned(job.id) => folder
-    else => none
+  (now, old_alarm) = (Clock.monotonic(), @timetable.alarm)
+  sequel = match job.purpose {
+    :for_lane(folder, _, _) if not @stalls.was_abandoned(job.id) =>
+      @finish_in_lane(folder, job, answer, now)
+    else => @finish_outside_lanes(job, now)
   }
 
-  if lane is some(name) and not @stalls.is_replaced(job.id) { @apply(name, job.name, answer, now) }
-  @stalls.end(job.id, now)
-  var next = @next_probe(export_index, now)
-  if lane is some(name) {
-    @wake(name)
-    may_stay = @visits.get(name) is some(visit) and now < visit.until and not was_taken
-    if next is none and may_stay and @capacity.has_room(@stalls, name, :light) {
-      next = @next_in_lane(export_index, name, now)
-    } else {
-      @end_visit(name)
-    }
-  } else {
-    for name in @stalls.lanes_passed_over() { @end_visit(name) }
-  }
+  next = sequel else @next_visit(export_index, now)
 
-  if next is none { next = @next_visit(export_index, now) }
-  has_room = is_log_queue_short(@stalls, :heavy)
-  if next is none or @timetable.alarm < alarm or (has_room and @is_any_waiting()) {
+  // A busy thread goes from job to job by itself, and only wakes the supervisor if there's news.
+  if next is none or @timetable.alarm < old_alarm or @visits.wants_another_thread(@stalls) {
     news_of(export_index).wake_all()
   }
 
   next
+}
+
+// Returns a probe if one is wanted, or else the lane's next job if its visit goes on.
+fn Export.finish_in_lane(
+  edit self,
+  folder: Str,
+  job: Job,
+  take answer: Answer,
+  now: MonotonicTime,
+) -> Job? {
+  was_taken = answer is :taken
+  if not @stalls.is_replaced(job.id) { @apply(folder, job.name, answer, now) }
+  @stalls.end(job.id, now)
+  @wake(folder)  // If the job was passed over, the lane may have gone to rest without it.
+
+  // Each curve queues for the log, and that queue is only rationed as a visit begins. So a visit
+  // takes one curve at most, or backlogs could keep the queue full ahead of a new curve.
+  if was_taken { @end_visit(folder) }
+  probe = @next_probe(job.export_index, now)
+  if probe is none and @visits.may_go_on(folder, @stalls, now) {
+    return @next_in_lane(job.export_index, folder, now)
+  }
+
+  @end_visit(folder)
+  probe
+}
+
+// No lane wants the answer of a probe, or of an abandoned job. Returns a probe if one is wanted.
+fn Export.finish_outside_lanes(edit self, job: Job, now: MonotonicTime) -> Job? {
+  @stalls.end(job.id, now)
+
+  // A job that's passed over keeps its visit's thread, so its lane has to queue for another.
+  for folder in @stalls.lanes_passed_over() { @end_visit(folder) }
+  @next_probe(job.export_index, now)
 }
 
 fn Export.apply(edit self, folder: Str, name: Str, take answer: Answer, now: MonotonicTime) {

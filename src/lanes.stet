@@ -2,7 +2,7 @@
 // time, which keeps the oldest version of a cycle first, and knows nothing of other lanes.
 import io
 import logging
-import ./jobs { Action, Answer }
+import ./jobs { Action, Answer, Load }
 import ./schedule { Schedule }
 import ./stalls { Stalls }
 import ./warnings { Complaint }
@@ -73,8 +73,8 @@ pub fn Lane.next_due(self, now: MonotonicTime) -> MonotonicTime? {
   if @changed.is_empty() { @schedule.next_due() } else { now }
 }
 
-pub fn Lane.has_backlog(self, now: MonotonicTime) -> Bool {
-  @steps.size > few_files or @schedule.count_new(now) > few_files
+pub fn Lane.load(self, now: MonotonicTime) -> Load {
+  if @steps.size > few_files or @schedule.count_new(now) > few_files { :heavy } else { :light }
 }
 
 pub fn Lane.next_action(

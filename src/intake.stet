@@ -4,6 +4,7 @@ import codec
 import io
 import logging
 import sha256
+import ./archive_names { ArchiveName }
 import ./curves { Curve, Flaw }
 import ./ledger
 import ./results { Results }
@@ -120,11 +121,8 @@ fn Intake.judge_and_archive(
   seen: io.Stat,
 ) -> Path {
   curve = curves.parse(contents)
-
-  // The digest keeps a rewritten curve from replacing the one that was judged.
-  archive_name = "{curve.id.cycle}-{codec.hex(sha256.sha256(contents)[..8])}.curve"
-  archived_as = "{curve.id.tool}/{archive_name}"
-  kept: Path = "{@archive}/{curve.id.tool}/{archive_name}"
+  name = ArchiveName.of(curve.id, contents)
+  (archived_as, kept) = (name.text(), name.path(@archive))
   if is_at(seen, kept) { fail InArchive {} }
   judgment = results.record(curve, @tools, file, archived_as)
   if judgment is some(new) { log_verdict(new, file) }

@@ -1,6 +1,7 @@
 // Refuses, at the start, a choice of folders and log that would lose curves or repeat verdicts.
 import error
 import io
+import ./archive_names { possible_cycle }
 import ./curves { CurveId, Serial }
 import ./results { Results }
 import ./verdicts { Tools }
@@ -38,7 +39,7 @@ fn check_verdicts(opened: Results, archived: Map<Serial, List<Text>>) {
     }
 
     for name in names {
-      if cycle_of(name) is some(cycle) and not opened.has_cycle(CurveId { tool, cycle }) {
+      if possible_cycle(name) is some(cycle) and not opened.has_cycle(CurveId { tool, cycle }) {
         fail error.other(
           "the archive has {name} of {tool}, but the results log has lost its verdict"
         )
@@ -46,6 +47,3 @@ fn check_verdicts(opened: Results, archived: Map<Serial, List<Text>>) {
     }
   }
 }
-
-// The cycle of an archived curve, whose name is CYCLE-DIGEST.curve.
-fn cycle_of(name: Str) -> u64? { (try name.strip_suffix(".curve")).cut('-').0.to_u64() }

@@ -3,26 +3,9 @@ import codec
 import io
 import sha256
 import tasks
-import ../curves { Curve, CurveId, Flaw, Serial }
+import ../archive_names { ArchiveName, digest_of }
+import ../curves { Curve, Flaw, Serial }
 import ../intake { Busy, default_max_bytes }
-
-// A path within the archive, as the watcher would give it: SERIAL/CYCLE-DIGEST.curve.
-pub type Name { pub readonly id: CurveId, digest: Text }
-
-pub fn Name.parse(path: Str) -> Name? {
-  (folder, file) = path.cut('/')
-  (digits, rest) = (try (try file).strip_suffix(".curve")).cut('-')
-  (cycle, digest) = (try digits.to_u64(), try rest)
-  if digits != "{cycle}" or digest.size != 16 { return none }
-  if not digest.bytes.all(digit => digit is '0'..='9' | 'a'..='f') { return none }
-  Name { id: CurveId { tool: try Serial.of(folder), cycle }, digest }
-}
-
-pub fn Name.text(self) -> Text { "{@id.tool}/{@id.cycle}-{@digest}.curve" }
-
-fn Name.path(self, archive: Path) -> Path { "{archive}/{@id.tool}/{@id.cycle}-{@digest}.curve" }
-
-fn Name.has_digest(self, sum: [u8; 32]) -> Bool { codec.hex(sum[..8]) == @digest }
 
 // An intact file is a complete curve, with the serial, cycle and digest in its path.
 pub type Contents = missing | corrupt | intact(Curve)
@@ -49,12 +32,12 @@ pub fn list(archive: Path) -> Set<Text> {
 }
 
 // Returns none unless it's a regular file.
-pub fn stat(archive: Path, name: Name) -> io.Stat? {
+pub fn stat(archive: Path, name: ArchiveName) -> io.Stat? {
   found = try io.stat(name.path(archive))
   if found.kind is :file { found } else { none }
 }
 
-pub fn examine(archive: Path, name: Name) -> Contents {
+pub fn examine(archive: Path, name: ArchiveName) -> Contents {
   claim if succeeds and result is :intact(curve) {
     curve.id == name.id and any io.read(_, _) returned bytes {
       curves.parse(contents: bytes) returned curve
@@ -66,7 +49,7 @@ pub fn examine(archive: Path, name: Name) -> Contents {
   path = name.path(archive)
   if found.size > default_max_bytes and not may_be_intact(io.open(path), name) { return :corrupt }
   bytes = io.read(path) catch io.Error { reason: :missing, .. } { return :missing }
-  if not name.has_digest(sha256.sha256(bytes)) { return :corrupt }
+  if digest_of(sha256.sha256(bytes)) != name.digest { return :corrupt }
   curve = curves.parse(bytes) catch _ { return :corrupt }
   if curve.id == name.id { :intact(curve) } else { :corrupt }
 }
@@ -74,7 +57,7 @@ pub fn examine(archive: Path, name: Name) -> Contents {
 const poll_interval = 50ms
 
 // The watcher saves a curve after its verdict, so one that's missing may be on its way.
-pub fn examine_by(archive: Path, name: Name, deadline: MonotonicTime) -> Contents {
+pub fn examine_by(archive: Path, name: ArchiveName, deadline: MonotonicTime) -> Contents {
   loop {
     is_last_look = Clock.monotonic() >= deadline
     contents = examine(archive, name)
@@ -84,7 +67,7 @@ pub fn examine_by(archive: Path, name: Name, deadline: MonotonicTime) -> Content
 }
 
 // A huge file could use up the memory, so it's only read whole if it's what the watcher archived.
-fn may_be_intact(file: io.File, name: Name) -> Bool {
+fn may_be_intact(file: io.File, name: ArchiveName) -> Bool {
   intake.check_ends(file, file.size()) catch e {
     match e {
       Flaw(_) | Busy(_) => return false
@@ -94,5 +77,5 @@ fn may_be_intact(file: io.File, name: Name) -> Bool {
 
   var hash = sha256.Sha256.new()
   file.read_with(chunk => hash.add(chunk))
-  name.has_digest(hash.digest())
+  digest_of(hash.digest()) == name.digest
 }

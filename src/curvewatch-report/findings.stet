@@ -1,5 +1,6 @@
 // The rules for what a report finds among a tool's cycles, and how each finding is worded.
-import ./archive { Contents, Name }
+import ./archive { Contents }
+import ../archive_names { ArchiveName }
 import ../curves { Curve, Sample, Serial }
 import ./history { History }
 import ../results { Entry }
@@ -80,7 +81,7 @@ pub data Holdings {
   // The curves that its verdicts name, by their paths.
   named: Map<Text, Contents>,
   // The curves that were last modified in it, and that no verdict names.
-  others: List<(Name, Contents)>,
+  others: List<(ArchiveName, Contents)>,
 }
 
 // Whether the verdict is a pass, and its curve is of that joint and ends inside the windows.
@@ -159,7 +160,7 @@ fn bears_out(curve: Curve, entry: Entry) -> Bool {
     and entry.windows.judge(curve.last) == entry.verdict
 }
 
-fn problem_of_other(history: History, name: Name, contents: Contents) -> Problem? {
+fn problem_of_other(history: History, name: ArchiveName, contents: Contents) -> Problem? {
   match contents {
     :missing => none
     :corrupt => :mismatched(name.text())

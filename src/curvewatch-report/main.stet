@@ -5,7 +5,8 @@
 import cli
 import io
 import printf
-import ./archive { Contents, Name }
+import ./archive { Contents }
+import ../archive_names { ArchiveName }
 import ../curves { Serial }
 import ./findings { Finding, Holdings, Period }
 import ./history { History }
@@ -66,9 +67,9 @@ fn gather(log: Path, archive_path: Path, period: Period) -> (History, Holdings) 
   var unnamed = archive.list(archive_path)
   snapshot = Snapshot.of(log)
   deadline = Clock.monotonic() + archive_delay
-  var named = Map<Text, Contents>(), others = List<(Name, Contents)>()
+  var named = Map<Text, Contents>(), others = List<(ArchiveName, Contents)>()
   for entry in snapshot.entries {
-    if period.has(entry.time) and Name.parse(entry.archived_as) is some(name) {
+    if period.has(entry.time) and ArchiveName.parse(entry.archived_as) is some(name) {
       named[entry.archived_as] = archive.examine_by(archive_path, name, deadline)
     }
   }
@@ -76,7 +77,7 @@ fn gather(log: Path, archive_path: Path, period: Period) -> (History, Holdings) 
   judged = History.of(snapshot.confirm())
   for entry in judged.entries { _ = unnamed.swap_remove(entry.archived_as) }
   for path in unnamed {
-    name = Name.parse(path) else continue
+    name = ArchiveName.parse(path) else continue
     if archive.stat(archive_path, name) is some(found) and period.has(found.modified.moment()) {
       others.push((name, archive.examine(archive_path, name)))
     }

@@ -7,6 +7,7 @@ import sha256
 import ./archive_names { ArchiveName }
 import ./curves { Curve, Flaw }
 import ./ledger
+import ./names
 import ./results { Results }
 import ./verdicts { Judgment, Tools }
 
@@ -200,14 +201,6 @@ fn check_at_rest(top: io.Folder, name: Str, seen: io.Stat) -> Bool {
   is_open == false
 }
 
-const aside_prefix = ".curvewatch-"
-
-// Whether `remove_if_unchanged` could have given a file this name.
-pub fn is_aside_name(name: Str) -> Bool {
-  digits = name.strip_prefix(aside_prefix) else return false
-  digits.size == 16 and digits.bytes.all(digit => digit is '0'..='9' | 'a'..='f')
-}
-
 // Linux can't remove a name only if it still has certain contents, and a controller may reuse the
 // name at any moment. So this first moves the file out of the controller's reach, and compares it
 // there. If a crash leaves it under that name, it's taken like any other file.
@@ -227,9 +220,7 @@ fn remove_if_unchanged(top: io.Folder, name: Str, seen: io.Stat, archived: [u8],
   claim before io.File.read_all(_, most) { most == seen.size }
   claim never uses files except [files.read, io.Folder.rename_new, io.Folder.remove]
 
-  (before_slash, after_slash) = name.cut_last('/')
-  subfolder = if after_slash is none { "" } else { "{before_slash}/" }
-  aside = "{subfolder}{aside_prefix}{codec.hex(Random.bytes(8))}"
+  aside = names.aside_from(name)
   Progress.set_aside(aside)
   top.rename_new(name, aside, durable: false)
   {

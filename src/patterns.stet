@@ -1,7 +1,7 @@
 // Which files in the export folders `--ignore` covers. Neither program mentions such a file if it
 // isn't a complete curve.
 import cli
-import ./intake
+import ./names
 
 // The option's values.
 pub type Patterns = List<cli.AnyText>
@@ -23,11 +23,10 @@ pub fn Ignored.has(self, path: Str) -> Bool {
     }
   }
 
-  (before_slash, after_slash) = path.cut_last('/')
-  name = after_slash else before_slash
+  (_, name) = names.split(path)
 
   // The watcher may have moved a curve there from a name that no pattern matches.
-  not intake.is_aside_name(name) and @patterns.any(pattern => matches(pattern, name))
+  not names.is_aside(name) and @patterns.any(pattern => matches(pattern, name))
 }
 
 spec fn is_watchers_own(name: [u8]) -> Bool {

@@ -5,16 +5,14 @@ import io
 import logging
 import sha256
 import ./archive_names { ArchiveName }
-import ./curves { Curve, Flaw }
+import ./curves { Curve }
 import ./ledger
 import ./names
 import ./results { Results }
+import ./screening { Busy, check_ends, default_max_bytes }
 import ./verdicts { Judgment, Tools }
 
 pub data Intake { tools: Tools, archive: Path, max_bytes: Int = default_max_bytes }
-
-// That's room for five million samples.
-pub const default_max_bytes = 64_000_000
 
 // Hears how a take is going.
 pub port Progress {
@@ -28,9 +26,6 @@ pub port Progress {
   // Linux won't say whether the file is open, and it's about to be read anyway.
   cant_tell_if_open()
 }
-
-// A controller is still at work on the file.
-pub type Busy = open | changed
 
 // The export folder leads into the archive, by a mount or a link that the start didn't see.
 pub data InArchive {}
@@ -176,19 +171,6 @@ fn read_at_rest(top: io.Folder, name: Str, seen: io.Stat) -> List<u8> {
   contents = file.read_all(seen.size)
   _ = check_at_rest(top, name, seen)
   contents
-}
-
-// A file is only read whole if both its ends could be a curve's, so most bad ones cost little.
-pub fn check_ends(file: io.File, size: Int) {
-  claim if succeeds and size >= curves.ending_size { curves.may_have_trailer returned true }
-
-  if file.read_exact(0, curves.signature_size) is some(start) and not curves.is_signature(start) {
-    fail Flaw.not_a_curve
-  }
-
-  if size < curves.ending_size { return }
-  ending = file.read_exact(size - curves.ending_size, curves.ending_size) else fail Busy.changed
-  if not curves.may_have_trailer(ending) { fail Flaw.unfinished }
 }
 
 // Returns whether Linux says that the file is closed. It can't always tell.

@@ -1,6 +1,7 @@
 import clock { FakeRandom }
 import json
 import system { FakeDisk, FakeLog }
+import ./curves { Flaw }
 import ./examples { curve_file, tools }
 import ./ledger { Ledger, Shelf }
 

@@ -10,11 +10,12 @@ import settings
 import sockets
 import tasks
 import unix
-import ./intake { Intake, default_max_bytes }
+import ./intake { Intake }
 import ./ledger { Ledger, Shelf }
 import ./patterns { Ignored, Patterns }
 import ./places
 import ./results { Results }
+import ./screening { default_max_bytes }
 import ./verdicts { Tools }
 import ./workers
 

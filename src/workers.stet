@@ -9,10 +9,11 @@ import tasks
 import ./capacity { Capacity, max_watch_threads }
 import ./curves { Flaw }
 import ./exports { Export, Exports, news_of }
-import ./intake { Busy, InArchive, Intake, Progress, TooLarge }
+import ./intake { InArchive, Intake, Progress, TooLarge }
 import ./jobs { Answer, Job }
 import ./patterns { Ignored }
 import ./results { Untrusted }
+import ./screening { Busy }
 import ./stalls { check_interval, stall_time }
 import ./verdicts { UnknownTool }
 import ./warnings { error, still_open, unfit, warning }

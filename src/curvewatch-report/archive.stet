@@ -5,7 +5,7 @@ import sha256
 import tasks
 import ../archive_names { ArchiveName, digest_of }
 import ../curves { Curve, Flaw, Serial }
-import ../intake { Busy, default_max_bytes }
+import ../screening { Busy, default_max_bytes }
 
 // An intact file is a complete curve, with the serial, cycle and digest in its path.
 pub type Contents = missing | corrupt | intact(Curve)
@@ -68,7 +68,7 @@ pub fn examine_by(archive: Path, name: ArchiveName, deadline: MonotonicTime) -> 
 
 // A huge file could use up the memory, so it's only read whole if it's what the watcher archived.
 fn may_be_intact(file: io.File, name: ArchiveName) -> Bool {
-  intake.check_ends(file, file.size()) catch e {
+  screening.check_ends(file, file.size()) catch e {
     match e {
       Flaw(_) | Busy(_) => return false
       io.Error(fault) => fail fault

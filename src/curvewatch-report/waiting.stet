@@ -8,8 +8,8 @@ import system
 import tasks
 import unix { FileInfo }
 import ../curves { Flaw }
-import ../intake { default_max_bytes }
 import ../patterns { Ignored }
+import ../screening { default_max_bytes }
 
 // A file whose time is this close to now may simply not have been taken yet.
 const recent = 1m
@@ -118,7 +118,7 @@ fn is_surely_no_curve(path: Path, file: Leftover) -> Bool {
 fn check_contents(file: io.File) {
   Pulse.note_answer()
   size = file.size()
-  intake.check_ends(file, size)
+  screening.check_ends(file, size)
   Pulse.note_answer()
   if size <= small_size {
     _ = curves.parse(file.read_all(size))

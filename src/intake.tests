@@ -26,7 +26,7 @@ fn export(name: Str, contents: Str) -> io.Stat {
 
 fn take_seen(name: Str, seen: io.Stat) {
   intake = Intake { tools: tools(), archive: "archive" }
-  with Ledger = Shelf.new(Results.open("log")) {
+  with Ledger = Shelf.new(Results.open("log", _ => {})) {
     intake.take_file(io.Folder.open_to_edit("in"), name, seen)
   }
 }

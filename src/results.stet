@@ -1,6 +1,5 @@
 // The results log, which has a line of JSON for each verdict. It's the only record of which cycles
 // have been judged, so a crash can't leave it disagreeing with another.
-import file_details
 import io
 import json { Json }
 import logging
@@ -41,7 +40,7 @@ spec fn Entry.states(self, judgment: Judgment) -> Bool {
     and @windows == judgment.windows
 }
 
-fn read_entry(line: [u8]) -> Entry? { json.try_decode<Entry>(try line.utf8()) }
+pub fn read_entry(line: [u8]) -> Entry? { json.try_decode<Entry>(try line.utf8()) }
 
 // Whether the line has an entry's first bytes, as far as it goes before any zeros.
 spec fn began_as_entry(line: [u8]) -> Bool {
@@ -126,7 +125,7 @@ fn Judged.has_all(self, other: Judged) -> Bool {
 pub type Results { path: Path, judged: Judged = Judged {}, bookmark: io.Bookmark? = none }
 
 // Reads the log, or creates it. `check` may refuse it, and sees it before any of it is changed.
-pub fn Results.open<E>(path: Path, check: fn(Results) fails E = accept) -> Results {
+pub fn Results.open<E>(path: Path, check: fn(Results) fails E) -> Results {
   claim before io.open_appender(opened, _, _, _) { opened == path }
   claim if succeeds { result.path == path }
 
@@ -153,8 +152,6 @@ pub fn Results.open<E>(path: Path, check: fn(Results) fails E = accept) -> Resul
   results.bookmark = log.into_bookmark()
   results
 }
-
-pub fn accept(_results: Results) {}
 
 pub fn Results.has_tool(self, tool: Serial) -> Bool { @judged.cycles.has(tool) }
 pub fn Results.has_cycle(self, id: CurveId) -> Bool { @judged.has(id) }
@@ -360,61 +357,11 @@ fn mend(edit log: io.Appender, ending: Ending) {
   log.sync()
 }
 
-// The log as a report found it. If its last line is a verdict, `last` has that line's place and
-// bytes.
-pub type Snapshot { pub readonly entries: List<Entry>, file: io.File, last: (Size, List<u8>)? }
-
-// This takes no lock, so a report can't hold up a verdict even if it's suspended. That's safe
-// because a watcher only ever changes the last line, which is read all at once.
-pub fn Snapshot.of(path: Path) -> Snapshot {
-  file = file_details.open_regular_file(path)
-  (last_at, last) = read_last_line(file)
-  var reader = file.reader(max_bytes: last_at), entries = List<Entry>(), at = 0
-  while reader.read_until('\n') is some(line) {
-    entries.push(read_entry(line) else fail Untrusted.damaged(at))
-    at += line.size + 1
-  }
-
-  if at != last_at { fail file.error(:changed) }
-  (line, ending) = last.cut('\n')
-  if read_entry(line) is some(entry) {
-    entries.push(entry)
-    return Snapshot { entries, file, last: (last_at, last) }
-  }
-
-  if not is_torn(line, has_ending: ending is not none) { fail Untrusted.damaged(at) }
-  Snapshot { entries, file, last: none }
-}
-
-// Returns the entries, without the last if a watcher has since failed to sync it and taken it back.
-pub fn Snapshot.confirm(take self) -> List<Entry> {
-  Snapshot { entries, file, last } = take self
-  var kept = entries
-  if last is some((at, line)) and file.read_exact(at, line.size) != line { _ = kept.pop() }
-  kept
-}
-
-// Returns where the line begins, and its bytes with any line ending.
-fn read_last_line(file: io.File) -> (Size, List<u8>) {
-  var reach = 4096
-  loop {
-    size = file.size()
-    from = max(size - reach, 0)
-    tail = file.read_exact(from, size - from) else continue  // A watcher has just cut it.
-    if (tail.strip_suffix("\n") else tail).find_last('\n') is some(at) {
-      return (from + at + 1, tail[at + 1..])
-    }
-
-    if from == 0 { return (0, tail) }
-    reach *= 2
-  }
-}
-
 const entry_start = `{"time":"`
 
 // Whether a crash could have left this as the last line: a kill leaves the start of an entry, and
 // a power cut can leave zeros.
-fn is_torn(line: [u8], has_ending: Bool) -> Bool {
+pub fn is_torn(line: [u8], has_ending: Bool) -> Bool {
   claim if result { began_as_entry(line) }
 
   (written, after_zero) = line.cut(0)

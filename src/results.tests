@@ -1,8 +1,13 @@
 import system { FakeDisk, FakeLog }
 import ./curves
+import ./curvewatch-report/snapshot { Snapshot }
 import ./examples { curve_file, tools }
 
 with Fs, Disk, FileInfo, FileControl = FakeDisk.new(), Log = FakeLog.new()
+
+fn open_log() -> Results {
+  Results.open("log", _ => {})
+}
 
 fn Results.judge(edit self, file: Str) -> verdicts.Verdict? {
   @record(curves.parse(file), tools(), "in/x", "A/x")?.verdict
@@ -13,7 +18,7 @@ fn logged_cycles() -> List<u64> {
 }
 
 fn log_with(cycles: [Int]) -> Results {
-  var results = Results.open("log")
+  var results = open_log()
   for cycle in cycles { expect results.judge(curve_file(cycle)) == :pass }
   results
 }
@@ -30,7 +35,7 @@ test "a verdict is one line, with all that it was based on" {
 test "a cycle gets one verdict, even after a restart, and another tool's gets its own" {
   var results = log_with([7])
   expect results.judge(curve_file(7, torque: 0)) is none
-  expect Results.open("log").judge(curve_file(7)) is none
+  expect open_log().judge(curve_file(7)) is none
   expect results.judge(curve_file(7, "B")) == :failed
   expect logged_cycles() == [7, 7]
 }
@@ -39,9 +44,9 @@ test "any verdict reads back after a restart" (id: CurveId, torque: Int, file: T
   curve = curves.parse("tool,{id.tool}\ncycle,{id.cycle}\ntorque,angle\n{torque},9000\nsamples,1\n")
 
   configured = Map.of_pairs([(id.tool, tools()["A"])])
-  var first = Results.open("log")
+  var first = open_log()
   expect first.record(curve, configured, "{file}\n\0", "x") is not none
-  var second = Results.open("log")
+  var second = open_log()
   expect second.record(curve, configured, "y", "y") is none
 }
 
@@ -71,7 +76,7 @@ type Cycle = Int where 0 <= it <= 3
 const cycle_numbers = [7, 1_000_007, (1 << 32) + 7, (1 << 62) + 7]
 
 test "two copies that restart and share a log agree with a plain list" (steps: List<Step>) {
-  var copies = [Results.open("log"), Results.open("log")], model = List<Text>()
+  var copies = [open_log(), open_log()], model = List<Text>()
   for step in steps {
     match step {
       :judge(which, is_tool_a, index) => {
@@ -80,13 +85,13 @@ test "two copies that restart and share a log agree with a plain list" (steps: L
         if is_new { model.push("{tool} {cycle}") }
         expect (copies[Int(which)].judge(curve_file(cycle, tool)) is not none) == is_new
       }
-      :restart(which) => copies[Int(which)] = Results.open("log")
+      :restart(which) => copies[Int(which)] = open_log()
       :tear_log => io.open_to_write("log").add(`{"time":"20`)
       :replace_log => io.save("log", io.read("log"))
     }
   }
 
-  _ = Results.open("log")
+  _ = open_log()
   logged = io.read_text("log").lines().map(line => json.decode<Entry>(line))
   expect logged.map(entry => "{entry.tool} {entry.cycle}") == model
 }
@@ -96,7 +101,7 @@ test "a line that's cut short anywhere is judged again, unless only its ending i
   whole = io.read("log")
   for size in whole.size / 2..whole.size {
     io.save("log", whole[..size])
-    var results = Results.open("log")
+    var results = open_log()
     expect (results.judge(curve_file(2)) is none) == (size == whole.size - 1)
     expect results.judge(curve_file(3)) == :pass and logged_cycles() == [1, 2, 3]
   }
@@ -114,7 +119,7 @@ test "any other damage is refused, and the log is left as it was" {
   line = io.read_text("log")
   damaged = each("\0\n{line}", "\{\n{line}", "{line}\{}\n", "somebody's notes")
   io.save("log", damaged)
-  expect Results.open("log") fails Untrusted.damaged(_)
+  expect open_log() fails Untrusted.damaged(_)
   expect io.read_text("log") == damaged
 }
 
@@ -139,7 +144,7 @@ test "a verdict whose sync failed is never trusted, even if it can't be removed 
   Fs.failing_syncs = 1
   for _ in 0..each(1, 3) { Disk.truncate_and_reopen.answer_next(:failed(:other)) }
   expect results.judge(curve_file(2)) fails io.Error { .. }
-  if each(false, true) { results = Results.open("log") }
+  if each(false, true) { results = open_log() }
   expect results.judge(curve_file(2)) == :pass
   Disk.restart(each(0..5))
   expect logged_cycles() == [1, 2]
@@ -149,7 +154,7 @@ test "a verdict that a killed run never synced is synced before it counts" {
   _ = log_with([1])
   line = io.read_text("log").replace(`"cycle":1`, `"cycle":2`)
   io.open_to_write("log").add(line)
-  expect Results.open("log").judge(curve_file(2)) is none
+  expect open_log().judge(curve_file(2)) is none
   Disk.restart(each(0..5))
   expect logged_cycles() == [1, 2]
 }
@@ -170,7 +175,7 @@ test "whichever call fails, a start changes nothing or goes ahead, and the log i
   left = each(line.trim_end(), line + `{"time":"20`)
   io.save("log", left)
   Fs.failing_calls = [each(0..40)]
-  var results = Results.open("log") catch _ {
+  var results = open_log() catch _ {
     expect Fs.files["log"] == left.bytes
     return
   }
@@ -182,7 +187,7 @@ test "whichever call fails, a start changes nothing or goes ahead, and the log i
 test "a file that's named as the log by mistake isn't emptied" {
   other = each(`{"A": {"torque": {"min": 2400, "max": 2600}}}`, "PK\u{3}\u{4}\0\0report")
   io.save("log", other)
-  expect Results.open("log") fails Untrusted.damaged(0)
+  expect open_log() fails Untrusted.damaged(0)
   expect io.read_text("log") == other
 }
 
@@ -204,12 +209,12 @@ test "a report reads a log as a start would, and leaves it as it was" (pieces: L
 
   io.save("log", contents)
   entries = Snapshot.of("log").confirm() catch Untrusted.damaged(at) {
-    expect Results.open("log") fails Untrusted.damaged(found) and found == at
+    expect open_log() fails Untrusted.damaged(found) and found == at
     return
   }
 
   expect io.read_text("log") == contents
-  _ = Results.open("log")
+  _ = open_log()
   expect entries == io.read_text("log").lines().map(kept => json.decode<Entry>(kept))
 }
 

@@ -11,7 +11,7 @@ import ../curves { Serial }
 import ./findings { Finding, Holdings, Period }
 import ./history { History }
 import ../patterns { Ignored, Patterns }
-import ../results { Snapshot }
+import ./snapshot { Snapshot }
 import ./waiting
 
 // Says what failed in a shift, and what was never judged.

@@ -7,15 +7,13 @@ import cores
 import io
 import logging
 import settings
-import sockets
-import tasks
-import unix
 import ./intake { Intake }
 import ./ledger { Ledger, Shelf }
 import ./patterns { Ignored, Patterns }
 import ./places
 import ./results { Results }
 import ./screening { default_max_bytes }
+import ./stopping
 import ./verdicts { Tools }
 import ./workers
 
@@ -55,11 +53,6 @@ type Settle = Duration where it > 0s, "must be more than 0s"
 type MaxBytes = Int where it > 0, "must be more than 0"
 type Folders = List<cli.File> where it.size > 0
 
-// How long a signal waits for the files in hand, and so for one that's stuck.
-const grace = 10s
-
-const stop_signals: List<unix.SignalKind> = [:int, :term, :hup]
-
 fn prepare(options: Options) -> (Intake, Results) {
   // A start that's refused changes no byte of the results log.
   claim if fails {
@@ -74,13 +67,11 @@ fn prepare(options: Options) -> (Intake, Results) {
   (Intake { tools, archive, max_bytes: options.max_bytes }, results)
 }
 
-fn report_unfinished() -> u8 { io.report(1, "curvewatch: stopped with work unfinished") }
-
 fn run(options: Options) -> u8 {
   // Other threads make these calls, so that a signal is noticed even if one hangs.
   (intake, results) = cores.without_blocking(() => prepare(options)) catch e {
     return if e is cores.Interrupted(_) {
-      report_unfinished()
+      stopping.report_unfinished()
     } else {
       io.report(2, "curvewatch: {e}")
     }
@@ -92,43 +83,7 @@ fn run(options: Options) -> u8 {
   0
 }
 
-const run_ended = tasks.Notify.new()
-
-// Ends the program if the run outlasts a signal's grace. The runtime would too, a moment later, but
-// with a dump of its stacks.
-fn enforce_grace(signals: sockets.SignalQueue) {
-  run_ended.watch(ended => {
-    _ = tasks.sleep(forever)  // A signal cancels this, and so does the end of the run.
-    tasks.uncanceled(forever, () => {
-      // The queue also has any earlier signal that the program was started to ignore.
-      var signal = signals.next(wait: 0s) else return
-      while signals.next(wait: 0s) is some(later) { signal = later }
-      if ended.wait(grace) is :woke { return }
-      Signals.exit_with_signal(signal)
-      tasks.quit(report_unfinished())
-    })
-  })
-}
-
-fn run_within_grace(options: Options) -> u8 {
-  sockets.receive_signals(
-    stop_signals,
-    signals => tasks.cancel_when(
-      () => {
-        exit_code = run(options)
-        run_ended.wake_all()
-        exit_code
-      },
-      () => enforce_grace(signals),
-    ),
-  )
-}
-
 fn main() -> u8 {
   options = cli.read<Options>("curvewatch") catch e { return cli.report(e) }
-  (exit_code, received) =
-    sockets.until_signal(stop_signals, grace + 500ms, () => run_within_grace(options))
-
-  if received is some(signal) { Signals.exit_with_signal(signal) }
-  exit_code
+  stopping.run_until_signal(() => run(options))
 }

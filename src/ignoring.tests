@@ -2,17 +2,16 @@
 import file_details
 import io
 import sim
-import system { FileTime }
 import server/scenarios {
-  CommandResult, HostProcess, main_host, read_file, run_command, set_disk_fault, start_command,
-  wait, write_file,
+  HostProcess, main_host, read_file, run_command, set_disk_fault, start_command, wait, write_file,
 }
 import ./examples { curve_file }
-import ./line { entries, files_in, on_disk, on_line, run_report, start_report, verdicts }
+import ./line {
+  entries, expect_refusal, expect_report, files_in, log_and_archive, on_disk, on_line, run_report,
+  set_age, start_report, verdicts,
+}
 
 with scenarios
-
-const places = "--results log --archive archive"
 
 fn with_empty_log(scene: fn()) {
   on_line(() => {
@@ -23,7 +22,7 @@ fn with_empty_log(scene: fn()) {
 }
 
 fn start_watching(options: Str) -> HostProcess {
-  start_command("--tools tools.json {places} {options} in")
+  start_command("--tools tools.json {log_and_archive} {options} in")
 }
 
 // Each warning or error, up to the end of the name that it gives.
@@ -36,15 +35,12 @@ fn unfinished(cycle: Int) -> Text { curve_file(cycle).replace("samples,2\n", "")
 
 // Makes every file in the export folder an hour old.
 fn age_files() {
-  on_disk(() => {
-    modified = FileTime.of(Clock.now() - 1h)
-    for entry in io.walk("in", _ => true) { file_details.set_times(entry.path, modified, modified) }
-  })
+  for entry in on_disk(() => io.walk("in", _ => true)) { set_age(entry.path, 1h) }
 }
 
-fn expect_report(options: Str, exit_code: Int, text: Str) {
+fn expect_later_report(options: Str, exit_code: Int, text: Str) {
   age_files()
-  expect run_report("{places} {options} in") == CommandResult { exit_code, stdout: "{text}\n" }
+  expect_report("{options} in", exit_code, text)
 }
 
 test "a complete curve under an ignored name is reported as waiting, and then judged" {
@@ -54,7 +50,7 @@ test "a complete curve under an ignored name is reported as waiting, and then ju
     write_file("in/1.csv", curve_file(1))
     write_file("in/2.tmp", curve_file(2, torque: 900))
     for (name, contents) in others { write_file("in/{name}", contents) }
-    expect_report(options, 1, """
+    expect_later_report(options, 1, """
       waiting: in/1.csv
       waiting: in/2.tmp
       waiting: in/z.tmp
@@ -67,7 +63,7 @@ test "a complete curve under an ignored name is reported as waiting, and then ju
     expect files_in("archive") == [curve_file(1), curve_file(2, torque: 900)]
     expect complaints_of(watcher) == ["warn: unknown tool file=in/z.tmp"]
     for (name, contents) in others { expect read_file("in/{name}") == contents }
-    expect_report(options, 1, """
+    expect_later_report(options, 1, """
       tool A: 1 pass, 1 fail
         2 fail: torque 900 below 2400
       waiting: in/z.tmp
@@ -96,8 +92,8 @@ test "ignored files stay as they are, unmentioned, and a shift comes out clean" 
       expect read_file("in/{name}") == contents and not watcher.stderr().contains(name)
     }
 
-    expect_report(options, 0, "tool A: 1 pass, 0 fail\nverdicts: 1, findings: 0")
-    expect_report("", 1, """
+    expect_later_report(options, 0, "tool A: 1 pass, 0 fail\nverdicts: 1, findings: 0")
+    expect_later_report("", 1, """
       tool A: 1 pass, 0 fail
       waiting: in/Thumbs.db
       waiting: in/st1/run.lock
@@ -116,7 +112,7 @@ test "a pattern has to match the whole name, with its case, and ? is no wildcard
 
     options = "--ignore '*.log' --ignore 's?' --ignore 'ab*ba'"
     waiting = listed.map(name => "waiting: in/{name}\n").join("")
-    expect_report(options, 1, "{waiting}verdicts: 0, findings: 5")
+    expect_later_report(options, 1, "{waiting}verdicts: 0, findings: 5")
     watcher = start_watching(options)
     wait(1m)
     expect complaints_of(watcher) == listed.map(name => "warn: incomplete file file=in/{name}")
@@ -136,7 +132,7 @@ test "no pattern matches a folder, or anything in the archive" {
     expect verdicts() == ["A 2 failed"]
     wait(1m)
     expect complaints_of(watcher) == ["warn: incomplete file file=in/old.log/3.csv"]
-    expect_report(options, 1, """
+    expect_later_report(options, 1, """
       tool A: 0 pass, 1 fail
         2 fail: torque 2399 below 2400
       waiting: in/old.log/3.csv
@@ -145,7 +141,7 @@ test "no pattern matches a folder, or anything in the archive" {
 
     path = entries()[0].archived_as
     write_file("archive/{path}", "")
-    expect_report(options, 1, """
+    expect_later_report(options, 1, """
       tool A: 0 pass, 1 fail
         2 fail: torque 2399 below 2400
         2 doesn't match: {path}
@@ -198,7 +194,7 @@ test "an ignored file that doesn't answer is reported by both programs, and hide
     for name in ["a", "b", "c"] { write_file("in/{name}.log", "a shopping list\n") }
     age_files()
     set_disk_fault(:stalled("in/b.log"))
-    report = start_report("{places} --ignore '*.log' in")
+    report = start_report("{log_and_archive} --ignore '*.log' in")
     expect report.wait_for_exit(11s) == 1
     expect report.stdout() == "waiting: in/b.log\nverdicts: 0, findings: 1\n"
 
@@ -239,7 +235,11 @@ test "another user's file that was begun under an ignored name still waits for i
 test "a pattern may begin with a dash" {
   with_empty_log(() => {
     for name in ["-a", "--b", "c"] { write_file("in/{name}", "junk") }
-    expect_report("--ignore '-a' --ignore '--*'", 1, "waiting: in/c\nverdicts: 0, findings: 1")
+    expect_later_report(
+      "--ignore '-a' --ignore '--*'",
+      1,
+      "waiting: in/c\nverdicts: 0, findings: 1",
+    )
   })
 }
 
@@ -249,11 +249,10 @@ test "a pattern that's empty or has a slash is refused, and no file changes" {
     write_file("in/1.csv", curve_file(1))
     files = main_host().edit_disk(disk => copy disk.files)
     for result in [
-      run_report("{places} {bad} in"),
+      run_report("{log_and_archive} {bad} in"),
       run_command("--tools tools.json --results new-log --archive new-archive {bad} in"),
     ] {
-      expect result.exit_code == 2 and result.stdout.is_empty()
-      expect result.stderr.contains("--ignore: a pattern can't be empty, or have a /")
+      expect_refusal(result, "--ignore: a pattern can't be empty, or have a /")
     }
 
     expect main_host().edit_disk(disk => copy disk.files) == files
@@ -264,10 +263,10 @@ test "a pattern that's empty or has a slash is refused, and no file changes" {
 test "no pattern hides a dead share" {
   with_empty_log(() => {
     write_file("in/Thumbs.db", "junk")
-    expect_report("--ignore '*'", 0, "verdicts: 0, findings: 0")
+    expect_later_report("--ignore '*'", 0, "verdicts: 0, findings: 0")
     on_disk(() => io.make_folders("two"))
     set_disk_fault(:stalled("two"))
-    report = start_report("{places} --ignore '*' two in")
+    report = start_report("{log_and_archive} --ignore '*' two in")
     expect report.wait_for_exit(15s) == 1
     expect report.stdout() == "can't list: two\nverdicts: 0, findings: 1\n"
   })
@@ -303,7 +302,7 @@ test "a file that the watcher set aside is reported, and judged or warned of, wh
     }
 
     write_file("in/{aside}", unfinished(2))
-    expect_report("--ignore '*'", 1, """
+    expect_later_report("--ignore '*'", 1, """
       waiting: in/{aside}
       waiting: in/st1/{aside}
       verdicts: 0, findings: 2
@@ -349,19 +348,14 @@ test "a report only leaves out an ignored file that it knows isn't a curve" (fil
     for cycle, file in files {
       name = "{cycle}.{if file.is_ignored { "tmp" } else { "csv" }}"
       write_file("in/{name}", file.holding.contents(cycle))
-      on_disk(() => {
-        path: Path = "in/{name}"
-        modified = FileTime.of(Clock.now() - 1h)
-        file_details.set_times(path, modified, modified)
-        if not file.is_readable { file_details.chmod(path, 0) }
-      })
-
+      set_age("in/{name}", 1h)
+      if not file.is_readable { on_disk(() => file_details.chmod("in/{name}", 0)) }
       is_curve = file.holding is :curve | :long_curve | :unknown_tool
       can_tell = file.is_readable or file.holding is :empty
       if is_curve or not file.is_ignored or not can_tell { expected.push("waiting: in/{name}") }
     }
 
     expected.push("verdicts: 0, findings: {expected.size}\n")
-    expect run_report("{places} --ignore '*.tmp' in").stdout == expected.join("\n")
+    expect run_report("{log_and_archive} --ignore '*.tmp' in").stdout == expected.join("\n")
   })
 }

@@ -2,7 +2,7 @@ import clock { FakeRandom }
 import json
 import system { FakeDisk, FakeLog }
 import ./curves { Flaw }
-import ./examples { curve_file, tools }
+import ./examples { curve_file, read_tree, tools }
 import ./ledger { Ledger, Shelf }
 
 type Unheard {}
@@ -34,20 +34,13 @@ fn take_seen(name: Str, seen: io.Stat) {
 fn deliver(name: Str, contents: Str) { take_seen(name, export(name, contents)) }
 fn verdict_count() -> Size { io.read_text("log").lines().size }
 
-fn files_in(folder: Path) -> List<Text> {
-  io
-    .walk(folder, _ => true)
-    .filter(entry => entry.stat.kind is :file)
-    .map(entry => io.read_text(entry.path))
-}
-
 test "a curve is logged and archived by what's inside it, whatever its name" {
   deliver(each("B-99.curve", ".tmp", "line 2/deep/x"), curve_file(7))
   entry = json.decode<results.Entry>(io.read("log"))
   expect entry.tool == "A" and entry.cycle == 7
   expect entry.archived_as == "A/7-7d061858187a4707.curve"  // This digest is from Python's hashlib.
   expect Fs.files["archive/{entry.archived_as}"] == curve_file(7).bytes
-  expect files_in("in").is_empty()
+  expect read_tree("in").is_empty()
   expect Log.lines.any(line => line.contains(`verdict tool="A" cycle=7 verdict=pass`))
 }
 
@@ -60,22 +53,22 @@ test "a curve is taken from a subfolder that's on another disk" {
   io.make_folders("in/station")
   Fs.mount("in/station")
   deliver("station/a", curve_file(7))
-  expect files_in("archive") == [curve_file(7)] and files_in("in").is_empty()
+  expect read_tree("archive") == [curve_file(7)] and read_tree("in").is_empty()
 }
 
 test "a curve with a byte-order mark, padding or CR LF is judged, and archived as it is" {
   start = each("", "\u{feff}") + each("", " ", "\t   ", " ".repeat(20))
   file = start + curve_file(7).replace("\n", each("\n", " \r\n")) + each("", "\r\n\n")
   deliver("a", file)
-  expect verdict_count() == 1 and files_in("archive") == [file]
+  expect verdict_count() == 1 and read_tree("archive") == [file]
 }
 
 test "a rewritten cycle is archived beside the one that was judged, and a copy of it only once" {
   deliver("a", curve_file(7))
   deliver("b", curve_file(7))
   deliver("a", curve_file(7, torque: 1))
-  expect verdict_count() == 1 and files_in("in").is_empty()
-  expect files_in("archive").sorted() == [curve_file(7, torque: 1), curve_file(7)]
+  expect verdict_count() == 1 and read_tree("in").is_empty()
+  expect read_tree("archive") == [curve_file(7, torque: 1), curve_file(7)]
   expect Log.lines.count(line => line.contains("repeated cycle")) == 2
 }
 
@@ -85,7 +78,7 @@ test "a rewrite doesn't replace the judged curve, even if their digests begin al
   for file in files { deliver("a", file) }
   entry = json.decode<results.Entry>(io.read("log"))
   expect Fs.files["archive/{entry.archived_as}"] == files[0].bytes
-  expect files_in("archive").sorted() == files.sorted()
+  expect read_tree("archive") == files.sorted()
 }
 
 test "a file that can't be judged stays where it is" {
@@ -159,5 +152,5 @@ test "a file stays if the archive can't take it, and is archived later with no s
   expect deliver("a", curve_file(7)) fails io.Error { reason: :full, .. }
   expect io.list_names("in") == ["a"]
   deliver("a", curve_file(7))
-  expect verdict_count() == 1 and files_in("archive") == [curve_file(7)]
+  expect verdict_count() == 1 and read_tree("archive") == [curve_file(7)]
 }

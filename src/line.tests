@@ -1,15 +1,18 @@
 // A simulated assembly line for tests of both programs: two export folders, a log and an archive.
+import file_details
 import io
 import json
+import system { FileTime }
 import server/scenarios {
   CommandResult, HostProcess, main_host, read_file, run_command, start_command, wait, write_file,
 }
 import ./curvewatch-report/main as report
-import ./examples { curve_file, tools_json }
+import ./examples { curve_file, read_tree, tools_json }
 import ./main
 import ./results { Entry }
 
-pub const arguments = "--tools tools.json --results log --archive archive in1 in2"
+pub const log_and_archive = "--results log --archive archive"
+pub const arguments = "--tools tools.json {log_and_archive} in1 in2"
 
 pub fn on_line(scene: fn()) {
   files: [(Str, [u8])] = [("tools.json", tools_json)]
@@ -33,6 +36,23 @@ pub fn start_report(options: Str) -> HostProcess {
 
 pub fn run_report(options: Str) -> CommandResult {
   run_command(options.trim(), program: "curvewatch-report")
+}
+
+// Runs a report, which mustn't change any file.
+pub fn run_reading(options: Str) -> CommandResult {
+  files = main_host().edit_disk(disk => copy disk.files)
+  result = run_report(options)
+  expect main_host().edit_disk(disk => copy disk.files) == files
+  result
+}
+
+pub fn expect_report(options: Str, exit_code: Int, text: Str) {
+  result = run_reading("{log_and_archive} {options}")
+  expect result == CommandResult { exit_code, stdout: "{text}\n" }
+}
+
+pub fn expect_refusal(result: CommandResult, reason: Str) {
+  expect result.exit_code == 2 and result.stdout.is_empty() and result.stderr.contains(reason)
 }
 
 // Acts on the machine's files, as a controller or an operator would.
@@ -64,10 +84,10 @@ pub fn verdicts() -> List<Text> {
   entries().map(entry => "{entry.tool} {entry.cycle} {entry.verdict}")
 }
 
-// The contents of every file below a folder, sorted.
-pub fn files_in(folder: Path) -> List<Text> {
-  on_disk(() => {
-    files = io.walk(folder, _ => true).filter(entry => entry.stat.kind is :file)
-    files.map(file => io.read_text(file.path)).sorted()
-  })
+pub fn files_in(folder: Path) -> List<Text> { on_disk(() => read_tree(folder)) }
+
+pub fn set_modified(path: Path, time: Moment) {
+  on_disk(() => file_details.set_times(path, FileTime.of(time), FileTime.of(time)))
 }
+
+pub fn set_age(path: Path, age: Duration) { set_modified(path, on_disk(() => Clock.now()) - age) }

@@ -1,27 +1,25 @@
 import file_details
 import io
-import server/scenarios { CommandResult, read_file, run_command, wait, write_file }
+import server/scenarios { read_file, run_command, wait, write_file }
 import ./examples { curve_file }
 import ./line {
-  arguments, entries, files_in, on_disk, on_line, run_report, start_watcher, verdicts,
+  arguments, entries, expect_refusal, expect_report, files_in, on_disk, on_line, start_watcher,
+  verdicts,
 }
 
 with scenarios
 
-fn expect_refusal(command: Str, reason: Str) {
-  result = run_command(command)
-  expect result.exit_code == 2 and result.stderr.contains(reason)
-}
+fn expect_no_start(options: Str, reason: Str) { expect_refusal(run_command(options), reason) }
 
 test "folders that are missing or overlap are refused" {
   on_line(() => {
-    expect_refusal("{arguments} in3", `"in3" isn't a folder`)
-    expect_refusal("--tools tools.json --results log --archive in1/done in1", "overlaps")
-    expect_refusal("--tools tools.json --results log --archive in1 in1", "overlaps")
-    expect_refusal("--tools tools.json --results log --archive . in1", "overlaps")
-    expect_refusal("--tools tools.json --results in1/log --archive archive in1", "is inside")
+    expect_no_start("{arguments} in3", `"in3" isn't a folder`)
+    expect_no_start("--tools tools.json --results log --archive in1/done in1", "overlaps")
+    expect_no_start("--tools tools.json --results log --archive in1 in1", "overlaps")
+    expect_no_start("--tools tools.json --results log --archive . in1", "overlaps")
+    expect_no_start("--tools tools.json --results in1/log --archive archive in1", "is inside")
     for folders in ["in1 in2", "in2 in1"] {
-      expect_refusal("--tools tools.json --results log --archive in1/done {folders}", "overlaps")
+      expect_no_start("--tools tools.json --results log --archive in1/done {folders}", "overlaps")
     }
   })
 }
@@ -57,7 +55,7 @@ test "windows that are reversed, fractional, missing or given twice are refused"
       (`{"../A": W}`.replace("W", windows), "name a folder"),
     ] {
       write_file("tools.json", tools)
-      expect_refusal(arguments, reason)
+      expect_no_start(arguments, reason)
     }
   })
 }
@@ -71,7 +69,7 @@ test "the log needs a verdict for each tool that has archived curves, and for no
     expect verdicts() == ["A 1 pass"]
     watcher.signal(:kill)
     write_file("archive/B/1-0.curve", curve_file(1, "B"))
-    expect_refusal(arguments, "the archive has curves of B")
+    expect_no_start(arguments, "the archive has curves of B")
   })
 }
 
@@ -98,10 +96,8 @@ test "a name that's only nearly a curve's stops a start, though a report passes 
     wait(1s)
     watcher.signal(:kill)
     write_file("archive/A/007-x.curve", "")
-    expect run_report("--results log --archive archive")
-      == CommandResult { stdout: "tool A: 1 pass, 0 fail\nverdicts: 1, findings: 0\n" }
-
-    expect_refusal(
+    expect_report("", 0, "tool A: 1 pass, 0 fail\nverdicts: 1, findings: 0")
+    expect_no_start(
       arguments,
       "curvewatch: the archive has 007-x.curve of A, but the results log has lost its verdict\n",
     )
@@ -116,7 +112,7 @@ test "a log that's rotated away stops the program, which won't start again witho
     on_disk(() => io.rename("log", "log.1"))
     write_file("in1/a", curve_file(1))
     expect watcher.wait_for_exit(1m) == 1 and watcher.stderr().contains("has lost verdicts")
-    expect_refusal(arguments, "the archive has curves of A")
+    expect_no_start(arguments, "the archive has curves of A")
     expect verdicts().is_empty()
 
     on_disk(() => io.rename("log.1", "log"))
@@ -156,7 +152,7 @@ test "a start that's refused keeps a damaged last verdict, and one that goes ahe
     (log, failed) = (read_file("log") else "", entries()[1])
     damaged = "{log[..log.size - 9]}\0{log[log.size - 8..]}"
     write_file("log", damaged)
-    expect_refusal(arguments, "has lost its verdict")
+    expect_no_start(arguments, "has lost its verdict")
     expect read_file("log") == damaged
 
     on_disk(() => io.rename(archived(failed.archived_as), "in1/again"))

@@ -4,18 +4,18 @@ import file_details
 import io
 import sha256
 import sim
-import system { FileTime }
 import time
 import server/scenarios {
-  CommandResult, main_host, move_clock, read_file, remove_file, run_command, set_disk_fault,
-  start_command, wait, write_file,
+  main_host, move_clock, read_file, remove_file, run_command, set_disk_fault, start_command, wait,
+  write_file,
 }
 import ../examples { curve_file, tools_json }
-import ../line { on_disk, on_line, run_report, start_report, start_watcher, verdicts }
+import ../line {
+  expect_refusal, expect_report, log_and_archive, on_disk, on_line, run_reading, run_report,
+  set_age, start_report, start_watcher, verdicts,
+}
 
 with scenarios
-
-const command = "--results log --archive archive"
 
 // Has a watcher take the curves, one after another, and then stops it.
 fn judge(files: [Text]) {
@@ -42,23 +42,6 @@ fn path_of(cycle: Int, file: Str) -> Text { "A/{cycle}-{digest(file)}.curve" }
 fn edit_log(f: fn(List<Text>) -> List<Text>) {
   lines = (read_file("log") else "").lines().map(line => "{line}\n")
   write_file("log", f(lines).join(""))
-}
-
-// Runs the program, which mustn't change any file.
-fn run_reading(arguments: Str) -> CommandResult {
-  files = main_host().edit_disk(disk => copy disk.files)
-  result = run_report(arguments)
-  expect main_host().edit_disk(disk => copy disk.files) == files
-  result
-}
-
-fn expect_report(options: Str, exit_code: Int, text: Str) {
-  expect run_reading("{command} {options}") == CommandResult { exit_code, stdout: "{text}\n" }
-}
-
-fn expect_refusal(arguments: Str, reason: Str) {
-  result = run_reading(arguments)
-  expect result.exit_code == 2 and result.stdout.is_empty() and result.stderr.contains(reason)
 }
 
 test "passes on the limits are no findings, and a torn last line is ignored and left" {
@@ -117,27 +100,36 @@ test "bad options and a log or archive that can't be trusted are refused, with n
   on_line(() => {
     judge([curve_file(1), curve_file(2)])
     six = "2027-01-07T06:00:00"
-    expect_refusal("{command} --from {six}", "--from has to be a time")
-    expect_refusal("{command} --from {six}Z --to {six}Z", "--from isn't before --to")
-    expect_refusal("{command} --from {six}Z --to {six}+01:00", "--from isn't before --to")
-    expect_refusal("--results log", "--archive")
-    expect_refusal("--results nothing --archive archive", "no such file")
-    expect_refusal("--results in1 --archive archive", "folder")
-    expect_refusal("--results log --archive nothing", "no such file")
-    expect_refusal("--results log --archive log", "folder")
+    expect_refusal(run_reading("{log_and_archive} --from {six}"), "--from has to be a time")
+    expect_refusal(
+      run_reading("{log_and_archive} --from {six}Z --to {six}Z"),
+      "--from isn't before --to",
+    )
+    expect_refusal(
+      run_reading("{log_and_archive} --from {six}Z --to {six}+01:00"),
+      "--from isn't before --to",
+    )
+    expect_refusal(run_reading("--results log"), "--archive")
+    expect_refusal(run_reading("--results nothing --archive archive"), "no such file")
+    expect_refusal(run_reading("--results in1 --archive archive"), "folder")
+    expect_refusal(run_reading("--results log --archive nothing"), "no such file")
+    expect_refusal(run_reading("--results log --archive log"), "folder")
 
     // The fault needn't be in the period.
     edit_log(lines => [lines[0], "junk\n", lines[1]])
-    expect_refusal("{command} --from 2099-01-01T00:00:00Z", "isn't a verdict")
+    expect_refusal(run_reading("{log_and_archive} --from 2099-01-01T00:00:00Z"), "isn't a verdict")
     edit_log(lines => [lines[0], lines[2], lines[0]])
-    expect_refusal("{command} --from 2099-01-01T00:00:00Z", "two verdicts for cycle 1 of A")
+    expect_refusal(
+      run_reading("{log_and_archive} --from 2099-01-01T00:00:00Z"),
+      "two verdicts for cycle 1 of A",
+    )
   })
 }
 
 test "the watcher makes no report" {
   on_line(() => {
     judge([])
-    result = run_command("report {command}")
+    result = run_command("report {log_and_archive}")
     expect result.exit_code == 2 and result.stdout.is_empty()
   })
 }
@@ -261,7 +253,7 @@ test "an archive that can only be read in part is refused" {
     on_disk(() => io.make_folders("archive/B"))
     denied = each("archive", "archive/B", "archive/{path_of(1, curve_file(1))}")
     main_host().edit_disk(disk => disk.denied = [denied])
-    expect_refusal(command, "denied")
+    expect_refusal(run_reading(log_and_archive), "denied")
   })
 }
 
@@ -271,7 +263,7 @@ test "a curve is waited for until 5 seconds after its verdict" {
     judge([curve_file(1)])
     path = "archive/{path_of(1, curve_file(1))}"
     remove_file(path)
-    report = start_report(command)
+    report = start_report(log_and_archive)
     wait(delay)
     write_file(path, curve_file(1))
     expect report.wait_for_exit(1s) == exit_code
@@ -283,7 +275,7 @@ test "a verdict that the watcher takes back isn't reported" {
   on_line(() => {
     judge([curve_file(1), curve_file(2)])
     remove_file("archive/{path_of(2, curve_file(2))}")
-    report = start_report(command)
+    report = start_report(log_and_archive)
     wait(1s)
     edit_log(lines => [lines[0]])
     if is_judged_again { judge([curve_file(2, torque: 2501)]) }
@@ -311,7 +303,7 @@ test "wherever a report is suspended, a watcher can mend the log and judge, and 
     (result, paused) = sim.pause_at_file_operation(
       operation,
       1m,
-      () => run_report(command),
+      () => run_report(log_and_archive),
       _ => {
         judge([curve_file(3), curve_file(4)])
         expect verdicts().size == 4
@@ -333,7 +325,7 @@ test "reports that run beside a watcher on a slow disk find nothing" {
     for cycle in 1..=5 {
       write_file("in1/{cycle}", curve_file(cycle))
       for _ in 0..8 {
-        reports.push(start_report(command))
+        reports.push(start_report(log_and_archive))
         wait(130ms)
       }
     }
@@ -346,10 +338,7 @@ test "reports that run beside a watcher on a slow disk find nothing" {
 
 fn leave_file(path: Path, age: Duration, contents: Str = "notes") {
   write_file(path.display(), contents)
-  on_disk(() => {
-    modified = FileTime.of(Clock.now() - age)
-    file_details.set_times(path, modified, modified)
-  })
+  set_age(path, age)
 }
 
 test "files that wait and folders that can't be listed follow, in the order that they're named" {
@@ -360,7 +349,7 @@ test "files that wait and folders that can't be listed follow, in the order that
     leave_file("one/new.csv", 5s, curve_file(3)[..20])
     leave_file("two/a.csv", 1h)
     set_disk_fault(:stalled("two"))
-    report = start_report("{command} two one three")
+    report = start_report("{log_and_archive} two one three")
     expect report.wait_for_exit(11s) == 1
     expect report.stdout() == """
       tool A: 1 pass, 0 fail
@@ -406,7 +395,7 @@ test "a folder that can only be listed in part gives no files, and dead ones sha
       main_host().edit_disk(disk => disk.denied = ["in1/station"])
     }
 
-    report = start_report("{command} in1 in1/station in2 log")
+    report = start_report("{log_and_archive} in1 in1/station in2 log")
     expect report.wait_for_exit(11s) == 1
     expect report.stdout() == """
       can't list: in1
@@ -424,7 +413,7 @@ test "a share that's silent for less than 10 seconds is listed" {
     judge([])
     leave_file("in1/a", 1h)
     set_disk_fault(:stalled("in1"))
-    report = start_report("{command} in1")
+    report = start_report("{log_and_archive} in1")
     wait(9900ms)
     set_disk_fault(:ok)
     expect report.wait_for_exit(1s) == 1
@@ -444,7 +433,7 @@ test "at whichever call a subfolder goes away, the rest of its folder is listed"
     (result, paused) = sim.pause_at_file_operation(
       operation,
       1m,
-      () => run_report("{command} in1"),
+      () => run_report("{log_and_archive} in1"),
       _ => on_disk(() => io.remove_tree("in1/station")),
     )
 
@@ -462,7 +451,7 @@ test "at whichever call a verdict's curve goes away, it's read or it's not archi
     (result, _) = sim.pause_at_file_operation(
       operation,
       1m,
-      () => run_report(command),
+      () => run_report(log_and_archive),
       _ => { remove_file("archive/{path}") },
     )
 

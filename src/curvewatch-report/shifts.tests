@@ -1,13 +1,11 @@
 // The real main's reports against a plain model of the rules, on generated logs and archives.
 import codec
-import file_details
 import io
 import json
 import sha256
-import system { FileTime }
 import server/scenarios { write_file }
 import ../examples { curve_file, tools }
-import ../line { on_disk, on_line, run_report }
+import ../line { log_and_archive, on_disk, on_line, run_report, set_modified }
 import ../results { Entry }
 
 with scenarios
@@ -85,9 +83,8 @@ fn write_out(versions: [Version]) {
 
     if version.state is :deleted { continue }
     write_file("archive/{path}", if version.state is :altered { "{file} \n" } else { file })
-    modified = FileTime.of(at_hour(version.modified))
     (folder, name) = path.cut('/')
-    on_disk(() => file_details.set_times("archive/{folder}/{name else ""}", modified, modified))
+    set_modified("archive/{folder}/{name else ""}", at_hour(version.modified))
   }
 
   write_file("log", log)
@@ -154,7 +151,7 @@ fn model_report(versions: [Version], from: Int, to: Int) -> List<Text> {
 }
 
 fn real_report(period: Str) -> List<Text> {
-  result = run_report("--results log --archive archive {period}")
+  result = run_report("{log_and_archive} {period}")
   expect result.exit_code == if result.stdout.ends_with("findings: 0\n") { 0 } else { 1 }
   result.stdout.lines().map(line => copy line)
 }

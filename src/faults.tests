@@ -4,6 +4,7 @@ import io
 import sim
 import server/scenarios { main_host, power_loss, read_file, set_disk_fault, wait, write_file }
 import ./examples { curve_file }
+import ./file_calls { each_file_call }
 import ./line { entries, files_in, on_disk, on_line, start_watcher, verdicts }
 
 with scenarios
@@ -57,23 +58,19 @@ fn files_in_archive() -> List<Text> {
 
 type Meddling = rename | rewrite_same_cycle | overwrite_with_next | replace_with_next | begin_next
 
-const last_operation = 150
-
 test "a controller can rename or rewrite a file between any two of the program's file calls" {
   set_time_limit(120s)
   meddling = each(Meddling.all)
-  operation = each(1..=last_operation)
+  call = each_file_call(:watcher)
   on_line(() => {
     watcher = start_watcher()
     wait(1s)
     write_file("in1/a", curve_file(1))
     wait(100ms)
     other = if meddling is :rewrite_same_cycle { curve_file(1, angle: 9001) } else { curve_file(2) }
-    (_, meddled) = sim.pause_at_file_operation(
-      operation,
-      1m,
+    (_, meddled) = call.interrupt(
       () => wait(2s),
-      _ => match meddling {
+      () => match meddling {
         :rename =>
           on_disk(() => io.rename("in1/a", "in1/b") catch io.Error { reason: :missing, .. } {})
         :rewrite_same_cycle | :overwrite_with_next => write_file("in1/a", other)
@@ -82,7 +79,6 @@ test "a controller can rename or rewrite a file between any two of the program's
       },
     )
 
-    if operation == last_operation { expect meddled is none }  // So no call was left out.
     if meddled is none { return }
     wait(5s)
     if meddling is :begin_next {
@@ -107,7 +103,7 @@ test "a controller can rename or rewrite a file between any two of the program's
 
 test "an overwrite in place can begin between any two file calls, and the mixture is never judged" {
   set_time_limit(120s)
-  operation = each(1..=last_operation)
+  call = each_file_call(:watcher)
   on_line(() => {
     _ = start_watcher()
     wait(1s)
@@ -116,15 +112,11 @@ test "an overwrite in place can begin between any two file calls, and the mixtur
 
     // Between its two writes, cycle 2 has the samples of cycle 1, which pass.
     next = curve_file(2, torque: 1111)
-    (_, began) = sim.pause_at_file_operation(
-      operation,
-      1m,
+    (_, began) = call.interrupt(
       () => wait(600ms),
-      _ => on_disk(() => io.open_to_write("in1/a").write_at(0, next[..20])),
+      () => on_disk(() => io.open_to_write("in1/a").write_at(0, next[..20])),
     )
 
-    if operation == 1 { expect began is not none }
-    if operation == last_operation { expect began is none }
     if began is none { return }
     on_disk(() => io.open_to_write("in1/a").write_at(20, next[20..]))
     wait(5s)
@@ -225,17 +217,11 @@ test "another user's open file is still left when its folder is renamed" {
 }
 
 test "another user's open file is still left when it's renamed during a scan" {
-  operation = each(1..=30)
+  set_time_limit(120s)
+  call = each_file_call(:watcher)
   on_line(() => overwrite_as_another_user("in1/a", () => {
     wait(1s)
-    (_, renamed) = sim.pause_at_file_operation(
-      operation,
-      1m,
-      () => wait(10s),
-      _ => on_disk(() => io.rename("in1/a", "in1/b")),
-    )
-
-    if operation == 1 { expect renamed is not none }
+    (_, renamed) = call.interrupt(() => wait(10s), () => on_disk(() => io.rename("in1/a", "in1/b")))
   }))
 }
 
@@ -270,7 +256,7 @@ fn rename_in(parent: Str, edit name: Text) {
 
 test "another user's overwrite isn't lost while its first bytes are the same as the last curve's" {
   set_time_limit(120s)
-  operation = each(1..=last_operation)
+  call = each_file_call(:watcher)
   on_line(() => {
     _ = start_watcher()
     wait(1s)
@@ -278,18 +264,15 @@ test "another user's overwrite isn't lost while its first bytes are the same as 
     main_host().edit_disk(disk => { disk.user = 1000 })
     wait(100ms)
     next = curve_file(2, torque: 1111)
-    (_, began) = sim.pause_at_file_operation(
-      operation,
-      1m,
+    (_, began) = call.interrupt(
       () => wait(600ms),
-      _ => on_disk(() => {
+      () => on_disk(() => {
         writer = io.open_to_write("in1/a")
         writer.write_at(0, "tool,A\n")
         writer
       }),
     )
 
-    if operation == last_operation { expect began is none }
     writer = take began else return
     wait(5s)
     finish_writing(writer, next, from: "tool,A\n".size)

@@ -1,11 +1,11 @@
 // Both real programs, with `--ignore`.
 import file_details
 import io
-import sim
 import server/scenarios {
   HostProcess, main_host, read_file, run_command, set_disk_fault, start_command, wait, write_file,
 }
 import ./examples { curve_file }
+import ./file_calls { each_file_call }
 import ./line {
   entries, expect_refusal, expect_report, files_in, log_and_archive, on_disk, on_line, run_report,
   set_age, start_report, verdicts,
@@ -272,20 +272,16 @@ test "no pattern hides a dead share" {
   })
 }
 
-const last_operation = 130
-
 test "wherever the watcher is killed, a pattern for hidden files hides no curve" {
   set_time_limit(120s)
-  operation = each(1..=last_operation)
+  call = each_file_call(:watcher)
   with_empty_log(() => {
     watcher = start_watching("--ignore '.*'")
     wait(1s)
     write_file("in/a.csv", curve_file(1))
     wait(100ms)
-    (_, killed) =
-      sim.pause_at_file_operation(operation, 1m, () => wait(2s), _ => watcher.signal(:kill))
+    (_, killed) = call.interrupt(() => wait(2s), () => watcher.signal(:kill))
 
-    if operation == last_operation { expect killed is none }  // So no call was left out.
     watcher.signal(:kill)
     _ = start_watching("--ignore '.*'")
     wait(2s)

@@ -6,6 +6,7 @@ import server/scenarios {
   HostProcess, becomes_true, main_host, read_file, set_disk_fault, start_command, wait, write_file,
 }
 import ./examples { curve_file }
+import ./file_calls { FileCall, each_file_call }
 import ./line { arguments, files_in, on_disk, on_line, start_watcher, verdicts }
 
 with scenarios
@@ -115,38 +116,33 @@ test "a curve beside a stuck file is judged, and so is that file once it answers
   })
 }
 
-const last_operation = 200
-
-// Writes cycle 1 to in1/station/a, and stalls `place` just before the program's nth file call.
-// Returns false if it makes fewer calls, or there's nothing at `place` by then.
-fn stall_at(operation: Int, place: Str) -> Bool {
-  (_, stalled) = sim.pause_at_file_operation(
-    operation,
-    1m,
+// Writes cycle 1 to in1/station/a, and stalls `place` just before this file call.
+// Returns false if the program makes fewer calls, or there's nothing at `place` by then.
+fn stall_at(call: FileCall, place: Str) -> Bool {
+  (_, stalled) = call.interrupt(
     () => {
       write_file("in1/station/a", curve_file(1))
       wait(1s)
     },
-    _ => {
+    () => {
       is_there = main_host().edit_disk(disk => disk.files.has(place) or disk.is_folder(place))
       if is_there { set_disk_fault(:stalled(place), optional: true) }
       is_there
     },
   )
 
-  if operation == 1 { expect stalled == true }
-  if operation == last_operation { expect stalled is none }  // So no call was left out.
+  if call.number == 1 { expect stalled == true }
   stalled == true
 }
 
 // The subfolder is new, so the calls that add a watch are among those tried.
 test "at whichever call a share stops, other folders go on, and no joint is lost or judged twice" {
   set_time_limit(120s)
-  operation = each(1..=last_operation)
+  call = each_file_call(:watcher)
   on_line(() => {
     watcher = start_watcher()
     wait(1s)
-    if not stall_at(operation, "in1") { return }
+    if not stall_at(call, "in1") { return }
     rival = curve_file(1, torque: 0)
     write_file("in2/a", rival)
     write_file("in2/b", curve_file(2))
@@ -168,12 +164,12 @@ test "at whichever call a share stops, other folders go on, and no joint is lost
 test "at whichever call a file or a subfolder stops, the curves beside it wait 5 seconds at most" {
   set_time_limit(120s)
   place = each("in1/station/a", "in1/station")
-  operation = each(1..=last_operation)
+  call = each_file_call(:watcher)
   on_line(() => {
     on_disk(() => io.make_folders("in1/station"))
     watcher = start_watcher()
     wait(9s)  // The calls of a scan are among those tried.
-    if not stall_at(operation, place) { return }
+    if not stall_at(call, place) { return }
 
     // The stuck version is older, but it doesn't count. The later curves meet scans on the way.
     files = [curve_file(1, torque: 0), curve_file(2), curve_file(3), curve_file(4)]
@@ -316,12 +312,12 @@ test "a stuck log is blamed on no file, and its curves keep their order" {
 
 test "at whichever call a file stops, the next curves that take its name aren't held up" {
   set_time_limit(120s)
-  operation = each(1..=last_operation)
+  call = each_file_call(:watcher)
   on_line(() => {
     on_disk(() => io.make_folders("in1/station"))
     watcher = start_watcher()
     wait(1s)
-    if not stall_at(operation, "in1/station/a") { return }
+    if not stall_at(call, "in1/station/a") { return }
     for cycle in 2..=4 {
       on_disk(() => {
         io.save("in1/new", curve_file(cycle))

@@ -3,13 +3,13 @@ import codec
 import file_details
 import io
 import sha256
-import sim
 import time
 import server/scenarios {
   main_host, move_clock, read_file, remove_file, run_command, set_disk_fault, start_command, wait,
   write_file,
 }
 import ../examples { curve_file, tools_json }
+import ../file_calls { each_file_call }
 import ../line {
   expect_refusal, expect_report, log_and_archive, on_disk, on_line, run_reading, run_report,
   set_age, start_report, start_watcher, verdicts,
@@ -292,26 +292,20 @@ test "a report doesn't wait for a watcher that has the log locked" {
   })
 }
 
-const last_operation = 30
-
 test "wherever a report is suspended, a watcher can mend the log and judge, and nothing is found" {
   set_time_limit(120s)
-  operation = each(1..=last_operation)
+  call = each_file_call(:report)
   on_line(() => {
     judge([curve_file(1), curve_file(2)])
     edit_log(lines => lines + [`{"time":"20`])
-    (result, paused) = sim.pause_at_file_operation(
-      operation,
-      1m,
+    (result, paused) = call.interrupt(
       () => run_report(log_and_archive),
-      _ => {
+      () => {
         judge([curve_file(3), curve_file(4)])
         expect verdicts().size == 4
       },
     )
 
-    if operation == 1 { expect paused is not none }
-    if operation == last_operation { expect paused is none }  // So no call was left out.
     expect result.exit_code == 0
   })
 }
@@ -425,35 +419,28 @@ test "a share that's silent for less than 10 seconds is listed" {
 // call.
 test "at whichever call a subfolder goes away, the rest of its folder is listed" {
   set_time_limit(120s)
-  operation = each(1..=last_operation)
+  call = each_file_call(:report)
   on_line(() => {
     judge([])
     write_file("in1/station/new", "notes")
     leave_file("in1/z", 1h)
-    (result, paused) = sim.pause_at_file_operation(
-      operation,
-      1m,
+    (result, paused) = call.interrupt(
       () => run_report("{log_and_archive} in1"),
-      _ => on_disk(() => io.remove_tree("in1/station")),
+      () => on_disk(() => io.remove_tree("in1/station")),
     )
 
-    if operation == last_operation { expect paused is none }  // So no call was left out.
     expect result.stdout == "waiting: in1/z\nverdicts: 0, findings: 1\n"
   })
 }
 
 test "at whichever call a verdict's curve goes away, it's read or it's not archived" {
   set_time_limit(120s)
-  operation = each(1..=last_operation)
+  call = each_file_call(:report)
   on_line(() => {
     judge([curve_file(1)])
     path = path_of(1, curve_file(1))
-    (result, _) = sim.pause_at_file_operation(
-      operation,
-      1m,
-      () => run_report(log_and_archive),
-      _ => { remove_file("archive/{path}") },
-    )
+    (result, _) =
+      call.interrupt(() => run_report(log_and_archive), () => { remove_file("archive/{path}") })
 
     finding = if result.exit_code == 0 { "" } else { "  1 not archived: {path}\n" }
     expect result.stdout

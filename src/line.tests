@@ -86,6 +86,16 @@ pub fn verdicts() -> List<Text> {
 
 pub fn files_in(folder: Path) -> List<Text> { on_disk(() => read_tree(folder)) }
 
+pub fn expect_exports_empty() {
+  expect files_in("in1").is_empty() and files_in("in2").is_empty()
+}
+
+// A kill can leave a save's temporary file in the archive, so this only asks what it includes.
+pub fn expect_archived(files: [Text]) {
+  archived = files_in("archive")
+  expect files.all(file => archived.has(file))
+}
+
 pub fn set_modified(path: Path, time: Moment) {
   on_disk(() => file_details.set_times(path, FileTime.of(time), FileTime.of(time)))
 }

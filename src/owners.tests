@@ -2,7 +2,10 @@
 import io
 import server/scenarios { HostProcess, main_host, wait, write_file }
 import ./examples { curve_file }
-import ./line { files_in, on_disk, on_line, start_watcher, verdicts }
+import ./file_calls { each_file_call }
+import ./line {
+  expect_archived, expect_exports_empty, files_in, on_disk, on_line, start_watcher, verdicts,
+}
 
 with scenarios
 
@@ -78,5 +81,126 @@ test "each run warns once of each folder with such files, however written" (arri
       wait(1s)
       expect doubts_of(watcher).sorted() == expected.keys().sorted()
     }
+  })
+}
+
+test "another user's file, which Linux won't say is open, is left until it's closed" {
+  on_line(() => {
+    _ = start_watcher()
+    wait(1s)
+    write_file("in1/a", curve_file(1))
+    main_host().edit_disk(disk => { disk.user = 1000 })
+    next = curve_file(2, torque: 1111)
+    on_disk(() => {
+      writer = io.open_to_write("in1/a")
+      expect io.is_open_for_writing("in1/a") is none
+      writer.write_at(0, next[..20])
+      io.rename("in1/a", "in1/b")
+      wait(50s)
+      writer.write_at(20, next[20..])
+    })
+
+    wait(1s)
+    expect verdicts() == ["A 2 failed"]
+  })
+}
+
+fn finish_writing(take writer: io.File, file: Str, from: Size) {
+  var held: io.File? = writer
+  on_disk(() => {
+    open = held.take() else panic("this only runs once")
+    open.write_at(from, file[from..])
+    open.close()
+  })
+}
+
+// Until the rest is written, cycle 2 has the samples of cycle 1, which pass.
+fn overwrite_as_another_user(path: Path, meanwhile: fn()) {
+  on_disk(() => io.make_folders("in1/line/station"))
+  _ = start_watcher()
+  wait(1s)
+  write_file(path.display(), curve_file(1))
+  main_host().edit_disk(disk => { disk.user = 1000 })
+  next = curve_file(2, torque: 1111)
+  writer = on_disk(() => io.open_to_write(path))
+  on_disk(() => writer.write_at(0, next[..20]))
+  meanwhile()
+  wait(11s)
+  finish_writing(writer, next, from: 20)
+  wait(1s)
+  expect verdicts() == ["A 2 failed"]
+}
+
+test "another user's open file is still left when its folder is renamed" {
+  on_line(() => overwrite_as_another_user("in1/line/a", () => {
+    wait(1s)
+    on_disk(() => io.rename("in1/line", "in1/other"))
+  }))
+}
+
+test "another user's open file is still left when it's renamed during a scan" {
+  set_time_limit(120s)
+  call = each_file_call(:watcher)
+  on_line(() => overwrite_as_another_user("in1/a", () => {
+    wait(1s)
+    (_, renamed) = call.interrupt(() => wait(10s), () => on_disk(() => io.rename("in1/a", "in1/b")))
+  }))
+}
+
+type Upheaval = rename_file | rename_station | rename_line | hide_from_scan | pause
+type Upheavals = List<Upheaval> where it.size <= 4  // They have to fit in a file's minute.
+
+test "nothing but its close ends the wait for another user's file" (upheavals: Upheavals) {
+  set_time_limit(120s)
+  on_line(() => overwrite_as_another_user("in1/line/station/a", () => {
+    var line = "line", station = "station", file = "a"
+    for upheaval in upheavals {
+      wait(100ms)
+      match upheaval {
+        :rename_file => rename_in("{line}/{station}/", edit file)
+        :rename_station => rename_in("{line}/", edit station)
+        :rename_line => rename_in("", edit line)
+        :hide_from_scan => {
+          main_host().edit_disk(disk => { disk.denied = ["in1/{line}"] })
+          wait(11s)
+          main_host().edit_disk(disk => { disk.denied = [] })
+        }
+        :pause => wait(11s)
+      }
+    }
+  }))
+}
+
+fn rename_in(parent: Str, edit name: Text) {
+  on_disk(() => io.Folder.open_to_edit("in1").rename("{parent}{name}", "{parent}{name}2"))
+  name += "2"
+}
+
+test "another user's overwrite isn't lost while its first bytes are the same as the last curve's" {
+  set_time_limit(120s)
+  call = each_file_call(:watcher)
+  on_line(() => {
+    _ = start_watcher()
+    wait(1s)
+    write_file("in1/a", curve_file(1))
+    main_host().edit_disk(disk => { disk.user = 1000 })
+    wait(100ms)
+    next = curve_file(2, torque: 1111)
+    (_, began) = call.interrupt(
+      () => wait(600ms),
+      () => on_disk(() => {
+        writer = io.open_to_write("in1/a")
+        writer.write_at(0, "tool,A\n")
+        writer
+      }),
+    )
+
+    writer = take began else return
+    wait(5s)
+    finish_writing(writer, next, from: "tool,A\n".size)
+    wait(1s)
+    expect verdicts() == ["A 1 pass", "A 2 failed"] or verdicts() == ["A 2 failed"]
+    expect_archived([next])
+    expect_exports_empty()
   })
 }

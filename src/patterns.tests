@@ -12,7 +12,7 @@ type Word = List<Symbol> where it.size <= 7
 
 fn spell(word: [Symbol]) -> Text { word.map(symbol => symbol.text).join("") }
 
-// The ticket's words, a character at a time.
+// A star stands for any run of characters, even none, and every other character for itself.
 fn model_matches(pattern: [Symbol], name: [Symbol]) -> Bool {
   first = pattern.first() else return name.is_empty()
   if first is not :star {

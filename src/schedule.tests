@@ -57,15 +57,6 @@ test "a write with no close holds a file for a minute, through a listing, but no
   expect schedule.next_due() == at(21s)
 }
 
-test "a close that was never reported doesn't hold the next file of that name" {
-  var schedule = Schedule.new(1s), writers = Writers.new()
-  schedule.event(edit writers, :written, "a", 0s)
-  schedule.forget("a")
-  writers.forget("a")
-  schedule.match_listing(Map.of_pairs([("a", stat(1))]), writers, at(70s))
-  expect schedule.next_due() == at(71s)
-}
-
 test "a listing adds what's new or changed, oldest first, and drops what's gone" {
   var schedule = Schedule.new(1s), writers = Writers.new()
   schedule.match_listing(

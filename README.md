@@ -1,20 +1,36 @@
 # curvewatch
 
-Watches nutrunner export folders on Linux. It judges each complete curve against its tool's torque
-and angle windows, appends the verdict to a results log, and moves the file to an archive. A tool
-serial and cycle number get one verdict, however often their file is renamed or rewritten.
-A second program, `curvewatch-report`, says what failed in a shift, and what was never judged.
+On an assembly line, a powered tightening tool exports a curve file for every joint that it fastens.
+The file holds torque and angle samples, and quality engineers need a pass or fail verdict on record
+for each joint. This project has two Linux programs for that.
 
-## Running it
-Build both with `stet release -o out/curvewatch`. Torque and angle are whole hundredths everywhere,
-so 2450 is 24.50 Nm. This configures a tool, exports one curve and starts the watcher:
+- `curvewatch`, the watcher, follows the folders that the tools' controllers export to. It judges
+  each complete curve, appends the verdict to a results log, and moves the file to an archive. A
+  joint passes if its last sample lies inside its tool's torque and angle windows. A joint is known
+  by the tool serial and cycle number in its file, and gets one verdict, however often the file is
+  renamed or rewritten.
+- `curvewatch-report` says what failed in a shift, and what was never judged.
+
+The rules for judging a curve, logging its verdict once and archiving it before its removal are
+[proved](#whats-proved). That the watcher finds every curve in time is
+[only tested](#whats-only-tested). Read [What can lose a joint](#what-can-lose-a-joint) before you
+use it on a line.
+
+## An example
+Run this from the project's top folder. It builds both programs, configures one tool, and exports
+two curves, as a controller would. It then lets the watcher take them, and reports on the result.
 
 ```sh
+stet release -o out/curvewatch
+PATH="$PWD/out:$PATH"
+cd "$(mktemp -d)"
+
 cat > tools.json <<'END'
 {"NR-1042": {"torque": {"min": 2400, "max": 2600}, "angle": {"min": 8000, "max": 10000}}}
 END
-mkdir -p exports
-cat > exports/any-name.csv <<'END'
+
+mkdir exports
+cat > exports/first.csv <<'END'
 tool,NR-1042
 cycle,18231
 torque,angle
@@ -22,34 +38,53 @@ torque,angle
 2450,9000
 samples,2
 END
-out/curvewatch --tools tools.json --results results.jsonl --archive archive exports
+cat > exports/second.csv <<'END'
+tool,NR-1042
+cycle,18233
+torque,angle
+110,500
+2399,9000
+samples,2
+END
+
+# On a line, the watcher is left running. Here it's stopped after 3 seconds.
+timeout 3 curvewatch --tools tools.json --results results.jsonl --archive archive exports
+curvewatch-report --results results.jsonl --archive archive exports
 ```
 
-A curve file has those three header lines, a line for each sample, and a trailer with their count.
-The trailer needs its line ending. The verdict is a line in results.jsonl, folded here:
+The report shows that the second joint was too loose, and that the cycle between the two never came:
+
+```
+tool NR-1042: 1 pass, 1 fail
+  18232 no verdict
+  18233 fail: torque 2399 below 2400
+verdicts: 2, findings: 2
+```
+
+Torque and angle are whole hundredths everywhere, so 2450 is 24.50 Nm. A curve file has those three
+header lines, a line for each sample, and a trailer with their count. The trailer needs its line
+ending.
+
+The export folder is now empty, and results.jsonl has a line for each verdict. This is the first
+curve's, folded to fit. Yours will have another time.
 
 ```json
 {"time":"2027-01-07T10:02:11.525886Z","tool":"NR-1042","cycle":18231,"verdict":"pass",
  "torque":2450,"angle":9000,
  "windows":{"torque":{"min":2400,"max":2600},"angle":{"min":8000,"max":10000}},
- "file":"exports/any-name.csv","archived_as":"NR-1042/18231-DIGEST.curve"}
+ "file":"exports/first.csv","archived_as":"NR-1042/18231-4acf32deca9cf997.curve"}
 ```
 
-- Name as many export folders as you like. Their subfolders are watched too. If a path comes to name
-  another folder, that one is watched within a second.
+An archived curve is named SERIAL/CYCLE-DIGEST.curve, by the first 16 digits of its SHA-256.
+
+## Running the watcher
+- Name as many export folders as you like. Their subfolders are watched too. If a folder goes away
+  and comes back, or its path comes to name another folder, that one is watched within a second.
 - A file is read once it has been closed and left alone for `--settle`, which is 500ms by default.
-  Lower that if a controller reuses one name faster, or it will overwrite curves before they're
-  read. Raise it above a controller's pauses if it overwrites files without emptying them first.
-- **A controller must close each curve.** An open file waits, so one that's rewritten without a
-  close loses all but its last curve. After a minute, that's warned of once, as an "incomplete file"
-  that's "still open for writing", unless its name is ignored.
-- A backlog or a slow share in one subfolder doesn't hold up the curves outside it. But a folder's
-  own files are taken oldest first, so **a backlog in a station's own folder can still cost it
-  curves, if it reuses a name.** Ignored files are read too, so they count toward a backlog.
+  The files that lie directly in one folder are taken oldest first.
 - Incomplete and invalid files, and those of unknown tools, stay where they are. So do files over
   `--max-bytes`, which by default is 64000000, or about five million samples. A repeated cycle is
   archived beside the first. Standard error reports all of these, and each verdict.
-- `--ignore PATTERN` quiets the files that aren't exports. See "Ignoring other files", below.
 - A file or share that stops answering is reported once, as "not answering", and its curves are
   taken when it's back. Other folders aren't held up, and the curves beside a stuck file wait for
   about a second.
@@ -57,27 +92,15 @@ The trailer needs its line ending. The verdict is a line in results.jsonl, folde
   start afresh, name a new log and a new archive together. If it has lost an archived curve's
   verdict, the program won't start. Put the log back, or move that cycle's curves to an export
   folder to have them judged again.
+- If a configured tool has no verdicts, any file in its archive folder stops the start, even one
+  that isn't a curve. Move that file away.
 - It runs until SIGINT, SIGTERM or SIGHUP. It exits with 2 if it can't start, and with 1 if the
   results log is damaged or loses verdicts while it runs. During a stall, a signal takes up to 10
   seconds, and the program says that it "stopped with work unfinished". The next start finishes it.
 
 ## Reporting on a shift
-```sh
-out/curvewatch-report --results results.jsonl --archive archive \
-  --from 2027-01-07T06:00:00+01:00 --to 2027-01-07T14:00:00+01:00 exports /mnt/station2
-```
-
-```
-tool NR-1042: 412 pass, 1 fail
-  7 came again: NR-1042/7-3b1f09c2d4e5a687.curve, torque 900, angle 9000, outside the windows
-  18240 fail: torque 2399 below 2400, angle 10001 above 10000
-  18305-18307 no verdict
-  18410 not archived: NR-1042/18410-9c0e5d7a41b2f368.curve
-tool NR-2077: 398 pass, 0 fail
-waiting: exports/new-tool.csv
-can't list: /mnt/station2
-verdicts: 811, findings: 6
-```
+To report on one shift, add its times to the example's last command, as in
+`--from 2027-01-07T06:00:00+01:00 --to 2027-01-07T14:00:00+01:00`.
 
 The period includes `--from` and excludes `--to`, and either can be left out. A verdict and its
 curve go by the verdict's time, and any other archived curve by its modification time. The export
@@ -96,31 +119,16 @@ folders are shown as they are now, whatever the period.
 
 It exits with 0 if there are no findings, and with 1 if there are. It exits with 2, and prints only
 a reason, for bad options, a log or archive that's missing or unreadable, a damaged line, or two
-verdicts for one cycle. It can run beside the watcher, and waits 5 seconds if a curve is missing. A
-shift among a million verdicts took under 2 seconds and 275 MB, with the files in the cache.
+verdicts for one cycle. An unreadable subfolder of the archive is enough for that, unless it's
+lost+found.
 
-### What a report can't see
-- A lost joint with no judged cycle above it, or none below. So a shift's last joints, if they're
-  lost, show in the shift of the tool's next verdict, and a tool that exports nothing never shows.
-- A joint that reuses a cycle number, if its file is lost, or it ends on exactly the same torque and
-  angle as the first. Nor can it tell such a joint from a rewritten file.
-- An ignored file that isn't a complete curve, even if it's one that a controller left half written.
-- Files in export folders that you don't name, or that changed in the last minute, as one does
-  that's rewritten for every cycle. A tool with no windows only shows by its waiting files.
-- When a joint was made. One that's judged late belongs to the later shift, and fills its gap in
-  the earlier one. Copying the archive without its times moves the curves that no verdict names.
-- Whether the windows were the right ones, or whether a line and its curve were forged together.
-- Anything wrong with the curve of a verdict outside the period.
+A report can run beside the watcher, and waits up to 5 seconds in all for curves that aren't in the
+archive yet. A shift among a million verdicts took under 2 seconds and 275 MB, with the files in the
+cache.
 
 ## Ignoring other files
-If the export folders also hold files that aren't exports, give both programs the same patterns:
-
-```sh
-out/curvewatch --tools tools.json --results results.jsonl --archive archive \
-  --ignore Thumbs.db --ignore desktop.ini --ignore '*.log' exports
-out/curvewatch-report --results results.jsonl --archive archive \
-  --ignore Thumbs.db --ignore desktop.ini --ignore '*.log' exports
-```
+If the export folders also hold files that aren't exports, give both programs the same patterns, as
+in `--ignore Thumbs.db --ignore '*.log'`.
 
 The watcher treats a matching file like any other, so a complete curve is judged whatever its name.
 It just never warns that the file is invalid, incomplete or too large. The report lists a matching
@@ -132,12 +140,73 @@ unreadable or doesn't answer.
 - `*` stands for any run of characters, even none or a leading dot, so quote it from the shell.
   Every other character stands for itself, and case counts.
 - A pattern that's empty or has a `/` is refused, with exit code 2.
-- No pattern hides a file that the watcher has set aside as `.curvewatch-` and 16 hex digits, since
-  a crash can leave a curve there.
+- Just before the watcher removes a file, it sets it aside as `.curvewatch-` and 16 lowercase hex
+  digits. No pattern hides such a name, since a crash can leave a curve there.
+
+## What can lose a joint
+In these cases, a joint can go without a verdict, or get the wrong one. **Most of them can't happen
+if the controllers give each curve a new file name, and close the file.**
+
+### If a controller reuses a file name
+Its next curve overwrites the last, so that one is lost unless the watcher has read it by then. The
+watcher can be too late in these cases:
+- The controller reuses the name faster than `--settle`. Lower `--settle` for such a controller.
+- The controller keeps the file open, so all but its last curve are lost. After a minute, that's
+  warned of once, as an "incomplete file" that's "still open for writing". **If the name is ignored,
+  there's no warning.**
+- The station's own folder has a backlog. Ignored files are read too, so they count toward one. A
+  backlog or a slow share in another subfolder doesn't hold the station up.
+- A share is dead when the watcher starts. That holds up every station, with no message. To get
+  round it, run a watcher for each share, all on one results log and archive.
+- The watcher isn't running, the station's own share is slow or dead, or one of the waits under
+  [Other limits](#other-limits) applies.
+- Another machine writes to a network share, so its curves are only found every 10 seconds.
+
+Linux only says whether a file is open if it's on a local disk, and the watcher runs as its owner or
+as root. Otherwise the watcher warns "can't tell if files are open", once for each export folder and
+run. A reused name then has three more risks:
+- An overwrite in place can be judged half done, with the last cycle's samples. That takes a pause
+  of a minute, or else one longer than `--settle` in a write that the watcher didn't see begin, as
+  after a restart or on a share. So raise `--settle` above the controller's pauses.
+- A file that's kept open from cycle to cycle is removed, and the later curves are lost.
+- A file whose modification time is set after its close waits a minute, and may be overwritten.
+
+### Whatever the files are named
+- A joint that reuses a cycle number, as after a counter's reset, gets no verdict. It's warned of as
+  a "repeated cycle", and its curve is archived.
+- Both programs skip a subfolder that's a link, in silence. Naming it as an export folder as well
+  works.
+- Rarely, the watcher makes a controller's non-blocking open fail, with EAGAIN. A controller that
+  doesn't try again loses that curve.
+- If the watcher is killed between writing a verdict and syncing or removing it, and the disk also
+  fails to save that line, a later run can still read it from the system's cache and trust it. So
+  after a disk error on the results log, restart the machine and not just the watcher. If the line
+  is lost, the next start notices that its archived curve has no verdict.
+
+### What a report can miss
+A lost joint usually shows in a report, as a number with no verdict. But a report has blind spots.
+- It can't see a lost joint with no judged cycle above it, or none below. So a shift's last joints,
+  if they're lost, show in the shift of the tool's next verdict, and a tool that exports nothing
+  never shows.
+- It can't see a joint that reuses a cycle number, if its file is lost, or it ends on exactly the
+  same torque and angle as the first. Nor can it tell such a joint from a rewritten file.
+- It leaves out an ignored file that isn't a complete curve, even if a controller left it half
+  written.
+- It leaves out the export folders that you don't name, and files that changed in the last minute,
+  as one does that's rewritten for every cycle. A tool with no windows only shows by its waiting
+  files.
+- An unreadable subfolder hides all of its export folder's waiting files. The report only says that
+  it can't list that export folder.
+- It doesn't know when a joint was made. One that's judged late belongs to the later shift, and
+  fills its gap in the earlier one. If a curve that "came again" is exported once more, its finding
+  moves to the later shift. Copying the archive without its times moves such findings too.
+- It doesn't check the curves of verdicts outside its period.
+- It can't tell whether the windows were the right ones, or whether a line and its curve were forged
+  together.
 
 ## What's proved
-These rules are about each step by itself. That the watcher gets to a curve, and does so before a
-controller overwrites it, isn't proved.
+`stet prove` shows that these rules hold for every input. They're about each step by itself. That
+the watcher gets to a curve, and does so before a controller overwrites it, isn't proved.
 
 Judging a curve:
 - A file's bytes are accepted as a curve exactly when they have the header, one or more samples, and
@@ -189,66 +258,66 @@ Reports:
 - If a report finds nothing, each verdict in its period is a pass, with no number skipped just below
   it. That verdict's archived curve is of the same joint, and ends on the same torque and angle,
   inside the windows. Reading the log, fetching each verdict's curve, printing the findings and the
-  exit code are only tested. "What a report can't see", above, lists what it may still miss.
+  exit code are only tested. "What a report can miss", above, lists what it doesn't cover.
 - An archived file only counts as a curve if it's complete, and has the serial, cycle and digest
   that its path gives.
 - If a period is split in two, each of its moments is in exactly one part. That the parts' findings
   add up to the whole period's is only tested.
 
 ## What's only tested
-- That every complete curve is found and judged, whatever its name, and that a bad file, a missing
-  folder, or a backlog or a slow share in another folder or subfolder doesn't hold it up.
-  test/stations.py has a real backlog, and slow/shares.py has slow subfolders.
-- All that's said here about stalls. A share, a subfolder and a file are stopped at each step in the
-  simulator. test/leases.py uses real leases, and slow/shares.py holds up the program's real system
-  calls. No real network share has been tried.
-- The whole watcher, against a plain model, on generated writes, renames, removals and kills, with
-  and without `--ignore`. test/ignore.py has real files with odd names, among 50,000 ignored ones.
-- The warning of a file that's never closed, and the plain stop during a stall.
-- That a replaced export folder is watched, whether it or a folder above it was moved or removed, or
-  a link was repointed. No mount has been tried.
-- That a link inside a given folder can't lead the watcher out of it, by test/confined.sh.
-- Two copies that share a log, and the refusal of overlapping folders or a log that lost lines.
-- Kills, power cuts, failing disks, and a controller that renames or rewrites a file between any two
-  of the program's file calls. These are simulated. The scripts in test/ use real files and kills.
-- A report's other findings, wording and order, against a plain model on generated logs and
-  archives. test/shift.py runs reports beside a real watcher and among a million verdicts, and
-  slow/shares.py runs them on shares that hang or crawl.
+`stet test --thorough --scripts` runs the tests in src/, mostly on a simulated machine, and the
+scripts in test/, which use real files. No real network share or mount has been tried.
 
-## What isn't covered
-- Linux only says whether a file is open if it's on a local disk, and the program runs as its owner
-  or as root. Otherwise it warns "can't tell if files are open", once for each export folder, and
-  controllers must give each curve a new name. If one reuses a name:
-  - An overwrite in place can be judged half done, with the last cycle's samples. That takes a pause
-    longer than `--settle` in a write that the program didn't see begin, as after a restart or on a
-    share, or else a pause of a minute.
-  - A file that's kept open from cycle to cycle is removed, and the later curves are lost.
-  - A file whose modification time is set after its close waits a minute, and may be overwritten.
-- Some waits remain:
-  - A results log, an archive or a standard error that doesn't answer holds up everything, and an
-    export folder that doesn't answer at the start holds up the start.
-  - A folder's stuck files are passed over one at a time, at about a second each, or longer on a
-    share that's slow to list. With about 50 stuck at once in one folder, the rest of it waits, and
-    so does the rest of its export folder if they lie directly in that.
-  - With 16 slow subfolders at work at once, or fewer if there are over 6 export folders, another
-    curve in their export folder waits for one of them to finish a file.
-  - A subfolder that's slow or stuck when it's first seen can hold up its export folder's watch. The
-    curves outside it are then found by scans, which adds about half a second to `--settle`.
-  - An export folder that's replaced while it doesn't answer isn't noticed until it does.
-  - There are 255 threads. Each export folder's watch takes one, up to 128, beyond which they share.
-    Each stuck file takes one, a slow share up to 16, and a dead share usually one or two. If they
-    run out, all work waits, with an error.
-  - If Linux won't interrupt a call, as on some FUSE shares, the program can't fully exit until
-    that call ends.
+- Tests show that every complete curve is found and judged, whatever its name. A bad file, a missing
+  folder, or a backlog or a slow share in another folder or subfolder doesn't hold it up.
+- All that's said here about stalls and signals is only tested. The simulator stops a share, a
+  subfolder and a file at each step. test/leases.py and test/stopping.py use real leases, and
+  slow/shares.py holds up the programs' real system calls.
+- The whole watcher is compared with a plain model, on generated writes, renames, removals and
+  kills, with and without `--ignore`.
+- The simulator tries kills, power cuts, failing disks, and a controller that renames or rewrites a
+  file between any two of the watcher's file calls. test/load.py uses real kills.
+- Tests cover a file that's never closed, an export folder that's replaced, two watchers that share
+  a log, and the refusal of overlapping folders or of a log that lost lines.
+- test/confined.sh shows that a link inside a given folder can't lead the watcher out of it.
+- A report's other findings, wording and order are compared with a plain model, on generated logs
+  and archives. test/shift.py runs reports beside a real watcher, and among a million verdicts.
+
+## Other limits
+Some waits remain:
+- A results log, an archive or a standard error that doesn't answer holds up the whole watcher.
+- A folder's stuck files are passed over one at a time, at about a second each, or longer on a
+  share that's slow to list. With about 50 stuck at once in one folder, the rest of it waits, and
+  so does the rest of its export folder if they lie directly in that.
+- With 16 slow subfolders at work at once, or fewer if there are over 6 export folders, another
+  curve in their export folder waits for one of them to finish a file.
+- A subfolder that's slow or stuck when it's first seen can hold up its export folder's watch. The
+  curves outside it are then found by scans, which adds about half a second to `--settle`.
+- An export folder that's replaced while it doesn't answer isn't noticed until it does.
+- There are 255 threads. Each export folder's watch takes one, up to 128, beyond which they share.
+  Each stuck file takes one, a slow share up to 16, and a dead share usually one or two. If they
+  run out, all work waits, with an error.
+- If Linux won't interrupt a call, as on some FUSE shares, the program can't fully exit until
+  that call ends.
 - A report waits for a log or an archive that doesn't answer. Opening a folder takes up to three
   calls, which share one limit of 10 seconds.
-- Stet's runtime confines the watcher to the paths on its command line. If one of those is a link,
-  or is swapped for one while it runs, it's followed wherever it's pointed, unless it's inside
-  another of them. The report can't be built with a call that changes a file, but nothing confines
-  what it reads, since looking its paths up at the start would hang it on a dead share. Its code
-  uses no others. Neither check is a sandbox against code that has taken a program over.
-- Each export folder can have up to 16 files in memory, and one more for each that's stuck.
-- If the program is killed between writing a verdict and syncing or removing it, and the disk also
-  fails to save that line, a later run can still read it from the system's cache and trust it. After
-  a disk error on the results log, restart the machine and not just the program. If the line is
-  lost, the next start notices that its archived curve has no verdict.
+
+Each export folder can have up to 16 files in memory, and one more for each that's stuck.
+
+Stet's runtime confines the watcher to the paths on its command line. If one of those is a link at
+the start, it's followed. So is one that's swapped for a link later, unless it's inside another of
+them. The report can't be built with a call that changes a file, but nothing confines what it reads,
+since looking its paths up at the start would hang it on a dead share. Its code uses no other paths.
+Neither check is a sandbox against code that has taken a program over.
+
+## Working on it
+NOTES.md has the rules that a change has to keep. In src/, start with these files:
+- intake.stet takes one file through its verdict, the archive and its removal.
+- exports.stet decides what to do next in an export folder, and hands out each step as a *job*, for
+  the threads of workers.stet. Each folder has a *lane*, which goes through its work in *turns*, and
+  has a thread for a *visit* at a time. A *probe* asks whether the folder around a late job answers.
+- curvewatch-report/main.stet is the report.
+- line.tests has the simulated line that the tests share. The Python scripts share test/rig.py.
+
+The scripts in slow/ take up to 20 minutes, so `stet test` leaves them out. Run each in an empty
+folder, with `PROGRAM` set to the watcher's full path, and `BIN` to that of the report's folder.

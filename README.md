@@ -162,12 +162,15 @@ watcher can be too late in these cases:
   [Other limits](#other-limits) applies.
 - Another machine writes to a network share, so its curves are only found every 10 seconds.
 
+A controller that overwrites its file without emptying it first can leave one cycle's header above
+another's samples, which looks complete. Raise `--settle` above such a controller's pauses.
+
 Linux only says whether a file is open if it's on a local disk, and the watcher runs as its owner or
 as root. Otherwise the watcher warns "can't tell if files are open", once for each export folder and
 run. A reused name then has three more risks:
 - An overwrite in place can be judged half done, with the last cycle's samples. That takes a pause
   of a minute, or else one longer than `--settle` in a write that the watcher didn't see begin, as
-  after a restart or on a share. So raise `--settle` above the controller's pauses.
+  after a restart or on a share.
 - A file that's kept open from cycle to cycle is removed, and the later curves are lost.
 - A file whose modification time is set after its close waits a minute, and may be overwritten.
 

@@ -68,7 +68,8 @@ test "the log needs a verdict for each tool that has archived curves, and for no
     wait(1s)
     expect verdicts() == ["A 1 pass"]
     watcher.signal(:kill)
-    write_file("archive/B/1-0.curve", curve_file(1, "B"))
+    (name, contents) = each(("1-0.curve", curve_file(1, "B")), ("Thumbs.db", "junk"))
+    write_file("archive/B/{name}", contents)
     expect_no_start(arguments, "the archive has curves of B")
   })
 }
